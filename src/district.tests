@@ -1,0 +1,25 @@
+// Helpers for the tests that run the real server on a simulated network, disk and clock.
+import json
+import server/scenarios { Reply, TestClient, as_user }
+
+const admin_token = "the-administrators-long-token"
+
+pub const settings: List<Text> = ["ADMIN_TOKEN={admin_token}"]
+
+pub fn admin() -> TestClient {
+  as_user("admin").with_header("authorization", "Bearer {admin_token}")
+}
+
+pub fn add_cook(name: Str, school: Str) -> Reply {
+  body = json.object().put("name", name).put("role", "cook").put("school", school)
+  admin().post("/people", body.finish())
+}
+
+pub fn cook(name: Str, school: Str) -> TestClient {
+  as_user(name).with_login(add_cook(name, school))
+}
+
+pub fn dietitian(name: Str) -> TestClient {
+  body = json.object().put("name", name).put("role", "dietitian")
+  as_user(name).with_login(admin().post("/people", body.finish()))
+}

@@ -1,0 +1,43 @@
+// The routes by which the administrator gives cooks and dietitians their tokens.
+import codec
+import error
+import json { Json }
+import server/auth
+import server/http { Request, Response, Staff }
+import server/verbs { Verbs }
+import ./names { Name, Slug }
+import ./state { database, Job, Person }
+
+pub fn add_routes(edit router: http.Router<Text>) { router.write("POST /people", add) }
+
+type Role = cook | dietitian
+
+data NewPerson is Json { name: Name, role: Role, school: Slug? }
+data PersonView is Json { id: Text, name: Text, role: Role, school: Text? }
+
+fn NewPerson.job(self) -> Job {
+  match (@role, @school) {
+    (:cook, some(school)) => :cook(school)
+    (:dietitian, none) => :dietitian
+    (:cook, none) => fail error.with_field(error.bad_request("is needed for a cook"), "school")
+    (:dietitian, some(_)) => fail error.with_field(error.bad_request("is only for cooks"), "school")
+  }
+}
+
+fn view(id: Str, person: Person) -> PersonView {
+  match person.job {
+    :cook(school) => PersonView { id, name: person.name, role: :cook, school }
+    :dietitian => PersonView { id, name: person.name, role: :dietitian, school: none }
+  }
+}
+
+// Only the token's hash is saved, so this response is the one time that it's shown.
+fn add(admin: Staff<Text>, request: Request, new: NewPerson) -> Response {
+  token = auth.new_token()
+  person = Person { name: new.name, job: new.job(), token_hash: codec.hex(token.hash) }
+  database.write(request, admin, (state, tx) => {
+    id = tx.new_id()
+    state.people.insert(id, person)
+    http.json_of(201, view(id, person)).with_token("token", token)
+  })
+}
