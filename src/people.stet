@@ -3,12 +3,18 @@ import codec
 import error
 import json { Json }
 import server/auth
-import server/http { Request, Response, Staff }
+import server/http { Request, Response, SignedIn, Staff }
 import server/verbs { Verbs }
 import ./names { Name, Slug }
 import ./state { database, Job, Person }
+import ./paging { Page, Wanted }
 
-pub fn add_routes(edit router: http.Router<Text>) { router.write("POST /people", add) }
+pub fn add_routes(edit router: http.Router<Text>) {
+  router.write("POST /people", add)
+  router.read("GET /people", list)
+  router.write("DELETE /people/:id", remove)
+  router.read("GET /me", show_caller)
+}
 
 type Role = cook | dietitian
 
@@ -40,4 +46,24 @@ fn add(admin: Staff<Text>, request: Request, new: NewPerson) -> Response {
     state.people.insert(id, person)
     http.json_of(201, view(id, person)).with_token("token", token)
   })
+}
+
+fn list(_: Staff<Text>, request: Request, wanted: Wanted) -> Page<PersonView> {
+  database.read(request, state => {
+    page = state.people.all().page(wanted.from, wanted.limit, (id, person) => view(id, person))
+    Page { items: page.items, next: page.next }
+  })
+}
+
+fn remove(admin: Staff<Text>, request: Request, id: Str) -> Response {
+  database.write(request, admin, (state, tx) => {
+    if not state.people.has(id) { fail error.not_found() }
+    tx.allow_when_full()
+    state.people.remove(id)
+    http.empty(204)
+  })
+}
+
+fn show_caller(caller: SignedIn<Text>) -> PersonView {
+  view(caller.id, error.found(database.state().people.get(caller.id)))
 }
