@@ -1,9 +1,10 @@
 // Who is calling, and what they may do.
 import codec
+import error
 import server/auth
 import server/config
 import server/http
-import ./state { database }
+import ./state { database, State }
 
 // Cooks and dietitians all sign in with role 0. Roles are ranks, and no job includes another.
 pub const admin_role = 1
@@ -18,4 +19,10 @@ pub fn sign_in(request: http.SignInRequest, admin: config.Tokens) -> auth.SignIn
       database.state().people.find(it => it.token_hash, codec.hex(hash)) else return :unknown
     :found(id, 0)
   })
+}
+
+pub fn permit_dietitian(state: State, user_id: Str) {
+  if state.people.get(user_id)?.job is not some(:dietitian) {
+    fail error.forbidden("only a dietitian may do this", code: "dietitians_only")
+  }
 }

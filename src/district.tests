@@ -1,10 +1,13 @@
 // Helpers for the tests that run the real server on a simulated network, disk and clock.
 import json
 import server/scenarios { Reply, TestClient, as_user }
+import ./main
 
 const admin_token = "the-administrators-long-token"
 
-pub const settings: List<Text> = ["ADMIN_TOKEN={admin_token}"]
+pub fn with_server(scene: fn()) {
+  scenarios.run(main.main, settings: ["ADMIN_TOKEN={admin_token}"], scene)
+}
 
 pub fn admin() -> TestClient {
   as_user("admin").with_header("authorization", "Bearer {admin_token}")
@@ -22,4 +25,39 @@ pub fn cook(name: Str, school: Str) -> TestClient {
 pub fn dietitian(name: Str) -> TestClient {
   body = json.object().put("name", name).put("role", "dietitian")
   as_user(name).with_login(admin().post("/people", body.finish()))
+}
+
+pub const k5 = `
+  {"first_grade":0,"last_grade":5,"daily_minimums":{"fruit":0.5,"grains":1},
+   "min_calories":550,"max_calories":650,"max_sodium_mg":1000}
+  `
+
+pub const high = `
+  {"first_grade":9,"last_grade":12,"portion":1.25,
+   "daily_minimums":{"fruit":1,"grains":2},
+   "min_calories":750,"max_calories":850,"max_sodium_mg":1200}
+  `
+
+pub const apple = `
+  {"name":"Apple","calories":100,"sodium_mg":0,"food_groups":{"fruit":0.5},
+   "portions":{"9-12":2}}
+  `
+
+// A main dish, which with an apple meets both bands' rules if its sodium is at most 960 mg.
+pub fn main_dish(sodium_mg: Int) -> Text {
+  `{"name":"Main","calories":500,"food_groups":{"grains":2},"sodium_mg":` + "{sodium_mg}}"
+}
+
+// Enters two bands and a few recipes.
+pub fn stock(dee: TestClient) {
+  for (path, body) in [
+    ("/bands/k-5", copy k5),
+    ("/bands/9-12", copy high),
+    ("/recipes/apple", copy apple),
+    ("/recipes/pasta", main_dish(800)),
+    ("/recipes/rice", main_dish(700)),
+    ("/recipes/pizza", main_dish(1300)),
+  ] {
+    expect dee.put(path, body).status() is 200 | 201
+  }
 }

@@ -7,11 +7,13 @@ import server/config
 import server/http
 import server/saved_state
 import ./access
+import ./catalog
 import ./people
 import ./state { admin_id, database }
 
 fn add_routes(edit router: http.Router<Text>) {
   people.add_routes(edit router)
+  catalog.add_routes(edit router)
   router.health("/healthz", () => true)
 }
 

@@ -1,8 +1,6 @@
 // These tests run the real server on a simulated network, disk and clock.
 import server/scenarios { anonymous, as_user, kill, start }
-import ./district { admin, cook, dietitian }
-
-fn with_server(scene: fn()) { scenarios.run(main, settings: district.settings, scene) }
+import ./district { admin, cook, dietitian, with_server }
 
 test "only the administrator gives out tokens" with scenarios {
   with_server(() => {

@@ -4,6 +4,7 @@ import error
 import server/saved_state { Tx }
 import server/store
 import ./names { Name, Slug }
+import ./nutrition { Band, Recipe }
 
 // The administrator's token is a setting, so they have no row in `people`.
 pub const admin_id = "admin"
@@ -21,6 +22,8 @@ pub PersonIndexes is store.Indexes<Text, Person> {
 
 pub type State {
   pub people: store.Table<Text, Person, store.InMemory, PersonIndexes> = store.Table(),
+  pub bands: store.Table<Text, Band> = store.Table(),
+  pub recipes: store.Table<Text, Recipe> = store.Table(),
 }
 
 pub State is store.Tables
@@ -37,9 +40,14 @@ pub State is saved_state.Stored {
 
   // This runs after every change, whichever route made it. If a rule is broken, nothing is saved.
   fn rules(before: State, after: State, edit tx: Tx) {
-    State { people } = after  // A new table won't compile until it's listed here.
+    State { people, bands, recipes } = after  // A new table won't compile until it's listed here.
 
     by_admin = people.all_changes(before.people, (_, _, _) => tx.user_id == admin_id)
     tx.guard_rule("only the administrator adds and removes people", by_admin)
+
+    is_dietitian = before.people.get(tx.user_id)?.job is some(:dietitian)
+    by_dietitian = bands.all_changes(before.bands, (_, _, _) => is_dietitian)
+      and recipes.all_changes(before.recipes, (_, _, _) => is_dietitian)
+    tx.guard_rule("only a dietitian changes bands and recipes", by_dietitian)
   }
 }

@@ -27,3 +27,23 @@ test "only the administrator adds and removes people" {
   expect who_may(staffed(), state => state.people.put(each("eve", "ann"), eve)) == ["admin"]
   expect who_may(staffed(), state => state.people.remove("dee")) == ["admin"]
 }
+
+fn band() -> Band {
+  Band {
+    first_grade: 0,
+    last_grade: 5,
+    daily_minimums: nutrition.FoodGroups {},
+    max_calories: 650,
+    max_sodium_mg: 1000,
+  }
+}
+
+fn soup() -> Recipe { Recipe { name: "Soup", calories: 300, sodium_mg: 400 } }
+
+test "only a dietitian changes bands and recipes" {
+  var before = staffed()
+  before.bands.put("k-5", band())
+  expect who_may(before, state => state.bands.put("6-8", band())) == ["dee"]
+  expect who_may(before, state => state.bands.remove("k-5")) == ["dee"]
+  expect who_may(before, state => state.recipes.put("soup", soup())) == ["dee"]
+}

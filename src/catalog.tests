@@ -1,0 +1,61 @@
+import server/scenarios
+import ./district { admin, apple, cook, dietitian, high, k5, stock, with_server }
+
+with scenarios
+
+test "a dietitian enters recipes and bands, and a cook reads them" {
+  with_server(() => {
+    (dee, ann) = (dietitian("dee"), cook("ann", "oak"))
+    stock(dee)
+    expect ann.get("/bands").int_at("items.size") == 2
+    expect ann.get("/recipes?limit=3").int_at("items.size") == 3
+    expect ann.get("/recipes/apple").json_at("portions") == `{"9-12":2.00}`
+    expect ann.get("/recipes/pear").status() == 404
+
+    expect dee.put("/recipes/pear", apple).status() == 201
+    expect dee.put("/recipes/pear", apple.replace("0.5", "0.125")).status() == 200
+    expect ann.get("/recipes/pear").json_at("food_groups.fruit") == "0.125"
+
+    for other in [ann, admin()] {
+      expect other.put("/recipes/apple", apple).status() == 403
+      expect other.put("/bands/k-5", k5).status() == 403
+      expect other.delete("/bands/k-5").status() == 403
+    }
+  })
+}
+
+test "a grade is in at most one band" {
+  with_server(() => {
+    dee = dietitian("dee")
+    expect dee.put("/bands/k-5", k5).status() == 201
+    expect dee.put("/bands/k-5", k5).status() == 200
+
+    from_5 = high.replace(`"first_grade":9`, `"first_grade":5`)
+    expect dee.put("/bands/5-12", from_5).text_at("error") == "grades_overlap"
+    expect dee.delete("/bands/k-5").status() == 204
+    expect dee.delete("/bands/k-5").status() == 404
+    expect dee.put("/bands/5-12", from_5).status() == 201
+  })
+}
+
+test "figures that are missing, misspelled or out of range are refused" {
+  with_server(() => {
+    dee = dietitian("dee")
+    stock(dee)
+    for (good, bad) in [
+      (`"sodium_mg":0,`, ""),
+      (":100", ":-1"),
+      (":100", ":100000.001"),
+      ("0.5", "0.3333"),
+      ("fruit", "friut"),
+      (":2", ":0"),
+    ] {
+      expect dee.put("/recipes/apple", apple.replace(good, bad)).status() == 400
+    }
+
+    expect dee.put("/recipes/apple", apple.replace("9-12", "9-11")).text_at("field")
+      == "portions.9-11"
+    expect dee.put("/bands/k-5", k5.replace("550", "651")).status() == 400
+    expect dee.put("/bands/k-5", k5.replace(`"first_grade":0`, `"first_grade":6`)).status() == 400
+  })
+}
