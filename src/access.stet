@@ -22,7 +22,28 @@ pub fn sign_in(request: http.SignInRequest, admin: config.Tokens) -> auth.SignIn
 }
 
 pub fn permit_dietitian(state: State, user_id: Str) {
-  if state.people.get(user_id)?.job is not some(:dietitian) {
+  if not is_dietitian(state, user_id) {
     fail error.forbidden("only a dietitian may do this", code: "dietitians_only")
   }
+}
+
+pub fn permit_cook(state: State, user_id: Str, school: Str) {
+  if not cooks_at(state, user_id, school) {
+    fail error.forbidden("only this school's cooks may do this", code: "own_cooks_only")
+  }
+}
+
+// A school's menus are for its own cooks, and for dietitians.
+pub fn permit_reader(state: State, user_id: Str, school: Str) {
+  if not is_dietitian(state, user_id) and not cooks_at(state, user_id, school) {
+    fail error.forbidden("you may not see this school's menus", code: "other_school")
+  }
+}
+
+fn is_dietitian(state: State, user_id: Str) -> Bool {
+  state.people.get(user_id)?.job is some(:dietitian)
+}
+
+fn cooks_at(state: State, user_id: Str, school: Str) -> Bool {
+  state.people.get(user_id)?.job is some(:cook(own)) and own == school
 }

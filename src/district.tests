@@ -1,6 +1,7 @@
 // Helpers for the tests that run the real server on a simulated network, disk and clock.
 import json
 import server/scenarios { Reply, TestClient, as_user }
+import ./compliance { Weekday }
 import ./main
 
 const admin_token = "the-administrators-long-token"
@@ -60,4 +61,15 @@ pub fn stock(dee: TestClient) {
   ] {
     expect dee.put(path, body).status() is 200 | 201
   }
+}
+
+pub const week: Text = "/schools/oak/menus/2027-03-08"
+
+// Serves one of these main dishes and an apple on each day, starting on Monday.
+pub fn plan(mains: [Str]) -> Text {
+  days = List.filled_by(mains.size, i => {
+    `{"day":"` + Weekday.all[i].name + `","dishes":["` + mains[i] + `","apple"]}`
+  })
+
+  `{"days":[` + days.join(",") + "]}"
 }

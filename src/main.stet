@@ -8,12 +8,14 @@ import server/http
 import server/saved_state
 import ./access
 import ./catalog
+import ./menus
 import ./people
 import ./state { admin_id, database }
 
 fn add_routes(edit router: http.Router<Text>) {
   people.add_routes(edit router)
   catalog.add_routes(edit router)
+  menus.add_routes(edit router)
   router.health("/healthz", () => true)
 }
 

@@ -1,8 +1,11 @@
 // The stored data, and the rules that every change to it follows. Rows are kept in memory, and each
 // change is synced to a log on disk before its response is sent.
 import error
+import time { Date }
 import server/saved_state { Tx }
 import server/store
+import ./compliance { Day, Days, Dish, NamedBand }
+import ./menu { Menu, Plan, Stage }
 import ./names { Name, Slug }
 import ./nutrition { Band, Recipe }
 
@@ -20,15 +23,44 @@ pub PersonIndexes is store.Indexes<Text, Person> {
   fn add_keys(edit self, _id: Text, person: Person) { @token_hash.add_unique(person.token_hash) }
 }
 
+// A school, and the Monday of a week.
+pub type MenuKey = (Text, Date)
+
 pub type State {
   pub people: store.Table<Text, Person, store.InMemory, PersonIndexes> = store.Table(),
   pub bands: store.Table<Text, Band> = store.Table(),
   pub recipes: store.Table<Text, Recipe> = store.Table(),
+  pub menus: store.Table<MenuKey, Menu> = store.Table(),
 }
 
 pub State is store.Tables
 
 pub const database = saved_state.Database<State>.new()
+
+pub fn State.current_bands(self) -> List<NamedBand> {
+  @bands.all().map(row => NamedBand { id: row.key(), rules: row.value() })
+}
+
+// Returns the plan's days, with their recipes as they are now.
+pub fn State.days_for(self, plan: Plan) -> Days {
+  plan.map(planned => {
+    dishes = planned.dishes.map(id => {
+      Dish {
+        id,
+        recipe: @recipes.get(id) else panic("a plan's recipes are stored, and never removed"),
+      }
+    })
+
+    Day { weekday: planned.day, dishes }
+  })
+}
+
+// Saves the menu's next revision.
+pub fn State.save_menu(edit self, key: MenuKey, stage: Stage) -> Menu {
+  saved = Menu { revision: (@menus.get(key)?.revision else 0) + 1, stage }
+  @menus.put(key, saved)
+  saved
+}
 
 pub State is saved_state.Stored {
   // A token may be revoked while a request that used it is still running.
@@ -40,14 +72,25 @@ pub State is saved_state.Stored {
 
   // This runs after every change, whichever route made it. If a rule is broken, nothing is saved.
   fn rules(before: State, after: State, edit tx: Tx) {
-    State { people, bands, recipes } = after  // A new table won't compile until it's listed here.
+    // A new table won't compile until it's listed here.
+    State { people, bands, recipes, menus } = after
 
     by_admin = people.all_changes(before.people, (_, _, _) => tx.user_id == admin_id)
     tx.guard_rule("only the administrator adds and removes people", by_admin)
 
-    is_dietitian = before.people.get(tx.user_id)?.job is some(:dietitian)
+    job = before.people.get(tx.user_id)?.job
+    is_dietitian = job is some(:dietitian)
     by_dietitian = bands.all_changes(before.bands, (_, _, _) => is_dietitian)
       and recipes.all_changes(before.recipes, (_, _, _) => is_dietitian)
     tx.guard_rule("only a dietitian changes bands and recipes", by_dietitian)
+
+    recipes_stay = recipes.all_changes(before.recipes, (_, _, recipe) => recipe is not none)
+    tx.guard_rule("a recipe is never removed, since menus name it", recipes_stay)
+
+    by_own_cook = menus.all_changes(before.menus, ((school, _), _, _) => {
+      job is some(:cook(own)) and own == school
+    })
+
+    tx.guard_rule("only a school's cooks draft its menus", by_own_cook)
   }
 }

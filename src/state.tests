@@ -47,3 +47,18 @@ test "only a dietitian changes bands and recipes" {
   expect who_may(before, state => state.bands.remove("k-5")) == ["dee"]
   expect who_may(before, state => state.recipes.put("soup", soup())) == ["dee"]
 }
+
+test "a recipe is never removed" {
+  var before = staffed()
+  before.recipes.put("soup", soup())
+  expect who_may(before, state => state.recipes.remove("soup")) == []
+}
+
+fn oak_week() -> MenuKey { ("oak", Date { year: 2027, month: 3, day: 8 }) }
+
+fn soup_plan() -> Plan { [menu.PlannedDay { day: :monday, dishes: ["soup"] }] }
+
+test "only a school's cooks draft its menus" {
+  expect who_may(staffed(), state => { _ = state.save_menu(oak_week(), :draft(soup_plan())) })
+    == ["ann"]
+}

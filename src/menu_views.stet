@@ -1,0 +1,117 @@
+// Menus as callers see them, with each band's totals and the rules that they break.
+import format { Flat }
+import json { Json }
+import time { Date }
+import ./compliance { Amount, Day, Days, FoodGroup, NamedBand, Nutrient, Violation, Weekday }
+import ./menu { Menu }
+import ./nutrition { Band, Recipe }
+import ./state { MenuKey, State }
+
+pub type Status = draft
+
+pub data Summary { school: Text, week: Date, revision: Int, status: Status }
+pub Summary is Json
+
+pub fn summary(key: MenuKey, shown: Menu) -> Summary {
+  status: Status = match shown.stage {
+    :draft(_) => :draft
+  }
+
+  Summary { school: key.0, week: key.1, revision: shown.revision, status }
+}
+
+pub data MenuView {
+  summary: Flat<Summary>,
+  days: List<DayView>,
+  bands: List<BandView>,
+  violations: List<ViolationView>,
+}
+
+pub MenuView is Json
+
+pub data DayView { day: Weekday, dishes: List<DishView> }
+pub data DishView { id: Text, recipe: Flat<Recipe> }
+
+pub fn view(state: State, key: MenuKey, shown: Menu) -> MenuView {
+  (days, bands) = match shown.stage {
+    :draft(plan) => (state.days_for(plan), state.current_bands())
+  }
+
+  MenuView {
+    summary: Flat(summary(key, shown)),
+    days: days.map(day_view),
+    bands: bands.map(band => band_view(days, band)),
+    violations: compliance.violations(days, bands).map(violation_view),
+  }
+}
+
+fn day_view(day: Day) -> DayView {
+  dishes = day.dishes.map(dish => DishView { id: dish.id, recipe: Flat(dish.recipe) })
+  DayView { day: day.weekday, dishes }
+}
+
+// What one child in the band is served.
+pub data BandView {
+  id: Text,
+  rules: Band,
+  average_calories: Amount,
+  average_sodium_mg: Amount,
+  days: List<DayTotals>,
+}
+
+pub data DayTotals {
+  day: Weekday,
+  calories: Amount,
+  sodium_mg: Amount,
+  food_groups: Map<Text, Amount>,
+}
+
+fn band_view(days: Days, band: NamedBand) -> BandView {
+  BandView {
+    id: band.id,
+    rules: band.rules,
+    average_calories: average(days, band, :calories),
+    average_sodium_mg: average(days, band, :sodium),
+    days: days.map(day => day_totals(day, band)),
+  }
+}
+
+fn average(days: Days, band: NamedBand, nutrient: Nutrient) -> Amount {
+  compliance.week_total(days, band, nutrient).div(days.size, :half_even)
+}
+
+fn day_totals(day: Day, band: NamedBand) -> DayTotals {
+  DayTotals {
+    day: day.weekday,
+    calories: compliance.day_total(day, band, :calories),
+    sodium_mg: compliance.day_total(day, band, :sodium),
+    food_groups: Map.of(FoodGroup.all, group => {
+      (Text(group.name), compliance.day_total(day, band, :food(group)))
+    }),
+  }
+}
+
+// Each is named after the field of the band that sets its limit.
+pub type RuleName = daily_minimums | min_calories | max_calories | max_sodium_mg
+
+pub data ViolationView {
+  band: Text,
+  rule: RuleName,
+  day: Weekday? = none,
+  food_group: FoodGroup? = none,
+  limit: Amount,
+  actual: Amount,
+  by: Amount,
+}
+
+fn violation_view(violation: Violation) -> ViolationView {
+  Violation { band, rule, limit, actual, by } = violation
+  match rule {
+    :daily_minimum(day, food_group) => {
+      ViolationView { band, rule: :daily_minimums, day, food_group, limit, actual, by }
+    }
+    :min_calories => ViolationView { band, rule: :min_calories, limit, actual, by }
+    :max_calories => ViolationView { band, rule: :max_calories, limit, actual, by }
+    :max_sodium => ViolationView { band, rule: :max_sodium_mg, limit, actual, by }
+  }
+}

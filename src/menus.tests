@@ -1,0 +1,54 @@
+import server/scenarios
+import ./district { admin, cook, dietitian, main_dish, plan, stock, week, with_server }
+
+with scenarios
+
+test "a draft shows each band's totals and the rules that it breaks, by today's figures" {
+  with_server(() => {
+    (dee, ann) = (dietitian("dee"), cook("ann", "oak"))
+    stock(dee)
+    drafted = ann.put(week, plan(["pasta", "pizza"]))
+    expect drafted.status() == 201 and drafted.text_at("status") == "draft"
+    expect drafted.json_at("bands.0.average_calories") == "825.00000"
+    expect drafted.json_at("bands.0.days.1.food_groups.grains") == "2.50000"
+    expect drafted.json_at("bands.1.average_sodium_mg") == "1050.00000"
+    expect drafted.int_at("violations.size") == 2
+    expect drafted.json_at("violations.1")
+      == `{"band":"k-5","rule":"max_sodium_mg","limit":1000.00000,"actual":1050.00000,"by":50.00000}`
+
+    expect dee.put("/recipes/pizza", main_dish(1100)).status() == 200
+    expect dee.get(week).int_at("violations.size") == 0
+
+    redrafted = ann.put(week, plan(["rice"]))
+    expect redrafted.status() == 200 and redrafted.int_at("revision") == 2
+    expect ann.put("/schools/oak/menus/2027-03-15", plan(["rice"])).status() == 201
+    expect ann.get("/schools/oak/menus").text_at("items.1.week") == "2027-03-08"
+  })
+}
+
+test "a draft needs a Monday, stored recipes, and each day at most once" {
+  with_server(() => {
+    stock(dietitian("dee"))
+    ann = cook("ann", "oak")
+    expect ann.put("/schools/oak/menus/2027-03-09", plan(["rice"])).text_at("error")
+      == "not_a_monday"
+    expect ann.put(week, plan(["rice", "cake"])).text_at("field") == "days[1].dishes[0]"
+    expect ann.put(week, plan(["rice", "rice"]).replace("tuesday", "monday")).status() == 400
+    expect ann.put(week, plan([])).status() == 400
+    expect ann.put(week, `{"days":[{"day":"monday","dishes":[]}]}`).status() == 400
+    expect ann.get(week).status() == 404
+  })
+}
+
+test "only a school's own cooks draft its menus, and only they and dietitians read them" {
+  with_server(() => {
+    (dee, ann, bo) = (dietitian("dee"), cook("ann", "oak"), cook("bo", "elm"))
+    stock(dee)
+    expect ann.put(week, plan(["rice"])).status() == 201
+    expect cook("cy", "oak").put(week, plan(["pasta"])).status() == 200
+    for other in [bo, dee, admin()] { expect other.put(week, plan(["rice"])).status() == 403 }
+    for other in [bo, admin()] {
+      expect other.get(week).status() == 403 and other.get("/schools/oak/menus").status() == 403
+    }
+  })
+}
