@@ -21,3 +21,8 @@ pub type Stage = draft(Plan)
 
 // Each change adds 1 to `revision`.
 pub data Menu { revision: Int, stage: Stage }
+
+pub type Action = drafted(Plan)
+
+// What made one revision. It has the person's name too, since they may leave.
+pub data Event { at: Moment, by_id: Text, by_name: Text, action: Action }

@@ -3,7 +3,7 @@ import format { Flat }
 import json { Json }
 import time { Date }
 import ./compliance { Amount, Day, Days, FoodGroup, NamedBand, Nutrient, Violation, Weekday }
-import ./menu { Menu }
+import ./menu { Event, Menu, Plan }
 import ./nutrition { Band, Recipe }
 import ./state { MenuKey, State }
 
@@ -113,5 +113,20 @@ fn violation_view(violation: Violation) -> ViolationView {
     :min_calories => ViolationView { band, rule: :min_calories, limit, actual, by }
     :max_calories => ViolationView { band, rule: :max_calories, limit, actual, by }
     :max_sodium => ViolationView { band, rule: :max_sodium_mg, limit, actual, by }
+  }
+}
+
+pub type ActionName = drafted
+
+pub data Author { id: Text, name: Text }
+
+pub data EventView { revision: Int, at: Moment, by: Author, action: ActionName, days: Plan? = none }
+
+pub EventView is Json
+
+pub fn event_view(revision: Int, event: Event) -> EventView {
+  (at, by) = (event.at, Author { id: event.by_id, name: event.by_name })
+  match event.action {
+    :drafted(days) => EventView { revision, at, by, action: :drafted, days }
   }
 }

@@ -6,7 +6,7 @@ import server/http { Request, Response, SignedIn }
 import server/verbs { Verbs }
 import ./access
 import ./menu { Menu, Plan }
-import ./menu_views { MenuView, Summary }
+import ./menu_views { EventView, MenuView, Summary }
 import ./names { Slug }
 import ./paging { Page, Wanted }
 import ./state { database, MenuKey, State }
@@ -15,6 +15,7 @@ pub fn add_routes(edit router: http.Router<Text>) {
   router.read("GET /schools/:school/menus", list)
   router.read("GET /schools/:school/menus/:week", show)
   router.write("PUT /schools/:school/menus/:week", draft)
+  router.read("GET /schools/:school/menus/:week/history", history)
 }
 
 fn key_for(school: Str, week: Date) -> MenuKey {
@@ -45,6 +46,27 @@ fn show(caller: SignedIn<Text>, request: Request, school: Slug, week: Date) -> M
   })
 }
 
+fn history(
+  caller: SignedIn<Text>,
+  request: Request,
+  school: Slug,
+  week: Date,
+  wanted: Wanted,
+) -> Page<EventView> {
+  key = key_for(school, week)
+  database.read(request, state => {
+    access.permit_reader(state, caller.id, school)
+    _ = find(state, key)
+    page = state.history.all()
+      .under(key)
+      .page(wanted.from, wanted.limit, ((_, _, revision), event) => {
+        menu_views.event_view(revision, event)
+      })
+
+    Page { items: page.items, next: page.next }
+  })
+}
+
 data Draft is Json { days: Plan }
 
 fn draft(
@@ -64,7 +86,7 @@ fn draft(
     }
 
     status: u16 = if state.menus.has(key) { 200 } else { 201 }
-    saved = state.save_menu(key, :draft(body.days))
+    saved = state.save_menu(tx, key, :draft(body.days), :drafted(body.days))
     http.json_of(status, menu_views.view(state, key, saved))
   })
 }

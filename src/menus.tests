@@ -52,3 +52,21 @@ test "only a school's own cooks draft its menus, and only they and dietitians re
     }
   })
 }
+
+test "the history says who made each revision, even after they've left" {
+  with_server(() => {
+    (dee, ann) = (dietitian("dee"), cook("ann", "oak"))
+    stock(dee)
+    expect dee.get("{week}/history").status() == 404
+    expect ann.put(week, plan(["rice"])).status() == 201
+    expect ann.put("/schools/oak/menus/2027-03-15", plan(["rice"])).status() == 201
+    expect cook("cy", "oak").put(week, plan(["pasta"])).status() == 200
+    expect admin().delete("/people/{ann.get("/me").text_at("id")}").status() == 204
+
+    events = dee.get("{week}/history")
+    expect events.int_at("items.size") == 2
+    expect events.text_at("items.0.by.name") == "ann" and events.text_at("items.1.by.name") == "cy"
+    expect events.text_at("items.0.days.0.dishes.0") == "rice"
+    expect cook("bo", "elm").get("{week}/history").status() == 403
+  })
+}

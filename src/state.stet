@@ -5,7 +5,7 @@ import time { Date }
 import server/saved_state { Tx }
 import server/store
 import ./compliance { Day, Days, Dish, NamedBand }
-import ./menu { Menu, Plan, Stage }
+import ./menu { Action, Event, Menu, Plan, Stage }
 import ./names { Name, Slug }
 import ./nutrition { Band, Recipe }
 
@@ -31,6 +31,7 @@ pub type State {
   pub bands: store.Table<Text, Band> = store.Table(),
   pub recipes: store.Table<Text, Recipe> = store.Table(),
   pub menus: store.Table<MenuKey, Menu> = store.Table(),
+  pub history: store.Table<(Text, Date, Int), Event> = store.Table(),  // by menu and revision
 }
 
 pub State is store.Tables
@@ -55,10 +56,13 @@ pub fn State.days_for(self, plan: Plan) -> Days {
   })
 }
 
-// Saves the menu's next revision.
-pub fn State.save_menu(edit self, key: MenuKey, stage: Stage) -> Menu {
+// Saves the menu's next revision, along with who made it and how.
+pub fn State.save_menu(edit self, tx: Tx, key: MenuKey, stage: Stage, action: Action) -> Menu {
+  author = @people.get(tx.user_id) else panic("only cooks and dietitians change menus")
   saved = Menu { revision: (@menus.get(key)?.revision else 0) + 1, stage }
+  event = Event { at: tx.now, by_id: tx.user_id, by_name: author.name, action }
   @menus.put(key, saved)
+  @history.insert((key.0, key.1, saved.revision), event)
   saved
 }
 
@@ -73,7 +77,7 @@ pub State is saved_state.Stored {
   // This runs after every change, whichever route made it. If a rule is broken, nothing is saved.
   fn rules(before: State, after: State, edit tx: Tx) {
     // A new table won't compile until it's listed here.
-    State { people, bands, recipes, menus } = after
+    State { people, bands, recipes, menus, history } = after
 
     by_admin = people.all_changes(before.people, (_, _, _) => tx.user_id == admin_id)
     tx.guard_rule("only the administrator adds and removes people", by_admin)
@@ -92,5 +96,18 @@ pub State is saved_state.Stored {
     })
 
     tx.guard_rule("only a school's cooks draft its menus", by_own_cook)
+
+    is_recorded = menus.all_changes(before.menus, ((school, monday), was, now) => {
+      now is some(changed)
+        and changed.revision > (was?.revision else 0)
+        and not before.history.has((school, monday, changed.revision))
+        and history.get((school, monday, changed.revision)) is some(event)
+        and event.by_id == tx.user_id
+    })
+
+    tx.guard_rule("each change to a menu is a new revision, recorded under its author", is_recorded)
+
+    history_is_fixed = history.all_old_rows(before.history, _ => false)
+    tx.guard_rule("history is never rewritten", history_is_fixed)
   }
 }

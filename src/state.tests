@@ -11,12 +11,11 @@ fn staffed() -> State {
 }
 
 // Returns those whom the rules let make this edit. "" stands for a change with no caller.
-fn who_may(before: State, make_edit: fn(edit State)) -> List<Text> {
-  var after = copy before
-  make_edit(edit after)
+fn who_may(before: State, make_edit: fn(edit State, Tx)) -> List<Text> {
   users: List<Text> = ["", "admin", "ann", "bo", "dee"]
   users.filter(user => {
-    var tx = saved_state.fake_tx(user, Moment.epoch())
+    var after = copy before, tx = saved_state.fake_tx(user, Moment.epoch())
+    make_edit(edit after, tx)
     saved_state.run_rules(before, after, edit tx)
     tx.broken_rule is none
   })
@@ -24,8 +23,9 @@ fn who_may(before: State, make_edit: fn(edit State)) -> List<Text> {
 
 test "only the administrator adds and removes people" {
   eve = Person { name: "Eve", job: :dietitian, token_hash: "e" }
-  expect who_may(staffed(), state => state.people.put(each("eve", "ann"), eve)) == ["admin"]
-  expect who_may(staffed(), state => state.people.remove("dee")) == ["admin"]
+  id = each("eve", "ann")
+  expect who_may(staffed(), (state, _) => state.people.put(id, eve)) == ["admin"]
+  expect who_may(staffed(), (state, _) => state.people.remove("dee")) == ["admin"]
 }
 
 fn band() -> Band {
@@ -43,22 +43,49 @@ fn soup() -> Recipe { Recipe { name: "Soup", calories: 300, sodium_mg: 400 } }
 test "only a dietitian changes bands and recipes" {
   var before = staffed()
   before.bands.put("k-5", band())
-  expect who_may(before, state => state.bands.put("6-8", band())) == ["dee"]
-  expect who_may(before, state => state.bands.remove("k-5")) == ["dee"]
-  expect who_may(before, state => state.recipes.put("soup", soup())) == ["dee"]
+  expect who_may(before, (state, _) => state.bands.put("6-8", band())) == ["dee"]
+  expect who_may(before, (state, _) => state.bands.remove("k-5")) == ["dee"]
+  expect who_may(before, (state, _) => state.recipes.put("soup", soup())) == ["dee"]
 }
 
 test "a recipe is never removed" {
   var before = staffed()
   before.recipes.put("soup", soup())
-  expect who_may(before, state => state.recipes.remove("soup")) == []
+  expect who_may(before, (state, _) => state.recipes.remove("soup")) == []
 }
 
 fn oak_week() -> MenuKey { ("oak", Date { year: 2027, month: 3, day: 8 }) }
 
 fn soup_plan() -> Plan { [menu.PlannedDay { day: :monday, dishes: ["soup"] }] }
 
+// Saves Oak's week at this stage, properly recorded. The rules don't look at which action it was.
+fn move_to(edit state: State, tx: Tx, stage: Stage) {
+  revision = (state.menus.get(oak_week())?.revision else 0) + 1
+  event = Event { at: tx.now, by_id: tx.user_id, by_name: "", action: :drafted(soup_plan()) }
+  state.menus.put(oak_week(), Menu { revision, stage })
+  state.history.put(event_key(revision), event)
+}
+
+fn event_key(revision: Int) -> (Text, Date, Int) { (oak_week().0, oak_week().1, revision) }
+
+fn menu_at(stage: Stage) -> State {
+  var state = staffed()
+  move_to(edit state, saved_state.fake_tx("ann", Moment.epoch()), stage)
+  state
+}
+
 test "only a school's cooks draft its menus" {
-  expect who_may(staffed(), state => { _ = state.save_menu(oak_week(), :draft(soup_plan())) })
-    == ["ann"]
+  expect who_may(staffed(), (state, tx) => move_to(edit state, tx, :draft(soup_plan()))) == ["ann"]
+}
+
+test "each change to a menu is recorded under its author, for good" {
+  stage = Stage.draft(soup_plan())
+  before = menu_at(stage)
+  expect who_may(before, (state, _) => state.menus.put(oak_week(), Menu { revision: 2, stage }))
+    == []
+  expect who_may(before, (state, _) => state.menus.remove(oak_week())) == []
+  expect who_may(before, (state, _) => state.history.remove(event_key(1))) == []
+
+  as_bo = saved_state.fake_tx("bo", Moment.epoch())
+  expect who_may(before, (state, _) => move_to(edit state, as_bo, stage)) == []
 }
