@@ -73,3 +73,10 @@ pub fn plan(mains: [Str]) -> Text {
 
   `{"days":[` + days.join(",") + "]}"
 }
+
+pub fn send_back(dee: TestClient, revision: Int, comment: Str) -> Reply {
+  dee.post(
+    "{week}/send-back",
+    json.object().put("revision", revision).put("comment", comment).finish(),
+  )
+}

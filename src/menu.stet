@@ -1,7 +1,8 @@
 // One school's menu for one week, and the stages that it goes through.
+import error
 import json { Json }
 import ./compliance { Weekday }
-import ./names { Slug }
+import ./names { Comment, Slug }
 
 pub type RecipeIds = List<Slug> where 1 <= it.size <= 20, "must have 1 to 20 dishes"
 
@@ -17,12 +18,49 @@ fn has_no_repeats(days: [PlannedDay]) -> Bool {
   days.all(one => days.count(other => other.day == one.day) == 1)
 }
 
-pub type Stage = draft(Plan)
+pub type Stage = draft(Plan) | submitted(Plan) | sent_back(Plan, Comment)
+
+// A stage, without what it holds.
+pub type Status = draft | submitted | sent_back
+
+pub fn Stage.status(self) -> Status {
+  match self {
+    :draft(_) => :draft
+    :submitted(_) => :submitted
+    :sent_back(_, _) => :sent_back
+  }
+}
 
 // Each change adds 1 to `revision`.
 pub data Menu { revision: Int, stage: Stage }
 
-pub type Action = drafted(Plan)
+pub fn Menu.plan_to_submit(self) -> Plan {
+  match @stage {
+    :draft(plan) | :sent_back(plan, _) => plan
+    :submitted(_) => fail @wrong_status()
+  }
+}
+
+pub fn Menu.plan_to_send_back(self, seen_revision: Int) -> Plan {
+  @check_revision(seen_revision)
+  match @stage {
+    :submitted(plan) => plan
+    :draft(_) | :sent_back(_, _) => fail @wrong_status()
+  }
+}
+
+// A dietitian says which revision they read, since a cook may have changed the menu meanwhile.
+fn Menu.check_revision(self, seen_revision: Int) {
+  if seen_revision != @revision {
+    fail error.conflict("the menu is now at revision {@revision}", code: "stale_revision")
+  }
+}
+
+fn Menu.wrong_status(self) -> error.Error {
+  error.conflict("that can't be done while the status is {@stage.status()}", code: "wrong_status")
+}
+
+pub type Action = drafted(Plan) | submitted | sent_back(Comment)
 
 // What made one revision. It has the person's name too, since they may leave.
 pub data Event { at: Moment, by_id: Text, by_name: Text, action: Action }

@@ -3,25 +3,20 @@ import format { Flat }
 import json { Json }
 import time { Date }
 import ./compliance { Amount, Day, Days, FoodGroup, NamedBand, Nutrient, Violation, Weekday }
-import ./menu { Event, Menu, Plan }
+import ./menu { Event, Menu, Plan, Status }
 import ./nutrition { Band, Recipe }
 import ./state { MenuKey, State }
-
-pub type Status = draft
 
 pub data Summary { school: Text, week: Date, revision: Int, status: Status }
 pub Summary is Json
 
 pub fn summary(key: MenuKey, shown: Menu) -> Summary {
-  status: Status = match shown.stage {
-    :draft(_) => :draft
-  }
-
-  Summary { school: key.0, week: key.1, revision: shown.revision, status }
+  Summary { school: key.0, week: key.1, revision: shown.revision, status: shown.stage.status() }
 }
 
 pub data MenuView {
   summary: Flat<Summary>,
+  comment: Text?,
   days: List<DayView>,
   bands: List<BandView>,
   violations: List<ViolationView>,
@@ -34,11 +29,13 @@ pub data DishView { id: Text, recipe: Flat<Recipe> }
 
 pub fn view(state: State, key: MenuKey, shown: Menu) -> MenuView {
   (days, bands) = match shown.stage {
-    :draft(plan) => (state.days_for(plan), state.current_bands())
+    :draft(plan) | :submitted(plan) | :sent_back(plan, _) =>
+      (state.days_for(plan), state.current_bands())
   }
 
   MenuView {
     summary: Flat(summary(key, shown)),
+    comment: if shown.stage is :sent_back(_, comment) { comment } else { none },
     days: days.map(day_view),
     bands: bands.map(band => band_view(days, band)),
     violations: compliance.violations(days, bands).map(violation_view),
@@ -116,11 +113,18 @@ fn violation_view(violation: Violation) -> ViolationView {
   }
 }
 
-pub type ActionName = drafted
+pub type ActionName = drafted | submitted | sent_back
 
 pub data Author { id: Text, name: Text }
 
-pub data EventView { revision: Int, at: Moment, by: Author, action: ActionName, days: Plan? = none }
+pub data EventView {
+  revision: Int,
+  at: Moment,
+  by: Author,
+  action: ActionName,
+  days: Plan? = none,
+  comment: Text? = none,
+}
 
 pub EventView is Json
 
@@ -128,5 +132,7 @@ pub fn event_view(revision: Int, event: Event) -> EventView {
   (at, by) = (event.at, Author { id: event.by_id, name: event.by_name })
   match event.action {
     :drafted(days) => EventView { revision, at, by, action: :drafted, days }
+    :submitted => EventView { revision, at, by, action: :submitted }
+    :sent_back(comment) => EventView { revision, at, by, action: :sent_back, comment }
   }
 }

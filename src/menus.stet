@@ -5,9 +5,9 @@ import time { Date }
 import server/http { Request, Response, SignedIn }
 import server/verbs { Verbs }
 import ./access
-import ./menu { Menu, Plan }
+import ./menu { Menu, Plan, Status }
 import ./menu_views { EventView, MenuView, Summary }
-import ./names { Slug }
+import ./names { Comment, Slug }
 import ./paging { Page, Wanted }
 import ./state { database, MenuKey, State }
 
@@ -16,6 +16,9 @@ pub fn add_routes(edit router: http.Router<Text>) {
   router.read("GET /schools/:school/menus/:week", show)
   router.write("PUT /schools/:school/menus/:week", draft)
   router.read("GET /schools/:school/menus/:week/history", history)
+  router.write("POST /schools/:school/menus/:week/submit", submit)
+  router.write("POST /schools/:school/menus/:week/send-back", send_back)
+  router.read("GET /submissions", list_submitted)
 }
 
 fn key_for(school: Str, week: Date) -> MenuKey {
@@ -32,8 +35,16 @@ fn list(caller: SignedIn<Text>, request: Request, school: Slug, wanted: Wanted) 
   database.read(request, state => {
     access.permit_reader(state, caller.id, school)
     latest_first = state.menus.all().under(school).reversed()
-    page =
-      latest_first.page(wanted.from, wanted.limit, (key, found) => menu_views.summary(key, found))
+    page = latest_first.page(wanted.from, wanted.limit, (key, row) => menu_views.summary(key, row))
+    Page { items: page.items, next: page.next }
+  })
+}
+
+fn list_submitted(caller: SignedIn<Text>, request: Request, wanted: Wanted) -> Page<Summary> {
+  database.read(request, state => {
+    access.permit_dietitian(state, caller.id)
+    waiting = state.menus.all_with_key(it => it.status, Status.submitted.name)
+    page = waiting.page(wanted.from, wanted.limit, (key, row) => menu_views.summary(key, row))
     Page { items: page.items, next: page.next }
   })
 }
@@ -88,6 +99,34 @@ fn draft(
     status: u16 = if state.menus.has(key) { 200 } else { 201 }
     saved = state.save_menu(tx, key, :draft(body.days), :drafted(body.days))
     http.json_of(status, menu_views.view(state, key, saved))
+  })
+}
+
+fn submit(caller: SignedIn<Text>, request: Request, school: Slug, week: Date) -> Response {
+  key = key_for(school, week)
+  database.write(request, caller, (state, tx) => {
+    access.permit_cook(state, tx.user_id, school)
+    plan = find(state, key).plan_to_submit()
+    saved = state.save_menu(tx, key, :submitted(plan), :submitted)
+    http.json_of(200, menu_views.view(state, key, saved))
+  })
+}
+
+data SendBack is Json { revision: Int, comment: Comment }
+
+fn send_back(
+  caller: SignedIn<Text>,
+  request: Request,
+  school: Slug,
+  week: Date,
+  body: SendBack,
+) -> Response {
+  key = key_for(school, week)
+  database.write(request, caller, (state, tx) => {
+    access.permit_dietitian(state, tx.user_id)
+    plan = find(state, key).plan_to_send_back(body.revision)
+    saved = state.save_menu(tx, key, :sent_back(plan, body.comment), :sent_back(body.comment))
+    http.json_of(200, menu_views.view(state, key, saved))
   })
 }
 

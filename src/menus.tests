@@ -70,3 +70,30 @@ test "the history says who made each revision, even after they've left" {
     expect cook("bo", "elm").get("{week}/history").status() == 403
   })
 }
+
+test "a submitted menu waits for a dietitian, who may send it back with a comment" {
+  with_server(() => {
+    (dee, ann) = (dietitian("dee"), cook("ann", "oak"))
+    stock(dee)
+    expect ann.post("{week}/submit", "").status() == 404
+    expect ann.put(week, plan(["pizza"])).status() == 201
+    expect district.send_back(dee, 1, "Too salty").text_at("error") == "wrong_status"
+    expect dee.post("{week}/submit", "").status() == 403
+    expect ann.post("{week}/submit", "").text_at("status") == "submitted"
+    expect ann.post("{week}/submit", "").text_at("message")
+      == "that can't be done while the status is submitted"
+    expect dee.get("/submissions").json_at("items")
+      == `[{"school":"oak","week":"2027-03-08","revision":2,"status":"submitted"}]`
+    expect ann.get("/submissions").status() == 403
+
+    expect district.send_back(ann, 2, "Too salty").status() == 403
+    expect district.send_back(dee, 2, " ").status() == 400
+    expect district.send_back(dee, 1, "Too salty").text_at("error") == "stale_revision"
+    expect district.send_back(dee, 2, "Too salty").text_at("status") == "sent_back"
+    expect ann.get(week).text_at("comment") == "Too salty"
+    expect dee.get("/submissions").int_at("items.size") == 0
+
+    expect ann.put(week, plan(["rice"])).text_at("status") == "draft"
+    expect ann.get("{week}/history").text_at("items.2.comment") == "Too salty"
+  })
+}

@@ -7,6 +7,8 @@ pub type Slug = Text where is_slug(it), "must be 1 to 64 lower-case letters, dig
 
 pub type Name = Text where is_filled(it, 200), "must be 1 to 200 characters, and not blank"
 
+pub type Comment = Text where is_filled(it, 4000), "must be 1 to 4000 characters, and not blank"
+
 fn is_slug(text: Str) -> Bool {
   1 <= text.size <= 64 and text.bytes.all(byte => byte is 'a'..='z' | '0'..='9' | '-' | '_')
 }

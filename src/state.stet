@@ -26,11 +26,17 @@ pub PersonIndexes is store.Indexes<Text, Person> {
 // A school, and the Monday of a week.
 pub type MenuKey = (Text, Date)
 
+pub data MenuIndexes { status: store.Index<Text> }
+
+pub MenuIndexes is store.Indexes<MenuKey, Menu> {
+  fn add_keys(edit self, _key: MenuKey, row: Menu) { @status.add(row.stage.status().name) }
+}
+
 pub type State {
   pub people: store.Table<Text, Person, store.InMemory, PersonIndexes> = store.Table(),
   pub bands: store.Table<Text, Band> = store.Table(),
   pub recipes: store.Table<Text, Recipe> = store.Table(),
-  pub menus: store.Table<MenuKey, Menu> = store.Table(),
+  pub menus: store.Table<MenuKey, Menu, store.InMemory, MenuIndexes> = store.Table(),
   pub history: store.Table<(Text, Date, Int), Event> = store.Table(),  // by menu and revision
 }
 
@@ -91,11 +97,11 @@ pub State is saved_state.Stored {
     recipes_stay = recipes.all_changes(before.recipes, (_, _, recipe) => recipe is not none)
     tx.guard_rule("a recipe is never removed, since menus name it", recipes_stay)
 
-    by_own_cook = menus.all_changes(before.menus, ((school, _), _, _) => {
-      job is some(:cook(own)) and own == school
+    in_turn = menus.all_changes(before.menus, ((school, _), was, now) => {
+      may_move(job, school, was?.stage, now?.stage)
     })
 
-    tx.guard_rule("only a school's cooks draft its menus", by_own_cook)
+    tx.guard_rule("a school's cooks draft and submit its menus, and dietitians judge them", in_turn)
 
     is_recorded = menus.all_changes(before.menus, ((school, monday), was, now) => {
       now is some(changed)
@@ -109,5 +115,16 @@ pub State is saved_state.Stored {
 
     history_is_fixed = history.all_old_rows(before.history, _ => false)
     tx.guard_rule("history is never rewritten", history_is_fixed)
+  }
+}
+
+// Who may take a school's menu from one stage to another.
+fn may_move(job: Job?, school: Str, was: Stage?, now: Stage?) -> Bool {
+  is_own_cook = job is some(:cook(own)) and own == school
+  is_dietitian = job is some(:dietitian)
+  match (was, now) {
+    (_, some(:draft(_) | :submitted(_))) => is_own_cook
+    (some(:submitted(_)), some(:sent_back(_, _))) => is_dietitian
+    (_, some(:sent_back(_, _)) | none) => false
   }
 }

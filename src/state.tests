@@ -74,8 +74,17 @@ fn menu_at(stage: Stage) -> State {
   state
 }
 
-test "only a school's cooks draft its menus" {
-  expect who_may(staffed(), (state, tx) => move_to(edit state, tx, :draft(soup_plan()))) == ["ann"]
+fn who_may_move(before: State, stage: Stage) -> List<Text> {
+  who_may(before, (state, tx) => move_to(edit state, tx, stage))
+}
+
+test "a school's cooks draft and submit its menus, and dietitians send them back" {
+  (draft, submitted) = (Stage.draft(soup_plan()), Stage.submitted(soup_plan()))
+  sent_back = Stage.sent_back(soup_plan(), "More fruit")
+  expect who_may_move(staffed(), draft) == ["ann"]
+  expect who_may_move(menu_at(draft), submitted) == ["ann"]
+  expect who_may_move(menu_at(submitted), sent_back) == ["dee"]
+  expect who_may_move(menu_at(draft), sent_back) == []
 }
 
 test "each change to a menu is recorded under its author, for good" {
