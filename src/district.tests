@@ -80,3 +80,13 @@ pub fn send_back(dee: TestClient, revision: Int, comment: Str) -> Reply {
     json.object().put("revision", revision).put("comment", comment).finish(),
   )
 }
+
+// Returns the revision that's now waiting for a dietitian.
+pub fn submit(ann: TestClient, mains: [Str]) -> Int {
+  expect ann.put(week, plan(mains)).status() is 200 | 201
+  ann.post("{week}/submit", "").int_at("revision")
+}
+
+pub fn approve(dee: TestClient, revision: Int) -> Reply {
+  dee.post("{week}/approve", json.object().put("revision", revision).finish())
+}

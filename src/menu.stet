@@ -1,6 +1,7 @@
 // One school's menu for one week, and the stages that it goes through.
 import error
 import json { Json }
+import ./approved { Week }
 import ./compliance { Weekday }
 import ./names { Comment, Slug }
 
@@ -18,33 +19,51 @@ fn has_no_repeats(days: [PlannedDay]) -> Bool {
   days.all(one => days.count(other => other.day == one.day) == 1)
 }
 
-pub type Stage = draft(Plan) | submitted(Plan) | sent_back(Plan, Comment)
+pub type Stage = draft(Plan) | submitted(Plan) | sent_back(Plan, Comment) | approved(Week)
 
 // A stage, without what it holds.
-pub type Status = draft | submitted | sent_back
+pub type Status = draft | submitted | sent_back | approved
 
 pub fn Stage.status(self) -> Status {
   match self {
     :draft(_) => :draft
     :submitted(_) => :submitted
     :sent_back(_, _) => :sent_back
+    :approved(_) => :approved
   }
 }
 
 // Each change adds 1 to `revision`.
 pub data Menu { revision: Int, stage: Stage }
 
+pub fn Menu.check_open_to_drafts(self) {
+  if @stage is :approved(_) { fail @wrong_status() }
+}
+
 pub fn Menu.plan_to_submit(self) -> Plan {
   match @stage {
     :draft(plan) | :sent_back(plan, _) => plan
-    :submitted(_) => fail @wrong_status()
+    :submitted(_) | :approved(_) => fail @wrong_status()
   }
 }
 
+pub fn Menu.plan_to_approve(self, seen_revision: Int) -> Plan {
+  claim succeeds == (seen_revision == @revision and @stage is :submitted(_))
+  claim if succeeds { @stage is :submitted(plan) and result == plan }
+
+  @check_revision(seen_revision)
+  :submitted(plan) = @stage else fail @wrong_status()
+  plan
+}
+
+// Sending an approved week back is the one way to replan it, or to give it newer figures.
 pub fn Menu.plan_to_send_back(self, seen_revision: Int) -> Plan {
   @check_revision(seen_revision)
   match @stage {
     :submitted(plan) => plan
+    :approved(week) => week.days.map(day => {
+      PlannedDay { day: day.weekday, dishes: day.dishes.map(dish => dish.id) }
+    })
     :draft(_) | :sent_back(_, _) => fail @wrong_status()
   }
 }
@@ -60,7 +79,7 @@ fn Menu.wrong_status(self) -> error.Error {
   error.conflict("that can't be done while the status is {@stage.status()}", code: "wrong_status")
 }
 
-pub type Action = drafted(Plan) | submitted | sent_back(Comment)
+pub type Action = drafted(Plan) | submitted | sent_back(Comment) | approved
 
 // What made one revision. It has the person's name too, since they may leave.
 pub data Event { at: Moment, by_id: Text, by_name: Text, action: Action }

@@ -2,6 +2,7 @@
 import format { Flat }
 import json { Json }
 import time { Date }
+import ./approved { BrokenRules }
 import ./compliance { Amount, Day, Days, FoodGroup, NamedBand, Nutrient, Violation, Weekday }
 import ./menu { Event, Menu, Plan, Status }
 import ./nutrition { Band, Recipe }
@@ -31,6 +32,7 @@ pub fn view(state: State, key: MenuKey, shown: Menu) -> MenuView {
   (days, bands) = match shown.stage {
     :draft(plan) | :submitted(plan) | :sent_back(plan, _) =>
       (state.days_for(plan), state.current_bands())
+    :approved(week) => (copy week.days, copy week.bands)
   }
 
   MenuView {
@@ -113,7 +115,18 @@ fn violation_view(violation: Violation) -> ViolationView {
   }
 }
 
-pub type ActionName = drafted | submitted | sent_back
+pub data Refusal { error: Text, message: Text, violations: List<ViolationView> }
+pub Refusal is Json
+
+pub fn refusal(broken: BrokenRules) -> Refusal {
+  Refusal {
+    error: "breaks_rules",
+    message: "the week wouldn't meet every band's rules",
+    violations: broken.violations.map(violation_view),
+  }
+}
+
+pub type ActionName = drafted | submitted | sent_back | approved
 
 pub data Author { id: Text, name: Text }
 
@@ -134,5 +147,6 @@ pub fn event_view(revision: Int, event: Event) -> EventView {
     :drafted(days) => EventView { revision, at, by, action: :drafted, days }
     :submitted => EventView { revision, at, by, action: :submitted }
     :sent_back(comment) => EventView { revision, at, by, action: :sent_back, comment }
+    :approved => EventView { revision, at, by, action: :approved }
   }
 }

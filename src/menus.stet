@@ -5,6 +5,7 @@ import time { Date }
 import server/http { Request, Response, SignedIn }
 import server/verbs { Verbs }
 import ./access
+import ./approved { BrokenRules, Week }
 import ./menu { Menu, Plan, Status }
 import ./menu_views { EventView, MenuView, Summary }
 import ./names { Comment, Slug }
@@ -18,6 +19,7 @@ pub fn add_routes(edit router: http.Router<Text>) {
   router.read("GET /schools/:school/menus/:week/history", history)
   router.write("POST /schools/:school/menus/:week/submit", submit)
   router.write("POST /schools/:school/menus/:week/send-back", send_back)
+  router.write("POST /schools/:school/menus/:week/approve", approve)
   router.read("GET /submissions", list_submitted)
 }
 
@@ -90,6 +92,7 @@ fn draft(
   key = key_for(school, week)
   database.write(request, caller, (state, tx) => {
     access.permit_cook(state, tx.user_id, school)
+    if state.menus.get(key) is some(existing) { existing.check_open_to_drafts() }
     for i, planned in body.days {
       for j, id in planned.dishes {
         if not state.recipes.has(id) { fail unknown_recipe("days[{i}].dishes[{j}]") }
@@ -128,6 +131,34 @@ fn send_back(
     saved = state.save_menu(tx, key, :sent_back(plan, body.comment), :sent_back(body.comment))
     http.json_of(200, menu_views.view(state, key, saved))
   })
+}
+
+data Approval is Json { revision: Int }
+
+fn approve(
+  caller: SignedIn<Text>,
+  request: Request,
+  school: Slug,
+  week: Date,
+  body: Approval,
+) -> Response {
+  key = key_for(school, week)
+  database.write(request, caller, (state, tx) => {
+    access.permit_dietitian(state, tx.user_id)
+    plan = find(state, key).plan_to_approve(body.revision)
+    bands = state.current_bands()
+    if bands.is_empty() {
+      fail error.conflict("there are no bands to check it against", code: "no_bands")
+    }
+
+    frozen = Week.new(state.days_for(plan), bands) catch broken { return refuse(broken) }
+    saved = state.save_menu(tx, key, :approved(frozen), :approved)
+    http.json_of(200, menu_views.view(state, key, saved))
+  })
+}
+
+fn refuse(broken: BrokenRules) -> Response {
+  http.json(422, json.encode(menu_views.refusal(broken)))
 }
 
 fn unknown_recipe(field: Str) -> error.Error {

@@ -97,3 +97,56 @@ test "a submitted menu waits for a dietitian, who may send it back with a commen
     expect ann.get("{week}/history").text_at("items.2.comment") == "Too salty"
   })
 }
+
+test "only a dietitian approves, and only the revision that they read" {
+  with_server(() => {
+    (dee, ann) = (dietitian("dee"), cook("ann", "oak"))
+    stock(dee)
+    read_by_dee = district.submit(ann, ["pasta"])
+    for other in [ann, admin()] { expect district.approve(other, read_by_dee).status() == 403 }
+
+    latest = district.submit(ann, ["rice"])
+    expect district.approve(dee, read_by_dee).text_at("error") == "stale_revision"
+    expect district.approve(dee, latest).text_at("status") == "approved"
+    expect district.approve(dee, latest + 1).text_at("error") == "wrong_status"
+    expect ann.put(week, plan(["pizza"])).text_at("error") == "wrong_status"
+    expect ann.post("{week}/submit", "").text_at("error") == "wrong_status"
+  })
+}
+
+test "a menu isn't approved if it breaks a rule, or there are no rules" {
+  with_server(() => {
+    (dee, ann) = (dietitian("dee"), cook("ann", "oak"))
+    stock(dee)
+    revision = district.submit(ann, ["pasta"])
+    expect dee.put("/recipes/pasta", main_dish(961)).status() == 200
+    refused = district.approve(dee, revision)
+    expect refused.status() == 422 and refused.int_at("violations.size") == 1
+    expect refused.text_at("violations.0.band") == "9-12"
+    expect refused.json_at("violations.0.by") == "1.25000"
+
+    for band in ["k-5", "9-12"] { expect dee.delete("/bands/{band}").status() == 204 }
+    expect district.approve(dee, revision).text_at("error") == "no_bands"
+    expect ann.get(week).text_at("status") == "submitted"
+  })
+}
+
+test "an approved week keeps its figures and rules, until a dietitian sends it back" {
+  with_server(() => {
+    (dee, ann) = (dietitian("dee"), cook("ann", "oak"))
+    stock(dee)
+    as_approved = district.approve(dee, district.submit(ann, ["pasta", "rice"]))
+    expect dee.put("/recipes/pasta", main_dish(2000)).status() == 200
+    expect dee.put("/bands/k-5", district.k5.replace("1000", "900")).status() == 200
+    expect dee.delete("/bands/9-12").status() == 204
+    scenarios.kill()
+    scenarios.start([])
+    for part in ["revision", "status", "days", "bands", "violations"] {
+      expect ann.get(week).json_at(part) == as_approved.json_at(part)
+    }
+
+    reopened = district.send_back(dee, 3, "The pasta is saltier than we thought")
+    expect reopened.text_at("days.1.dishes.0.id") == "rice"
+    expect reopened.json_at("violations.0.by") == "450.00000"
+  })
+}

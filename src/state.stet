@@ -123,8 +123,10 @@ fn may_move(job: Job?, school: Str, was: Stage?, now: Stage?) -> Bool {
   is_own_cook = job is some(:cook(own)) and own == school
   is_dietitian = job is some(:dietitian)
   match (was, now) {
+    (some(:submitted(_)), some(:approved(_))) => is_dietitian
+    (some(:submitted(_) | :approved(_)), some(:sent_back(_, _))) => is_dietitian
+    (some(:approved(_)), _) => false
     (_, some(:draft(_) | :submitted(_))) => is_own_cook
-    (some(:submitted(_)), some(:sent_back(_, _))) => is_dietitian
-    (_, some(:sent_back(_, _)) | none) => false
+    (_, some(:sent_back(_, _) | :approved(_)) | none) => false
   }
 }

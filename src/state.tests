@@ -1,5 +1,7 @@
 // These tests break each rule in `State.rules` on purpose. The routes never do, so nothing else
 // would notice if a rule were weakened or removed.
+import ./approved
+import ./samples
 
 // Ann cooks at Oak, Bo cooks at Elm, and Dee is a dietitian.
 fn staffed() -> State {
@@ -85,6 +87,22 @@ test "a school's cooks draft and submit its menus, and dietitians send them back
   expect who_may_move(menu_at(draft), submitted) == ["ann"]
   expect who_may_move(menu_at(submitted), sent_back) == ["dee"]
   expect who_may_move(menu_at(draft), sent_back) == []
+}
+
+fn approved_stage() -> Stage {
+  :approved(approved.Week.new(samples.days_of([samples.dish("soup")]), [samples.k5()]))
+}
+
+test "only a dietitian approves a menu, and only a submitted one" {
+  expect who_may_move(menu_at(:submitted(soup_plan())), approved_stage()) == ["dee"]
+  expect who_may_move(menu_at(:draft(soup_plan())), approved_stage()) == []
+  expect who_may_move(staffed(), approved_stage()) == []
+}
+
+test "an approval ends only when a dietitian sends the week back" {
+  before = menu_at(approved_stage())
+  expect who_may_move(before, :sent_back(soup_plan(), "Replan")) == ["dee"]
+  expect who_may_move(before, each(Stage.draft(soup_plan()), Stage.submitted(soup_plan()))) == []
 }
 
 test "each change to a menu is recorded under its author, for good" {
