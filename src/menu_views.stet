@@ -2,7 +2,7 @@
 import format { Flat }
 import json { Json }
 import time { Date }
-import ./approved { BrokenRules }
+import ./approved { BrokenRules, Week }
 import ./compliance { Amount, Day, Days, FoodGroup, NamedBand, Nutrient, Violation, Weekday }
 import ./menu { Event, Menu, Plan, Status }
 import ./nutrition { Band, Recipe }
@@ -18,6 +18,7 @@ pub fn summary(key: MenuKey, shown: Menu) -> Summary {
 pub data MenuView {
   summary: Flat<Summary>,
   comment: Text?,
+  changed_since_approval: Changes?,
   days: List<DayView>,
   bands: List<BandView>,
   violations: List<ViolationView>,
@@ -38,10 +39,34 @@ pub fn view(state: State, key: MenuKey, shown: Menu) -> MenuView {
   MenuView {
     summary: Flat(summary(key, shown)),
     comment: if shown.stage is :sent_back(_, comment) { comment } else { none },
+    changed_since_approval: if shown.stage is :approved(week) {
+      changes(state, week)
+    } else {
+      none
+    },
     days: days.map(day_view),
     bands: bands.map(band => band_view(days, band)),
     violations: compliance.violations(days, bands).map(violation_view),
   }
+}
+
+// The recipes and bands that now differ from an approved week's copies of them.
+pub data Changes { recipes: List<Text>, bands: List<Text> }
+
+fn changes(state: State, week: Week) -> Changes {
+  var recipes = Set<Text>(), bands = Set<Text>()
+  for day in week.days {
+    for dish in day.dishes {
+      if state.recipes.get(dish.id) != dish.recipe { recipes.add(dish.id) }
+    }
+  }
+
+  current = state.current_bands()
+  for band in week.bands + current {
+    if not (week.bands.has(band) and current.has(band)) { bands.add(band.id) }
+  }
+
+  Changes { recipes: recipes.keys().sorted(), bands: bands.keys().sorted() }
 }
 
 fn day_view(day: Day) -> DayView {

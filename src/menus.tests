@@ -150,3 +150,23 @@ test "an approved week keeps its figures and rules, until a dietitian sends it b
     expect reopened.json_at("violations.0.by") == "450.00000"
   })
 }
+
+test "an approved week names the recipes and bands that have changed since" {
+  with_server(() => {
+    (dee, ann) = (dietitian("dee"), cook("ann", "oak"))
+    stock(dee)
+    expect district.approve(dee, district.submit(ann, ["pasta", "rice", "pasta"])).status() == 200
+    stock(dee)  // Saving the same figures again isn't a change.
+    expect ann.get(week).json_at("changed_since_approval") == `{"recipes":[],"bands":[]}`
+
+    for id in ["pasta", "pizza"] {
+      expect dee.put("/recipes/{id}", main_dish(1)).status() == 200
+    }
+
+    expect dee.put("/bands/k-5", district.k5.replace("1000", "900")).status() == 200
+    expect dee.delete("/bands/9-12").status() == 204
+    expect dee.put("/bands/high", district.high).status() == 201
+    expect ann.get(week).json_at("changed_since_approval")
+      == `{"recipes":["pasta"],"bands":["9-12","high","k-5"]}`
+  })
+}
