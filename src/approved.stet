@@ -1,7 +1,7 @@
 // An approved week. It holds its own copy of every figure and rule, and only this module can make
 // or change one.
 import server/store
-import ./compliance { Days, NamedBand, Violation, meets }
+import ./compliance { Day, Days, Dish, NamedBand, Violation, Weekday, is_accurate, meets }
 
 pub type Week { pub readonly days: Days, pub readonly bands: List<NamedBand> }
   claim every band in @bands { meets(@days, band) }
@@ -19,7 +19,8 @@ pub Week is StandIn {
   }
 }
 
-pub data BrokenRules { violations: List<Violation> }
+// `newer` is from the bands that have been added or edited since the week was approved.
+pub data BrokenRules { violations: List<Violation>, newer: List<Violation> = [] }
 
 // Fails with `BrokenRules` unless the days meet every band's rules.
 pub fn Week.new(days: Days, bands: [NamedBand]) -> Week {
@@ -31,4 +32,70 @@ pub fn Week.new(days: Days, bands: [NamedBand]) -> Week {
   violations = compliance.violations(days, bands)
   if not violations.is_empty() { fail BrokenRules { violations } }
   Week { days, bands }
+}
+
+// One dish's position in a week.
+pub data Slot { day: Size, dish: Size }
+
+// If the dish is served twice on that day, this finds the first.
+pub fn Week.find(self, weekday: Weekday, id: Str) -> Slot? {
+  claim (result is not none) == any day in @days {
+    day.weekday == weekday and any dish in day.dishes { dish.id == id }
+  }
+
+  claim if result is some(slot) {
+    @has(slot) and @days[slot.day].weekday == weekday and @days[slot.day].dishes[slot.dish].id == id
+  }
+
+  day = try @days.find_where(
+    one => one.weekday == weekday and one.dishes.any(dish => dish.id == id)
+  )
+  Slot { day, dish: try @days[day].dishes.find_where(dish => dish.id == id) }
+}
+
+pub fn Week.has(self, slot: Slot) -> Bool {
+  slot.day < @days.size and slot.dish < @days[slot.day].dishes.size
+}
+
+// Serves `dish` in place of the one in `slot`, or fails with `BrokenRules`. The week has to meet
+// the bands that it was approved under, and the current ones too.
+pub fn Week.swap(edit self, slot: Slot, dish: Dish, current_bands: [NamedBand]) {
+  require @has(slot)
+  spec proposed = with_dish(old @days, slot, dish)
+  claim succeeds == every band in old @bands + current_bands { meets(proposed, band) }
+  claim if succeeds { identical(@days, proposed) and identical(@bands, old @bands) }
+  claim if fails { identical(self, old self) }
+  claim if fails BrokenRules(broken) {
+    reasons = broken.violations + broken.newer
+    reasons.size > 0 and every reason in reasons {
+      any band in old @bands + current_bands { is_accurate(reason, proposed, band) }
+    }
+  }
+
+  days = with_dish(@days, slot, dish)
+  violations = compliance.violations(days, @bands)
+  newer = compliance.violations(days, current_bands.filter(band => not @bands.has(band)))
+  if not violations.is_empty() or not newer.is_empty() { fail BrokenRules { violations, newer } }
+  @days = days
+}
+
+fn with_dish(days: Days, slot: Slot, dish: Dish) -> Days {
+  require slot.day < days.size and slot.dish < days[slot.day].dishes.size
+
+  // Every other dish keeps its place and its figures.
+  claim result.size == days.size
+  claim every i in 0..days.size {
+    result[i].weekday == days[i].weekday
+      and result[i].dishes.size == days[i].dishes.size
+      and every j in 0..days[i].dishes.size {
+        identical(
+          result[i].dishes[j],
+          if i == slot.day and j == slot.dish { dish } else { days[i].dishes[j] },
+        )
+      }
+  }
+
+  var changed = copy days
+  changed[slot.day].dishes[slot.dish] = dish
+  changed
 }

@@ -1,0 +1,48 @@
+import ./nutrition { Band }
+import ./samples { days_of, dish, k5 }
+
+const monday = Slot { day: 0, dish: 0 }
+const tuesday = Slot { day: 1, dish: 0 }
+
+// Each of its two days is 100 mg under the limit on sodium.
+fn two_days() -> Week { Week.new(days_of([dish("a"), dish("b")]), [k5()]) }
+
+fn too_salty(limit: compliance.Amount, by: compliance.Amount) -> Violation {
+  Violation { band: "k-5", rule: :max_sodium, limit, actual: limit + by, by }
+}
+
+test "a swap is judged along with all the earlier ones" {
+  salty = dish("salty", sodium_mg: 1050)
+  var week = two_days()
+  week.swap(tuesday, salty, [k5()])
+
+  after_one = copy week
+  expect week.swap(monday, salty, [k5()]) fails BrokenRules { violations: [_], newer: [] }
+  expect week == after_one
+
+  // Taking the first one back makes room for the second.
+  week.swap(tuesday, dish("b"), [k5()])
+  week.swap(monday, salty, [k5()])
+  expect week.days == days_of([salty, dish("b")])
+}
+
+// Returns why swapping in Monday's dish with this much sodium is refused, under a newer limit.
+fn refusal(sodium_mg: nutrition.Figure, newer_limit: nutrition.Figure) -> BrokenRules? {
+  edited = NamedBand { id: "k-5", rules: Band { ..k5().rules, max_sodium_mg: newer_limit } }
+  var week = two_days()
+  week.swap(monday, dish("c", sodium_mg: sodium_mg), [edited]) catch broken { return broken }
+  none
+}
+
+test "a swap has to meet a band both as it was approved and as it is now" {
+  expect refusal(1000, newer_limit: 950) is none
+  expect refusal(1002, newer_limit: 950)
+    == BrokenRules { violations: [], newer: [too_salty(950, 1)] }
+  expect refusal(1102, newer_limit: 2000) == BrokenRules { violations: [too_salty(1000, 1)] }
+}
+
+test "a dish is found on the day that's named, and no other" {
+  expect two_days().find(:tuesday, "b") == tuesday
+  expect two_days().find(:tuesday, "a") is none
+  expect two_days().find(:friday, "a") is none
+}
