@@ -90,3 +90,16 @@ pub fn submit(ann: TestClient, mains: [Str]) -> Int {
 pub fn approve(dee: TestClient, revision: Int) -> Reply {
   dee.post("{week}/approve", json.object().put("revision", revision).finish())
 }
+
+pub fn substitute(ann: TestClient, day: Str, remove: Str, add: Str) -> Reply {
+  body = json.object().put("day", day).put("remove", remove).put("add", add)
+  ann.post("{week}/substitutions", body.finish())
+}
+
+// Returns a dietitian, and a cook at Oak whose week has been approved with these main dishes.
+pub fn with_approved(mains: [Str]) -> (TestClient, TestClient) {
+  (dee, ann) = (dietitian("dee"), cook("ann", "oak"))
+  stock(dee)
+  expect approve(dee, submit(ann, mains)).status() == 200
+  (dee, ann)
+}

@@ -68,6 +68,12 @@ pub fn Menu.plan_to_send_back(self, seen_revision: Int) -> Plan {
   }
 }
 
+// Until a menu is approved, its cooks change it by drafting it again.
+pub fn Menu.approved_week(self) -> Week {
+  :approved(week) = @stage else fail @wrong_status()
+  week
+}
+
 // A dietitian says which revision they read, since a cook may have changed the menu meanwhile.
 fn Menu.check_revision(self, seen_revision: Int) {
   if seen_revision != @revision {
@@ -79,7 +85,15 @@ fn Menu.wrong_status(self) -> error.Error {
   error.conflict("that can't be done while the status is {@stage.status()}", code: "wrong_status")
 }
 
-pub type Action = drafted(Plan) | submitted | sent_back(Comment) | approved
+pub data Substitution { day: Weekday, remove: Slug, add: Slug, reason: Comment? = none }
+pub Substitution is Json
+
+pub type Action =
+  | drafted(Plan)
+  | submitted
+  | sent_back(Comment)
+  | approved
+  | substituted(Substitution)
 
 // What made one revision. It has the person's name too, since they may leave.
 pub data Event { at: Moment, by_id: Text, by_name: Text, action: Action }

@@ -4,7 +4,7 @@ import json { Json }
 import time { Date }
 import ./approved { BrokenRules, Week }
 import ./compliance { Amount, Day, Days, FoodGroup, NamedBand, Nutrient, Violation, Weekday }
-import ./menu { Event, Menu, Plan, Status }
+import ./menu { Event, Menu, Plan, Status, Substitution }
 import ./nutrition { Band, Recipe }
 import ./state { MenuKey, State }
 
@@ -126,6 +126,7 @@ pub data ViolationView {
   limit: Amount,
   actual: Amount,
   by: Amount,
+  is_newer_rule: Bool? = none,
 }
 
 fn violation_view(violation: Violation) -> ViolationView {
@@ -144,14 +145,18 @@ pub data Refusal { error: Text, message: Text, violations: List<ViolationView> }
 pub Refusal is Json
 
 pub fn refusal(broken: BrokenRules) -> Refusal {
+  // An edited band repeats the violations of the limits that it has kept.
+  newer = broken.newer.filter(violation => not broken.violations.has(violation))
+  newer_views =
+    newer.map(violation => ViolationView { ..violation_view(violation), is_newer_rule: true })
   Refusal {
     error: "breaks_rules",
     message: "the week wouldn't meet every band's rules",
-    violations: broken.violations.map(violation_view),
+    violations: broken.violations.map(violation_view) + newer_views,
   }
 }
 
-pub type ActionName = drafted | submitted | sent_back | approved
+pub type ActionName = drafted | submitted | sent_back | approved | substituted
 
 pub data Author { id: Text, name: Text }
 
@@ -162,6 +167,7 @@ pub data EventView {
   action: ActionName,
   days: Plan? = none,
   comment: Text? = none,
+  substitution: Substitution? = none,
 }
 
 pub EventView is Json
@@ -173,5 +179,6 @@ pub fn event_view(revision: Int, event: Event) -> EventView {
     :submitted => EventView { revision, at, by, action: :submitted }
     :sent_back(comment) => EventView { revision, at, by, action: :sent_back, comment }
     :approved => EventView { revision, at, by, action: :approved }
+    :substituted(substitution) => EventView { revision, at, by, action: :substituted, substitution }
   }
 }

@@ -6,7 +6,8 @@ import server/http { Request, Response, SignedIn }
 import server/verbs { Verbs }
 import ./access
 import ./approved { BrokenRules, Week }
-import ./menu { Menu, Plan, Status }
+import ./compliance { Dish }
+import ./menu { Menu, Plan, Status, Substitution }
 import ./menu_views { EventView, MenuView, Summary }
 import ./names { Comment, Slug }
 import ./paging { Page, Wanted }
@@ -20,6 +21,9 @@ pub fn add_routes(edit router: http.Router<Text>) {
   router.write("POST /schools/:school/menus/:week/submit", submit)
   router.write("POST /schools/:school/menus/:week/send-back", send_back)
   router.write("POST /schools/:school/menus/:week/approve", approve)
+
+  // allow(mass-assignment): the history keeps the request as the cook sent it
+  router.write("POST /schools/:school/menus/:week/substitutions", substitute)
   router.read("GET /submissions", list_submitted)
 }
 
@@ -153,6 +157,35 @@ fn approve(
 
     frozen = Week.new(state.days_for(plan), bands) catch broken { return refuse(broken) }
     saved = state.save_menu(tx, key, :approved(frozen), :approved)
+    http.json_of(200, menu_views.view(state, key, saved))
+  })
+}
+
+fn substitute(
+  caller: SignedIn<Text>,
+  request: Request,
+  school: Slug,
+  week: Date,
+  asked: Substitution,
+) -> Response {
+  key = key_for(school, week)
+
+  // Swapping a dish for itself would bring a recipe's edit into the week, unseen on the menu.
+  if asked.add == asked.remove {
+    fail error.with_field(error.bad_request("must be another dish"), "add")
+  }
+
+  database.write(request, caller, (state, tx) => {
+    access.permit_cook(state, tx.user_id, school)
+    var served = find(state, key).approved_week()
+    slot = served.find(asked.day, asked.remove)
+      else fail error.conflict("that dish isn't served on that day", code: "not_on_menu")
+    recipe = state.recipes.get(asked.add) else fail unknown_recipe("add")
+    served.swap(slot, Dish { id: asked.add, recipe }, state.current_bands()) catch broken {
+      return refuse(broken)
+    }
+
+    saved = state.save_menu(tx, key, :approved(served), :substituted(asked))
     http.json_of(200, menu_views.view(state, key, saved))
   })
 }

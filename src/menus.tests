@@ -170,3 +170,70 @@ test "an approved week names the recipes and bands that have changed since" {
       == `{"recipes":["pasta"],"bands":["9-12","high","k-5"]}`
   })
 }
+
+test "a refused substitution says what failed and by how much, and changes nothing" {
+  with_server(() => {
+    (_, ann) = district.with_approved(["pasta", "pasta", "pasta", "pasta"])
+    accepted = district.substitute(ann, "monday", "pasta", "pizza")
+    expect accepted.text_at("days.0.dishes.0.id") == "pizza" and accepted.int_at("revision") == 4
+    expect accepted.text_at("days.1.dishes.0.id") == "pasta"
+
+    second_pizza = district.substitute(ann, "tuesday", "pasta", "pizza")
+    expect second_pizza.status() == 422 and second_pizza.text_at("error") == "breaks_rules"
+    expect second_pizza.int_at("violations.size") == 2
+    expect second_pizza.json_at("violations.0")
+      == `{"band":"9-12","rule":"max_sodium_mg","limit":1200.00000,"actual":1312.50000,"by":112.50000}`
+
+    no_fruit = district.substitute(ann, "tuesday", "apple", "rice")
+    expect no_fruit.json_at("violations.0")
+      == `{"band":"9-12","rule":"daily_minimums","day":"tuesday","food_group":"fruit",`
+        + `"limit":1.00000,"actual":0.00000,"by":1.00000}`
+
+    expect ann.get(week).body == accepted.body
+    events = ann.get("{week}/history")
+    expect events.int_at("items.size") == 4
+    expect events.json_at("items.3.substitution")
+      == `{"day":"monday","remove":"pasta","add":"pizza"}`
+  })
+}
+
+test "a substitution needs the school's cook, an approved week, and two different dishes" {
+  with_server(() => {
+    (dee, ann) = district.with_approved(["pasta", "rice"])
+    for other in [dee, admin(), cook("bo", "elm")] {
+      expect district.substitute(other, "monday", "pasta", "rice").status() == 403
+    }
+
+    expect district.substitute(ann, "tuesday", "pasta", "rice").text_at("error") == "not_on_menu"
+    expect district.substitute(ann, "friday", "pasta", "rice").text_at("error") == "not_on_menu"
+    expect district.substitute(ann, "monday", "pasta", "cake").text_at("error") == "unknown_recipe"
+    expect district.substitute(ann, "monday", "pasta", "pasta").status() == 400
+    expect district.send_back(dee, 3, "Replan").status() == 200
+    expect district.substitute(ann, "monday", "pasta", "rice").text_at("error") == "wrong_status"
+  })
+}
+
+test "a dish that's swapped in has today's figures, and the others keep their approved ones" {
+  with_server(() => {
+    (dee, ann) = district.with_approved(["pasta", "rice"])
+    expect dee.put("/recipes/pasta", main_dish(900)).status() == 200
+    swapped = district.substitute(ann, "tuesday", "rice", "pasta")
+    expect swapped.json_at("days.0.dishes.0.sodium_mg") == "800.000"
+    expect swapped.json_at("days.1.dishes.0.sodium_mg") == "900.000"
+  })
+}
+
+test "a substitution also has to meet the rules that came after the approval" {
+  with_server(() => {
+    (dee, ann) = district.with_approved(["rice"])
+    expect dee.put("/bands/k-5", district.k5.replace("1000", "750")).status() == 200
+    refused = district.substitute(ann, "monday", "rice", "pasta")
+    expect refused.int_at("violations.size") == 1
+      and refused.json_at("violations.0.by") == "50.00000"
+    expect refused.json_at("violations.0.is_newer_rule") == "true"
+
+    // Both versions of k-5 have the same minimum for fruit, and it's reported once.
+    no_fruit = district.substitute(ann, "monday", "apple", "rice")
+    expect no_fruit.body.count(`"band":"k-5","rule":"daily_minimums"`) == 1
+  })
+}

@@ -101,7 +101,7 @@ pub State is saved_state.Stored {
       may_move(job, school, was?.stage, now?.stage)
     })
 
-    tx.guard_rule("a school's cooks draft and submit its menus, and dietitians judge them", in_turn)
+    tx.guard_rule("a school's cooks write its menus, and only dietitians judge them", in_turn)
 
     is_recorded = menus.all_changes(before.menus, ((school, monday), was, now) => {
       now is some(changed)
@@ -125,6 +125,7 @@ fn may_move(job: Job?, school: Str, was: Stage?, now: Stage?) -> Bool {
   match (was, now) {
     (some(:submitted(_)), some(:approved(_))) => is_dietitian
     (some(:submitted(_) | :approved(_)), some(:sent_back(_, _))) => is_dietitian
+    (some(:approved(week)), some(:approved(swapped))) => is_own_cook and swapped.bands == week.bands
     (some(:approved(_)), _) => false
     (_, some(:draft(_) | :submitted(_))) => is_own_cook
     (_, some(:sent_back(_, _) | :approved(_)) | none) => false

@@ -105,6 +105,13 @@ test "an approval ends only when a dietitian sends the week back" {
   expect who_may_move(before, each(Stage.draft(soup_plan()), Stage.submitted(soup_plan()))) == []
 }
 
+test "only a school's cooks swap its dishes, and they can't drop a band" {
+  before = menu_at(approved_stage())
+  stew = samples.days_of([samples.dish("stew")])
+  expect who_may_move(before, :approved(approved.Week.new(stew, [samples.k5()]))) == ["ann"]
+  expect who_may_move(before, :approved(approved.Week.new(stew, []))) == []
+}
+
 test "each change to a menu is recorded under its author, for good" {
   stage = Stage.draft(soup_plan())
   before = menu_at(stage)
