@@ -4,7 +4,7 @@ import error
 import server/auth
 import server/config
 import server/http
-import ./state { database, State }
+import ./state { admin_id, database, MenuKey, State }
 
 // Cooks and dietitians all sign in with role 0. Roles are ranks, and no job includes another.
 pub const admin_role = 1
@@ -21,13 +21,19 @@ pub fn sign_in(request: http.SignInRequest, admin: config.Tokens) -> auth.SignIn
   })
 }
 
+// A `Staff` caller always passes, but the proof of `State.rules` only sees tests inside a change.
+pub fn permit_admin(user_id: Str) {
+  if user_id != admin_id { fail error.forbidden() }
+}
+
 pub fn permit_dietitian(state: State, user_id: Str) {
   if not is_dietitian(state, user_id) {
     fail error.forbidden("only a dietitian may do this", code: "dietitians_only")
   }
 }
 
-pub fn permit_cook(state: State, user_id: Str, school: Str) {
+pub fn permit_cook(state: State, user_id: Str, menu: MenuKey) {
+  (school, _) = menu
   if not cooks_at(state, user_id, school) {
     fail error.forbidden("only this school's cooks may do this", code: "own_cooks_only")
   }

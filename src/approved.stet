@@ -1,23 +1,11 @@
 // An approved week. It holds its own copy of every figure and rule, and only this module can make
-// or change one.
+// or change one. `State.rules` proves that each one that's saved meets its bands' rules.
 import server/store
 import ./compliance { Day, Days, Dish, NamedBand, Violation, Weekday, is_accurate, meets }
 
 pub type Week { pub readonly days: Days, pub readonly bands: List<NamedBand> }
-  claim every band in @bands { meets(@days, band) }
-
 pub Week is store.Row
 pub Week is Equal
-
-// A week that's read from the disk is checked again, since the claim has to hold for it too.
-pub data SavedWeek { days: Days, bands: List<NamedBand> }
-
-pub Week is StandIn {
-  fn stand_in(self) -> SavedWeek { SavedWeek { days: @days, bands: @bands } }
-  fn from_stand_in(take saved: SavedWeek) -> Week? {
-    Week.new(saved.days, saved.bands) catch _ { return none }
-  }
-}
 
 // `newer` is from the bands that have been added or edited since the week was approved.
 pub data BrokenRules { violations: List<Violation>, newer: List<Violation> = [] }

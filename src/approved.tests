@@ -46,3 +46,8 @@ test "a dish is found on the day that's named, and no other" {
   expect two_days().find(:tuesday, "a") is none
   expect two_days().find(:friday, "a") is none
 }
+
+// The module's own code never builds this. It's for testing that the store would refuse it.
+pub fn too_salty_week() -> Week {
+  Week { days: days_of([dish("a", sodium_mg: 1001)]), bands: [k5()] }
+}

@@ -95,7 +95,7 @@ fn draft(
 ) -> Response {
   key = key_for(school, week)
   database.write(request, caller, (state, tx) => {
-    access.permit_cook(state, tx.user_id, school)
+    access.permit_cook(state, tx.user_id, key)
     if state.menus.get(key) is some(existing) { existing.check_open_to_drafts() }
     for i, planned in body.days {
       for j, id in planned.dishes {
@@ -112,7 +112,7 @@ fn draft(
 fn submit(caller: SignedIn<Text>, request: Request, school: Slug, week: Date) -> Response {
   key = key_for(school, week)
   database.write(request, caller, (state, tx) => {
-    access.permit_cook(state, tx.user_id, school)
+    access.permit_cook(state, tx.user_id, key)
     plan = find(state, key).plan_to_submit()
     saved = state.save_menu(tx, key, :submitted(plan), :submitted)
     http.json_of(200, menu_views.view(state, key, saved))
@@ -176,7 +176,7 @@ fn substitute(
   }
 
   database.write(request, caller, (state, tx) => {
-    access.permit_cook(state, tx.user_id, school)
+    access.permit_cook(state, tx.user_id, key)
     var served = find(state, key).approved_week()
     slot = served.find(asked.day, asked.remove)
       else fail error.conflict("that dish isn't served on that day", code: "not_on_menu")

@@ -5,6 +5,7 @@ import json { Json }
 import server/auth
 import server/http { Request, Response, SignedIn, Staff }
 import server/verbs { Verbs }
+import ./access
 import ./names { Name, Slug }
 import ./state { database, Job, Person }
 import ./paging { Page, Wanted }
@@ -42,6 +43,7 @@ fn add(admin: Staff<Text>, request: Request, new: NewPerson) -> Response {
   token = auth.new_token()
   person = Person { name: new.name, job: new.job(), token_hash: codec.hex(token.hash) }
   database.write(request, admin, (state, tx) => {
+    access.permit_admin(tx.user_id)
     id = tx.new_id()
     state.people.insert(id, person)
     http.json_of(201, view(id, person)).with_token("token", token)
@@ -57,6 +59,7 @@ fn list(_: Staff<Text>, request: Request, wanted: Wanted) -> Page<PersonView> {
 
 fn remove(admin: Staff<Text>, request: Request, id: Str) -> Response {
   database.write(request, admin, (state, tx) => {
+    access.permit_admin(tx.user_id)
     if not state.people.has(id) { fail error.not_found() }
     tx.allow_when_full()
     state.people.remove(id)

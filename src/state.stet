@@ -86,22 +86,36 @@ pub State is saved_state.Stored {
     State { people, bands, recipes, menus, history } = after
 
     by_admin = people.all_changes(before.people, (_, _, _) => tx.user_id == admin_id)
-    tx.guard_rule("only the administrator adds and removes people", by_admin)
+    kept_by_admin = tx.keeps_rule("only the administrator adds and removes people", by_admin)
+    proved require kept_by_admin
 
     job = before.people.get(tx.user_id)?.job
     is_dietitian = job is some(:dietitian)
     by_dietitian = bands.all_changes(before.bands, (_, _, _) => is_dietitian)
       and recipes.all_changes(before.recipes, (_, _, _) => is_dietitian)
-    tx.guard_rule("only a dietitian changes bands and recipes", by_dietitian)
+    kept_by_dietitian = tx.keeps_rule("only a dietitian changes bands and recipes", by_dietitian)
+    proved require kept_by_dietitian
 
     recipes_stay = recipes.all_changes(before.recipes, (_, _, recipe) => recipe is not none)
-    tx.guard_rule("a recipe is never removed, since menus name it", recipes_stay)
+    kept_recipes_stay =
+      tx.keeps_rule("a recipe is never removed, since menus name it", recipes_stay)
+    proved require kept_recipes_stay
 
     in_turn = menus.all_changes(before.menus, ((school, _), was, now) => {
       may_move(job, school, was?.stage, now?.stage)
     })
 
-    tx.guard_rule("a school's cooks write its menus, and only dietitians judge them", in_turn)
+    kept_in_turn =
+      tx.keeps_rule("a school's cooks write its menus, and only dietitians judge them", in_turn)
+    proved require kept_in_turn
+
+    is_nourishing = menus.all_changes(before.menus, (_, _, now) => {
+      some(:approved(week)) = now?.stage else return true
+      compliance.violations(week.days, week.bands).is_empty()
+    })
+
+    kept_is_nourishing = tx.keeps_rule("an approved week meets its bands' rules", is_nourishing)
+    proved require kept_is_nourishing
 
     is_recorded = menus.all_changes(before.menus, ((school, monday), was, now) => {
       now is some(changed)
@@ -111,10 +125,15 @@ pub State is saved_state.Stored {
         and event.by_id == tx.user_id
     })
 
-    tx.guard_rule("each change to a menu is a new revision, recorded under its author", is_recorded)
+    kept_is_recorded = tx.keeps_rule(
+      "each change to a menu is a new revision, recorded under its author",
+      is_recorded,
+    )
+    proved require kept_is_recorded
 
     history_is_fixed = history.all_old_rows(before.history, _ => false)
-    tx.guard_rule("history is never rewritten", history_is_fixed)
+    kept_history_is_fixed = tx.keeps_rule("history is never rewritten", history_is_fixed)
+    proved require kept_history_is_fixed
   }
 }
 

@@ -112,6 +112,10 @@ test "only a school's cooks swap its dishes, and they can't drop a band" {
   expect who_may_move(before, :approved(approved.Week.new(stew, []))) == []
 }
 
+test "an approved week that breaks a rule is never saved" {
+  expect who_may_move(menu_at(approved_stage()), :approved(approved.too_salty_week())) == []
+}
+
 test "each change to a menu is recorded under its author, for good" {
   stage = Stage.draft(soup_plan())
   before = menu_at(stage)
