@@ -1,6 +1,11 @@
 // These tests run the real server on a simulated network, disk and clock.
+import json
+import tasks
+import server/access_test { Customer }
+import server/request_search
 import server/scenarios { anonymous, as_user, kill, start }
-import ./district { admin, cook, dietitian, with_server }
+import ./district { admin, cook, dietitian, week, with_server }
+import ./compliance
 
 test "only the administrator gives out tokens" with scenarios {
   with_server(() => {
@@ -47,4 +52,114 @@ test "people are listed in pages, without their tokens" with scenarios {
     last = admin().get("/people?limit=2&from={first.text_at("next")}")
     expect last.text_at("items.0.name") == "cy" and last.json_at("next") == "null"
   })
+}
+
+// `simulate` runs its closure many times. With `only: []`, just the order of the tasks changes.
+test "of two swaps at once that only fit one at a time, just one is accepted" with scenarios {
+  with_server(() => {
+    (_, ann) = district.with_approved(["pasta", "pasta", "pasta", "pasta"])
+    swaps = [(ann, "monday"), (cook("cy", "oak"), "tuesday")]
+    statuses = simulate(only: [], () => tasks.map_index(2, i => {
+      district.substitute(swaps[i].0, swaps[i].1, "pasta", "pizza").status()
+    }))
+
+    expect statuses.has(200) and statuses.has(422)
+    expect ann.get(week).body.count(`"id":"pizza"`) == 1
+  })
+}
+
+test "an approval that races with a new draft never approves the new one" with scenarios {
+  with_server(() => {
+    (dee, ann) = (dietitian("dee"), cook("ann", "oak"))
+    district.stock(dee)
+    revision = district.submit(ann, ["pasta"])
+    statuses = simulate(only: [], () => tasks.map_index(2, i => {
+      if i == 0 { return district.approve(dee, revision).status() }
+      status = ann.put(week, district.plan(["rice"])).status()
+      _ = ann.post("{week}/submit", "")
+      status
+    }))
+
+    shown = ann.get(week)
+    outcome = "{statuses} {shown.text_at("status")} {shown.text_at("days.0.dishes.0.id")}"
+    expect outcome is "[200, 409] approved pasta" | "[409, 200] submitted rice"
+  })
+}
+
+// This runs with a crash, a power loss, a full disk or a failed sync at each write and sync in
+// turn.
+test "whatever fails, an acknowledged swap is kept and a retry isn't done twice" with scenarios {
+  set_time_limit(5m)
+  with_server(() => {
+    (_, ann) = district.with_approved(["pasta", "pasta"])
+    replies = simulate(() => tasks.map_index(2, i => swap_in_rice(ann, i)))
+
+    saved = ann.get(week)
+    expect ann.get("{week}/history").int_at("items.size") == saved.int_at("revision")
+    for i, reply in replies {
+      if reply.end is :status(200) { expect saved.text_at("days.{i}.dishes.0.id") == "rice" }
+    }
+
+    for i in 0..2 { expect swap_in_rice(ann, i).status() == 200 }
+    expect ann.get(week).int_at("revision") == 5
+  })
+}
+
+fn swap_in_rice(ann: scenarios.TestClient, day: Int) -> scenarios.Reply {
+  keyed = ann.with_header("idempotency-key", "key-{day}")
+  district.substitute(keyed, compliance.Weekday.all[day].name, "pasta", "rice")
+}
+
+// A customer is a school. It has a menu at each stage, so that each route has a request
+// that works. The next two tests find the routes by themselves, including any that are added.
+fn set_up_school(name: Str) -> Customer {
+  (dee, ann) = (dietitian("dietitian"), cook(name, name))
+  district.stock(dee)
+  menus = "/schools/{name}/menus"
+  (sent_back, approved, waiting) =
+    ("{menus}/2027-03-08", "{menus}/2027-03-15", "{menus}/2027-03-22")
+  for path in [sent_back, approved, waiting] {
+    expect ann.put(path, district.plan(["pasta", "rice"])).status() == 201
+    expect ann.post("{path}/submit", "").status() == 200
+  }
+
+  comment = json.object().put("revision", 2).put("comment", "More rice, {name}").finish()
+  for reply in [
+    dee.put("/recipes/pear", district.apple.replace(`"9-12":2`, `"9-12":2,"k-5":1`)),
+    dee.post("{sent_back}/send-back", comment),
+    dee.post("{approved}/approve", `{"revision":2}`),
+    ann.post("{approved}/substitutions", `{"day":"monday","remove":"pasta","add":"rice"}`),
+  ] {
+    expect reply.status() is 200 | 201
+  }
+
+  spare = cook("{name} spare", name)
+  removal = admin().new_request("DELETE", "/people/{spare.get("/me").text_at("id")}", "")
+  Customer {
+    people: [ann],
+    staff: [dee, admin()],
+    staff_only: [
+      "/people/*",
+      "/submissions",
+      "PUT DELETE /bands/*",
+      "PUT /recipes/*",
+      "/schools/:school/menus/:week/approve",
+      "/schools/:school/menus/:week/send-back",
+    ],
+    leavers: [(spare, removal)],
+  }
+}
+
+test "each route keeps schools apart" with scenarios {
+  set_time_limit(5m)
+  access_test.run(with_server, set_up_school, [
+    :shared_reply("GET /bands"),
+    :shared_reply("GET /recipes/*"),
+  ])
+}
+
+test "no sequence of requests breaks a rule, or gets a 500" (seed: request_search.Seed)
+    with scenarios {
+  set_time_limit(5m)
+  request_search.run(with_server, seed, set_up_school)
 }
