@@ -129,6 +129,7 @@ fn set_up_school(name: Str) -> Customer {
     dee.post("{sent_back}/send-back", comment),
     dee.post("{approved}/approve", `{"revision":2}`),
     ann.post("{approved}/substitutions", `{"day":"monday","remove":"pasta","add":"rice"}`),
+    ann.post("{approved}/substitutions", `{"day":"monday","remove":"rice","add":"pasta"}`),
   ] {
     expect reply.status() is 200 | 201
   }
