@@ -1,6 +1,7 @@
 // Compares the server with a plain model of the spec, as cooks swap dishes and dietitians edit
 // recipes. The model calls none of the program's code, and counts in whole numbers.
 import json
+import random
 import server/scenarios { Reply, TestClient }
 import ./district { cook, dietitian, week, with_server }
 
@@ -105,48 +106,85 @@ fn save_band(dee: TestClient, grade: Int, band: Limits) {
   expect dee.put("/bands/{band.id}", body.finish()).status() == 201
 }
 
-test "substitutions agree with a plain model" (first: [Figures; 3], steps: Steps) with scenarios {
-  set_time_limit(5m)
-  with_server(() => {
-    (dee, ann) = (dietitian("dee"), cook("ann", "oak"))
-    plain = Figures { calories: 2, sodium: 2, groups: [2; 5], double: false }
-    for grade, band in bands { save_band(dee, grade, band) }
-    for number in 0..2 { save_recipe(dee, number, plain) }
-    planned = days.map(day => `{"day":"` + day + `","dishes":["r0","r1"]}`)
-    expect ann.put(week, `{"days":[` + planned.join(",") + "]}").status() == 201
-    expect district.approve(dee, ann.post("{week}/submit", "").int_at("revision")).status() == 200
+// Takes the steps on the server and in the model, and returns how each swap ended.
+fn compare(first: [Figures; 3], steps: [Step]) -> List<Text> {
+  (dee, ann) = (dietitian("dee"), cook("ann", "oak"))
+  plain = Figures { calories: 2, sodium: 2, groups: [2; 5], double: false }
+  for grade, band in bands { save_band(dee, grade, band) }
+  for number in 0..2 { save_recipe(dee, number, plain) }
+  planned = days.map(day => `{"day":"` + day + `","dishes":["r0","r1"]}`)
+  expect ann.put(week, `{"days":[` + planned.join(",") + "]}").status() == 201
+  expect district.approve(dee, ann.post("{week}/submit", "").int_at("revision")).status() == 200
 
-    var recipes = first, served: Served = List.filled(3, [(0, plain), (1, plain)])
-    for number, figures in recipes { save_recipe(dee, number, figures) }
-    for step in steps {
-      match step {
-        :revise(number, figures) => {
-          recipes[number] = figures
-          save_recipe(dee, number, figures)
-        }
-        :swap(day, spot, added) => {
-          removed = served[day][spot].0
-          reply = district.substitute(ann, days[day], "r{removed}", "r{added}")
-          var proposed = copy served
-          proposed[day][if served[day][0].0 == removed { 0 } else { 1 }] = (added, recipes[added])
-          if added == removed {
-            expect reply.status() == 400
-          } else {
-            expected = broken_rules(proposed)
-            expect reported_rules(reply) == expected
-            expect reply.status() == if expected.is_empty() { 200 } else { 422 }
-            if expected.is_empty() { served = proposed }
-          }
+  var outcomes = List<Text>()
+  var recipes = first, served: Served = List.filled(3, [(0, plain), (1, plain)])
+  for number, figures in recipes { save_recipe(dee, number, figures) }
+  for step in steps {
+    match step {
+      :revise(number, figures) => {
+        recipes[number] = figures
+        save_recipe(dee, number, figures)
+      }
+      :swap(day, spot, added) => {
+        removed = served[day][spot].0
+        reply = district.substitute(ann, days[day], "r{removed}", "r{added}")
+        var proposed = copy served
+        proposed[day][if served[day][0].0 == removed { 0 } else { 1 }] = (added, recipes[added])
+        if added == removed {
+          expect reply.status() == 400
+        } else {
+          expected = broken_rules(proposed)
+          expect reported_rules(reply) == expected
+          expect reply.status() == if expected.is_empty() { 200 } else { 422 }
+          outcomes.push(if expected.is_empty() { "accepted" } else { expected.join("\n") })
+          if expected.is_empty() { served = proposed }
         }
       }
     }
+  }
 
-    shown = ann.get(week)
-    for i, day in served {
-      for j, (number, figures) in day {
-        expect shown.text_at("days.{i}.dishes.{j}.id") == "r{number}"
-        expect shown.json_at("days.{i}.dishes.{j}.sodium_mg") == "{100 * figures.sodium}.000"
-      }
+  shown = ann.get(week)
+  for i, day in served {
+    for j, (number, figures) in day {
+      expect shown.text_at("days.{i}.dishes.{j}.id") == "r{number}"
+      expect shown.json_at("days.{i}.dishes.{j}.sodium_mg") == "{100 * figures.sodium}.000"
+    }
+  }
+
+  outcomes
+}
+
+test "substitutions agree with a plain model" (first: [Figures; 3], steps: Steps) with scenarios {
+  set_time_limit(5m)
+  with_server(() => { _ = compare(first, steps) })
+}
+
+fn random_figures(edit rng: random.Rng) -> Figures {
+  var figures = Figures {
+    calories: rng.below(5),
+    sodium: rng.below(5),
+    groups: [0; 5],
+    double: rng.below(2) == 0,
+  }
+
+  for g in 0..5 { figures.groups[g] = rng.below(4) }
+  figures
+}
+
+// Generated runs are short, and some rules only break after several swaps.
+test "a long run agrees with the model, and breaks every kind of rule" with scenarios {
+  set_time_limit(5m)
+  var rng = random.new(1), steps = List<Step>()
+  for _ in 0..300 {
+    steps.push(:revise(rng.below(3), random_figures(edit rng)))
+    steps.push(:swap(rng.below(3), rng.below(2), rng.below(3)))
+  }
+
+  first = [random_figures(edit rng); 3]
+  with_server(() => {
+    outcomes = compare(first, steps)
+    for word in groups + ["accepted", "min_calories", "max_calories", "max_sodium_mg"] {
+      expect outcomes.any(outcome => outcome.contains(word))
     }
   })
 }
