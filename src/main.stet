@@ -24,7 +24,11 @@ fn main() {
   host = settings.host("HOST") else "127.0.0.1"
   port = settings.port("PORT") else 8080
   admin = config.token_from_env("ADMIN_TOKEN", admin_id)
-  http_config = http.Config { max_body: 65_536, staff_role: access.admin_role }
+  http_config = http.Config {
+    max_body: 65_536,
+    staff_role: access.admin_role,
+    logged_params: ["id", "school", "week"],
+  }
 
   // Check the settings first, since opening the data may upgrade it, and that can't be undone.
   http_config.validate(host)
