@@ -22,3 +22,21 @@
 6. Only dietitians change the figures and the rules, and a cook only reaches their own school's
    menus.
 7. A change that was acknowledged is never lost, and a retry under the same key isn't done twice.
+
+## Other rules
+- A cook may redraft a submitted menu, which takes it out of the dietitians' list until it's
+  submitted again. A menu that was sent back may be submitted again unchanged.
+- An approval freezes the recipes and bands as they are at that moment. Editing one doesn't make a
+  new revision of the menus that use it.
+- Nothing can be approved while there are no bands.
+- A dish that's listed twice on a day is served twice, and a swap replaces the first of them. A dish
+  can't be swapped for itself.
+- Each swap has to pass by itself, so two that only fit together need a dietitian to send the week
+  back.
+- A week that's sent back keeps its swapped dishes, but not its frozen figures.
+- Recipes, menus and history are never removed. When two people save the same draft, recipe or band,
+  the later one wins.
+- Removing a band doesn't edit the recipes that give it a portion of their own. That portion has to
+  be left out when the recipe is next saved.
+- Schools aren't registered: a school is whatever id the administrator gives its cooks.
+- There are no quotas, since only staff have tokens.
