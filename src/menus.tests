@@ -237,3 +237,86 @@ test "a substitution also has to meet the rules that came after the approval" {
     expect no_fruit.body.count(`"band":"k-5","rule":"daily_minimums"`) == 1
   })
 }
+
+test "a substitution has to meet a band that was added after the approval" {
+  with_server(() => {
+    (dee, ann) = district.with_approved(["pizza", "rice", "rice", "rice"])
+    middle =
+      `{"first_grade":6,"last_grade":8,"daily_minimums":{},"max_calories":700,"max_sodium_mg":875}`
+    expect dee.put("/bands/6-8", middle).status() == 201
+    expect district.substitute(ann, "tuesday", "rice", "pasta").status() == 200
+
+    before = ann.get(week)
+    refused = district.substitute(ann, "wednesday", "rice", "pasta")
+    expect refused.status() == 422
+    expect refused.json_at("violations")
+      == `[{"band":"6-8","rule":"max_sodium_mg","limit":875.00000,"actual":900.00000,"by":25.00000,`
+        + `"is_newer_rule":true}]`
+    expect ann.get(week).body == before.body
+
+    expect dee.delete("/bands/6-8").status() == 204
+    expect district.substitute(ann, "wednesday", "rice", "pasta").status() == 200
+  })
+}
+
+test "a substitution still has to meet a band that was removed after the approval" {
+  with_server(() => {
+    (dee, ann) = district.with_approved(["rice", "rice"])
+    for band in ["k-5", "9-12"] { expect dee.delete("/bands/{band}").status() == 204 }
+    expect district.substitute(ann, "monday", "rice", "pizza").json_at("violations")
+      == `[{"band":"9-12","rule":"max_sodium_mg","limit":1200.00000,"actual":1250.00000,"by":50.00000}]`
+  })
+}
+
+test "a menu that was sent back may be submitted again unchanged" {
+  with_server(() => {
+    (dee, ann) = (dietitian("dee"), cook("ann", "oak"))
+    stock(dee)
+    returned = district.send_back(dee, district.submit(ann, ["pasta", "rice"]), "Is this right?")
+    again = ann.post("{week}/submit", "")
+    expect again.text_at("status") == "submitted" and not again.contains("Is this right?")
+    expect again.json_at("days") == returned.json_at("days")
+    expect district.approve(dee, again.int_at("revision")).text_at("status") == "approved"
+  })
+}
+
+test "the history says what each revision was, who made it and when" {
+  with_server(() => {
+    (dee, ann) = district.with_approved(["pasta"])
+    scenarios.wait(24h)
+    swap = `{"day":"monday","remove":"pasta","add":"rice","reason":"The truck broke down"}`
+    expect ann.post("{week}/substitutions", swap).status() == 200
+    expect district.send_back(dee, 4, "Replan").status() == 200
+
+    events = ann.get("{week}/history")
+    expect events.int_at("items.size") == 5
+    for i, (author, date, rest) in [
+      (ann, "2027-03-01", `"drafted","days":[{"day":"monday","dishes":["pasta","apple"]}]`),
+      (ann, "2027-03-01", `"submitted"`),
+      (dee, "2027-03-01", `"approved"`),
+      (ann, "2027-03-02", `"substituted","substitution":` + swap),
+      (dee, "2027-03-02", `"sent_back","comment":"Replan"`),
+    ] {
+      expect events.int_at("items.{i}.revision") == i + 1
+      expect events.text_at("items.{i}.by.id") == author.get("/me").text_at("id")
+      expect events.text_at("items.{i}.at").starts_with("{date}T09:")
+      expect events.json_at("items.{i}").ends_with(`"action":` + rest + "}")
+    }
+  })
+}
+
+test "a dish that's listed twice is served twice, and a swap replaces the first" {
+  with_server(() => {
+    (dee, ann) = (dietitian("dee"), cook("ann", "oak"))
+    stock(dee)
+    half = `{"name":"Half","calories":250,"sodium_mg":400,"food_groups":{"grains":1}}`
+    for id in ["roll", "bun"] { expect dee.put("/recipes/{id}", half).status() == 201 }
+    drafted = ann.put(week, `{"days":[{"day":"sunday","dishes":["apple","roll","roll"]}]}`)
+    expect drafted.json_at("bands.1.days.0.calories") == "600.00000"
+    expect district.approve(dee, ann.post("{week}/submit", "").int_at("revision")).status() == 200
+
+    swapped = district.substitute(ann, "sunday", "roll", "bun")
+    expect List.filled_by(3, i => swapped.text_at("days.0.dishes.{i}.id"))
+      == ["apple", "bun", "roll"]
+  })
+}
