@@ -1,0 +1,316 @@
+// Compares the server with a plain model of a menu's whole life, while recipes and bands come and
+// go. After each step it reads every menu back, so a step that's refused has to change nothing, and
+// one that's accepted has to leave the other menus alone. The model calls none of the program's
+// code. Its only nutrient is sodium, since model.tests covers the arithmetic.
+import json
+import random
+import server/scenarios { Reply, TestClient }
+import ./district { admin, cook, dietitian, with_server }
+
+type Which = Int where 0 <= it <= 2
+type Spot = Int where 0 <= it <= 1
+type Sodium = Int where 0 <= it <= 3
+type Limit = Int where 2 <= it <= 6
+
+// `due` is whoever the action is meant for.
+type Caller = due | own_cook | other_cook | dietitian | admin
+
+// A plan has two days of two recipes. The Bools say whether the revision that's named is stale.
+type Action =
+  | draft([[Which; 2]; 2])
+  | submit
+  | approve(Bool)
+  | send_back(Bool)
+  | swap(Spot, Which, Which)
+
+type Step = act(Which, Caller, Action) | revise(Which, Sodium) | set_band(Spot, Limit?) | restart
+type Steps = List<Step> where it.size <= 20
+
+// One school's id starts with the other's, and a week's days needn't be in order.
+const schools: List<Text> = ["oak", "oak", "oak-2"]
+const mondays: List<Text> = ["2027-03-08", "2027-03-15", "2027-03-08"]
+const days: List<Text> = ["saturday", "tuesday"]
+
+fn path(which: Which) -> Text { "/schools/{schools[which]}/menus/{mondays[which]}" }
+
+// Each recipe's sodium, and each band's limit on it.
+data Catalog { sodium: [Int; 3] = [1; 3], limits: [Int?; 2] = [none, none] }
+
+// Each day's dishes, as a recipe's number and its sodium.
+type Served = List<List<(Int, Int)>>
+
+// `served` and `limits` follow the catalog until the menu is approved.
+data Menu {
+  status: Text = "missing",
+  served: Served = [],
+  limits: [Int?; 2] = [none, none],
+  history: List<Text> = [],
+}
+
+fn Menu.follow(edit self, catalog: Catalog) {
+  if @status == "approved" { return }
+  @served = @served.map(day => day.map(((id, _)) => (id, catalog.sodium[id])))
+  @limits = catalog.limits
+}
+
+// Returns each band whose limit is broken, and that limit.
+fn broken(served: Served, limits: [Int?]) -> List<Text> {
+  total = served.sum(day => day.sum(dish => dish.1))
+  var lines = List<Text>()
+  for band, limit in limits {
+    if limit is some(max) and total > 2 * max { lines.push("b{band} {max}.00000") }
+  }
+
+  lines
+}
+
+// Takes an action as the one who's meant to. Returns "ok", or why it's refused.
+fn Menu.take_action(edit self, action: Action, catalog: Catalog) -> Text {
+  if @status == "missing" and action is not :draft(_) { return "not_found" }
+  if action is :approve(true) | :send_back(true) { return "stale_revision" }
+  match (action, @status[..]) {
+    (:draft(plan), "missing" | "draft" | "submitted" | "sent_back") => {
+      @served = plan.map(day => day.map(id => (Int(id), 0)))
+      @record("draft", "drafted")
+    }
+    (:submit, "draft" | "sent_back") => @record("submitted", "submitted")
+    (:send_back(_), "submitted" | "approved") => @record("sent_back", "sent_back")
+    (:approve(_), "submitted") => {
+      if catalog.limits.all(limit => limit is none) { return "no_bands" }
+      reasons = broken(@served, catalog.limits)
+      if not reasons.is_empty() { return "breaks_rules {reasons}" }
+      @record("approved", "approved")
+    }
+    (:swap(day, removed, added), "approved") => {
+      var proposed = copy @served
+      spot = proposed[day].find_where(dish => dish.0 == removed) else return "not_on_menu"
+      proposed[day][spot] = (added, catalog.sodium[added])
+      var reasons = broken(proposed, @limits)
+      for reason in broken(proposed, catalog.limits) {
+        if not reasons.has(reason) { reasons.push("{reason} newer") }
+      }
+
+      if not reasons.is_empty() { return "breaks_rules {reasons}" }
+      @served = proposed
+      @record("approved", "substituted")
+    }
+    else => return "wrong_status"
+  }
+
+  "ok"
+}
+
+fn Menu.record(edit self, status: Str, action: Str) {
+  @status = status
+  @history.push(action)
+}
+
+// Returns the text of one field in each item of a list.
+fn column(reply: Reply, list: Str, field: Str) -> List<Text> {
+  List.filled_by(reply.int_at("{list}.size"), i => {
+    reply.json_at("{list}.{i}.{field}").trim_chars(`"`)
+  })
+}
+
+fn reported(reply: Reply) -> List<Text> {
+  List.filled_by(reply.int_at("violations.size"), i => {
+    at = "violations.{i}"
+    newer = if reply.json_at(at).contains(`"is_newer_rule":true`) { " newer" } else { "" }
+    "{reply.text_at("{at}.band")} {reply.json_at("{at}.limit")}{newer}"
+  })
+}
+
+fn outcome_of(reply: Reply) -> Text {
+  if reply.status() is 200 | 201 { return "ok" }
+  code = reply.text_at("error")
+  if code == "breaks_rules" { "{code} {reported(reply)}" } else { code }
+}
+
+fn send(client: TestClient, menu: Str, action: Action, revision: Int) -> Reply {
+  naming = json.object().put(
+    "revision",
+    if action is :approve(true) | :send_back(true) { revision - 1 } else { revision },
+  )
+  match action {
+    :draft(plan) => {
+      planned = List.filled_by(2, i => {
+        json.object().put("day", days[i]).put("dishes", plan[i].map(id => "r{id}")).finish()
+      })
+
+      client.put(menu, `{"days":[` + planned.join(",") + "]}")
+    }
+    :submit => client.post("{menu}/submit", "")
+    :approve(_) => client.post("{menu}/approve", naming.finish())
+    :send_back(_) => client.post("{menu}/send-back", naming.put("comment", "No").finish())
+    :swap(day, removed, added) => {
+      body = json.object().put("day", days[day]).put("remove", "r{removed}").put("add", "r{added}")
+      client.post("{menu}/substitutions", body.finish())
+    }
+  }
+}
+
+fn save_recipe(dee: TestClient, id: Int, sodium: Int) {
+  body = json.object().put("name", "Dish").put("calories", 0).put("sodium_mg", sodium)
+  expect dee.put("/recipes/r{id}", body.finish()).status() is 200 | 201
+}
+
+fn set_band(dee: TestClient, band: Int, limit: Int?) -> Reply {
+  max = limit else return dee.delete("/bands/b{band}")
+  body = json.object()
+    .put("first_grade", band)
+    .put("last_grade", band)
+    .object("daily_minimums", json.object())
+    .put("max_calories", 0)
+    .put("max_sodium_mg", max)
+  dee.put("/bands/b{band}", body.finish())
+}
+
+fn expect_menu(dee: TestClient, which: Which, menu: Menu) {
+  shown = dee.get(path(which))
+  expect shown.status() == if menu.status == "missing" { 404 } else { 200 }
+  if menu.status == "missing" { return }
+  expect shown.text_at("status") == menu.status and shown.int_at("revision") == menu.history.size
+  expect column(shown, "days", "day") == days
+  for i, day in menu.served {
+    expect column(shown, "days.{i}.dishes", "id") == day.map(dish => "r{dish.0}")
+    expect column(shown, "days.{i}.dishes", "sodium_mg") == day.map(dish => "{dish.1}.000")
+  }
+
+  expect column(shown, "bands", "rules.max_sodium_mg")
+    == menu.limits.filter_map(limit => "{try limit}.000")
+  expect reported(shown) == broken(menu.served, menu.limits)
+  expect column(dee.get("{path(which)}/history?limit=200"), "items", "action") == menu.history
+}
+
+fn expect_menus(dee: TestClient, menus: [Menu; 3]) {
+  var waiting = List<Text>(), at_oak = List<Text>()
+  for which, menu in menus {
+    expect_menu(dee, which, menu)
+    if menu.status == "submitted" { waiting.push(mondays[which]) }
+    if menu.status != "missing" and schools[which] == "oak" { at_oak.insert(0, menu.status) }
+  }
+
+  expect column(dee.get("/submissions"), "items", "week") == waiting
+  expect column(dee.get("/schools/oak/menus"), "items", "status") == at_oak
+}
+
+// Takes the steps on the server and in the model. Returns a line for each action, with the status
+// that it met and how it ended.
+fn compare(steps: [Step]) -> List<Text> {
+  (dee, cooks) = (dietitian("dee"), [cook("ann", "oak"), cook("bo", "oak-2")])
+  var catalog = Catalog {}, menus = [Menu {}, Menu {}, Menu {}], lines = List<Text>()
+  for id, sodium in catalog.sodium { save_recipe(dee, id, sodium) }
+  for step in steps {
+    match step {
+      :act(which, caller, action) => {
+        due: Caller = if action is :approve(_) | :send_back(_) { :dietitian } else { :own_cook }
+        actor = if caller is :due { due } else { caller }
+        own = if schools[which] == "oak" { 0 } else { 1 }
+        client = match actor {
+          :due | :own_cook => copy cooks[own]
+          :other_cook => copy cooks[1 - own]
+          :dietitian => copy dee
+          :admin => admin()
+        }
+
+        met = copy menus[which].status
+        reply = send(client, path(which), action, menus[which].history.size)
+        if action is :swap(_, removed, added) and removed == added {
+          expect reply.status() == 400
+        } else if actor != due {
+          expect reply.status() == 403
+        } else {
+          expected = menus[which].take_action(action, catalog)
+          expect outcome_of(reply) == expected
+          lines.push("{met} {"{action}".cut('(').0} {expected}")
+        }
+      }
+      :revise(id, sodium) => {
+        save_recipe(dee, id, sodium)
+        catalog.sodium[id] = sodium
+      }
+      :set_band(band, limit) => {
+        expect set_band(dee, band, limit).status() == match (catalog.limits[band], limit) {
+          (none, none) => 404
+          (none, some(_)) => 201
+          (some(_), some(_)) => 200
+          (some(_), none) => 204
+        }
+
+        catalog.limits[band] = limit
+      }
+      :restart => {
+        scenarios.power_loss()
+        scenarios.start([])
+      }
+    }
+
+    for edit menu in menus { menu.follow(catalog) }
+    expect_menus(dee, menus)
+  }
+
+  lines
+}
+
+// Generated runs are short, so they start with one menu approved and another submitted.
+const opening: List<Step> = [
+  :act(0, :due, :draft([[0, 1], [1, 1]])),
+  :act(0, :due, :submit),
+  :act(0, :due, :approve(false)),  // This is refused, since there are no bands yet.
+  :set_band(0, 3),
+  :act(0, :due, :approve(false)),
+  :act(1, :due, :draft([[0, 2], [2, 1]])),
+  :act(1, :due, :submit),
+]
+
+test "a menu's life agrees with a plain model" (steps: Steps) with scenarios {
+  set_time_limit(5m)
+  with_server(() => { _ = compare(opening + steps) })
+}
+
+fn random_step(edit rng: random.Rng) -> Step {
+  action: Action = match rng.below(24) {
+    0..=1 => return :revise(rng.below(3), rng.below(4))
+    2..=3 => return :set_band(rng.below(2), none)
+    4..=6 => return :set_band(rng.below(2), 2 + rng.below(5))
+    7..=8 => :draft([[rng.below(3), rng.below(3)], [rng.below(3), rng.below(3)]])
+    9..=11 => :submit
+    12..=14 => :approve(rng.below(6) == 0)
+    15..=16 => :send_back(rng.below(6) == 0)
+    else => :swap(rng.below(2), rng.below(3), rng.below(3))
+  }
+
+  :act(rng.below(3), if rng.below(5) == 0 { Caller.all[rng.below(5)] } else { :due }, action)
+}
+
+test "a long life agrees with the model, and tries every action at every status" with scenarios {
+  set_time_limit(5m)
+  var rng = random.new(1), steps = copy opening
+  for i in 1..=800 {
+    steps.push(if i % 100 == 0 { :restart } else { random_step(edit rng) })
+  }
+
+  with_server(() => {
+    lines = compare(steps)
+    for status in ["draft", "submitted", "sent_back", "approved"] {
+      for action in ["draft", "submit", "approve", "send_back", "swap"] {
+        expect lines.any(line => line.starts_with("{status} {action} "))
+      }
+    }
+
+    endings = [
+      "not_found",
+      "stale_revision",
+      "no_bands",
+      "not_on_menu",
+      "approve breaks_rules",
+      "swap breaks_rules",
+      "newer",
+      "swap ok",
+      "sent_back submit ok",
+      "approved send_back ok",
+    ]
+
+    expect endings.filter(ending => not lines.any(line => line.contains(ending))) == []
+  })
+}
