@@ -1,7 +1,9 @@
 // An approved week. It holds its own copy of every figure and rule, and only this module can make
 // or change one. `State.rules` proves that each one that's saved meets its bands' rules.
 import server/store
-import ./compliance { Day, Days, Dish, NamedBand, Violation, Weekday, is_accurate, meets }
+import ./compliance {
+  Day, Days, Dish, NamedBand, Violation, Weekday, is_accurate, meets, names_all,
+}
 
 pub type Week { pub readonly days: Days, pub readonly bands: List<NamedBand> }
 pub Week is store.Row
@@ -10,12 +12,24 @@ pub Week is Equal
 // `newer` is from the bands that have been added or edited since the week was approved.
 pub data BrokenRules { violations: List<Violation>, newer: List<Violation> = [] }
 
+// It gives a reason, each reason is true, and no broken rule is left out.
+pub spec fn BrokenRules.explains(self, days: [Day], bands: [NamedBand]) -> Bool {
+  reasons = @violations + @newer
+  reasons.size > 0
+    and (every reason in reasons {
+      any band in bands { is_accurate(reason, days, band) }
+    })
+    and (every band in bands { names_all(reasons, days, band) })
+}
+
 // Fails with `BrokenRules` unless the days meet every band's rules.
 pub fn Week.new(days: Days, bands: [NamedBand]) -> Week {
   claim succeeds == every band in bands { meets(days, band) }
   claim if succeeds {
     identical(result.days, days) and identical(result.bands[..], bands)
   }
+
+  claim if fails BrokenRules(broken) { broken.explains(days, bands) }
 
   violations = compliance.violations(days, bands)
   if not violations.is_empty() { fail BrokenRules { violations } }
@@ -53,12 +67,7 @@ pub fn Week.swap(edit self, slot: Slot, dish: Dish, current_bands: [NamedBand]) 
   claim succeeds == every band in old @bands + current_bands { meets(proposed, band) }
   claim if succeeds { identical(@days, proposed) and identical(@bands, old @bands) }
   claim if fails { identical(self, old self) }
-  claim if fails BrokenRules(broken) {
-    reasons = broken.violations + broken.newer
-    reasons.size > 0 and every reason in reasons {
-      any band in old @bands + current_bands { is_accurate(reason, proposed, band) }
-    }
-  }
+  claim if fails BrokenRules(broken) { broken.explains(proposed, old @bands + current_bands) }
 
   days = with_dish(@days, slot, dish)
   violations = compliance.violations(days, @bands)

@@ -38,20 +38,38 @@ pub fn violations(days: Days, bands: [NamedBand]) -> List<Violation> {
     any band in bands { is_accurate(violation, days, band) }
   }
 
+  claim every band in bands { names_all(result, days, band) }
+
   bands.flat_map(band => band_violations(days, band))
 }
 
 fn band_violations(days: Days, band: NamedBand) -> List<Violation> {
   claim result.is_empty() == meets(days, band)
   claim every violation in result { is_accurate(violation, days, band) }
+  claim names_all(result, days, band)
 
-  days.flat_map(day => daily_violations(day, band)) + weekly_violations(days, band)
+  daily = days.flat_map(day => daily_violations(day, band))
+  prove every day in days {
+    every group: FoodGroup {
+      if is_short_of(day, band, group) {
+        any violation in daily { violation.rule == :daily_minimum(day.weekday, group) }
+      }
+    }
+  }
+
+  daily + weekly_violations(days, band)
 }
 
 fn daily_violations(day: Day, band: NamedBand) -> List<Violation> {
   claim result.is_empty() == meets_minimums(day, band)
   claim every violation in result {
     violation.band == band.id and is_accurate_for_day(violation, day, band)
+  }
+
+  claim every group: FoodGroup {
+    if is_short_of(day, band, group) {
+      any violation in result { violation.rule == :daily_minimum(day.weekday, group) }
+    }
   }
 
   FoodGroup.all.filter_map(group => {
@@ -67,6 +85,12 @@ fn weekly_violations(days: Days, band: NamedBand) -> List<Violation> {
   claim result.is_empty() == meets_weekly_limits(days, band)
   claim every violation in result {
     violation.band == band.id and is_accurate_for_week(violation, days, band)
+  }
+
+  claim every rule: Rule {
+    if rule is not :daily_minimum(_, _) and breaks(days, band, rule) {
+      any violation in result { violation.rule == rule }
+    }
   }
 
   calories = week_total(days, band, :calories)

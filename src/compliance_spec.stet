@@ -22,6 +22,32 @@ spec fn meets_weekly_limits(days: [Day], band: NamedBand) -> Bool {
     and served_in_week(days, band, :sodium) <= exact(band.rules.max_sodium_mg) * days.size
 }
 
+// Each rule of this band's that the days break is among the reasons, with the right amounts.
+pub spec fn names_all(reasons: [Violation], days: [Day], band: NamedBand) -> Bool {
+  every rule: Rule {
+    if breaks(days, band, rule) {
+      any reason in reasons { reason.rule == rule and is_accurate(reason, days, band) }
+    }
+  }
+}
+
+spec fn breaks(days: [Day], band: NamedBand, rule: Rule) -> Bool {
+  match rule {
+    :daily_minimum(weekday, group) => any day in days {
+      day.weekday == weekday and is_short_of(day, band, group)
+    }
+    :min_calories =>
+      served_in_week(days, band, :calories) < exact(band.rules.min_calories) * days.size
+    :max_calories =>
+      served_in_week(days, band, :calories) > exact(band.rules.max_calories) * days.size
+    :max_sodium => served_in_week(days, band, :sodium) > exact(band.rules.max_sodium_mg) * days.size
+  }
+}
+
+spec fn is_short_of(day: Day, band: NamedBand, group: FoodGroup) -> Bool {
+  served(day, band, :food(group)) < exact(group_figure(band.rules.daily_minimums, group))
+}
+
 // The violation names this band and a rule that it really breaks, with the right amounts.
 pub spec fn is_accurate(violation: Violation, days: [Day], band: NamedBand) -> Bool {
   violation.band == band.id

@@ -129,7 +129,22 @@ pub data ViolationView {
   is_newer_rule: Bool? = none,
 }
 
+// The view has the violation's band, rule and amounts.
+spec fn shows(shown: ViolationView, violation: Violation) -> Bool {
+  shown.band == violation.band
+    and (shown.limit, shown.actual, shown.by) == (violation.limit, violation.actual, violation.by)
+    and match (shown.rule, shown.day, shown.food_group) {
+      (:daily_minimums, some(day), some(group)) => violation.rule == :daily_minimum(day, group)
+      (:min_calories, none, none) => violation.rule is :min_calories
+      (:max_calories, none, none) => violation.rule is :max_calories
+      (:max_sodium_mg, none, none) => violation.rule is :max_sodium
+      else => false
+    }
+}
+
 fn violation_view(violation: Violation) -> ViolationView {
+  claim shows(result, violation)
+
   Violation { band, rule, limit, actual, by } = violation
   match rule {
     :daily_minimum(day, food_group) => {
@@ -145,6 +160,16 @@ pub data Refusal { error: Text, message: Text, violations: List<ViolationView> }
 pub Refusal is Json
 
 pub fn refusal(broken: BrokenRules) -> Refusal {
+  // The caller is told every reason, and nothing else.
+  spec reasons = broken.violations + broken.newer
+  claim every reason in reasons {
+    any shown in result.violations { shows(shown, reason) }
+  }
+
+  claim every shown in result.violations {
+    any reason in reasons { shows(shown, reason) }
+  }
+
   // An edited band repeats the violations of the limits that it has kept.
   newer = broken.newer.filter(violation => not broken.violations.has(violation))
   newer_views =
