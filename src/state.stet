@@ -1,9 +1,12 @@
 // The stored data, and the rules that every change to it follows. Rows are kept in memory, and each
 // change is synced to a log on disk before its response is sent.
+part menu_rules
+
 import error
 import time { Date }
 import server/saved_state { Tx }
 import server/store
+import ./approved { Week }
 import ./compliance { Day, Days, Dish, NamedBand }
 import ./menu { Action, Event, Menu, Plan, Stage }
 import ./names { Name, Slug }
@@ -45,7 +48,7 @@ pub State is store.Tables
 pub const database = saved_state.Database<State>.new()
 
 pub fn State.current_bands(self) -> List<NamedBand> {
-  @bands.all().map(row => NamedBand { id: row.key(), rules: row.value() })
+  @bands.all().to_list().map(((id, rules)) => NamedBand { id, rules })
 }
 
 // Returns the plan's days, with their recipes as they are now.
@@ -109,6 +112,25 @@ pub State is saved_state.Stored {
       tx.keeps_rule("a school's cooks write its menus, and only dietitians judge them", in_turn)
     proved require kept_in_turn
 
+    as_submitted = menus.all_changes(before.menus, (_, was, now) => {
+      (some(:submitted(plan)), some(:approved(week))) = (was?.stage, now?.stage) else return true
+      serves(week, plan)
+        and week.days.all(day => day.dishes.all(dish => has_stored_figures(before, dish)))
+    })
+
+    kept_as_submitted =
+      tx.keeps_rule("an approval freezes the submitted dishes, with today's figures", as_submitted)
+    proved require kept_as_submitted
+
+    for_all_bands = menus.all_changes(before.menus, (_, was, now) => {
+      (some(:submitted(_)), some(:approved(week))) = (was?.stage, now?.stage) else return true
+      not week.bands.is_empty() and has_stored_bands(before, week)
+    })
+
+    kept_for_all_bands =
+      tx.keeps_rule("an approval freezes every band, and at least one", for_all_bands)
+    proved require kept_for_all_bands
+
     is_nourishing = menus.all_changes(before.menus, (_, _, now) => {
       some(:approved(week)) = now?.stage else return true
       compliance.violations(week.days, week.bands).is_empty()
@@ -134,19 +156,5 @@ pub State is saved_state.Stored {
     history_is_fixed = history.all_old_rows(before.history, _ => false)
     kept_history_is_fixed = tx.keeps_rule("history is never rewritten", history_is_fixed)
     proved require kept_history_is_fixed
-  }
-}
-
-// Who may take a school's menu from one stage to another.
-fn may_move(job: Job?, school: Str, was: Stage?, now: Stage?) -> Bool {
-  is_own_cook = job is some(:cook(own)) and own == school
-  is_dietitian = job is some(:dietitian)
-  match (was, now) {
-    (some(:submitted(_)), some(:approved(_))) => is_dietitian
-    (some(:submitted(_) | :approved(_)), some(:sent_back(_, _))) => is_dietitian
-    (some(:approved(week)), some(:approved(swapped))) => is_own_cook and swapped.bands == week.bands
-    (some(:approved(_)), _) => false
-    (_, some(:draft(_) | :submitted(_))) => is_own_cook
-    (_, some(:sent_back(_, _) | :approved(_)) | none) => false
   }
 }

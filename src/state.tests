@@ -70,8 +70,19 @@ fn move_to(edit state: State, tx: Tx, stage: Stage) {
 
 fn event_key(revision: Int) -> (Text, Date, Int) { (oak_week().0, oak_week().1, revision) }
 
+fn older_band() -> NamedBand {
+  NamedBand { id: "9-12", rules: Band { ..band(), first_grade: 9, last_grade: 12 } }
+}
+
+fn both_bands() -> List<NamedBand> { [older_band(), samples.k5()] }
+
 fn menu_at(stage: Stage) -> State {
   var state = staffed()
+  for named in both_bands() { state.bands.put(named.id, named.rules) }
+  for dish in [samples.dish("soup"), samples.dish("stew")] {
+    state.recipes.put(dish.id, dish.recipe)
+  }
+
   move_to(edit state, saved_state.fake_tx("ann", Moment.epoch()), stage)
   state
 }
@@ -89,14 +100,63 @@ test "a school's cooks draft and submit its menus, and dietitians send them back
   expect who_may_move(menu_at(draft), sent_back) == []
 }
 
-fn approved_stage() -> Stage {
-  :approved(approved.Week.new(samples.days_of([samples.dish("soup")]), [samples.k5()]))
+// Serves one of these dishes on each day, starting on Monday.
+fn week_of(dishes: [Dish], bands: [NamedBand]) -> Stage {
+  :approved(Week.new(samples.days_of(dishes), bands))
 }
+
+fn approved_stage() -> Stage { week_of([samples.dish("soup")], both_bands()) }
 
 test "only a dietitian approves a menu, and only a submitted one" {
   expect who_may_move(menu_at(:submitted(soup_plan())), approved_stage()) == ["dee"]
   expect who_may_move(menu_at(:draft(soup_plan())), approved_stage()) == []
   expect who_may_move(staffed(), approved_stage()) == []
+}
+
+test "an approval holds the submitted dishes and no others, with their stored figures" {
+  before = menu_at(:submitted(soup_plan()))
+  dish = samples.dish("soup")
+  on_monday = Day { weekday: :monday, dishes: [dish] }
+  water = samples.dish("soup", calories: 0, sodium_mg: 0)
+  for days in [
+    samples.days_of([samples.dish("stew")]),
+    samples.days_of([samples.dish("soup", sodium_mg: 1)]),
+    samples.days_of([dish, dish]),
+    [Day { ..on_monday, weekday: :friday }],
+    [Day { ..on_monday, dishes: [dish, water] }],
+  ] {
+    expect who_may_move(before, :approved(Week.new(days, both_bands()))) == []
+  }
+
+  two_days =
+    menu_at(:submitted(soup_plan() + [menu.PlannedDay { day: :tuesday, dishes: ["soup"] }]))
+  expect who_may_move(two_days, week_of([dish, dish], both_bands())) == ["dee"]
+  expect who_may_move(two_days, approved_stage()) == []
+
+  two_dishes = menu_at(:submitted([menu.PlannedDay { day: :monday, dishes: ["soup", "stew"] }]))
+  expect who_may_move(two_dishes, approved_stage()) == []
+}
+
+test "an approval holds every band as it's stored, and at least one" {
+  var before = menu_at(:submitted(soup_plan()))
+  (older, k5) = (older_band(), samples.k5())
+  lax = NamedBand { id: "k-5", rules: Band { ..k5.rules, max_sodium_mg: 5000 } }
+  renamed = NamedBand { ..k5, id: "other" }
+  wrong: List<List<NamedBand>> = [
+    [],
+    [k5],
+    [older],
+    [k5, k5],
+    [older, lax],
+    [older, renamed],
+    [older, k5, renamed],
+  ]
+  for bands in wrong {
+    expect who_may_move(before, week_of([samples.dish("soup")], bands)) == []
+  }
+
+  for named in both_bands() { before.bands.remove(named.id) }
+  expect who_may_move(before, week_of([samples.dish("soup")], [])) == []
 }
 
 test "an approval ends only when a dietitian sends the week back" {
@@ -107,13 +167,18 @@ test "an approval ends only when a dietitian sends the week back" {
 
 test "only a school's cooks swap its dishes, and they can't drop a band" {
   before = menu_at(approved_stage())
-  stew = samples.days_of([samples.dish("stew")])
-  expect who_may_move(before, :approved(approved.Week.new(stew, [samples.k5()]))) == ["ann"]
-  expect who_may_move(before, :approved(approved.Week.new(stew, []))) == []
+  expect who_may_move(before, week_of([samples.dish("stew")], both_bands())) == ["ann"]
+  expect who_may_move(before, week_of([samples.dish("stew")], [samples.k5()])) == []
+  expect who_may_move(before, week_of([samples.dish("stew")], [])) == []
 }
 
 test "an approved week that breaks a rule is never saved" {
-  expect who_may_move(menu_at(approved_stage()), :approved(approved.too_salty_week())) == []
+  // The approval would pass every other rule.
+  week = approved.too_salty_week()
+  var before = menu_at(:submitted([menu.PlannedDay { day: :monday, dishes: ["a"] }]))
+  before.recipes.put("a", week.days[0].dishes[0].recipe)
+  before.bands.remove(older_band().id)
+  expect who_may_move(before, :approved(week)) == []
 }
 
 test "each change to a menu is recorded under its author, for good" {

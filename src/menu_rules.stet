@@ -1,0 +1,37 @@
+// What `State.rules` asks of each change to a menu. This calls none of the helpers that the routes
+// use, or a slip in one of those would be in the rule too.
+part of state
+
+// Who may take a school's menu from one stage to another.
+fn may_move(job: Job?, school: Str, was: Stage?, now: Stage?) -> Bool {
+  is_own_cook = job is some(:cook(own)) and own == school
+  is_dietitian = job is some(:dietitian)
+  match (was, now) {
+    (some(:submitted(_)), some(:approved(_))) => is_dietitian
+    (some(:submitted(_) | :approved(_)), some(:sent_back(_, _))) => is_dietitian
+    (some(:approved(week)), some(:approved(swapped))) => is_own_cook and swapped.bands == week.bands
+    (some(:approved(_)), _) => false
+    (_, some(:draft(_) | :submitted(_))) => is_own_cook
+    (_, some(:sent_back(_, _) | :approved(_)) | none) => false
+  }
+}
+
+// The week has the plan's days and dishes, in the same order, and no others.
+fn serves(week: Week, plan: Plan) -> Bool {
+  week.days.size == plan.size and every i, day in week.days {
+    day.weekday == plan[i].day
+      and day.dishes.size == plan[i].dishes.size
+      and every j, dish in day.dishes { dish.id == plan[i].dishes[j] }
+  }
+}
+
+fn has_stored_figures(state: State, dish: Dish) -> Bool {
+  state.recipes.get(dish.id) is some(recipe) and recipe == dish.recipe
+}
+
+// The week has each stored band just as it's stored, and no others.
+fn has_stored_bands(state: State, week: Week) -> Bool {
+  stored = state.bands.all().to_list()
+  week.bands.size == stored.size
+    and every i, (id, rules) in stored { week.bands[i].id == id and week.bands[i].rules == rules }
+}
