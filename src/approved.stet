@@ -46,7 +46,10 @@ pub fn Week.find(self, weekday: Weekday, id: Str) -> Slot? {
   }
 
   claim if result is some(slot) {
-    @has(slot) and @days[slot.day].weekday == weekday and @days[slot.day].dishes[slot.dish].id == id
+    @has(slot)
+      and @days[slot.day].weekday == weekday
+      and @days[slot.day].dishes[slot.dish].id == id
+      and every j in 0..slot.dish { @days[slot.day].dishes[j].id != id }
   }
 
   day = try @days.find_where(

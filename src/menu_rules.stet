@@ -35,3 +35,30 @@ fn has_stored_bands(state: State, week: Week) -> Bool {
   week.bands.size == stored.size
     and every i, (id, rules) in stored { week.bands[i].id == id and week.bands[i].rules == rules }
 }
+
+// The first such dish on that day has given way to another stored recipe, and nothing else differs.
+fn is_swap(state: State, was: Week, now: Week, asked: Substitution) -> Bool {
+  asked.add != asked.remove and any i, day in was.days {
+    day.weekday == asked.day
+      and day.dishes.find_where(dish => dish.id == asked.remove) is some(j)
+      and differs_only_at(was.days, now.days, i, j)
+      and now.days[i].dishes[j].id == asked.add
+      and has_stored_figures(state, now.days[i].dishes[j])
+  }
+}
+
+fn differs_only_at(was: [Day], now: [Day], day_index: Int, dish_index: Int) -> Bool {
+  now.size == was.size and every i, day in was {
+    now[i].weekday == day.weekday
+      and now[i].dishes.size == day.dishes.size
+      and every j, dish in day.dishes {
+        (i == day_index and j == dish_index) or now[i].dishes[j] == dish
+      }
+  }
+}
+
+// Another rule checks the bands that the week holds, so this only has to check the rest.
+fn meets_newer_bands(state: State, week: Week) -> Bool {
+  stored = state.bands.all().to_list().map(((id, rules)) => NamedBand { id, rules })
+  compliance.violations(week.days, stored.filter(band => not week.bands.has(band))).is_empty()
+}

@@ -169,13 +169,12 @@ fn substitute(
   asked: Substitution,
 ) -> Response {
   key = key_for(school, week)
-
-  // Swapping a dish for itself would bring a recipe's edit into the week, unseen on the menu.
-  if asked.add == asked.remove {
-    fail error.with_field(error.bad_request("must be another dish"), "add")
-  }
-
   database.write(request, caller, (state, tx) => {
+    // Swapping a dish for itself would bring a recipe's edit into the week, unseen on the menu.
+    if asked.add == asked.remove {
+      fail error.with_field(error.bad_request("must be another dish"), "add")
+    }
+
     access.permit_cook(state, tx.user_id, key)
     var served = find(state, key).approved_week()
     slot = served.find(asked.day, asked.remove)

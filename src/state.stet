@@ -8,7 +8,7 @@ import server/saved_state { Tx }
 import server/store
 import ./approved { Week }
 import ./compliance { Day, Days, Dish, NamedBand }
-import ./menu { Action, Event, Menu, Plan, Stage }
+import ./menu { Action, Event, Menu, Plan, Stage, Substitution }
 import ./names { Name, Slug }
 import ./nutrition { Band, Recipe }
 
@@ -130,6 +130,26 @@ pub State is saved_state.Stored {
     kept_for_all_bands =
       tx.keeps_rule("an approval freezes every band, and at least one", for_all_bands)
     proved require kept_for_all_bands
+
+    one_dish = menus.all_changes(before.menus, ((school, monday), was, now) => {
+      some(:approved(week)) = was?.stage else return true
+      some(Menu { revision, stage: :approved(swapped) }) = now else return true
+      history.get((school, monday, revision))?.action is some(:substituted(asked))
+        and is_swap(before, week, swapped, asked)
+    })
+
+    kept_one_dish =
+      tx.keeps_rule("an approved week changes only in the dish that its history names", one_dish)
+    proved require kept_one_dish
+
+    is_up_to_date = menus.all_changes(before.menus, (_, _, now) => {
+      some(:approved(week)) = now?.stage else return true
+      meets_newer_bands(before, week)
+    })
+
+    kept_is_up_to_date =
+      tx.keeps_rule("a swap meets the bands that came after the approval", is_up_to_date)
+    proved require kept_is_up_to_date
 
     is_nourishing = menus.all_changes(before.menus, (_, _, now) => {
       some(:approved(week)) = now?.stage else return true

@@ -60,10 +60,10 @@ fn oak_week() -> MenuKey { ("oak", Date { year: 2027, month: 3, day: 8 }) }
 
 fn soup_plan() -> Plan { [menu.PlannedDay { day: :monday, dishes: ["soup"] }] }
 
-// Saves Oak's week at this stage, properly recorded. The rules don't look at which action it was.
-fn move_to(edit state: State, tx: Tx, stage: Stage) {
+// Saves Oak's week at this stage, properly recorded.
+fn move_to(edit state: State, tx: Tx, stage: Stage, action: Action = :drafted(soup_plan())) {
   revision = (state.menus.get(oak_week())?.revision else 0) + 1
-  event = Event { at: tx.now, by_id: tx.user_id, by_name: "", action: :drafted(soup_plan()) }
+  event = Event { at: tx.now, by_id: tx.user_id, by_name: "", action }
   state.menus.put(oak_week(), Menu { revision, stage })
   state.history.put(event_key(revision), event)
 }
@@ -165,11 +165,66 @@ test "an approval ends only when a dietitian sends the week back" {
   expect who_may_move(before, each(Stage.draft(soup_plan()), Stage.submitted(soup_plan()))) == []
 }
 
+fn soup_for_stew() -> Substitution { Substitution { day: :monday, remove: "soup", add: "stew" } }
+
+fn who_may_swap(before: State, stage: Stage, asked: Substitution = soup_for_stew()) -> List<Text> {
+  who_may(before, (state, tx) => move_to(edit state, tx, stage, :substituted(asked)))
+}
+
 test "only a school's cooks swap its dishes, and they can't drop a band" {
   before = menu_at(approved_stage())
-  expect who_may_move(before, week_of([samples.dish("stew")], both_bands())) == ["ann"]
-  expect who_may_move(before, week_of([samples.dish("stew")], [samples.k5()])) == []
-  expect who_may_move(before, week_of([samples.dish("stew")], [])) == []
+  expect who_may_swap(before, week_of([samples.dish("stew")], both_bands())) == ["ann"]
+  expect who_may_swap(before, week_of([samples.dish("stew")], [samples.k5()])) == []
+  expect who_may_swap(before, week_of([samples.dish("stew")], [])) == []
+}
+
+test "a swap brings no recipe's edit into the other dishes, and drops no day" {
+  (dish, stew, edited) =
+    (samples.dish("soup"), samples.dish("stew"), samples.dish("soup", sodium_mg: 1))
+  var before = menu_at(week_of([dish, dish], both_bands()))
+  before.recipes.put("soup", edited.recipe)
+  expect who_may_swap(before, week_of([stew, dish], both_bands())) == ["ann"]
+
+  (monday, tuesday) =
+    (Day { weekday: :monday, dishes: [stew] }, Day { weekday: :tuesday, dishes: [dish] })
+  water = samples.dish("water", calories: 0, sodium_mg: 0)
+  for days in [
+    samples.days_of([stew, edited]),
+    samples.days_of([stew]),
+    samples.days_of([stew, dish, dish]),
+    samples.days_of([stew, stew]),
+    samples.days_of([dish, stew]),
+    samples.days_of([dish, dish]),
+    samples.days_of([samples.dish("stew", sodium_mg: 1), dish]),
+    [monday, Day { ..tuesday, weekday: :friday }],
+    [monday, Day { ..tuesday, dishes: [dish, water] }],
+  ] {
+    expect who_may_swap(before, :approved(Week.new(days, both_bands()))) == []
+  }
+
+  for_itself = Substitution { ..soup_for_stew(), add: "soup" }
+  expect who_may_swap(before, week_of([edited, dish], both_bands()), for_itself) == []
+}
+
+test "a swap is the one that its history names" {
+  (before, swapped) = (menu_at(approved_stage()), week_of([samples.dish("stew")], both_bands()))
+  expect who_may(before, (state, tx) => move_to(edit state, tx, swapped, :approved)) == []
+  for asked in [
+    Substitution { ..soup_for_stew(), day: :tuesday },
+    Substitution { ..soup_for_stew(), remove: "cake" },
+    Substitution { ..soup_for_stew(), add: "cake" },
+  ] {
+    expect who_may_swap(before, swapped, asked) == []
+  }
+}
+
+test "a swap meets a band that was added or edited after the approval" {
+  (id, swapped) = (each("6-8", "k-5"), week_of([samples.dish("stew")], both_bands()))
+  var before = menu_at(approved_stage())
+  before.bands.put(id, Band { ..band(), max_sodium_mg: 900 })
+  expect who_may_swap(before, swapped) == ["ann"]
+  before.bands.put(id, Band { ..band(), max_sodium_mg: 899 })
+  expect who_may_swap(before, swapped) == []
 }
 
 test "an approved week that breaks a rule is never saved" {
