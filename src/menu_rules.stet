@@ -16,6 +16,25 @@ fn may_move(job: Job?, school: Str, was: Stage?, now: Stage?) -> Bool {
   }
 }
 
+// The action says what really happened. `is_swap` has the details of a substitution.
+fn describes(action: Action, was: Stage?, now: Stage) -> Bool {
+  match (action, now) {
+    (:drafted(plan), :draft(saved)) => saved == plan
+    (:submitted, :submitted(_)) => true
+    (:sent_back(comment), :sent_back(_, saved)) => saved == comment
+    (:approved, :approved(_)) => was is not some(:approved(_))
+    (:substituted(_), :approved(_)) => was is some(:approved(_))
+    else => false
+  }
+}
+
+fn has_dishes_of(stage: Stage, plan: Plan) -> Bool {
+  match stage {
+    :draft(own) | :submitted(own) | :sent_back(own, _) => own == plan
+    :approved(week) => serves(week, plan)
+  }
+}
+
 // The week has the plan's days and dishes, in the same order, and no others.
 fn serves(week: Week, plan: Plan) -> Bool {
   week.days.size == plan.size and every i, day in week.days {

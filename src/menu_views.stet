@@ -198,6 +198,18 @@ pub data EventView {
 pub EventView is Json
 
 pub fn event_view(revision: Int, event: Event) -> EventView {
+  // The caller is told all that was recorded.
+  claim result.revision == revision and result.at == event.at
+  claim result.by.id == event.by_id and result.by.name == event.by_name
+  claim match (result.action, result.days, result.comment, result.substitution) {
+    (:drafted, some(plan), none, none) => event.action == :drafted(plan)
+    (:submitted, none, none, none) => event.action is :submitted
+    (:sent_back, none, some(comment), none) => event.action is :sent_back(own) and own == comment
+    (:approved, none, none, none) => event.action is :approved
+    (:substituted, none, none, some(asked)) => event.action == :substituted(asked)
+    else => false
+  }
+
   (at, by) = (event.at, Author { id: event.by_id, name: event.by_name })
   match event.action {
     :drafted(days) => EventView { revision, at, by, action: :drafted, days }

@@ -112,6 +112,15 @@ pub State is saved_state.Stored {
       tx.keeps_rule("a school's cooks write its menus, and only dietitians judge them", in_turn)
     proved require kept_in_turn
 
+    same_dishes = menus.all_changes(before.menus, (_, was, now) => {
+      some(:submitted(plan) | :sent_back(plan, _)) = now?.stage else return true
+      was is some(earlier) and has_dishes_of(earlier.stage, plan)
+    })
+
+    kept_same_dishes =
+      tx.keeps_rule("a menu keeps its dishes when it's submitted or sent back", same_dishes)
+    proved require kept_same_dishes
+
     as_submitted = menus.all_changes(before.menus, (_, was, now) => {
       (some(:submitted(plan)), some(:approved(week))) = (was?.stage, now?.stage) else return true
       serves(week, plan)
@@ -161,17 +170,26 @@ pub State is saved_state.Stored {
 
     is_recorded = menus.all_changes(before.menus, ((school, monday), was, now) => {
       now is some(changed)
-        and changed.revision > (was?.revision else 0)
+        and changed.revision - 1 == (was?.revision else 0)
         and not before.history.has((school, monday, changed.revision))
         and history.get((school, monday, changed.revision)) is some(event)
         and event.by_id == tx.user_id
+        and describes(event.action, was?.stage, changed.stage)
     })
 
     kept_is_recorded = tx.keeps_rule(
-      "each change to a menu is a new revision, recorded under its author",
+      "each change to a menu is its next revision, truly recorded under its author",
       is_recorded,
     )
     proved require kept_is_recorded
+
+    is_real = history.all_changes(before.history, ((school, monday, revision), _, _) => {
+      before.menus.get((school, monday))?.revision != revision
+        and menus.get((school, monday))?.revision == revision
+    })
+
+    kept_is_real = tx.keeps_rule("the history only gains an event when a menu changes", is_real)
+    proved require kept_is_real
 
     history_is_fixed = history.all_old_rows(before.history, _ => false)
     kept_history_is_fixed = tx.keeps_rule("history is never rewritten", history_is_fixed)

@@ -61,7 +61,18 @@ fn oak_week() -> MenuKey { ("oak", Date { year: 2027, month: 3, day: 8 }) }
 fn soup_plan() -> Plan { [menu.PlannedDay { day: :monday, dishes: ["soup"] }] }
 
 // Saves Oak's week at this stage, properly recorded.
-fn move_to(edit state: State, tx: Tx, stage: Stage, action: Action = :drafted(soup_plan())) {
+fn move_to(edit state: State, tx: Tx, stage: Stage) {
+  action: Action = match stage {
+    :draft(plan) => :drafted(plan)
+    :submitted(_) => :submitted
+    :sent_back(_, comment) => :sent_back(comment)
+    :approved(_) => :approved
+  }
+
+  record(edit state, tx, stage, action)
+}
+
+fn record(edit state: State, tx: Tx, stage: Stage, action: Action) {
   revision = (state.menus.get(oak_week())?.revision else 0) + 1
   event = Event { at: tx.now, by_id: tx.user_id, by_name: "", action }
   state.menus.put(oak_week(), Menu { revision, stage })
@@ -168,7 +179,7 @@ test "an approval ends only when a dietitian sends the week back" {
 fn soup_for_stew() -> Substitution { Substitution { day: :monday, remove: "soup", add: "stew" } }
 
 fn who_may_swap(before: State, stage: Stage, asked: Substitution = soup_for_stew()) -> List<Text> {
-  who_may(before, (state, tx) => move_to(edit state, tx, stage, :substituted(asked)))
+  who_may(before, (state, tx) => record(edit state, tx, stage, :substituted(asked)))
 }
 
 test "only a school's cooks swap its dishes, and they can't drop a band" {
@@ -208,7 +219,7 @@ test "a swap brings no recipe's edit into the other dishes, and drops no day" {
 
 test "a swap is the one that its history names" {
   (before, swapped) = (menu_at(approved_stage()), week_of([samples.dish("stew")], both_bands()))
-  expect who_may(before, (state, tx) => move_to(edit state, tx, swapped, :approved)) == []
+  expect who_may_move(before, swapped) == []
   for asked in [
     Substitution { ..soup_for_stew(), day: :tuesday },
     Substitution { ..soup_for_stew(), remove: "cake" },
@@ -246,4 +257,62 @@ test "each change to a menu is recorded under its author, for good" {
 
   as_bo = saved_state.fake_tx("bo", Moment.epoch())
   expect who_may(before, (state, _) => move_to(edit state, as_bo, stage)) == []
+}
+
+fn stew_plan() -> Plan { [menu.PlannedDay { day: :monday, dishes: ["stew"] }] }
+
+test "a menu keeps its dishes when it's submitted or sent back" {
+  returned = Stage.sent_back(stew_plan(), "Replan")
+  expect who_may_move(staffed(), :submitted(soup_plan())) == []
+  expect who_may_move(menu_at(:draft(soup_plan())), :submitted(stew_plan())) == []
+  expect who_may_move(menu_at(returned), :submitted(stew_plan())) == ["ann"]
+  expect who_may_move(menu_at(returned), :submitted(soup_plan())) == []
+  expect who_may_move(menu_at(:submitted(soup_plan())), returned) == []
+  expect who_may_move(menu_at(approved_stage()), returned) == []
+}
+
+test "the history says what really happened" {
+  actions: List<Action> = [
+    :drafted(soup_plan()),
+    :drafted(stew_plan()),
+    :submitted,
+    :sent_back("Replan"),
+    :sent_back("Well done"),
+    :approved,
+    :substituted(soup_for_stew()),
+  ]
+
+  (draft, submitted) = (Stage.draft(soup_plan()), Stage.submitted(soup_plan()))
+  for (was, now, true_action) in [
+    (submitted, draft, Action.drafted(soup_plan())),
+    (draft, submitted, Action.submitted),
+    (submitted, Stage.sent_back(soup_plan(), "Replan"), Action.sent_back("Replan")),
+    (submitted, approved_stage(), Action.approved),
+    (
+      approved_stage(),
+      week_of([samples.dish("stew")], both_bands()),
+      Action.substituted(soup_for_stew()),
+    ),
+  ] {
+    allowed = actions.filter(action => {
+      not who_may(menu_at(was), (state, tx) => record(edit state, tx, now, action)).is_empty()
+    })
+
+    expect allowed == [true_action]
+  }
+}
+
+test "the history has no gaps, and no events that never happened" {
+  stage = Stage.draft(soup_plan())
+  before = menu_at(stage)
+  event = Event { at: Moment.epoch(), by_id: "ann", by_name: "Ann", action: :drafted(soup_plan()) }
+  expect who_may(before, (state, _) => state.history.put(event_key(2), event)) == []
+  for (revision, allowed) in [(2, 1), (3, 0)] {
+    users = who_may(before, (state, _) => {
+      state.menus.put(oak_week(), Menu { revision, stage })
+      state.history.put(event_key(revision), event)
+    })
+
+    expect users.size == allowed
+  }
 }
