@@ -79,7 +79,7 @@ pub fn Week.swap(edit self, slot: Slot, dish: Dish, current_bands: [NamedBand]) 
   @days = days
 }
 
-fn with_dish(days: Days, slot: Slot, dish: Dish) -> Days {
+pub fn with_dish(days: Days, slot: Slot, dish: Dish) -> Days {
   require slot.day < days.size and slot.dish < days[slot.day].dishes.size
 
   // Every other dish keeps its place and its figures.

@@ -56,7 +56,7 @@ fn has_stored_bands(state: State, week: Week) -> Bool {
 }
 
 // The first such dish on that day has given way to another stored recipe, and nothing else differs.
-fn is_swap(state: State, was: Week, now: Week, asked: Substitution) -> Bool {
+pub fn is_swap(state: State, was: Week, now: Week, asked: Substitution) -> Bool {
   asked.add != asked.remove and any i, day in was.days {
     day.weekday == asked.day
       and day.dishes.find_where(dish => dish.id == asked.remove) is some(j)

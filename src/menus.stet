@@ -5,13 +5,13 @@ import time { Date }
 import server/http { Request, Response, SignedIn }
 import server/verbs { Verbs }
 import ./access
-import ./approved { BrokenRules, Week }
-import ./compliance { Dish }
-import ./menu { Menu, Plan, Status, Substitution }
+import ./approved { BrokenRules }
+import ./menu { Plan, Status, Substitution }
 import ./menu_views { EventView, MenuView, Summary }
 import ./names { Comment, Slug }
 import ./paging { Page, Wanted }
-import ./state { database, MenuKey, State }
+import ./state { database, MenuKey }
+import ./workflow
 
 pub fn add_routes(edit router: http.Router<Text>) {
   router.read("GET /schools/:school/menus", list)
@@ -35,8 +35,6 @@ fn key_for(school: Str, week: Date) -> MenuKey {
   (school, week)
 }
 
-fn find(state: State, key: MenuKey) -> Menu { error.found(state.menus.get(key)) }
-
 fn list(caller: SignedIn<Text>, request: Request, school: Slug, wanted: Wanted) -> Page<Summary> {
   database.read(request, state => {
     access.permit_reader(state, caller.id, school)
@@ -59,7 +57,7 @@ fn show(caller: SignedIn<Text>, request: Request, school: Slug, week: Date) -> M
   key = key_for(school, week)
   database.read(request, state => {
     access.permit_reader(state, caller.id, school)
-    menu_views.view(state, key, find(state, key))
+    menu_views.view(state, key, state.find_menu(key))
   })
 }
 
@@ -73,7 +71,7 @@ fn history(
   key = key_for(school, week)
   database.read(request, state => {
     access.permit_reader(state, caller.id, school)
-    _ = find(state, key)
+    _ = state.find_menu(key)
     page = state.history.all()
       .under(key)
       .page(wanted.from, wanted.limit, ((_, _, revision), event) => {
@@ -95,16 +93,8 @@ fn draft(
 ) -> Response {
   key = key_for(school, week)
   database.write(request, caller, (state, tx) => {
-    access.permit_cook(state, tx.user_id, key)
-    if state.menus.get(key) is some(existing) { existing.check_open_to_drafts() }
-    for i, planned in body.days {
-      for j, id in planned.dishes {
-        if not state.recipes.has(id) { fail unknown_recipe("days[{i}].dishes[{j}]") }
-      }
-    }
-
     status: u16 = if state.menus.has(key) { 200 } else { 201 }
-    saved = state.save_menu(tx, key, :draft(body.days), :drafted(body.days))
+    saved = workflow.draft(edit state, tx, key, body.days)
     http.json_of(status, menu_views.view(state, key, saved))
   })
 }
@@ -112,9 +102,7 @@ fn draft(
 fn submit(caller: SignedIn<Text>, request: Request, school: Slug, week: Date) -> Response {
   key = key_for(school, week)
   database.write(request, caller, (state, tx) => {
-    access.permit_cook(state, tx.user_id, key)
-    plan = find(state, key).plan_to_submit()
-    saved = state.save_menu(tx, key, :submitted(plan), :submitted)
+    saved = workflow.submit(edit state, tx, key)
     http.json_of(200, menu_views.view(state, key, saved))
   })
 }
@@ -130,9 +118,7 @@ fn send_back(
 ) -> Response {
   key = key_for(school, week)
   database.write(request, caller, (state, tx) => {
-    access.permit_dietitian(state, tx.user_id)
-    plan = find(state, key).plan_to_send_back(body.revision)
-    saved = state.save_menu(tx, key, :sent_back(plan, body.comment), :sent_back(body.comment))
+    saved = workflow.send_back(edit state, tx, key, body.revision, body.comment)
     http.json_of(200, menu_views.view(state, key, saved))
   })
 }
@@ -148,15 +134,10 @@ fn approve(
 ) -> Response {
   key = key_for(school, week)
   database.write(request, caller, (state, tx) => {
-    access.permit_dietitian(state, tx.user_id)
-    plan = find(state, key).plan_to_approve(body.revision)
-    bands = state.current_bands()
-    if bands.is_empty() {
-      fail error.conflict("there are no bands to check it against", code: "no_bands")
+    saved = workflow.approve(edit state, tx, key, body.revision) catch BrokenRules(broken) {
+      return refuse(broken)
     }
 
-    frozen = Week.new(state.days_for(plan), bands) catch broken { return refuse(broken) }
-    saved = state.save_menu(tx, key, :approved(frozen), :approved)
     http.json_of(200, menu_views.view(state, key, saved))
   })
 }
@@ -170,29 +151,14 @@ fn substitute(
 ) -> Response {
   key = key_for(school, week)
   database.write(request, caller, (state, tx) => {
-    // Swapping a dish for itself would bring a recipe's edit into the week, unseen on the menu.
-    if asked.add == asked.remove {
-      fail error.with_field(error.bad_request("must be another dish"), "add")
-    }
-
-    access.permit_cook(state, tx.user_id, key)
-    var served = find(state, key).approved_week()
-    slot = served.find(asked.day, asked.remove)
-      else fail error.conflict("that dish isn't served on that day", code: "not_on_menu")
-    recipe = state.recipes.get(asked.add) else fail unknown_recipe("add")
-    served.swap(slot, Dish { id: asked.add, recipe }, state.current_bands()) catch broken {
+    saved = workflow.substitute(edit state, tx, key, asked) catch BrokenRules(broken) {
       return refuse(broken)
     }
 
-    saved = state.save_menu(tx, key, :approved(served), :substituted(asked))
     http.json_of(200, menu_views.view(state, key, saved))
   })
 }
 
 fn refuse(broken: BrokenRules) -> Response {
   http.json(422, json.encode(menu_views.refusal(broken)))
-}
-
-fn unknown_recipe(field: Str) -> error.Error {
-  error.with_field(error.new(422, "isn't a stored recipe", code: "unknown_recipe"), field)
 }

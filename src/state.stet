@@ -47,6 +47,8 @@ pub State is store.Tables
 
 pub const database = saved_state.Database<State>.new()
 
+pub fn State.find_menu(self, key: MenuKey) -> Menu { error.found(@menus.get(key)) }
+
 pub fn State.current_bands(self) -> List<NamedBand> {
   @bands.all().to_list().map(((id, rules)) => NamedBand { id, rules })
 }

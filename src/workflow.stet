@@ -1,0 +1,130 @@
+// The five changes that people make to a menu. `State.rules` says what may be saved, but can't see
+// a request, and a server that refused everything would keep it. So the claims here say just when
+// each request is accepted, and that what's saved is what was asked for.
+part workflow_spec
+
+import error
+import server/saved_state { Tx }
+import ./access
+import ./approved { BrokenRules, Week }
+import ./compliance { Dish, NamedBand, meets }
+import ./menu { Action, Menu, Plan, Stage, Substitution }
+import ./names { Comment }
+import ./state { MenuKey, State, is_swap }
+
+pub fn draft(edit state: State, tx: Tx, key: MenuKey, plan: Plan) -> Menu {
+  claim succeeds
+    == (is_own_cook(old state, tx, key)
+      and stage_of(old state, key) is not some(:approved(_))
+      and every day in plan {
+        every id in day.dishes { (old state).recipes.row(id) is not none }
+      })
+
+  claim if succeeds { is_saved(state, key, result, :drafted(plan)) }
+
+  access.permit_cook(state, tx.user_id, key)
+  if state.menus.get(key) is some(existing) { existing.check_open_to_drafts() }
+  for i, planned in plan {
+    for j, id in planned.dishes {
+      if not state.recipes.has(id) { fail unknown_recipe("days[{i}].dishes[{j}]") }
+    }
+  }
+
+  state.save_menu(tx, key, :draft(plan), :drafted(plan))
+}
+
+pub fn submit(edit state: State, tx: Tx, key: MenuKey) -> Menu {
+  claim succeeds
+    == (is_own_cook(old state, tx, key)
+      and stage_of(old state, key) is some(:draft(_) | :sent_back(_, _)))
+  claim if succeeds { is_saved(state, key, result, :submitted) }
+
+  access.permit_cook(state, tx.user_id, key)
+  plan = state.find_menu(key).plan_to_submit()
+  state.save_menu(tx, key, :submitted(plan), :submitted)
+}
+
+pub fn send_back(edit state: State, tx: Tx, key: MenuKey, revision: Int, comment: Comment) -> Menu {
+  claim succeeds
+    == (may_judge(old state, tx, key, revision)
+      and stage_of(old state, key) is some(:submitted(_) | :approved(_)))
+  claim if succeeds { is_saved(state, key, result, :sent_back(comment)) }
+
+  access.permit_dietitian(state, tx.user_id)
+  plan = state.find_menu(key).plan_to_send_back(revision)
+  state.save_menu(tx, key, :sent_back(plan, comment), :sent_back(comment))
+}
+
+// Fails with `BrokenRules` if nutrition is all that's wrong.
+pub fn approve(edit state: State, tx: Tx, key: MenuKey, revision: Int) -> Menu {
+  spec bands = stored_bands(old state)
+  claim if may_judge(old state, tx, key, revision)
+      and stage_of(old state, key) is some(:submitted(plan))
+      and bands.size > 0 {
+    days = (old state).days_for(plan)
+    if every band in bands { meets(days, band) } {
+      succeeds
+    } else {
+      fails BrokenRules(broken) and broken.explains(days, bands)
+    }
+  } else {
+    fails
+  }
+
+  claim if succeeds { is_saved(state, key, result, :approved) }
+
+  access.permit_dietitian(state, tx.user_id)
+  submitted = state.find_menu(key).plan_to_approve(revision)
+  current = state.current_bands()
+  if current.is_empty() {
+    fail error.conflict("there are no bands to check it against", code: "no_bands")
+  }
+
+  frozen = Week.new(state.days_for(submitted), current)
+  state.save_menu(tx, key, :approved(frozen), :approved)
+}
+
+// Fails with `BrokenRules` if nutrition is all that's wrong.
+pub fn substitute(edit state: State, tx: Tx, key: MenuKey, asked: Substitution) -> Menu {
+  claim if is_own_cook(old state, tx, key)
+      and asked.add != asked.remove
+      and stage_of(old state, key) is some(:approved(week))
+      and week.find(asked.day, asked.remove) is some(named)
+      and (old state).recipes.row(asked.add) is some(added) {
+    days = approved.with_dish(week.days, named, Dish { id: asked.add, recipe: added })
+    bands = week.bands + stored_bands(old state)
+    if every band in bands { meets(days, band) } {
+      succeeds
+    } else {
+      fails BrokenRules(broken) and broken.explains(days, bands)
+    }
+  } else {
+    fails
+  }
+
+  claim if succeeds { is_saved(state, key, result, :substituted(asked)) }
+  claim if succeeds {
+    stage_of(old state, key) is some(:approved(week))
+      and result.stage is :approved(swapped)
+      and is_swap(old state, week, swapped, asked)
+  }
+
+  claim if fails { identical(state, old state) }
+
+  // Swapping a dish for itself would bring a recipe's edit into the week, unseen on the menu.
+  if asked.add == asked.remove {
+    fail error.with_field(error.bad_request("must be another dish"), "add")
+  }
+
+  access.permit_cook(state, tx.user_id, key)
+  var served = state.find_menu(key).approved_week()
+  slot = served.find(asked.day, asked.remove)
+    else fail error.conflict("that dish isn't served on that day", code: "not_on_menu")
+  recipe = state.recipes.get(asked.add) else fail unknown_recipe("add")
+  served.swap(slot, Dish { id: asked.add, recipe }, state.current_bands())
+  state.save_menu(tx, key, :approved(served), :substituted(asked))
+}
+
+fn unknown_recipe(field: Str) -> error.Error {
+  error.with_field(error.new(422, "isn't a stored recipe", code: "unknown_recipe"), field)
+}
