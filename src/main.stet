@@ -10,6 +10,7 @@ import ./access
 import ./catalog
 import ./menus
 import ./people
+import ./privacy
 import ./state { admin_id, database }
 
 fn add_routes(edit router: http.Router<Text>) {

@@ -4,9 +4,9 @@ import json { Json }
 import time { Date }
 import server/http { Request, Response, SignedIn }
 import server/verbs { Verbs }
-import ./access
 import ./approved { BrokenRules }
-import ./menu { Plan, Status, Substitution }
+import ./menu { Plan, Substitution }
+import ./menu_reads
 import ./menu_views { EventView, MenuView, Summary }
 import ./names { Comment, Slug }
 import ./paging { Page, Wanted }
@@ -36,29 +36,16 @@ fn key_for(school: Str, week: Date) -> MenuKey {
 }
 
 fn list(caller: SignedIn<Text>, request: Request, school: Slug, wanted: Wanted) -> Page<Summary> {
-  database.read(request, state => {
-    access.permit_reader(state, caller.id, school)
-    latest_first = state.menus.all().under(school).reversed()
-    page = latest_first.page(wanted.from, wanted.limit, (key, row) => menu_views.summary(key, row))
-    Page { items: page.items, next: page.next }
-  })
+  database.read(request, state => menu_reads.list(state, caller.id, school, wanted))
 }
 
 fn list_submitted(caller: SignedIn<Text>, request: Request, wanted: Wanted) -> Page<Summary> {
-  database.read(request, state => {
-    access.permit_dietitian(state, caller.id)
-    waiting = state.menus.all_with_key(it => it.status, Status.submitted.name)
-    page = waiting.page(wanted.from, wanted.limit, (key, row) => menu_views.summary(key, row))
-    Page { items: page.items, next: page.next }
-  })
+  database.read(request, state => menu_reads.list_submitted(state, caller.id, wanted))
 }
 
 fn show(caller: SignedIn<Text>, request: Request, school: Slug, week: Date) -> MenuView {
   key = key_for(school, week)
-  database.read(request, state => {
-    access.permit_reader(state, caller.id, school)
-    menu_views.view(state, key, state.find_menu(key))
-  })
+  database.read(request, state => menu_reads.show(state, caller.id, key))
 }
 
 fn history(
@@ -69,17 +56,7 @@ fn history(
   wanted: Wanted,
 ) -> Page<EventView> {
   key = key_for(school, week)
-  database.read(request, state => {
-    access.permit_reader(state, caller.id, school)
-    _ = state.find_menu(key)
-    page = state.history.all()
-      .under(key)
-      .page(wanted.from, wanted.limit, ((_, _, revision), event) => {
-        menu_views.event_view(revision, event)
-      })
-
-    Page { items: page.items, next: page.next }
-  })
+  database.read(request, state => menu_reads.history(state, caller.id, key, wanted))
 }
 
 data Draft is Json { days: Plan }
