@@ -86,6 +86,100 @@ test "an approval that races with a new draft never approves the new one" with s
   })
 }
 
+test "a swap that races with a send-back is either in the returned plan, or refused"
+    with scenarios {
+  with_server(() => {
+    (dee, ann) = district.with_approved(["pasta"])
+    statuses = simulate(only: [], () => tasks.map_index(2, i => {
+      if i == 0 { return district.send_back(dee, 3, "Replan").status() }
+      district.substitute(ann, "monday", "pasta", "rice").status()
+    }))
+
+    shown = ann.get(week)
+    outcome = "{statuses} {shown.text_at("status")} {shown.text_at("days.0.dishes.0.id")}"
+    expect outcome is "[200, 409] sent_back pasta" | "[409, 200] approved rice"
+  })
+}
+
+test "an approval that races with a recipe's edit freezes the figures that it checked"
+    with scenarios {
+  with_server(() => {
+    (dee, ann, eve) = (dietitian("dee"), cook("ann", "oak"), dietitian("eve"))
+    district.stock(dee)
+    revision = district.submit(ann, ["pasta"])
+    statuses = simulate(only: [], () => tasks.map_index(2, i => {
+      if i == 0 { return district.approve(dee, revision).status() }
+      eve.put("/recipes/pasta", district.main_dish(2000)).status()
+    }))
+
+    shown = ann.get(week)
+    outcome = "{statuses} {shown.text_at("status")} {shown.json_at("days.0.dishes.0.sodium_mg")}"
+    expect outcome is "[200, 200] approved 800.000" | "[422, 200] submitted 2000.000"
+  })
+}
+
+test "a swap that races with its cook's removal is either recorded, or refused" with scenarios {
+  with_server(() => {
+    (dee, ann) = district.with_approved(["pasta"])
+    path = "/people/{ann.get("/me").text_at("id")}"
+    statuses = simulate(only: [], () => tasks.map_index(2, i => {
+      if i == 0 { return admin().delete(path).status() }
+      district.substitute(ann, "monday", "pasta", "rice").status()
+    }))
+
+    outcome = "{statuses} {dee.get("{week}/history").int_at("items.size")}"
+    expect outcome is "[204, 200] 4" | "[204, 401] 3"
+  })
+}
+
+test "every kind of write outlasts a power loss, and isn't done again by a retry" with scenarios {
+  with_server(() => {
+    (dee, ann) = (dietitian("dee"), cook("ann", "oak"))
+    district.stock(dee)
+    leaver = "/people/{cook("bo", "elm").get("/me").text_at("id")}"
+
+    // Done again, each would get another status.
+    for i, (client, method, path, body, status) in [
+      (dee, "DELETE", Text("/bands/k-5"), Text(""), 204),
+      (dee, "PUT", "/bands/young", district.k5, 201),
+      (dee, "PUT", "/recipes/soup", district.main_dish(1), 201),
+      (ann, "PUT", week, district.plan(["pasta"]), 201),
+      (ann, "POST", "{week}/submit", "", 200),
+      (dee, "POST", "{week}/approve", `{"revision":2}`, 200),
+      (ann, "POST", "{week}/substitutions", `{"day":"monday","remove":"pasta","add":"soup"}`, 200),
+      (dee, "POST", "{week}/send-back", `{"revision":4,"comment":"Replan"}`, 200),
+      (admin(), "DELETE", leaver, "", 204),
+    ] {
+      keyed = client.with_header("idempotency-key", "key-{i}")
+      before = everything(dee)
+      first = keyed.call(method, path, body)
+      saved = everything(dee)
+      expect first.status() == status and saved != before
+
+      scenarios.power_loss()
+      start([])
+      expect everything(dee) == saved
+      again = keyed.call(method, path, body)
+      expect again.status() == status and again.body == first.body and everything(dee) == saved
+    }
+  })
+}
+
+fn everything(dee: scenarios.TestClient) -> List<Text> {
+  paths: List<Text> = ["/bands", "/recipes", week, "{week}/history"]
+  paths.map(path => dee.get(path).body) + [admin().get("/people").body]
+}
+
+test "a retry doesn't add a person twice, or show their token again" with scenarios {
+  with_server(() => {
+    keyed = admin().with_header("idempotency-key", "key")
+    body = `{"name":"Eve","role":"dietitian"}`
+    token = keyed.post("/people", body).text_at("token")
+    expect not keyed.post("/people", body).contains(token)
+    expect admin().get("/people").int_at("items.size") == 1
+  })
+}
+
 // This runs with a crash, a power loss, a full disk or a failed sync at each write and sync in
 // turn.
 test "whatever fails, an acknowledged swap is kept and a retry isn't done twice" with scenarios {
@@ -132,6 +226,16 @@ fn set_up_school(name: Str) -> Customer {
     ann.post("{approved}/substitutions", `{"day":"monday","remove":"rice","add":"pasta"}`),
   ] {
     expect reply.status() is 200 | 201
+  }
+
+  // The access test only sends a day that it has seen work.
+  full = "{menus}/2027-03-29"
+  expect ann.put(full, district.plan(List.filled(7, "pasta"))).status() == 201
+  expect ann.post("{full}/submit", "").status() == 200
+  expect dee.post("{full}/approve", `{"revision":2}`).status() == 200
+  for day in compliance.Weekday.all {
+    swap = json.object().put("day", day.name).put("remove", "pasta").put("add", "rice")
+    expect ann.post("{full}/substitutions", swap.finish()).status() == 200
   }
 
   spare = cook("{name} spare", name)
