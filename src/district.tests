@@ -4,7 +4,7 @@ import server/scenarios { Reply, TestClient, as_user }
 import ./compliance { Weekday }
 import ./main
 
-const admin_token = "the-administrators-long-token"
+pub const admin_token = "the-administrators-long-token"
 
 pub fn with_server(scene: fn()) {
   scenarios.run(main.main, settings: ["ADMIN_TOKEN={admin_token}"], scene)

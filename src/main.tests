@@ -1,5 +1,7 @@
 // These tests run the real server on a simulated network, disk and clock.
+import codec
 import json
+import sha256
 import tasks
 import server/access_test { Customer }
 import server/request_search
@@ -41,6 +43,24 @@ test "a token works across a restart, and until its owner is removed" with scena
     expect admin().delete(path).status() == 204
     expect admin().delete(path).status() == 404
     expect ann.get("/me").status() == 401
+  })
+}
+
+test "a token is never stored or logged, and its hash doesn't sign anyone in" with scenarios {
+  with_server(() => {
+    since = scenarios.checkpoint()
+    added = district.add_cook("ann", "oak")
+    (token, ann) = (added.text_at("token"), as_user("ann").with_login(added))
+    expect ann.get("/me").status() == 200 and ann.get("/people").status() == 403
+    expect admin().delete("/people/nobody").status() == 404
+
+    row = scenarios.stored_rows("people")[0].value
+    hash = codec.hex(sha256.sha256(token))
+    expect row.contains(hash) and not row.contains(token)
+    expect as_user("eve").with_header("authorization", "Bearer {hash}").get("/me").status() == 401
+
+    expect since.places_reached("nobody") == [:log]
+    for secret in [token, district.admin_token] { expect since.places_reached(secret) == [] }
   })
 }
 
