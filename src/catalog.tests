@@ -35,6 +35,12 @@ test "a grade is in at most one band" {
     expect dee.delete("/bands/k-5").status() == 204
     expect dee.delete("/bands/k-5").status() == 404
     expect dee.put("/bands/5-12", from_5).status() == 201
+
+    // The same holds from below, and when a band is edited.
+    expect dee.put("/bands/k-5", k5).text_at("error") == "grades_overlap"
+    expect dee.put("/bands/k-5", k5.replace(`"last_grade":5`, `"last_grade":4`)).status() == 201
+    expect dee.put("/bands/k-5", k5).text_at("error") == "grades_overlap"
+    expect dee.get("/bands").int_at("items.1.last_grade") == 4
   })
 }
 

@@ -51,5 +51,8 @@ pub data Band {
 pub Band is Json
 
 pub fn Band.shares_a_grade(self, other: Band) -> Bool {
+  claim result
+    == any grade in @first_grade..=@last_grade { other.first_grade <= grade <= other.last_grade }
+
   @first_grade <= other.last_grade and other.first_grade <= @last_grade
 }
