@@ -26,6 +26,24 @@ test "a draft shows each band's totals and the rules that it breaks, by today's 
   })
 }
 
+test "each total is shown under its own name, and an average is rounded to the nearest" {
+  with_server(() => {
+    (dee, ann) = (dietitian("dee"), cook("ann", "oak"))
+    stock(dee)
+    bowl = `
+      {"name":"Bowl","calories":501,"sodium_mg":601,
+       "food_groups":{"fruit":1,"vegetables":2,"grains":3,"protein":4,"milk":5}}
+      `
+    expect dee.put("/recipes/bowl", bowl).status() == 201
+    drafted = ann.put(week, plan(["pasta", "bowl", "pasta"]))
+    expect drafted.json_at("bands.1.average_calories") == "600.33333"
+    expect drafted.json_at("bands.1.average_sodium_mg") == "733.66667"
+    expect drafted.json_at("bands.0.days.1")
+      == `{"day":"tuesday","calories":826.25000,"sodium_mg":751.25000,"food_groups":{"fruit":2.25000,`
+        + `"vegetables":2.50000,"grains":3.75000,"protein":5.00000,"milk":6.25000}}`
+  })
+}
+
 test "a draft needs a Monday, stored recipes, and each day at most once" {
   with_server(() => {
     stock(dietitian("dee"))

@@ -217,6 +217,23 @@ test "a swap brings no recipe's edit into the other dishes, and drops no day" {
   expect who_may_swap(before, week_of([edited, dish], both_bands()), for_itself) == []
 }
 
+test "a swap replaces just the first of a dish that's served twice" {
+  half = samples.dish("soup", calories: 300, sodium_mg: 400)
+  (stew, edited) = (Dish { ..half, id: "stew" }, samples.dish("soup", calories: 300, sodium_mg: 1))
+  var before = menu_at(monday_with([half, half]))
+  for dish in [stew, edited] { before.recipes.put(dish.id, dish.recipe) }
+  expect who_may_swap(before, monday_with([stew, half])) == ["ann"]
+  for second in [stew, edited] {
+    expect who_may_swap(before, monday_with([stew, second])) == []
+  }
+
+  expect who_may_swap(before, monday_with([half, stew])) == []
+}
+
+fn monday_with(dishes: compliance.Dishes) -> Stage {
+  :approved(Week.new([Day { weekday: :monday, dishes }], both_bands()))
+}
+
 test "a swap is the one that its history names" {
   (before, swapped) = (menu_at(approved_stage()), week_of([samples.dish("stew")], both_bands()))
   expect who_may_move(before, swapped) == []
