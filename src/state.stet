@@ -55,6 +55,15 @@ pub fn State.current_bands(self) -> List<NamedBand> {
 
 // Returns the plan's days, with their recipes as they are now.
 pub fn State.days_for(self, plan: Plan) -> Days {
+  claim result.size == plan.size
+  claim every i, day in result {
+    day.weekday == plan[i].day
+      and day.dishes.size == plan[i].dishes.size
+      and every j, dish in day.dishes {
+        dish.id == plan[i].dishes[j] and identical(@recipes.row(dish.id), some(dish.recipe))
+      }
+  }
+
   plan.map(planned => {
     dishes = planned.dishes.map(id => {
       Dish {
