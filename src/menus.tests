@@ -294,6 +294,36 @@ test "a recipe's portion for a newer band doesn't reach the dishes that were app
   })
 }
 
+test "renaming a band doesn't let through a swap that's too salty for it" {
+  with_server(() => {
+    (dee, ann) = (dietitian("dee"), cook("ann", "oak"))
+    rules = `{"first_grade":9,"last_grade":12,"daily_minimums":{},"max_calories":1500,"max_sodium_mg":1000}`
+    expect dee.put("/bands/9-12", rules).status() == 201
+    expect dee.put("/recipes/apple", district.apple).status() == 201
+    serve_double(dee, "9-12")
+    expect district.approve(dee, district.submit(ann, ["pasta", "pasta"])).status() == 200
+    expect district.substitute(ann, "monday", "pasta", "pizza").json_at("violations.0.actual")
+      == "1100.00000"
+
+    expect dee.delete("/bands/9-12").status() == 204
+    expect dee.put("/bands/high", rules).status() == 201
+    serve_double(dee, "high")
+    refused = district.substitute(ann, "monday", "pasta", "pizza")
+    expect refused.status() == 422
+    expect refused.json_at("violations")
+      == `[{"band":"high","rule":"max_sodium_mg","limit":1000.00000,"actual":1100.00000,"by":100.00000,`
+        + `"is_newer_rule":true}]`
+  })
+}
+
+// Gives the band two servings of pasta, at 450 mg each, and of pizza, at 650.
+fn serve_double(dee: scenarios.TestClient, band: Str) {
+  for (id, sodium_mg) in [("pasta", 450), ("pizza", 650)] {
+    recipe = main_dish(sodium_mg).replace(`"name"`, `"portions":{"` + band + `":2},"name"`)
+    expect dee.put("/recipes/{id}", recipe).status() is 200 | 201
+  }
+}
+
 test "a substitution still has to meet a band that was removed after the approval" {
   with_server(() => {
     (dee, ann) = district.with_approved(["rice", "rice"])
