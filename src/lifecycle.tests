@@ -23,7 +23,13 @@ type Action =
   | send_back(Bool)
   | swap(Spot, Which, Which)
 
-type Step = act(Which, Caller, Action) | revise(Which, Sodium) | set_band(Spot, Limit?) | restart
+// `revise` may name a band that gets two servings of the recipe, where the usual portion is one.
+type Step =
+  | act(Which, Caller, Action)
+  | revise(Which, Sodium, Spot?)
+  | set_band(Spot, Limit?)
+  | restart
+
 type Steps = List<Step> where it.size <= 20
 
 // One school's id starts with the other's, and a week's days needn't be in order.
@@ -33,11 +39,16 @@ const days: List<Text> = ["saturday", "tuesday"]
 
 fn path(which: Which) -> Text { "/schools/{schools[which]}/menus/{mondays[which]}" }
 
-// Each recipe's sodium, and each band's limit on it.
-data Catalog { sodium: [Int; 3] = [1; 3], limits: [Int?; 2] = [none, none] }
+data Dish { id: Int, sodium: Int = 1, doubled_for: Int? = none }
 
-// Each day's dishes, as a recipe's number and its sodium.
-type Served = List<List<(Int, Int)>>
+// Each recipe, and each band's limit on sodium.
+data Catalog {
+  recipes: [Dish; 3] = [Dish { id: 0 }, Dish { id: 1 }, Dish { id: 2 }],
+  limits: [Int?; 2] = [none, none],
+}
+
+// Each day's dishes.
+type Served = List<List<Dish>>
 
 // `served` and `limits` follow the catalog until the menu is approved.
 data Menu {
@@ -49,15 +60,16 @@ data Menu {
 
 fn Menu.follow(edit self, catalog: Catalog) {
   if @status == "approved" { return }
-  @served = @served.map(day => day.map(((id, _)) => (id, catalog.sodium[id])))
+  @served = @served.map(day => day.map(dish => catalog.recipes[dish.id]))
   @limits = catalog.limits
 }
 
 // Returns each band whose limit is broken, and that limit.
 fn broken(served: Served, limits: [Int?]) -> List<Text> {
-  total = served.sum(day => day.sum(dish => dish.1))
   var lines = List<Text>()
   for band, limit in limits {
+    total =
+      served.sum(day => day.sum(dish => dish.sodium * if dish.doubled_for == band { 2 } else { 1 }))
     if limit is some(max) and total > 2 * max { lines.push("b{band} {max}.00000") }
   }
 
@@ -70,7 +82,7 @@ fn Menu.take_action(edit self, action: Action, catalog: Catalog) -> Text {
   if action is :approve(true) | :send_back(true) { return "stale_revision" }
   match (action, @status[..]) {
     (:draft(plan), "missing" | "draft" | "submitted" | "sent_back") => {
-      @served = plan.map(day => day.map(id => (Int(id), 0)))
+      @served = plan.map(day => day.map(id => catalog.recipes[id]))
       @record("draft", "drafted")
     }
     (:submit, "draft" | "sent_back") => @record("submitted", "submitted")
@@ -83,10 +95,22 @@ fn Menu.take_action(edit self, action: Action, catalog: Catalog) -> Text {
     }
     (:swap(day, removed, added), "approved") => {
       var proposed = copy @served
-      spot = proposed[day].find_where(dish => dish.0 == removed) else return "not_on_menu"
-      proposed[day][spot] = (added, catalog.sodium[added])
+      spot = proposed[day].find_where(dish => dish.id == removed) else return "not_on_menu"
+      proposed[day][spot] = catalog.recipes[added]
       var reasons = broken(proposed, @limits)
-      for reason in broken(proposed, catalog.limits) {
+
+      // A band that's new or edited is served the portions that the recipes give it today.
+      newer = List.filled_by(2, band => if catalog.limits[band] == @limits[band] {
+        none
+      } else {
+        catalog.limits[band]
+      })
+
+      today = proposed.map(dishes => dishes.map(dish => {
+        Dish { ..dish, doubled_for: catalog.recipes[dish.id].doubled_for }
+      }))
+
+      for reason in broken(today, newer) {
         if not reasons.has(reason) { reasons.push("{reason} newer") }
       }
 
@@ -149,9 +173,19 @@ fn send(client: TestClient, menu: Str, action: Action, revision: Int) -> Reply {
   }
 }
 
-fn save_recipe(dee: TestClient, id: Int, sodium: Int) {
-  body = json.object().put("name", "Dish").put("calories", 0).put("sodium_mg", sodium)
-  expect dee.put("/recipes/r{id}", body.finish()).status() is 200 | 201
+fn save_recipe(dee: TestClient, dish: Dish) {
+  portions = if dish.doubled_for is some(band) {
+    json.object().put("b{band}", 2)
+  } else {
+    json.object()
+  }
+
+  body = json.object()
+    .put("name", "Dish")
+    .put("calories", 0)
+    .put("sodium_mg", dish.sodium)
+    .object("portions", portions)
+  expect dee.put("/recipes/r{dish.id}", body.finish()).status() is 200 | 201
 }
 
 fn set_band(dee: TestClient, band: Int, limit: Int?) -> Reply {
@@ -172,8 +206,8 @@ fn expect_menu(dee: TestClient, which: Which, menu: Menu) {
   expect shown.text_at("status") == menu.status and shown.int_at("revision") == menu.history.size
   expect column(shown, "days", "day") == days
   for i, day in menu.served {
-    expect column(shown, "days.{i}.dishes", "id") == day.map(dish => "r{dish.0}")
-    expect column(shown, "days.{i}.dishes", "sodium_mg") == day.map(dish => "{dish.1}.000")
+    expect column(shown, "days.{i}.dishes", "id") == day.map(dish => "r{dish.id}")
+    expect column(shown, "days.{i}.dishes", "sodium_mg") == day.map(dish => "{dish.sodium}.000")
   }
 
   expect column(shown, "bands", "rules.max_sodium_mg")
@@ -199,7 +233,7 @@ fn expect_menus(dee: TestClient, menus: [Menu; 3]) {
 fn compare(steps: [Step]) -> List<Text> {
   (dee, cooks) = (dietitian("dee"), [cook("ann", "oak"), cook("bo", "oak-2")])
   var catalog = Catalog {}, menus = [Menu {}, Menu {}, Menu {}], lines = List<Text>()
-  for id, sodium in catalog.sodium { save_recipe(dee, id, sodium) }
+  for dish in catalog.recipes { save_recipe(dee, dish) }
   for step in steps {
     match step {
       :act(which, caller, action) => {
@@ -225,9 +259,11 @@ fn compare(steps: [Step]) -> List<Text> {
           lines.push("{met} {"{action}".cut('(').0} {expected}")
         }
       }
-      :revise(id, sodium) => {
-        save_recipe(dee, id, sodium)
-        catalog.sodium[id] = sodium
+      :revise(id, sodium, doubled) => {
+        var dish = Dish { id, sodium }
+        if doubled is some(band) and catalog.limits[band] is not none { dish.doubled_for = band }
+        save_recipe(dee, dish)
+        catalog.recipes[id] = dish
       }
       :set_band(band, limit) => {
         expect set_band(dee, band, limit).status() == match (catalog.limits[band], limit) {
@@ -268,9 +304,35 @@ test "a menu's life agrees with a plain model" (steps: Steps) with scenarios {
   with_server(() => { _ = compare(opening + steps) })
 }
 
+// Both bands' limits, and each recipe's sodium and the band that gets two servings of it.
+data Setup { limits: [Limit?; 2], recipes: [(Sodium, Spot?); 3] }
+
+fn Setup.steps(self) -> List<Step> {
+  List.filled_by(2, band => Step.set_band(band, @limits[band]))
+    + List.filled_by(3, id => Step.revise(id, @recipes[id].0, @recipes[id].1))
+}
+
+// Few of those runs get as far as this, so here the catalog is drawn afresh before each swap.
+test "swaps agree with the model, whatever has become of the bands and recipes" (setups: [Setup; 4])
+    with scenarios {
+  set_time_limit(5m)
+  var steps = copy opening
+  for i, setup in setups {
+    // The first dish is swapped out and back, twice.
+    (removed, added) = if i % 2 == 0 { (0, 2) } else { (2, 0) }
+    steps += setup.steps() + [Step.act(0, :due, :swap(0, removed, added))]
+  }
+
+  with_server(() => { _ = compare(steps) })
+}
+
 fn random_step(edit rng: random.Rng) -> Step {
   action: Action = match rng.below(24) {
-    0..=1 => return :revise(rng.below(3), rng.below(4))
+    0 => return :revise(rng.below(3), rng.below(4), none)
+    1 => {
+      id = rng.below(3)
+      return :revise(id, rng.below(4), id % 2)
+    }
     2..=3 => return :set_band(rng.below(2), none)
     4..=6 => return :set_band(rng.below(2), 2 + rng.below(5))
     7..=8 => :draft([[rng.below(3), rng.below(3)], [rng.below(3), rng.below(3)]])

@@ -76,8 +76,18 @@ fn differs_only_at(was: [Day], now: [Day], day_index: Int, dish_index: Int) -> B
   }
 }
 
-// Another rule checks the bands that the week holds, so this only has to check the rest.
+// Another rule checks the bands that the week holds, so this only has to check the rest. The
+// week's copies of the recipes may be older than those bands, so they can't say what each is
+// served.
 fn meets_newer_bands(state: State, week: Week) -> Bool {
   stored = state.bands.all().to_list().map(((id, rules)) => NamedBand { id, rules })
-  compliance.violations(week.days, stored.filter(band => not week.bands.has(band))).is_empty()
+  days = week.days.map(day => Day {
+    ..day,
+    dishes: day.dishes.map(dish => {
+      portions = state.recipes.get(dish.id)?.portions else dish.recipe.portions
+      Dish { ..dish, recipe: Recipe { ..dish.recipe, portions } }
+    }),
+  })
+
+  compliance.violations(days, stored.filter(band => not week.bands.has(band))).is_empty()
 }

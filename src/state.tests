@@ -255,6 +255,17 @@ test "a swap meets a band that was added or edited after the approval" {
   expect who_may_swap(before, swapped) == []
 }
 
+test "a newer band is served the portions that the stored recipes give it" {
+  (dish, stew) = (samples.dish("soup"), samples.dish("stew"))
+  var before = menu_at(week_of([dish, dish], both_bands()))
+  before.bands.put("6-8", Band { ..band(), max_calories: 2000 })
+  portions: [(nutrition.Portion, Int)] = [(1.22, 1), (1.23, 0)]
+  for (portion, allowed) in portions {
+    before.recipes.put("soup", Recipe { ..dish.recipe, portions: Map.of_pairs([("6-8", portion)]) })
+    expect who_may_swap(before, week_of([stew, dish], both_bands())).size == allowed
+  }
+}
+
 test "an approved week that breaks a rule is never saved" {
   // The approval would pass every other rule.
   week = approved.too_salty_week()
