@@ -28,8 +28,8 @@
   submitted again. A menu that was sent back may be submitted again unchanged.
 - An approval freezes the recipes and bands as they are at that moment. Editing one doesn't make a
   new revision of the menus that use it.
-- A recipe's portions are frozen with it. So a band that's added later judges the approved dishes by
-  its usual portion, even if their recipes have since given it another.
+- A recipe's portions are frozen with it, for the bands as they were approved. A band that's been
+  added or edited since judges a swap by the portions that the week's recipes give it now.
 - Nothing can be approved while there are no bands.
 - A dish that's listed twice on a day is served twice, and a swap replaces the first of them. A dish
   can't be swapped for itself.

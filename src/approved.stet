@@ -4,6 +4,7 @@ import server/store
 import ./compliance {
   Day, Days, Dish, NamedBand, Violation, Weekday, is_accurate, meets, names_all,
 }
+import ./nutrition { Recipe }
 
 pub type Week { pub readonly days: Days, pub readonly bands: List<NamedBand> }
 pub Week is store.Row
@@ -12,14 +13,11 @@ pub Week is Equal
 // `newer` is from the bands that have been added or edited since the week was approved.
 pub data BrokenRules { violations: List<Violation>, newer: List<Violation> = [] }
 
-// It gives a reason, each reason is true, and no broken rule is left out.
-pub spec fn BrokenRules.explains(self, days: [Day], bands: [NamedBand]) -> Bool {
-  reasons = @violations + @newer
-  reasons.size > 0
-    and (every reason in reasons {
-      any band in bands { is_accurate(reason, days, band) }
-    })
-    and (every band in bands { names_all(reasons, days, band) })
+// Each reason is true, and no broken rule is left out.
+pub spec fn explains(reasons: [Violation], days: [Day], bands: [NamedBand]) -> Bool {
+  (every reason in reasons {
+    any band in bands { is_accurate(reason, days, band) }
+  }) and every band in bands { names_all(reasons, days, band) }
 }
 
 // Fails with `BrokenRules` unless the days meet every band's rules.
@@ -29,7 +27,9 @@ pub fn Week.new(days: Days, bands: [NamedBand]) -> Week {
     identical(result.days, days) and identical(result.bands[..], bands)
   }
 
-  claim if fails BrokenRules(broken) { broken.explains(days, bands) }
+  claim if fails BrokenRules(broken) {
+    explains(broken.violations, days, bands) and broken.newer.is_empty()
+  }
 
   violations = compliance.violations(days, bands)
   if not violations.is_empty() { fail BrokenRules { violations } }
@@ -62,21 +62,58 @@ pub fn Week.has(self, slot: Slot) -> Bool {
   slot.day < @days.size and slot.dish < @days[slot.day].dishes.size
 }
 
+pub type Recipes = store.Table<Text, Recipe>
+
 // Serves `dish` in place of the one in `slot`, or fails with `BrokenRules`. The week has to meet
 // the bands that it was approved under, and the current ones too.
-pub fn Week.swap(edit self, slot: Slot, dish: Dish, current_bands: [NamedBand]) {
+pub fn Week.swap(edit self, slot: Slot, dish: Dish, current_bands: [NamedBand], recipes: Recipes) {
   require @has(slot)
   spec proposed = with_dish(old @days, slot, dish)
-  claim succeeds == every band in old @bands + current_bands { meets(proposed, band) }
+  spec reportioned = with_current_portions(proposed, recipes)
+  spec newer_bands = current_bands.filter(band => not (old @bands).has(band))
+  claim succeeds
+    == ((every band in old @bands { meets(proposed, band) })
+      and every band in newer_bands { meets(reportioned, band) })
   claim if succeeds { identical(@days, proposed) and identical(@bands, old @bands) }
   claim if fails { identical(self, old self) }
-  claim if fails BrokenRules(broken) { broken.explains(proposed, old @bands + current_bands) }
+  claim if fails BrokenRules(broken) {
+    explains(broken.violations, proposed, old @bands)
+      and explains(broken.newer, reportioned, newer_bands)
+  }
 
   days = with_dish(@days, slot, dish)
   violations = compliance.violations(days, @bands)
-  newer = compliance.violations(days, current_bands.filter(band => not @bands.has(band)))
+  newer = compliance.violations(
+    with_current_portions(days, recipes),
+    current_bands.filter(band => not @bands.has(band)),
+  )
   if not violations.is_empty() or not newer.is_empty() { fail BrokenRules { violations, newer } }
   @days = days
+}
+
+// A week's copies of its recipes can't say what a band that came after them is served.
+pub fn with_current_portions(days: Days, recipes: Recipes) -> Days {
+  // Each dish keeps its place and its figures.
+  claim result.size == days.size
+  claim every i, day in days {
+    result[i].weekday == day.weekday
+      and result[i].dishes.size == day.dishes.size
+      and every j, dish in day.dishes {
+        recipes.row(dish.id) is some(current) and identical(result[i].dishes[j], Dish {
+          ..dish,
+          recipe: Recipe { ..dish.recipe, portions: current.portions },
+        })
+      }
+  }
+
+  days.map(day => {
+    dishes = day.dishes.map(dish => {
+      current = recipes.get(dish.id) else panic("a week's recipes are stored, and never removed")
+      Dish { ..dish, recipe: Recipe { ..dish.recipe, portions: current.portions } }
+    })
+
+    Day { ..day, dishes }
+  })
 }
 
 pub fn with_dish(days: Days, slot: Slot, dish: Dish) -> Days {

@@ -7,6 +7,13 @@ const tuesday = Slot { day: 1, dish: 0 }
 // Each of its two days is 100 mg under the limit on sodium.
 fn two_days() -> Week { Week.new(days_of([dish("a"), dish("b")]), [k5()]) }
 
+// None of them gives a band a portion of its own.
+fn recipes() -> Recipes {
+  var stored: Recipes = store.Table()
+  for id in ["a", "b", "c", "salty"] { stored.put(id, dish("a").recipe) }
+  stored
+}
+
 fn too_salty(limit: compliance.Amount, by: compliance.Amount) -> Violation {
   Violation { band: "k-5", rule: :max_sodium, limit, actual: limit + by, by }
 }
@@ -14,15 +21,19 @@ fn too_salty(limit: compliance.Amount, by: compliance.Amount) -> Violation {
 test "a swap is judged along with all the earlier ones" {
   salty = dish("salty", sodium_mg: 1050)
   var week = two_days()
-  week.swap(tuesday, salty, [k5()])
+  week.swap(tuesday, salty, [k5()], recipes())
 
   after_one = copy week
-  expect week.swap(monday, salty, [k5()]) fails BrokenRules { violations: [_], newer: [] }
+  expect week.swap(monday, salty, [k5()], recipes()) fails BrokenRules {
+    violations: [_],
+    newer: [],
+  }
+
   expect week == after_one
 
   // Taking the first one back makes room for the second.
-  week.swap(tuesday, dish("b"), [k5()])
-  week.swap(monday, salty, [k5()])
+  week.swap(tuesday, dish("b"), [k5()], recipes())
+  week.swap(monday, salty, [k5()], recipes())
   expect week.days == days_of([salty, dish("b")])
 }
 
@@ -30,7 +41,10 @@ test "a swap is judged along with all the earlier ones" {
 fn refusal(sodium_mg: nutrition.Figure, newer_limit: nutrition.Figure) -> BrokenRules? {
   edited = NamedBand { id: "k-5", rules: Band { ..k5().rules, max_sodium_mg: newer_limit } }
   var week = two_days()
-  week.swap(monday, dish("c", sodium_mg: sodium_mg), [edited]) catch broken { return broken }
+  week.swap(monday, dish("c", sodium_mg: sodium_mg), [edited], recipes()) catch broken {
+    return broken
+  }
+
   none
 }
 

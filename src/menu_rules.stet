@@ -1,5 +1,5 @@
-// What `State.rules` asks of each change to a menu. This calls none of the helpers that the routes
-// use, or a slip in one of those would be in the rule too.
+// What `State.rules` asks of each change to a menu. Of the helpers that the routes use, this only
+// calls those whose claims fix their results, or a slip in one would be in the rule too.
 part of state
 
 // Who may take a school's menu from one stage to another.
@@ -76,18 +76,10 @@ fn differs_only_at(was: [Day], now: [Day], day_index: Int, dish_index: Int) -> B
   }
 }
 
-// Another rule checks the bands that the week holds, so this only has to check the rest. The
-// week's copies of the recipes may be older than those bands, so they can't say what each is
-// served.
+// Another rule checks the bands that the week holds, so this only has to check the rest.
 fn meets_newer_bands(state: State, week: Week) -> Bool {
+  if not week.days.all(day => day.dishes.all(dish => state.recipes.has(dish.id))) { return false }
   stored = state.bands.all().to_list().map(((id, rules)) => NamedBand { id, rules })
-  days = week.days.map(day => Day {
-    ..day,
-    dishes: day.dishes.map(dish => {
-      portions = state.recipes.get(dish.id)?.portions else dish.recipe.portions
-      Dish { ..dish, recipe: Recipe { ..dish.recipe, portions } }
-    }),
-  })
-
+  days = approved.with_current_portions(week.days, state.recipes)
   compliance.violations(days, stored.filter(band => not week.bands.has(band))).is_empty()
 }

@@ -277,20 +277,21 @@ test "a substitution has to meet a band that was added after the approval" {
   })
 }
 
-test "a recipe's portion for a newer band doesn't reach the dishes that were approved" {
+test "a recipe's portion for a newer band counts for the dishes that were approved" {
   with_server(() => {
     (dee, ann) = district.with_approved(["rice"])
     middle = `{"first_grade":6,"last_grade":8,"daily_minimums":{"fruit":1},"max_calories":900,"max_sodium_mg":900}`
     expect dee.put("/bands/6-8", middle).status() == 201
-    expect dee.put("/recipes/apple", district.apple.replace(`"9-12":2`, `"9-12":2,"6-8":2`))
-        .status()
-      == 200
     expect district.substitute(ann, "monday", "rice", "pasta").json_at("violations.0.by")
       == "0.50000"
 
-    expect district.send_back(dee, 3, "There's a new band").status() == 200
-    expect district.approve(dee, ann.post("{week}/submit", "").int_at("revision")).status() == 200
-    expect district.substitute(ann, "monday", "rice", "pasta").status() == 200
+    // 9-12 hasn't been edited, so it keeps the two apples that were approved.
+    expect dee.put("/recipes/apple", district.apple.replace(`"9-12":2`, `"6-8":2`)).status() == 200
+    swapped = district.substitute(ann, "monday", "rice", "pasta")
+    expect swapped.json_at("days.0.dishes.1.portions") == `{"9-12":2.00}`
+
+    expect district.send_back(dee, 4, "There's a new band").json_at("days.0.dishes.1.portions")
+      == `{"6-8":2.00}`
   })
 }
 

@@ -199,6 +199,7 @@ test "a swap brings no recipe's edit into the other dishes, and drops no day" {
   (monday, tuesday) =
     (Day { weekday: :monday, dishes: [stew] }, Day { weekday: :tuesday, dishes: [dish] })
   water = samples.dish("water", calories: 0, sodium_mg: 0)
+  before.recipes.put(water.id, water.recipe)
   for days in [
     samples.days_of([stew, edited]),
     samples.days_of([stew]),

@@ -6,7 +6,7 @@ part workflow_spec
 import error
 import server/saved_state { Tx }
 import ./access
-import ./approved { BrokenRules, Week }
+import ./approved { BrokenRules, Week, explains }
 import ./compliance { Dish, NamedBand, meets }
 import ./menu { Action, Menu, Plan, Stage, Substitution }
 import ./names { Comment }
@@ -65,7 +65,9 @@ pub fn approve(edit state: State, tx: Tx, key: MenuKey, revision: Int) -> Menu {
     if every band in bands { meets(days, band) } {
       succeeds
     } else {
-      fails BrokenRules(broken) and broken.explains(days, bands)
+      fails BrokenRules(broken)
+        and explains(broken.violations, days, bands)
+        and broken.newer.is_empty()
     }
   } else {
     fails
@@ -92,11 +94,15 @@ pub fn substitute(edit state: State, tx: Tx, key: MenuKey, asked: Substitution) 
       and week.find(asked.day, asked.remove) is some(named)
       and (old state).recipes.row(asked.add) is some(added) {
     days = approved.with_dish(week.days, named, Dish { id: asked.add, recipe: added })
-    bands = week.bands + stored_bands(old state)
-    if every band in bands { meets(days, band) } {
+    reportioned = approved.with_current_portions(days, (old state).recipes)
+    newer_bands = stored_bands(old state).filter(band => not week.bands.has(band))
+    if (every band in week.bands { meets(days, band) })
+        and every band in newer_bands { meets(reportioned, band) } {
       succeeds
     } else {
-      fails BrokenRules(broken) and broken.explains(days, bands)
+      fails BrokenRules(broken)
+        and explains(broken.violations, days, week.bands)
+        and explains(broken.newer, reportioned, newer_bands)
     }
   } else {
     fails
@@ -121,7 +127,7 @@ pub fn substitute(edit state: State, tx: Tx, key: MenuKey, asked: Substitution) 
   slot = served.find(asked.day, asked.remove)
     else fail error.conflict("that dish isn't served on that day", code: "not_on_menu")
   recipe = state.recipes.get(asked.add) else fail unknown_recipe("add")
-  served.swap(slot, Dish { id: asked.add, recipe }, state.current_bands())
+  served.swap(slot, Dish { id: asked.add, recipe }, state.current_bands(), state.recipes)
   state.save_menu(tx, key, :approved(served), :substituted(asked))
 }
 
