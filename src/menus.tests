@@ -189,6 +189,21 @@ test "an approved week names the recipes and bands that have changed since" {
   })
 }
 
+test "swapping a dish out and back doesn't hide that its recipe has changed" {
+  with_server(() => {
+    (dee, ann) = district.with_approved(["pasta"])
+    expect dee.put("/recipes/pasta", main_dish(950)).status() == 200
+    expect district.substitute(ann, "monday", "pasta", "rice").status() == 200
+    restored = district.substitute(ann, "monday", "rice", "pasta")
+    expect restored.json_at("days.0.dishes.0.sodium_mg") == "950.000"
+    expect restored.json_at("changed_since_approval.recipes") == `["pasta"]`
+
+    scenarios.power_loss()
+    scenarios.start([])
+    expect dee.get(week).body == restored.body
+  })
+}
+
 test "a refused substitution says what failed and by how much, and changes nothing" {
   with_server(() => {
     (_, ann) = district.with_approved(["pasta", "pasta", "pasta", "pasta"])
