@@ -50,10 +50,12 @@ data Catalog {
 // Each day's dishes.
 type Served = List<List<Dish>>
 
-// `served` and `limits` follow the catalog until the menu is approved.
+// `served` and `limits` follow the catalog until the menu is approved. `as_approved` is what
+// the dietitian last approved, whatever has been swapped since.
 data Menu {
   status: Text = "missing",
   served: Served = [],
+  as_approved: Served = [],
   limits: [Int?; 2] = [none, none],
   history: List<Text> = [],
 }
@@ -91,6 +93,7 @@ fn Menu.take_action(edit self, action: Action, catalog: Catalog) -> Text {
       if catalog.limits.all(limit => limit is none) { return "no_bands" }
       reasons = broken(@served, catalog.limits)
       if not reasons.is_empty() { return "breaks_rules {reasons}" }
+      @as_approved = @served
       @record("approved", "approved")
     }
     (:swap(day, removed, added), "approved") => {
@@ -122,6 +125,16 @@ fn Menu.take_action(edit self, action: Action, catalog: Catalog) -> Text {
   }
 
   "ok"
+}
+
+// The recipes on the menu that aren't as the week serves them, or aren't as they were approved.
+fn Menu.changed_recipes(self, catalog: Catalog) -> List<Text> {
+  catalog.recipes.filter_map(recipe => {
+    is_served = @served.any(day => day.any(dish => dish.id == recipe.id))
+    differs =
+      (@served + @as_approved).any(day => day.any(dish => dish.id == recipe.id and dish != recipe))
+    if is_served and differs { "r{recipe.id}" } else { none }
+  })
 }
 
 fn Menu.record(edit self, status: Str, action: Str) {
@@ -199,7 +212,7 @@ fn set_band(dee: TestClient, band: Int, limit: Int?) -> Reply {
   dee.put("/bands/b{band}", body.finish())
 }
 
-fn expect_menu(dee: TestClient, which: Which, menu: Menu) {
+fn expect_menu(dee: TestClient, which: Which, menu: Menu, catalog: Catalog) {
   shown = dee.get(path(which))
   expect shown.status() == if menu.status == "missing" { 404 } else { 200 }
   if menu.status == "missing" { return }
@@ -214,12 +227,16 @@ fn expect_menu(dee: TestClient, which: Which, menu: Menu) {
     == menu.limits.filter_map(limit => "{try limit}.000")
   expect reported(shown) == broken(menu.served, menu.limits)
   expect column(dee.get("{path(which)}/history?limit=200"), "items", "action") == menu.history
+  if menu.status == "approved" {
+    expect shown.json_at("changed_since_approval.recipes")
+      == json.encode(menu.changed_recipes(catalog))
+  }
 }
 
-fn expect_menus(dee: TestClient, menus: [Menu; 3]) {
+fn expect_menus(dee: TestClient, menus: [Menu; 3], catalog: Catalog) {
   var waiting = List<Text>(), at_oak = List<Text>()
   for which, menu in menus {
-    expect_menu(dee, which, menu)
+    expect_menu(dee, which, menu, catalog)
     if menu.status == "submitted" { waiting.push(mondays[which]) }
     if menu.status != "missing" and schools[which] == "oak" { at_oak.insert(0, menu.status) }
   }
@@ -282,7 +299,7 @@ fn compare(steps: [Step]) -> List<Text> {
     }
 
     for edit menu in menus { menu.follow(catalog) }
-    expect_menus(dee, menus)
+    expect_menus(dee, menus, catalog)
   }
 
   lines
