@@ -6,9 +6,16 @@ import ./compliance {
 }
 import ./nutrition { Recipe }
 
-pub type Week { pub readonly days: Days, pub readonly bands: List<NamedBand> }
+pub type Week {
+  pub readonly days: Days,
+  pub readonly bands: List<NamedBand>,
+  before_swaps: Days? = none,  // Until the first swap, `days` are as they were approved.
+}
+
 pub Week is store.Row
 pub Week is Equal
+
+pub fn Week.days_as_approved(self) -> Days { @before_swaps else @days }
 
 // `newer` is from the bands that have been added or edited since the week was approved.
 pub data BrokenRules { violations: List<Violation>, newer: List<Violation> = [] }
@@ -24,7 +31,9 @@ pub spec fn explains(reasons: [Violation], days: [Day], bands: [NamedBand]) -> B
 pub fn Week.new(days: Days, bands: [NamedBand]) -> Week {
   claim succeeds == every band in bands { meets(days, band) }
   claim if succeeds {
-    identical(result.days, days) and identical(result.bands[..], bands)
+    identical(result.days, days)
+      and identical(result.bands[..], bands)
+      and identical(result.days_as_approved(), days)
   }
 
   claim if fails BrokenRules(broken) {
@@ -75,6 +84,7 @@ pub fn Week.swap(edit self, slot: Slot, dish: Dish, current_bands: [NamedBand], 
     == ((every band in old @bands { meets(proposed, band) })
       and every band in newer_bands { meets(reportioned, band) })
   claim if succeeds { identical(@days, proposed) and identical(@bands, old @bands) }
+  claim identical(@days_as_approved(), (old self).days_as_approved())
   claim if fails { identical(self, old self) }
   claim if fails BrokenRules(broken) {
     explains(broken.violations, proposed, old @bands)
@@ -88,6 +98,7 @@ pub fn Week.swap(edit self, slot: Slot, dish: Dish, current_bands: [NamedBand], 
     current_bands.filter(band => not @bands.has(band)),
   )
   if not violations.is_empty() or not newer.is_empty() { fail BrokenRules { violations, newer } }
+  @before_swaps = @days_as_approved()
   @days = days
 }
 

@@ -3,7 +3,7 @@ import format { Flat }
 import json { Json }
 import time { Date }
 import ./approved { BrokenRules, Week }
-import ./compliance { Amount, Day, Days, FoodGroup, NamedBand, Nutrient, Violation, Weekday }
+import ./compliance { Amount, Day, Days, Dish, FoodGroup, NamedBand, Nutrient, Violation, Weekday }
 import ./menu { Event, Menu, Plan, Status, Substitution }
 import ./nutrition { Band, Recipe }
 import ./state { MenuKey, State }
@@ -57,7 +57,7 @@ fn changes(state: State, week: Week) -> Changes {
   var recipes = Set<Text>(), bands = Set<Text>()
   for day in week.days {
     for dish in day.dishes {
-      if state.recipes.get(dish.id) != dish.recipe { recipes.add(dish.id) }
+      if has_changed(state, week, dish) { recipes.add(dish.id) }
     }
   }
 
@@ -67,6 +67,13 @@ fn changes(state: State, week: Week) -> Changes {
   }
 
   Changes { recipes: recipes.keys().sorted(), bands: bands.keys().sorted() }
+}
+
+// A dish that's swapped out and back has a fresh copy, so the approved copy is compared too.
+fn has_changed(state: State, week: Week, dish: Dish) -> Bool {
+  state.recipes.get(dish.id) != dish.recipe or week.days_as_approved().any(day => {
+    day.dishes.any(original => original.id == dish.id and original.recipe != dish.recipe)
+  })
 }
 
 fn day_view(day: Day) -> DayView {
