@@ -20,7 +20,7 @@ pub fn draft(edit state: State, tx: Tx, key: MenuKey, plan: Plan) -> Menu {
         every id in day.dishes { (old state).recipes.row(id) is not none }
       })
 
-  claim if succeeds { is_saved(state, key, result, :drafted(plan)) }
+  claim if succeeds { is_saved(old state, state, key, result, :drafted(plan)) }
 
   access.permit_cook(state, tx.user_id, key)
   if state.menus.get(key) is some(existing) { existing.check_open_to_drafts() }
@@ -37,7 +37,7 @@ pub fn submit(edit state: State, tx: Tx, key: MenuKey) -> Menu {
   claim succeeds
     == (is_own_cook(old state, tx, key)
       and stage_of(old state, key) is some(:draft(_) | :sent_back(_, _)))
-  claim if succeeds { is_saved(state, key, result, :submitted) }
+  claim if succeeds { is_saved(old state, state, key, result, :submitted) }
 
   access.permit_cook(state, tx.user_id, key)
   plan = state.find_menu(key).plan_to_submit()
@@ -48,7 +48,7 @@ pub fn send_back(edit state: State, tx: Tx, key: MenuKey, revision: Int, comment
   claim succeeds
     == (may_judge(old state, tx, key, revision)
       and stage_of(old state, key) is some(:submitted(_) | :approved(_)))
-  claim if succeeds { is_saved(state, key, result, :sent_back(comment)) }
+  claim if succeeds { is_saved(old state, state, key, result, :sent_back(comment)) }
 
   access.permit_dietitian(state, tx.user_id)
   plan = state.find_menu(key).plan_to_send_back(revision)
@@ -73,7 +73,7 @@ pub fn approve(edit state: State, tx: Tx, key: MenuKey, revision: Int) -> Menu {
     fails
   }
 
-  claim if succeeds { is_saved(state, key, result, :approved) }
+  claim if succeeds { is_saved(old state, state, key, result, :approved) }
 
   access.permit_dietitian(state, tx.user_id)
   submitted = state.find_menu(key).plan_to_approve(revision)
@@ -108,7 +108,7 @@ pub fn substitute(edit state: State, tx: Tx, key: MenuKey, asked: Substitution) 
     fails
   }
 
-  claim if succeeds { is_saved(state, key, result, :substituted(asked)) }
+  claim if succeeds { is_saved(old state, state, key, result, :substituted(asked)) }
   claim if succeeds {
     stage_of(old state, key) is some(:approved(week))
       and result.stage is :approved(swapped)

@@ -18,9 +18,12 @@ spec fn stored_bands(state: State) -> [NamedBand] {
   state.bands.entries().map(((id, rules)) => NamedBand { id, rules })
 }
 
-// The menu is the stored one, and its history has this action. `State.rules` does the rest, by
-// proving that a menu changes just as its history says.
-spec fn is_saved(state: State, key: MenuKey, saved: Menu, action: Action) -> Bool {
+// The menu is the stored one, its history has this action, and every other menu is as it was.
+// `State.rules` does the rest, by proving that a menu changes just as its history says.
+spec fn is_saved(before: State, state: State, key: MenuKey, saved: Menu, action: Action) -> Bool {
   identical(state.menus.row(key), some(saved))
     and state.history.row((key.0, key.1, saved.revision))?.action == action
+    and every other: MenuKey {
+      if other != key { identical(state.menus.row(other), before.menus.row(other)) }
+    }
 }
