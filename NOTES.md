@@ -10,6 +10,19 @@
   rules "still" met. A cook may submit such a menu, to get advice.
 - **May a cook swap a dish on a day that has passed?** We say yes, so that a swap can be recorded
   afterward. The service can't know what was really served, but the history shows when it was told.
+- **Should a corrected figure count against a swap?** We say no: the dishes that stay keep their
+  approved figures. So if pasta was approved at 800 mg of sodium and is corrected to 2000, swaps
+  still count it as 800, and only `changed_since_approval` warns of it. The alternative is to check
+  today's figures too, which could block every swap until the week is sent back.
+- **Should a band be removable while recipes give it a portion?** We say yes, and the portions stay
+  under its id. A band is renamed by removing and adding it, so until its recipes are saved again it
+  gets its usual portion, with no warning, and a week that's too salty for it can be approved. A new
+  band under the old id inherits the old portions. The alternative is to refuse the removal.
+- **Should an approval be refused if a recipe or a band was edited after the dietitian read the
+  menu?** We say no. The week still has to meet every rule, but with figures that they may not have
+  seen. The alternative is to have them name the figures as well as the revision.
+- **Should the figures that were approved outlast a send-back?** We say no, even for a week that has
+  been served, so the history has its dishes but not its figures. An audit may want both.
 
 ## What must always hold
 1. An approved week meets every band's daily minimums and weekly limits, however many swaps it has
@@ -21,13 +34,13 @@
    history.
 6. Only dietitians change the figures and the rules, and a cook only reaches their own school's
    menus.
-7. A change that was acknowledged is never lost, and a retry under the same key isn't done twice.
+7. A change that was acknowledged is never lost, and a retry under the same key within a day isn't
+   done twice.
 
 ## Other rules
 - A cook may redraft a submitted menu, which takes it out of the dietitians' list until it's
   submitted again. A menu that was sent back may be submitted again unchanged.
-- An approval freezes the recipes and bands as they are at that moment. Editing one doesn't make a
-  new revision of the menus that use it.
+- Editing a recipe or a band doesn't make a new revision of the menus that use it.
 - A recipe's portions are frozen with it, for the bands as they were approved. A band that's been
   added or edited since judges a swap by the portions that the week's recipes give it now.
 - Nothing can be approved while there are no bands.
@@ -35,10 +48,10 @@
   can't be swapped for itself.
 - Each swap has to pass by itself, so two that only fit together need a dietitian to send the week
   back.
-- A week that's sent back keeps its swapped dishes, but not its frozen figures.
+- A week that's sent back keeps its swapped dishes.
 - Recipes, menus and history are never removed. When two people save the same draft, recipe or band,
   the later one wins.
-- Removing a band doesn't edit the recipes that give it a portion of their own. That portion has to
-  be left out when the recipe is next saved.
+- A removed band's portion has to be left out when a recipe is next saved. If that recipe is then
+  swapped into a week that was approved under the band, the band gets its usual portion of it.
 - Schools aren't registered: a school is whatever id the administrator gives its cooks.
 - There are no quotas, since only staff have tokens.
