@@ -1,5 +1,5 @@
-import server/scenarios
-import ./district { admin, apple, cook, dietitian, high, k5, stock, with_server }
+import server/scenarios { TestClient }
+import ./district { admin, apple, cook, dietitian, high, k5, stock, week, with_server }
 
 with scenarios
 
@@ -63,5 +63,41 @@ test "figures that are missing, misspelled or out of range are refused" {
       == "portions.9-11"
     expect dee.put("/bands/k-5", k5.replace("550", "651")).status() == 400
     expect dee.put("/bands/k-5", k5.replace(`"first_grade":0`, `"first_grade":6`)).status() == 400
+  })
+}
+
+const teens =
+  `{"first_grade":9,"last_grade":12,"daily_minimums":{},"max_calories":2000,"max_sodium_mg":1000}`
+
+fn recipe(calories: Int, sodium_mg: Int, portions: Str = `{}`) -> Text {
+  `{"name":"Dish",` + "\"calories\":{calories},\"sodium_mg\":{sodium_mg},\"portions\":{portions}}"
+}
+
+// Returns a dietitian, and a cook who has submitted a day of pasta. At 1.5 servings, that's too
+// salty for 9-12.
+fn with_salty_week() -> (TestClient, TestClient) {
+  (dee, ann) = (dietitian("dee"), cook("ann", "oak"))
+  expect dee.put("/bands/9-12", teens).status() == 201
+  expect dee.put("/recipes/pasta", recipe(400, 800, `{"9-12":1.5}`)).status() == 201
+  expect dee.put("/recipes/rice", recipe(200, 10)).status() == 201
+  expect dee.put("/recipes/apple", recipe(100, 0, `{"9-12":1}`)).status() == 201
+  expect ann.put(week, `{"days":[{"day":"monday","dishes":["pasta"]}]}`).status() == 201
+  expect ann.post("{week}/submit", "").int_at("revision") == 2
+  (dee, ann)
+}
+
+test "renaming a band doesn't get a week approved that's too salty for it" {
+  with_server(() => {
+    (dee, _) = with_salty_week()
+    (removal, renamed) = (dee.delete("/bands/9-12"), dee.put("/bands/high", teens))
+    approval = district.approve(dee, 2)
+    expect approval.status() == 422
+    expect approval.json_at("violations")
+      == `[{"band":"9-12","rule":"max_sodium_mg","limit":1000.00000,"actual":1200.00000,"by":200.00000}]`
+
+    expect removal.status() == 409 and removal.text_at("error") == "band_in_use"
+    expect removal.json_at("recipes") == `["apple","pasta"]`
+    expect renamed.status() == 409 and renamed.text_at("error") == "grades_overlap"
+    expect dee.get("/bands").text_at("items.0.id") == "9-12"
   })
 }
