@@ -47,6 +47,19 @@ data Catalog {
   limits: [Int?; 2] = [none, none],
 }
 
+// Saves a band, or with no limit removes it. Returns the status, and any recipes in the way.
+fn Catalog.set_band(edit self, band: Spot, limit: Limit?) -> Text {
+  if limit is none {
+    if @limits[band] is none { return "404" }
+    in_the_way = @recipes.filter(dish => dish.doubled_for == band).map(dish => "r{dish.id}")
+    if not in_the_way.is_empty() { return "409 {json.encode(in_the_way)}" }
+  }
+
+  status: Text = if limit is none { "204" } else if @limits[band] is none { "201" } else { "200" }
+  @limits[band] = limit
+  status
+}
+
 // Each day's dishes.
 type Served = List<List<Dish>>
 
@@ -246,7 +259,7 @@ fn expect_menus(dee: TestClient, menus: [Menu; 3], catalog: Catalog) {
 }
 
 // Takes the steps on the server and in the model. Returns a line for each action, with the status
-// that it met and how it ended.
+// that it met and how it ended, and one for each change to a band.
 fn compare(steps: [Step]) -> List<Text> {
   (dee, cooks) = (dietitian("dee"), [cook("ann", "oak"), cook("bo", "oak-2")])
   var catalog = Catalog {}, menus = [Menu {}, Menu {}, Menu {}], lines = List<Text>()
@@ -283,14 +296,10 @@ fn compare(steps: [Step]) -> List<Text> {
         catalog.recipes[id] = dish
       }
       :set_band(band, limit) => {
-        expect set_band(dee, band, limit).status() == match (catalog.limits[band], limit) {
-          (none, none) => 404
-          (none, some(_)) => 201
-          (some(_), some(_)) => 200
-          (some(_), none) => 204
-        }
-
-        catalog.limits[band] = limit
+        (reply, expected) = (set_band(dee, band, limit), catalog.set_band(band, limit))
+        named = if reply.status() == 409 { " {reply.json_at("recipes")}" } else { "" }
+        expect "{reply.status()}{named}" == expected
+        lines.push("set_band {expected}")
       }
       :restart => {
         scenarios.power_loss()
@@ -324,9 +333,20 @@ test "a menu's life agrees with a plain model" (steps: Steps) with scenarios {
 // Both bands' limits, and each recipe's sodium and the band that gets two servings of it.
 data Setup { limits: [Limit?; 2], recipes: [(Sodium, Spot?); 3] }
 
+// A band has to be there before a recipe gives it a portion, and can only go once none does.
 fn Setup.steps(self) -> List<Step> {
-  List.filled_by(2, band => Step.set_band(band, @limits[band]))
-    + List.filled_by(3, id => Step.revise(id, @recipes[id].0, @recipes[id].1))
+  var saves = List<Step>(), removals = List<Step>()
+  for band, limit in @limits {
+    edit steps = if limit is none { removals } else { saves }
+    steps.push(:set_band(band, limit))
+  }
+
+  for id, (sodium, doubled) in @recipes {
+    stays = doubled is some(band) and @limits[band] is not none
+    saves.push(:revise(id, sodium, if stays { doubled } else { none }))
+  }
+
+  saves + removals
 }
 
 // Few of those runs get as far as this, so here the catalog is drawn afresh before each swap.
@@ -340,6 +360,16 @@ test "swaps agree with the model, whatever has become of the bands and recipes" 
     steps += setup.steps() + [Step.act(0, :due, :swap(0, removed, added))]
   }
 
+  with_server(() => { _ = compare(steps) })
+}
+
+test "a band's removal agrees with the model, whichever recipes give it a portion" (
+  doubled_for: [Spot?; 3],
+) with scenarios {
+  set_time_limit(5m)
+  var steps = opening + [Step.set_band(1, 3)]
+  for id, band in doubled_for { steps.push(:revise(id, 1, band)) }
+  for band in 0..2 { steps.push(:set_band(band, none)) }
   with_server(() => { _ = compare(steps) })
 }
 
@@ -388,6 +418,8 @@ test "a long life agrees with the model, and tries every action at every status"
       "swap ok",
       "sent_back submit ok",
       "approved send_back ok",
+      "set_band 204",
+      "set_band 409",
     ]
 
     expect endings.filter(ending => not lines.any(line => line.contains(ending))) == []

@@ -115,6 +115,25 @@ pub State is saved_state.Stored {
       tx.keeps_rule("a recipe is never removed, since menus name it", recipes_stay)
     proved require kept_recipes_stay
 
+    // A portion can lose its band from either side. Old data may have some that already have, so
+    // these two only look at the rows that change.
+    for_real_bands = recipes.all_changes(before.recipes, (_, _, now) => {
+      recipe = now else return true
+      recipe.portions.all((band_id, _) => bands.has(band_id))
+    })
+
+    kept_for_real_bands =
+      tx.keeps_rule("a recipe is only saved with portions for bands that exist", for_real_bands)
+    proved require kept_for_real_bands
+
+    used_bands_stay = bands.all_changes(before.bands, (id, _, now) => {
+      now is not none or recipes.all().all(row => not row.value().portions.has(id))
+    })
+
+    kept_used_bands_stay =
+      tx.keeps_rule("a band stays while any recipe gives it a portion", used_bands_stay)
+    proved require kept_used_bands_stay
+
     in_turn = menus.all_changes(before.menus, ((school, _), was, now) => {
       may_move(job, school, was?.stage, now?.stage)
     })

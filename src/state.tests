@@ -56,6 +56,42 @@ test "a recipe is never removed" {
   expect who_may(before, (state, _) => state.recipes.remove("soup")) == []
 }
 
+fn soup_for(band_ids: [Slug]) -> Recipe {
+  Recipe { ..soup(), portions: Map.of(band_ids, id => (id, nutrition.Portion(1))) }
+}
+
+test "a change never leaves a portion without its band" {
+  var before = staffed()
+  for id in ["k-5", "6-8", "9-12"] { before.bands.put(id, band()) }
+  before.recipes.put("broth", soup())
+  before.recipes.put("soup", soup_for(["k-5", "6-8"]))
+  expect who_may(before, (state, _) => state.bands.remove("9-12")) == ["dee"]
+  for id in ["k-5", "6-8"] {
+    expect who_may(before, (state, _) => state.bands.remove(id)) == []
+  }
+
+  for id in ["soup", "stew"] {
+    expect who_may(before, (state, _) => state.recipes.put(id, soup_for(["9-12"]))) == ["dee"]
+    expect who_may(before, (state, _) => state.recipes.put(id, soup_for(["k-5", "pre-k"]))) == []
+  }
+
+  both_at_once = who_may(before, (state, _) => {
+    state.recipes.put("stew", soup_for(["9-12"]))
+    state.bands.remove("9-12")
+  })
+
+  expect both_at_once == []
+}
+
+test "a portion that had already lost its band blocks no other change" {
+  var before = staffed()
+  before.bands.put("k-5", band())
+  before.recipes.put("soup", soup_for(["gone"]))
+  expect who_may(before, (state, _) => state.recipes.put("stew", soup())) == ["dee"]
+  expect who_may(before, (state, _) => state.bands.remove("k-5")) == ["dee"]
+  expect who_may(before, (state, _) => state.bands.put("gone", band())) == ["dee"]
+}
+
 fn oak_week() -> MenuKey { ("oak", Date { year: 2027, month: 3, day: 8 }) }
 
 fn soup_plan() -> Plan { [menu.PlannedDay { day: :monday, dishes: ["soup"] }] }
