@@ -14,10 +14,6 @@
   approved figures. So if pasta was approved at 800 mg of sodium and is corrected to 2000, swaps
   still count it as 800, and only `changed_since_approval` warns of it. The alternative is to check
   today's figures too, which could block every swap until the week is sent back.
-- **Should a band be removable while recipes give it a portion?** We say yes, and the portions stay
-  under its id. A band is renamed by removing and adding it, so until its recipes are saved again it
-  gets its usual portion, with no warning, and a week that's too salty for it can be approved. A new
-  band under the old id inherits the old portions. The alternative is to refuse the removal.
 - **Should an approval be refused if a recipe or a band was edited after the dietitian read the
   menu?** We say no. The week still has to meet every rule, but with figures that they may not have
   seen. The alternative is to have them name the figures as well as the revision.
@@ -30,12 +26,15 @@
 2. A refused swap leaves the menu untouched, and says which band and rule failed, and by how much.
 3. An accepted swap changes the one dish that the cook named, and nothing else.
 4. Only a dietitian approves a menu, and only the revision that they looked at.
-5. Editing a recipe or a band never changes an approved week. Every change to a menu is in its
-   history.
+5. Editing a recipe, or editing or removing a band, never changes an approved week. Every change to
+   a menu is in its history.
 6. Only dietitians change the figures and the rules, and a cook only reaches their own school's
    menus.
 7. A change that was acknowledged is never lost, and a retry under the same key within a day isn't
    done twice.
+8. A recipe only has portions for bands that exist, apart from any that were left in old data.
+9. A refused removal of a band changes nothing, and names every recipe that's in the way, and no
+   other.
 
 ## Other rules
 - A cook may redraft a submitted menu, which takes it out of the dietitians' list until it's
@@ -51,7 +50,10 @@
 - A week that's sent back keeps its swapped dishes.
 - Recipes, menus and history are never removed. When two people save the same draft, recipe or band,
   the later one wins.
-- A removed band's portion has to be left out when a recipe is next saved. If that recipe is then
-  swapped into a week that was approved under the band, the band gets its usual portion of it.
+- A band's removal gets 403 first, then 404, and only then `band_in_use`.
+- Old data may hold a portion for a removed band. It's still shown, and applies to any new band with
+  that id. Otherwise it has to be left out when its recipe is next saved. It blocks no other change.
+- A dish that's swapped in brings its recipe's current portions. So if the week was approved under a
+  band that has since been removed, that band gets its usual portion of the dish.
 - Schools aren't registered: a school is whatever id the administrator gives its cooks.
 - There are no quotas, since only staff have tokens.

@@ -8,7 +8,7 @@ import ./access
 import ./names { Slug }
 import ./nutrition { Band, Recipe }
 import ./paging { Page, Wanted }
-import ./state { database }
+import ./state { database, State }
 
 pub fn add_routes(edit router: http.Router<Text>) {
   router.read("GET /bands", list_bands)
@@ -50,13 +50,66 @@ fn save_band(caller: SignedIn<Text>, request: Request, id: Slug, band: Band) -> 
   })
 }
 
+data BandInUse { recipes: List<Text> }
+data BandInUseView is Json { error: Text, message: Text, recipes: List<Text> }
+
 fn remove_band(caller: SignedIn<Text>, request: Request, id: Slug) -> Response {
   database.write(request, caller, (state, tx) => {
-    access.permit_dietitian(state, tx.user_id)
-    if not state.bands.has(id) { fail error.not_found() }
-    state.bands.remove(id)
+    remove_unused_band(edit state, tx.user_id, id) catch BandInUse(in_use) {
+      return refuse_removal(in_use)
+    }
+
     http.empty(204)
   })
+}
+
+fn refuse_removal(in_use: BandInUse) -> Response {
+  message = "save each of these recipes without its portion for this band, or edit the band instead"
+  http.json(409, json.encode(BandInUseView {
+    error: "band_in_use",
+    message,
+    recipes: in_use.recipes,
+  }))
+}
+
+// Fails with `BandInUse` if the recipes' portions are all that's in the way.
+fn remove_unused_band(edit state: State, user_id: Str, id: Str) {
+  spec before = old state
+  claim if before.people.row(user_id)?.job is some(:dietitian)
+      and before.bands.row(id) is not none {
+    if any recipe_id: Text { gives_portion(before, recipe_id, id) } {
+      fails BandInUse(_)
+    } else {
+      succeeds and state.bands.row(id) is none
+    }
+  } else {
+    fails error.Error(_)
+  }
+
+  // Each recipe that's in the way is named once, in ascending order, and no other is.
+  claim if fails BandInUse(in_use) {
+    (every recipe_id: Text {
+      in_use.recipes.has(recipe_id) == gives_portion(before, recipe_id, id)
+    }) and every i in 1..in_use.recipes.size { in_use.recipes[i - 1] < in_use.recipes[i] }
+  }
+
+  // A refusal changes nothing, and a removal changes no other band, and no recipe or menu.
+  claim if fails { identical(state, before) }
+  claim state.bands.differs_only_at(before.bands, id)
+  claim identical(state, State { ..before, bands: state.bands })
+
+  access.permit_dietitian(state, user_id)
+  if not state.bands.has(id) { fail error.not_found() }
+  recipes = state.recipes.all().keys().filter(recipe_id => {
+    state.recipes.get(recipe_id) is some(recipe) and recipe.portions.has(id)
+  })
+
+  if not recipes.is_empty() { fail BandInUse { recipes } }
+  state.bands.remove(id)
+}
+
+spec fn gives_portion(state: State, recipe_id: Text, band_id: Str) -> Bool {
+  state.recipes.row(recipe_id) is some(recipe) and recipe.portions.has(band_id)
 }
 
 data RecipeView is Json { id: Text, recipe: Flat<Recipe> }

@@ -63,6 +63,11 @@ pub fn stock(dee: TestClient) {
   }
 }
 
+// Saves the apple without its portion for 9-12, so that the band can be removed.
+pub fn drop_apple_portion(dee: TestClient) {
+  expect dee.put("/recipes/apple", apple.replace(`"9-12":2`, "")).status() == 200
+}
+
 pub const week: Text = "/schools/oak/menus/2027-03-08"
 
 // Serves one of these main dishes and an apple on each day, starting on Monday.

@@ -258,6 +258,13 @@ fn set_up_school(name: Str) -> Customer {
     expect ann.post("{full}/substitutions", swap.finish()).status() == 200
   }
 
+  // Recipes give the other bands portions, so this is the one that can be removed.
+  middle =
+    `{"first_grade":6,"last_grade":8,"daily_minimums":{},"max_calories":2000,"max_sodium_mg":2000}`
+  expect dee.put("/bands/6-8", middle).status() is 200 | 201
+  expect dee.delete("/bands/6-8").status() == 204
+  expect dee.put("/bands/6-8", middle).status() == 201
+
   spare = cook("{name} spare", name)
   removal = admin().new_request("DELETE", "/people/{spare.get("/me").text_at("id")}", "")
   Customer {

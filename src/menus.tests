@@ -143,6 +143,7 @@ test "a menu isn't approved if it breaks a rule, or there are no rules" {
     expect refused.text_at("violations.0.band") == "9-12"
     expect refused.json_at("violations.0.by") == "1.25000"
 
+    district.drop_apple_portion(dee)
     for band in ["k-5", "9-12"] { expect dee.delete("/bands/{band}").status() == 204 }
     expect district.approve(dee, revision).text_at("error") == "no_bands"
     expect ann.get(week).text_at("status") == "submitted"
@@ -156,6 +157,7 @@ test "an approved week keeps its figures and rules, until a dietitian sends it b
     as_approved = district.approve(dee, district.submit(ann, ["pasta", "rice"]))
     expect dee.put("/recipes/pasta", main_dish(2000)).status() == 200
     expect dee.put("/bands/k-5", district.k5.replace("1000", "900")).status() == 200
+    district.drop_apple_portion(dee)
     expect dee.delete("/bands/9-12").status() == 204
     scenarios.kill()
     scenarios.start([])
@@ -182,10 +184,11 @@ test "an approved week names the recipes and bands that have changed since" {
     }
 
     expect dee.put("/bands/k-5", district.k5.replace("1000", "900")).status() == 200
+    district.drop_apple_portion(dee)
     expect dee.delete("/bands/9-12").status() == 204
     expect dee.put("/bands/high", district.high).status() == 201
     expect ann.get(week).json_at("changed_since_approval")
-      == `{"recipes":["pasta"],"bands":["9-12","high","k-5"]}`
+      == `{"recipes":["apple","pasta"],"bands":["9-12","high","k-5"]}`
   })
 }
 
@@ -321,6 +324,11 @@ test "renaming a band doesn't let through a swap that's too salty for it" {
     expect district.substitute(ann, "monday", "pasta", "pizza").json_at("violations.0.actual")
       == "1100.00000"
 
+    district.drop_apple_portion(dee)
+    for (id, sodium_mg) in [("pasta", 450), ("pizza", 650)] {
+      expect dee.put("/recipes/{id}", main_dish(sodium_mg)).status() == 200
+    }
+
     expect dee.delete("/bands/9-12").status() == 204
     expect dee.put("/bands/high", rules).status() == 201
     serve_double(dee, "high")
@@ -343,6 +351,7 @@ fn serve_double(dee: scenarios.TestClient, band: Str) {
 test "a substitution still has to meet a band that was removed after the approval" {
   with_server(() => {
     (dee, ann) = district.with_approved(["rice", "rice"])
+    district.drop_apple_portion(dee)
     for band in ["k-5", "9-12"] { expect dee.delete("/bands/{band}").status() == 204 }
     expect district.substitute(ann, "monday", "rice", "pizza").json_at("violations")
       == `[{"band":"9-12","rule":"max_sodium_mg","limit":1200.00000,"actual":1250.00000,"by":50.00000}]`
