@@ -102,6 +102,12 @@ fn main() {
     panic("a swap that's over the limit wasn't refused for every band")
   }
 
+  :response(refused) = dee.send("/bands/{long_id(13)}", web.Request { method: "DELETE" })
+    else panic("there was no answer")
+  if refused.status != 409 or refused.json().at("recipes").items().count() != 142 {
+    panic("a band's removal wasn't refused for every recipe")
+  }
+
   _ = exec.stop(server, :kill, 0s)
   server = start()
   if ann.get(week).body != swapped.body { panic("the week isn't as it was left") }
