@@ -1,24 +1,7 @@
 # Notes
 
 ## Open questions
-- **Which rules judge a swap, if a band was edited after the week was approved?** The spec only
-  freezes recipes. We take the safer reading: a swap has to meet the bands as they were approved,
-  and the bands as they are now. If that leaves no swap possible, a dietitian sends the week back.
-- **Does every school serve every band?** The spec says "every band", so every menu is checked
-  against all of them, and a cook can't leave one out.
-- **May a dietitian approve a menu that breaks a rule?** We say no, since a swap has to leave the
-  rules "still" met. A cook may submit such a menu, to get advice.
-- **May a cook swap a dish on a day that has passed?** We say yes, so that a swap can be recorded
-  afterward. The service can't know what was really served, but the history shows when it was told.
-- **Should a corrected figure count against a swap?** We say no: the dishes that stay keep their
-  approved figures. So if pasta was approved at 800 mg of sodium and is corrected to 2000, swaps
-  still count it as 800, and only `changed_since_approval` warns of it. The alternative is to check
-  today's figures too, which could block every swap until the week is sent back.
-- **Should an approval be refused if a recipe or a band was edited after the dietitian read the
-  menu?** We say no. The week still has to meet every rule, but with figures that they may not have
-  seen. The alternative is to have them name the figures as well as the revision.
-- **Should the figures that were approved outlast a send-back?** We say no, even for a week that has
-  been served, so the history has its dishes but not its figures. An audit may want both.
+None.
 
 ## What must always hold
 1. An approved week meets every band's daily minimums and weekly limits, however many swaps it has
@@ -37,11 +20,18 @@
    other.
 
 ## Other rules
+- Every band applies to every school.
+- A menu that breaks a rule may be submitted, but not approved.
+- An approval names only the menu's revision, and is judged by the figures and rules of that moment.
+- Approved figures don't outlast a send-back.
+- A swap may be recorded for a day that has passed.
+- A swap meets the bands as they were approved, and as they are now. A band that's been added or
+  edited since is judged by the recipes' current portions.
+- The dishes that stay in an approved week keep their approved figures when a swap is judged.
 - A cook may redraft a submitted menu, which takes it out of the dietitians' list until it's
   submitted again. A menu that was sent back may be submitted again unchanged.
 - Editing a recipe or a band doesn't make a new revision of the menus that use it.
-- A recipe's portions are frozen with it, for the bands as they were approved. A band that's been
-  added or edited since judges a swap by the portions that the week's recipes give it now.
+- A recipe's portions are frozen with it, for the bands as they were approved.
 - Nothing can be approved while there are no bands.
 - A dish that's listed twice on a day is served twice, and a swap replaces the first of them. A dish
   can't be swapped for itself.
