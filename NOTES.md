@@ -4,9 +4,10 @@
 None.
 
 ## What must always hold
-1. An approved week meets every band's daily minimums and weekly limits, however many swaps it has
-   had.
-2. A refused swap leaves the menu untouched, and says which band and rule failed, and by how much.
+1. An approved week meets every band's daily minimums and weekly limits, however many swaps and
+   replacements it has had.
+2. A refused swap or replacement leaves the menu untouched, and says which band and rule failed, and
+   by how much.
 3. An accepted swap changes the one dish that the cook named, and nothing else.
 4. Only a dietitian approves a menu, and only the revision that they looked at.
 5. Editing a recipe, or editing or removing a band, never changes an approved week. Every change to
@@ -18,6 +19,10 @@ None.
 8. A recipe only has portions for bands that exist, apart from any that were left in old data.
 9. A refused removal of a band changes nothing, and names every recipe that's in the way, and no
    other.
+10. A replacement happens whole or not at all, and changes only the servings that it names.
+11. A preview changes nothing, and never disagrees with the real request at that moment.
+12. The alternatives are just the recipes that would be accepted: none is missing, and none would be
+    refused.
 
 ## Other rules
 - Every band applies to every school.
@@ -35,9 +40,14 @@ None.
 - Nothing can be approved while there are no bands.
 - A dish that's listed twice on a day is served twice, and a swap replaces the first of them. A dish
   can't be swapped for itself.
-- Each swap has to pass by itself, so two that only fit together need a dietitian to send the week
-  back.
-- A week that's sent back keeps its swapped dishes.
+- Each swap has to pass by itself, so two that only fit together have to be sent as one replacement.
+- What these rules say of a swap's days, bands, figures and portions goes for a replacement too.
+- One replacement may remove a dish from one day and add it to another, where it has current figures.
+- A replacement's event leaves out any `revision` that was sent with it.
+- Whoever may not read a school's menus gets `other_school` from a preview or the alternatives.
+- An empty `day=` in a request for alternatives is a bad day, and doesn't mean the whole week.
+- Each page of alternatives is judged when it's asked for, and reserves nothing.
+- A week that's sent back keeps its swapped and replaced dishes.
 - Recipes, menus and history are never removed. When two people save the same draft, recipe or band,
   the later one wins.
 - A band's removal gets 403 first, then 404, and only then `band_in_use`.
