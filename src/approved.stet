@@ -4,7 +4,7 @@ import server/store
 import ./compliance {
   Day, Days, Dish, NamedBand, Violation, Weekday, is_accurate, meets, names_all,
 }
-import ./nutrition { Recipe }
+import ./nutrition { Recipe, Recipes }
 
 pub type Week {
   pub readonly days: Days,
@@ -70,8 +70,6 @@ pub fn Week.find(self, weekday: Weekday, id: Str) -> Slot? {
 pub fn Week.has(self, slot: Slot) -> Bool {
   slot.day < @days.size and slot.dish < @days[slot.day].dishes.size
 }
-
-pub type Recipes = store.Table<Text, Recipe>
 
 // Serves `dish` in place of the one in `slot`, or fails with `BrokenRules`. The week has to meet
 // the bands that it was approved under, and the current ones too.

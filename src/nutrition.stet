@@ -1,5 +1,6 @@
 // Recipes and grade bands, as dietitians enter them. Every number is an exact decimal.
 import json { Json }
+import server/store
 import ./names { Name, Slug }
 
 // Three places hold an eighth of a cup.
@@ -31,6 +32,8 @@ pub data Recipe {
 }
 
 pub Recipe is Json
+
+pub type Recipes = store.Table<Text, Recipe>
 
 // Pre-kindergarten is -1, and kindergarten is 0.
 pub type Grade = Int where -1 <= it <= 12
