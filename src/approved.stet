@@ -5,11 +5,12 @@ import ./compliance {
   Day, Days, Dish, NamedBand, Violation, Weekday, is_accurate, meets, names_all,
 }
 import ./nutrition { Recipe, Recipes }
+import ./replacement { DayChange }
 
 pub type Week {
   pub readonly days: Days,
   pub readonly bands: List<NamedBand>,
-  before_swaps: Days? = none,  // Until the first swap, `days` are as they were approved.
+  before_swaps: Days? = none,  // Until the first swap or replacement, that's just `days`.
 }
 
 pub Week is store.Row
@@ -71,8 +72,7 @@ pub fn Week.has(self, slot: Slot) -> Bool {
   slot.day < @days.size and slot.dish < @days[slot.day].dishes.size
 }
 
-// Serves `dish` in place of the one in `slot`, or fails with `BrokenRules`. The week has to meet
-// the bands that it was approved under, and the current ones too.
+// Serves `dish` in place of the one in `slot`, or fails with `BrokenRules`.
 pub fn Week.swap(edit self, slot: Slot, dish: Dish, current_bands: [NamedBand], recipes: Recipes) {
   require @has(slot)
   spec proposed = with_dish(old @days, slot, dish)
@@ -89,7 +89,16 @@ pub fn Week.swap(edit self, slot: Slot, dish: Dish, current_bands: [NamedBand], 
       and explains(broken.newer, reportioned, newer_bands)
   }
 
-  days = with_dish(@days, slot, dish)
+  @serve(with_dish(@days, slot, dish), current_bands, recipes)
+}
+
+// Makes all of the changes, or fails with `BadChange` or `BrokenRules` and makes none.
+pub fn Week.replace(edit self, changes: [DayChange], current_bands: [NamedBand], recipes: Recipes) {
+  @serve(replacement.apply(@days, changes, recipes), current_bands, recipes)
+}
+
+// The new days have to meet the bands that the week was approved under, and the current ones too.
+fn Week.serve(edit self, take days: Days, current_bands: [NamedBand], recipes: Recipes) {
   violations = compliance.violations(days, @bands)
   newer = compliance.violations(
     with_current_portions(days, recipes),

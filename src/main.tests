@@ -8,6 +8,7 @@ import server/request_search
 import server/scenarios { anonymous, as_user, kill, start }
 import ./district { admin, cook, dietitian, week, with_server }
 import ./compliance
+import ./oak
 
 test "only the administrator gives out tokens" with scenarios {
   with_server(() => {
@@ -256,6 +257,15 @@ fn set_up_school(name: Str) -> Customer {
   for day in compliance.Weekday.all {
     swap = json.object().put("day", day.name).put("remove", "pasta").put("add", "rice")
     expect ann.post("{full}/substitutions", swap.finish()).status() == 200
+  }
+
+  // The search can't replay a request that names its revision, so one of these doesn't.
+  pasta = oak.body([oak.change("tuesday", ["rice"], ["pasta"])])
+  expect ann.post("{approved}/replacements", pasta).status() == 200
+  for i, day in compliance.Weekday.all {
+    more = `,"reason":"No rice","revision":` + "{10 + i}"
+    body = oak.body([oak.change(day.name, ["rice"], ["pasta"])], more)
+    expect ann.post("{full}/replacements", body).status() == 200
   }
 
   // Recipes give the other bands portions, so this is the one that can be removed.

@@ -4,6 +4,7 @@ import json { Json }
 import ./approved { Week }
 import ./compliance { Weekday }
 import ./names { Comment, Slug }
+import ./replacement { Replacement }
 
 pub type RecipeIds = List<Slug> where 1 <= it.size <= 20, "must have 1 to 20 dishes"
 
@@ -74,8 +75,8 @@ pub fn Menu.approved_week(self) -> Week {
   week
 }
 
-// A dietitian says which revision they read, since a cook may have changed the menu meanwhile.
-fn Menu.check_revision(self, seen_revision: Int) {
+// A caller says which revision they read, since someone else may have changed the menu meanwhile.
+pub fn Menu.check_revision(self, seen_revision: Int) {
   if seen_revision != @revision {
     fail error.conflict("the menu is now at revision {@revision}", code: "stale_revision")
   }
@@ -94,6 +95,7 @@ pub type Action =
   | sent_back(Comment)
   | approved
   | substituted(Substitution)
+  | replaced(Replacement)
 
 // What made one revision. It has the person's name too, since they may leave.
 pub data Event { at: Moment, by_id: Text, by_name: Text, action: Action }

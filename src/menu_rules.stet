@@ -16,14 +16,14 @@ fn may_move(job: Job?, school: Str, was: Stage?, now: Stage?) -> Bool {
   }
 }
 
-// The action says what really happened. `is_swap` has the details of a substitution.
+// The action says what really happened. `is_swap` and `is_replacement` have the details.
 fn describes(action: Action, was: Stage?, now: Stage) -> Bool {
   match (action, now) {
     (:drafted(plan), :draft(saved)) => saved == plan
     (:submitted, :submitted(_)) => true
     (:sent_back(comment), :sent_back(_, saved)) => saved == comment
     (:approved, :approved(_)) => was is not some(:approved(_))
-    (:substituted(_), :approved(_)) => was is some(:approved(_))
+    (:substituted(_) | :replaced(_), :approved(_)) => was is some(:approved(_))
     else => false
   }
 }
@@ -74,6 +74,12 @@ fn differs_only_at(was: [Day], now: [Day], day_index: Int, dish_index: Int) -> B
         (i == day_index and j == dish_index) or now[i].dishes[j] == dish
       }
   }
+}
+
+// Every change has been made, with stored recipes, and nothing else differs.
+fn is_replacement(state: State, was: Week, now: Week, asked: Replacement) -> Bool {
+  days = replacement.apply(was.days, asked.changes, state.recipes) catch _ { return false }
+  now.days == days
 }
 
 // Another rule checks the bands that the week holds, so this only has to check the rest.

@@ -6,6 +6,7 @@ import ./approved { BrokenRules, Week }
 import ./compliance { Amount, Day, Days, Dish, FoodGroup, NamedBand, Nutrient, Violation, Weekday }
 import ./menu { Event, Menu, Plan, Status, Substitution }
 import ./nutrition { Band, Recipe }
+import ./replacement { BadChange, Problem, Replacement }
 import ./state { MenuKey, State }
 
 pub data Summary { school: Text, week: Date, revision: Int, status: Status }
@@ -188,7 +189,20 @@ pub fn refusal(broken: BrokenRules) -> Refusal {
   }
 }
 
-pub type ActionName = drafted | submitted | sent_back | approved | substituted
+pub data BadChangeView { error: Problem, message: Text, day: Weekday }
+pub BadChangeView is Json
+
+pub fn bad_change_view(bad: BadChange) -> BadChangeView {
+  message = match bad.problem {
+    :not_on_menu => "that day isn't served, or has too few servings of a dish to remove"
+    :unknown_recipe => "a dish to add isn't a stored recipe"
+    :day_size => "that day has to be left with 1 to 20 dishes"
+  }
+
+  BadChangeView { error: bad.problem, message, day: bad.day }
+}
+
+pub type ActionName = drafted | submitted | sent_back | approved | substituted | replaced
 
 pub data Author { id: Text, name: Text }
 
@@ -200,6 +214,7 @@ pub data EventView {
   days: Plan? = none,
   comment: Text? = none,
   substitution: Substitution? = none,
+  replacement: Replacement? = none,
 }
 
 pub EventView is Json
@@ -208,12 +223,19 @@ pub fn event_view(revision: Int, event: Event) -> EventView {
   // The caller is told all that was recorded.
   claim result.revision == revision and result.at == event.at
   claim result.by.id == event.by_id and result.by.name == event.by_name
-  claim match (result.action, result.days, result.comment, result.substitution) {
-    (:drafted, some(plan), none, none) => event.action == :drafted(plan)
-    (:submitted, none, none, none) => event.action is :submitted
-    (:sent_back, none, some(comment), none) => event.action is :sent_back(own) and own == comment
-    (:approved, none, none, none) => event.action is :approved
-    (:substituted, none, none, some(asked)) => event.action == :substituted(asked)
+  claim match (
+    result.action,
+    result.days,
+    result.comment,
+    result.substitution,
+    result.replacement,
+  ) {
+    (:drafted, some(plan), none, none, none) => event.action == :drafted(plan)
+    (:submitted, none, none, none, none) => event.action is :submitted
+    (:sent_back, none, some(text), none, none) => event.action is :sent_back(own) and own == text
+    (:approved, none, none, none, none) => event.action is :approved
+    (:substituted, none, none, some(asked), none) => event.action == :substituted(asked)
+    (:replaced, none, none, none, some(asked)) => event.action == :replaced(asked)
     else => false
   }
 
@@ -224,5 +246,6 @@ pub fn event_view(revision: Int, event: Event) -> EventView {
     :sent_back(comment) => EventView { revision, at, by, action: :sent_back, comment }
     :approved => EventView { revision, at, by, action: :approved }
     :substituted(substitution) => EventView { revision, at, by, action: :substituted, substitution }
+    :replaced(asked) => EventView { revision, at, by, action: :replaced, replacement: asked }
   }
 }

@@ -10,6 +10,7 @@ import ./menu_reads
 import ./menu_views { EventView, MenuView, Summary }
 import ./names { Comment, Slug }
 import ./paging { Page, Wanted }
+import ./replacement { BadChange, DayChanges, Replacement }
 import ./state { database, MenuKey }
 import ./workflow
 
@@ -25,6 +26,11 @@ pub fn add_routes(edit router: http.Router<Text>) {
   // allow(mass-assignment): the history keeps the request as the cook sent it
   router.write("POST /schools/:school/menus/:week/substitutions", substitute)
   router.read("GET /submissions", list_submitted)
+
+  // The longest ids and reason are over the usual limit, if the reason's characters are escaped.
+  router.with(http.Options { max_body: 131_072 }, group => {
+    group.write("POST /schools/:school/menus/:week/replacements", replace)
+  })
 }
 
 fn key_for(school: Str, week: Date) -> MenuKey {
@@ -134,6 +140,46 @@ fn substitute(
 
     http.json_of(200, menu_views.view(state, key, saved))
   })
+}
+
+data NewReplacement is Json { changes: DayChanges, reason: Comment?, revision: Int? }
+
+fn replace(
+  caller: SignedIn<Text>,
+  request: Request,
+  school: Slug,
+  week: Date,
+  body: NewReplacement,
+) -> Response {
+  key = key_for(school, week)
+  asked = Replacement { changes: body.changes, reason: body.reason }
+  database.write(request, caller, (state, tx) => answer_replacement(() => {
+    saved = workflow.replace(edit state, tx, key, body.revision, asked)
+    menu_views.view(state, key, saved)
+  }))
+}
+
+fn answer_replacement(
+  attempt: fn() -> MenuView fails BadChange | BrokenRules | error.Error,
+) -> Response {
+  shown = attempt() catch failure {
+    match failure {
+      BadChange(bad) => return refuse_change(bad)
+      BrokenRules(broken) => return refuse(broken)
+      error.Error(other) => fail other
+    }
+  }
+
+  http.json_of(200, shown)
+}
+
+fn refuse_change(bad: BadChange) -> Response {
+  status: u16 = match bad.problem {
+    :not_on_menu => 409
+    :unknown_recipe | :day_size => 422
+  }
+
+  http.json(status, json.encode(menu_views.bad_change_view(bad)))
 }
 
 fn refuse(broken: BrokenRules) -> Response {

@@ -3,6 +3,7 @@
 import server/scenarios { anonymous }
 import server/two_worlds
 import ./district { admin, cook, dietitian, plan, stock, week, with_server }
+import ./oak
 
 with scenarios
 
@@ -26,6 +27,7 @@ test "no outsider can tell that a school has a menu" {
         district.approve(outsider, 4),
         district.send_back(outsider, 4, "Replan"),
         district.substitute(outsider, "monday", "rice", "pizza"),
+        oak.replace(outsider, [oak.change("monday", ["rice"], ["pasta"])]),
       ] {
         expect reply.status() == 403
       }

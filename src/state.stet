@@ -11,6 +11,7 @@ import ./compliance { Day, Days, Dish, NamedBand }
 import ./menu { Action, Event, Menu, Plan, Stage, Substitution }
 import ./names { Name, Slug }
 import ./nutrition { Band, Recipe }
+import ./replacement { Replacement }
 
 // The administrator's token is a setting, so they have no row in `people`.
 pub const admin_id = "admin"
@@ -170,16 +171,19 @@ pub State is saved_state.Stored {
       tx.keeps_rule("an approval freezes every band, and at least one", for_all_bands)
     proved require kept_for_all_bands
 
-    one_dish = menus.all_changes(before.menus, ((school, monday), was, now) => {
+    as_named = menus.all_changes(before.menus, ((school, monday), was, now) => {
       some(:approved(week)) = was?.stage else return true
-      some(Menu { revision, stage: :approved(swapped) }) = now else return true
-      history.get((school, monday, revision))?.action is some(:substituted(asked))
-        and is_swap(before, week, swapped, asked)
+      some(Menu { revision, stage: :approved(changed) }) = now else return true
+      match history.get((school, monday, revision))?.action {
+        some(:substituted(asked)) => is_swap(before, week, changed, asked)
+        some(:replaced(asked)) => is_replacement(before, week, changed, asked)
+        else => false
+      }
     })
 
-    kept_one_dish =
-      tx.keeps_rule("an approved week changes only in the dish that its history names", one_dish)
-    proved require kept_one_dish
+    kept_as_named =
+      tx.keeps_rule("an approved week changes only in the dishes that its history names", as_named)
+    proved require kept_as_named
 
     is_up_to_date = menus.all_changes(before.menus, (_, _, now) => {
       some(:approved(week)) = now?.stage else return true

@@ -1,4 +1,4 @@
-// The five changes that people make to a menu. `State.rules` says what may be saved, but can't see
+// The six changes that people make to a menu. `State.rules` says what may be saved, but can't see
 // a request, and a server that refused everything would keep it. So the claims here say just when
 // each request is accepted, and that what's saved is what was asked for.
 part workflow_spec
@@ -10,6 +10,7 @@ import ./approved { BrokenRules, Week, explains }
 import ./compliance { Dish, NamedBand, meets }
 import ./menu { Action, Menu, Plan, Stage, Substitution }
 import ./names { Comment }
+import ./replacement { DayChange, Replacement }
 import ./state { MenuKey, State, is_swap }
 
 pub fn draft(edit state: State, tx: Tx, key: MenuKey, plan: Plan) -> Menu {
@@ -129,6 +130,27 @@ pub fn substitute(edit state: State, tx: Tx, key: MenuKey, asked: Substitution) 
   recipe = state.recipes.get(asked.add) else fail unknown_recipe("add")
   served.swap(slot, Dish { id: asked.add, recipe }, state.current_bands(), state.recipes)
   state.save_menu(tx, key, :approved(served), :substituted(asked))
+}
+
+pub fn replace(
+  edit state: State,
+  tx: Tx,
+  key: MenuKey,
+  revision: Int?,
+  asked: Replacement,
+) -> Menu {
+  access.permit_cook(state, tx.user_id, key)
+  replaced = week_after(state, state.find_menu(key), revision, asked.changes)
+  state.save_menu(tx, key, :approved(replaced), :replaced(asked))
+}
+
+// Returns the week that a replacement would leave. Fails with `BadChange` for a change that can't
+// be made, and with `BrokenRules` if nutrition is all that's wrong.
+pub fn week_after(state: State, stored: Menu, revision: Int?, changes: [DayChange]) -> Week {
+  if revision is some(seen) { stored.check_revision(seen) }
+  var week = stored.approved_week()
+  week.replace(changes, state.current_bands(), state.recipes)
+  week
 }
 
 fn unknown_recipe(field: Str) -> error.Error {
