@@ -85,3 +85,89 @@ test "an added dish has today's figures, and a newer rule has to be met" {
         + `"is_newer_rule":true}]`
   })
 }
+
+test "a malformed replacement gets 400, whoever sends it" {
+  with_server(() => {
+    (dee, ann) = oak.with_approved()
+    (before, tacos) = (stored(ann), change("monday", ["pizza"], ["tacos"]))
+    too_many: List<Text> = List.filled(21, "apple")
+    for body in [
+      "\{}",
+      oak.body([]),
+      oak.body([tacos, change("monday", [], ["apple"])]),
+      oak.body(List.filled(8, tacos)),
+      oak.body([`{"day":"monday"}`]),
+      oak.body([change("monday", [], [])]),
+      oak.body([change("monday", ["pizza", "apple"], ["tacos", "apple"])]),
+      oak.body([change("monday", too_many, [])]),
+      oak.body([change("monday", [], too_many)]),
+      oak.body([change("someday", [], ["apple"])]),
+      oak.body([change("monday", [], ["Apple"])]),
+      oak.body([`{"add":["apple"]}`]),
+      oak.body([`{"day":"monday","add":"apple"}`]),
+      oak.body([`{"day":"monday","remove":null,"add":["apple"]}`]),
+      oak.body([`{"day":"monday","add":["apple"],"drop":["pizza"]}`]),
+      oak.body([tacos], `,"reason":" "`),
+      oak.body([tacos], `,"revision":"3"`),
+    ] {
+      for client in [ann, dee] {
+        expect client.post("{week}/replacements", body).status() == 400
+      }
+    }
+
+    expect stored(ann) == before
+  })
+}
+
+test "a replacement needs the school's cook, a menu, its latest revision and an approval, in turn" {
+  with_server(() => {
+    (dee, ann) = oak.with_approved()
+    (before, good) = (stored(ann), change("monday", ["pizza"], ["chicken", "roll"]))
+    missing = "/schools/oak/menus/2027-03-15/replacements"
+    for other in [dee, cook("bo", "elm"), admin()] {
+      expect refusal(replace(other, [good])) == "403 own_cooks_only"
+      expect other.post(missing, oak.body([good])).status() == 403
+    }
+
+    expect ann.post(missing, oak.body([good], `,"revision":2`)).status() == 404
+    for revision in [`,"revision":2`, `,"revision":4`] {
+      expect refusal(replace(ann, [good], revision)) == "409 stale_revision"
+    }
+
+    expect stored(ann) == before
+
+    expect district.send_back(dee, 3, "Replan").status() == 200
+    friday = change("friday", [], ["apple"])
+    expect refusal(replace(ann, [friday], `,"revision":3`)) == "409 stale_revision"
+    expect refusal(replace(ann, [friday], `,"revision":4`)) == "409 wrong_status"
+  })
+}
+
+test "the first change that can't be made is refused, with its day" {
+  with_server(() => {
+    (_, ann) = oak.with_approved()
+    before = stored(ann)
+    refused: List<(List<Text>, Text)> = [
+      (
+        [change("monday", ["pizza"], ["tacos"]), change("tuesday", List.filled(3, "apple"), [])],
+        "409 not_on_menu tuesday",
+      ),
+      ([change("friday", [], ["apple"])], "409 not_on_menu friday"),
+      ([change("monday", ["soup"], ["cake"])], "409 not_on_menu monday"),
+      (
+        [change("wednesday", [], ["soup"]), change("monday", ["burger"], [])],
+        "422 unknown_recipe wednesday",
+      ),
+      ([change("monday", ["pizza", "apple"], [])], "422 day_size monday"),
+      ([change("monday", [], List.filled(19, "apple"))], "422 day_size monday"),
+      ([change("monday", [], List.filled(18, "apple"))], "422 breaks_rules"),
+      (
+        [change("monday", ["pizza"], []), change("friday", [], ["apple"])],
+        "409 not_on_menu friday",
+      ),
+    ]
+
+    for (changes, expected) in refused { expect refusal(replace(ann, changes)) == expected }
+    expect stored(ann) == before
+  })
+}

@@ -1,6 +1,7 @@
 // These tests break each rule in `State.rules` on purpose. The routes never do, so nothing else
 // would notice if a rule were weakened or removed.
 import ./approved
+import ./replacement { DayChange }
 import ./samples
 
 // Ann cooks at Oak, Bo cooks at Elm, and Dee is a dietitian.
@@ -283,6 +284,48 @@ test "a swap is the one that its history names" {
   }
 }
 
+fn soup_for_two() -> Replacement {
+  Replacement { changes: [DayChange { day: :monday, remove: ["soup"], add: ["roll", "bun"] }] }
+}
+
+fn who_may_replace(before: State, days: Days, asked: Replacement = soup_for_two()) -> List<Text> {
+  stage = Stage.approved(Week.new(days, both_bands()))
+  who_may(before, (state, tx) => record(edit state, tx, stage, :replaced(asked)))
+}
+
+test "a replacement is all that its history names and no more, and meets any newer band" {
+  (dish, edited) = (samples.dish("soup"), samples.dish("soup", sodium_mg: 1))
+  roll = samples.dish("roll", calories: 300, sodium_mg: 450)
+  bun = Dish { ..roll, id: "bun" }
+  var before = menu_at(week_of([dish, dish], both_bands()))
+  for stored in [edited, roll, bun] { before.recipes.put(stored.id, stored.recipe) }
+  monday = Day { weekday: :monday, dishes: [roll, bun] }
+  tuesday = Day { weekday: :tuesday, dishes: [dish] }
+  expect who_may_replace(before, [monday, tuesday]) == ["ann"]
+
+  unsalted = samples.dish("bun", calories: 300, sodium_mg: 0)
+  wrong: List<Days> = [
+    [monday],
+    [tuesday, monday],
+    [monday, Day { ..tuesday, dishes: [edited] }],
+    [monday, Day { ..tuesday, dishes: [roll, bun] }],
+    [Day { ..monday, dishes: [dish] }, tuesday],
+    [Day { ..monday, dishes: [bun, roll] }, tuesday],
+    [Day { ..monday, dishes: [roll, unsalted] }, tuesday],
+  ]
+  for days in wrong { expect who_may_replace(before, days) == [] }
+
+  // Only the first of the two changes is made, whether or not the second could be.
+  for day in [compliance.Weekday.tuesday, compliance.Weekday.friday] {
+    second = DayChange { day, remove: ["soup"], add: ["stew"] }
+    both = Replacement { changes: soup_for_two().changes + [second] }
+    expect who_may_replace(before, [monday, tuesday], both) == []
+  }
+
+  before.bands.put("6-8", Band { ..band(), max_sodium_mg: 899 })
+  expect who_may_replace(before, [monday, tuesday]) == []
+}
+
 test "a swap meets a band that was added or edited after the approval" {
   (id, swapped) = (each("6-8", "k-5"), week_of([samples.dish("stew")], both_bands()))
   var before = menu_at(approved_stage())
@@ -345,6 +388,7 @@ test "the history says what really happened" {
     :sent_back("Well done"),
     :approved,
     :substituted(soup_for_stew()),
+    :replaced(soup_for_two()),
   ]
 
   (draft, submitted) = (Stage.draft(soup_plan()), Stage.submitted(soup_plan()))
