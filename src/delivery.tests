@@ -1,7 +1,7 @@
 // A cook covers a missed delivery in the week that oak.tests sets up.
 import server/scenarios
 import ./district { admin, cook, week, with_server }
-import ./oak { change, refusal, replace, served, stored }
+import ./oak { change, preview, refusal, replace, served, stored }
 
 with scenarios
 
@@ -111,7 +111,9 @@ test "a malformed replacement gets 400, whoever sends it" {
       oak.body([tacos], `,"revision":"3"`),
     ] {
       for client in [ann, dee] {
-        expect client.post("{week}/replacements", body).status() == 400
+        refused = client.post("{week}/replacements", body)
+        expect refused.status() == 400
+        expect_same(client.post("{week}/replacements/preview", body), refused)
       }
     }
 
@@ -167,7 +169,62 @@ test "the first change that can't be made is refused, with its day" {
       ),
     ]
 
-    for (changes, expected) in refused { expect refusal(replace(ann, changes)) == expected }
+    for (changes, expected) in refused {
+      expect refusal(replace(ann, changes)) == expected
+      expect_same(preview(ann, changes), replace(ann, changes))
+    }
+
     expect stored(ann) == before
+  })
+}
+
+fn expect_same(previewed: scenarios.Reply, real: scenarios.Reply) {
+  expect previewed.status() == real.status() and previewed.body == real.body
+}
+
+test "a preview saves and reserves nothing, and is judged afresh under the same key" {
+  with_server(() => {
+    (dee, ann) = oak.with_approved()
+    (before, hot_dog) = (stored(ann), change("monday", ["pizza"], ["hot-dog"]))
+    keyed = ann.with_header("idempotency-key", "key")
+    for client in [keyed, dee] {
+      shown = preview(client, [hot_dog])
+      expect shown.status() == 200 and shown.int_at("revision") == 3
+      expect served(shown).starts_with("monday: hot-dog apple;")
+      expect shown.json_at("bands.0.average_sodium_mg") == "800.00000"
+    }
+
+    for other in [cook("bo", "elm"), admin()] {
+      expect refusal(preview(other, [hot_dog])) == "403 other_school"
+    }
+
+    expect stored(ann) == before
+
+    expect district.substitute(ann, "wednesday", "pizza", "burger").status() == 200
+    again = preview(keyed, [hot_dog])
+    expect again.status() == 422 and again.json_at("violations.0.actual") == "833.33334"
+    expect_same(again, replace(keyed, [hot_dog]))
+    stale = replace(ann, [hot_dog], `,"revision":3`)
+    expect refusal(stale) == "409 stale_revision"
+    expect_same(preview(dee, [hot_dog], `,"revision":3`), stale)
+  })
+}
+
+test "a preview shows just what the real request then does, and ignores its key" {
+  with_server(() => {
+    (dee, ann) = oak.with_approved()
+    expect dee.put("/recipes/pizza", oak.main_dish(600)).status() == 200
+    keyed = ann.with_header("idempotency-key", "key")
+
+    // No pizza with the approved figures is left, and the recipe still has to be named.
+    changes = [
+      change("monday", ["pizza"], ["tacos"]),
+      change("tuesday", ["burger"], ["pizza"]),
+      change("wednesday", ["pizza"], ["tacos"]),
+    ]
+    (shown, real) = (preview(keyed, changes), replace(keyed, changes))
+    expect real.status() == 200 and real.json_at("changed_since_approval.recipes") == `["pizza"]`
+    expect shown.body == real.body.replace(`"revision":4`, `"revision":3`)
+    expect refusal(preview(keyed, changes)) == "409 not_on_menu monday"
   })
 }

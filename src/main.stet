@@ -14,6 +14,12 @@ import ./privacy
 import ./state { admin_id, database }
 
 fn add_routes(edit router: http.Router<Text>) {
+  add_routes_but_trials(edit router)
+  menus.add_trial_routes(edit router)
+}
+
+// Put a new route here, where privacy.tests finds it by itself.
+pub fn add_routes_but_trials(edit router: http.Router<Text>) {
   people.add_routes(edit router)
   catalog.add_routes(edit router)
   menus.add_routes(edit router)

@@ -259,14 +259,17 @@ fn set_up_school(name: Str) -> Customer {
     expect ann.post("{full}/substitutions", swap.finish()).status() == 200
   }
 
-  // The search can't replay a request that names its revision, so one of these doesn't.
-  pasta = oak.body([oak.change("tuesday", ["rice"], ["pasta"])])
-  expect ann.post("{approved}/replacements", pasta).status() == 200
   for i, day in compliance.Weekday.all {
     more = `,"reason":"No rice","revision":` + "{10 + i}"
     body = oak.body([oak.change(day.name, ["rice"], ["pasta"])], more)
-    expect ann.post("{full}/replacements", body).status() == 200
+    for route in ["replacements/preview", "replacements"] {
+      expect ann.post("{full}/{route}", body).status() == 200
+    }
   }
+
+  // The search can't replay a request that names its revision, so this one doesn't.
+  rice = oak.body([oak.change("tuesday", ["pasta"], ["rice"])])
+  expect ann.post("{full}/replacements", rice).status() == 200
 
   // Recipes give the other bands portions, so this is the one that can be removed.
   middle =

@@ -1,10 +1,12 @@
-// The reply to each GET about menus, as a function of the stored data and the caller. privacy.stet
+// The reply to each read of menus, as a function of the stored data and the caller. privacy.stet
 // proves what these keep from other schools, so put any new logic here and not in a handler.
 import ./access
-import ./menu { Status }
+import ./menu { Menu, Status }
 import ./menu_views { EventView, MenuView, Summary }
 import ./paging { Page, Wanted }
+import ./replacement { DayChange }
 import ./state { MenuKey, State }
+import ./workflow
 
 pub fn list(state: State, user_id: Str, school: Str, wanted: Wanted) -> Page<Summary> {
   access.permit_reader(state, user_id, school)
@@ -35,4 +37,18 @@ pub fn history(state: State, user_id: Str, key: MenuKey, wanted: Wanted) -> Page
     })
 
   Page { items: page.items, next: page.next }
+}
+
+// Shows the menu that a replacement would leave, at its present revision, or fails as it would.
+pub fn preview(
+  state: State,
+  user_id: Str,
+  key: MenuKey,
+  revision: Int?,
+  changes: [DayChange],
+) -> MenuView {
+  access.permit_reader(state, user_id, key.0)
+  stored = state.find_menu(key)
+  replaced = workflow.week_after(state, stored, revision, changes)
+  menu_views.view(state, key, Menu { ..stored, stage: :approved(replaced) })
 }

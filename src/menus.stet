@@ -14,6 +14,9 @@ import ./replacement { BadChange, DayChanges, Replacement }
 import ./state { database, MenuKey }
 import ./workflow
 
+// The longest ids and reason are over the usual limit, if the reason's characters are escaped.
+const max_replacement_bytes = 131_072
+
 pub fn add_routes(edit router: http.Router<Text>) {
   router.read("GET /schools/:school/menus", list)
   router.read("GET /schools/:school/menus/:week", show)
@@ -26,10 +29,15 @@ pub fn add_routes(edit router: http.Router<Text>) {
   // allow(mass-assignment): the history keeps the request as the cook sent it
   router.write("POST /schools/:school/menus/:week/substitutions", substitute)
   router.read("GET /submissions", list_submitted)
-
-  // The longest ids and reason are over the usual limit, if the reason's characters are escaped.
-  router.with(http.Options { max_body: 131_072 }, group => {
+  router.with(http.Options { max_body: max_replacement_bytes }, group => {
     group.write("POST /schools/:school/menus/:week/replacements", replace)
+  })
+}
+
+// The routes that try out a replacement without making it.
+pub fn add_trial_routes(edit router: http.Router<Text>) {
+  router.with(http.Options { max_body: max_replacement_bytes }, group => {
+    group.read("POST /schools/:school/menus/:week/replacements/preview", preview)
   })
 }
 
@@ -156,6 +164,19 @@ fn replace(
   database.write(request, caller, (state, tx) => answer_replacement(() => {
     saved = workflow.replace(edit state, tx, key, body.revision, asked)
     menu_views.view(state, key, saved)
+  }))
+}
+
+fn preview(
+  caller: SignedIn<Text>,
+  request: Request,
+  school: Slug,
+  week: Date,
+  body: NewReplacement,
+) -> Response {
+  key = key_for(school, week)
+  answer_replacement(() => database.read(request, state => {
+    menu_reads.preview(state, caller.id, key, body.revision, body.changes)
   }))
 }
 

@@ -63,6 +63,10 @@ pub fn replace(client: TestClient, changes: List<Text>, more: Str = "") -> Reply
   client.post("{week}/replacements", body(changes, more))
 }
 
+pub fn preview(client: TestClient, changes: List<Text>, more: Str = "") -> Reply {
+  client.post("{week}/replacements/preview", body(changes, more))
+}
+
 // Returns the ids in one of a reply's lists.
 pub fn ids(reply: Reply, list: Str) -> List<Text> {
   List.filled_by(reply.int_at("{list}.size"), i => reply.text_at("{list}.{i}.id"))

@@ -2,22 +2,37 @@
 // are any. Nothing calls this code.
 import error
 import time { Date }
+import ./approved { BrokenRules }
 import ./menu_reads
 import ./menu_views { EventView, MenuView, Summary }
 import ./paging { Page, Wanted }
+import ./replacement { BadChange, DayChanges }
 import ./state { State }
 
-// Every GET route that reads menus or their history. Add a case for each new one.
-pub type Get = list(Wanted) | submissions(Wanted) | show(Date) | history(Date, Wanted)
+// Every route that only reads menus or their history. Add a case for each new one.
+pub type Get =
+  | list(Wanted)
+  | submissions(Wanted)
+  | show(Date)
+  | history(Date, Wanted)
+  | preview(Date, Int?, DayChanges)
 
 type Outcome =
   | summaries(Page<Summary>)
   | shown(MenuView)
   | events(Page<EventView>)
+  | bad_change(BadChange)
+  | broken_rules(BrokenRules)
   | refused(error.Error)
 
 fn outcome_of(state: State, user_id: Str, school: Str, get: Get) -> Outcome {
-  reply_to(state, user_id, school, get) catch refusal { :refused(refusal) }
+  reply_to(state, user_id, school, get) catch failure {
+    match failure {
+      BadChange(bad) => :bad_change(bad)
+      BrokenRules(broken) => :broken_rules(broken)
+      error.Error(refusal) => :refused(refusal)
+    }
+  }
 }
 
 fn reply_to(state: State, user_id: Str, school: Str, get: Get) -> Outcome {
@@ -26,6 +41,8 @@ fn reply_to(state: State, user_id: Str, school: Str, get: Get) -> Outcome {
     :submissions(wanted) => :summaries(menu_reads.list_submitted(state, user_id, wanted))
     :show(week) => :shown(menu_reads.show(state, user_id, (school, week)))
     :history(week, wanted) => :events(menu_reads.history(state, user_id, (school, week), wanted))
+    :preview(week, revision, changes) =>
+      :shown(menu_reads.preview(state, user_id, (school, week), revision, changes))
   }
 }
 

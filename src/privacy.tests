@@ -1,15 +1,47 @@
 // The proof covers asking for another school's menus. These tests cover what it leaves out: the
 // handlers, the writes, and a cook's lists of their own school.
+import server/config
+import server/http
+import server/saved_state
 import server/scenarios { anonymous }
 import server/two_worlds
+import ./access
 import ./district { admin, cook, dietitian, plan, stock, week, with_server }
+import ./main
 import ./oak
+import ./state { admin_id, database }
 
 with scenarios
 
+fn serve_without_trials() {
+  tokens = config.token_from_env("ADMIN_TOKEN", admin_id)
+  with saved_state.Store = database.open() {
+    http.serve(
+      "127.0.0.1",
+      8090,
+      http.Config { staff_role: access.admin_role },
+      request => access.sign_in(request, tokens),
+      http.coded_errors,
+      main.add_routes_but_trials,
+      store: database.upkeep(),
+    )
+  }
+}
+
+fn main_without_trials() -> u8 {
+  serve_without_trials() catch e { panic("the server failed: {e}") }
+  0
+}
+
+// two_worlds tries a read with every mix of the scene's words, which for a trial's inputs is more
+// than a test can hold. So those routes have a test of their own, below.
+fn without_trials(scene: fn()) {
+  scenarios.run(main_without_trials, settings: ["ADMIN_TOKEN={district.admin_token}"], scene)
+}
+
 test "no outsider can tell that a school has a menu" {
   set_time_limit(5m)
-  two_worlds.run(with_server, worlds => {
+  two_worlds.run(without_trials, worlds => {
     // One school's id starts with the other's.
     (dee, ann, bo) = (dietitian("dee"), cook("ann", "oak"), cook("bo", "oa"))
     stock(dee)
@@ -34,6 +66,32 @@ test "no outsider can tell that a school has a menu" {
     }
 
     worlds.also_get([week, "{week}/history", "/schools/oa/menus?limit=1"])
+  })
+}
+
+// Returns the replies to trials that would each end another way for the school's own cook.
+fn trials(client: scenarios.TestClient) -> List<Text> {
+  replies = [
+    oak.preview(client, [oak.change("monday", ["pasta"], ["rice"])]),
+    oak.preview(client, [oak.change("monday", ["pasta"], ["rice"])], `,"revision":1`),
+    oak.preview(client, [oak.change("monday", ["pasta"], ["pizza"])]),
+    oak.preview(client, [oak.change("monday", ["pasta"], ["cake"])]),
+    oak.preview(client, [oak.change("friday", ["pasta"], ["rice"])]),
+  ]
+
+  replies.map(reply => "{reply.status()} {reply.body}")
+}
+
+test "an outsider's trials end the same way whether a menu is missing, submitted or approved" {
+  with_server(() => {
+    (dee, ann) = (dietitian("dee"), cook("ann", "oak"))
+    stock(dee)
+    outsiders = [cook("bo", "oa"), admin(), anonymous()]
+    (hidden, missing) = (outsiders.map(trials), trials(ann))
+    revision = district.submit(ann, ["pasta"])
+    expect outsiders.map(trials) == hidden and trials(ann) != missing
+    expect district.approve(dee, revision).status() == 200
+    expect outsiders.map(trials) == hidden
   })
 }
 
