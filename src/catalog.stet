@@ -112,7 +112,8 @@ spec fn gives_portion(state: State, recipe_id: Text, band_id: Str) -> Bool {
   state.recipes.row(recipe_id) is some(recipe) and recipe.portions.has(band_id)
 }
 
-data RecipeView is Json { id: Text, recipe: Flat<Recipe> }
+pub data RecipeView { id: Text, recipe: Flat<Recipe> }
+pub RecipeView is Json
 
 fn list_recipes(_: SignedIn<Text>, request: Request, wanted: Wanted) -> Page<RecipeView> {
   database.read(request, state => {

@@ -1,7 +1,7 @@
 // A cook covers a missed delivery in the week that oak.tests sets up.
 import server/scenarios
 import ./district { admin, cook, week, with_server }
-import ./oak { change, preview, refusal, replace, served, stored }
+import ./oak { alternatives, change, preview, refusal, replace, served, stored }
 
 with scenarios
 
@@ -80,6 +80,7 @@ test "an added dish has today's figures, and a newer rule has to be met" {
     expect added.json_at("changed_since_approval.recipes") == `["apple"]`
 
     expect dee.put("/bands/k-5", oak.k5.replace("800", "750")).status() == 200
+    expect fitting(ann, "remove=pizza&day=monday") == ["tacos"]
     expect replace(ann, [change("monday", ["pizza"], ["chicken", "roll"])]).json_at("violations")
       == `[{"band":"k-5","rule":"max_sodium_mg","limit":750.00000,"actual":766.66667,"by":16.66667,`
         + `"is_newer_rule":true}]`
@@ -226,5 +227,80 @@ test "a preview shows just what the real request then does, and ignores its key"
     expect real.status() == 200 and real.json_at("changed_since_approval.recipes") == `["pizza"]`
     expect shown.body == real.body.replace(`"revision":4`, `"revision":3`)
     expect refusal(preview(keyed, changes)) == "409 not_on_menu monday"
+  })
+}
+
+fn fitting(client: scenarios.TestClient, query: Str) -> List<Text> {
+  oak.ids(alternatives(client, query), "items")
+}
+
+test "the alternatives fit in place of every serving, on one day or in the whole week" {
+  with_server(() => {
+    (dee, ann) = oak.with_approved()
+    before = stored(ann)
+    for client in [ann, dee] {
+      expect fitting(client, "remove=pizza&day=monday") == ["burger", "hot-dog", "tacos"]
+    }
+
+    expect fitting(ann, "remove=pizza") == ["burger", "tacos"]
+    expect alternatives(ann, "remove=apple&day=monday").body
+      == `{"items":[` + ann.get("/recipes/roll").body + `],"next":null}`
+    expect alternatives(ann, "remove=apple&day=tuesday").body == `{"items":[],"next":null}`
+    expect stored(ann) == before
+  })
+}
+
+test "every page of alternatives but the last is full, however many recipes don't fit" {
+  set_time_limit(5m)
+  with_server(() => {
+    (dee, ann) = oak.with_approved()
+    query = "remove=pizza&day=monday"
+    for more in [0, 2000] {
+      for i in 0..more {
+        expect dee.put("/recipes/n{i.zero_pad(4)}", oak.main_dish(1000)).status() == 201
+      }
+
+      first = alternatives(ann, "{query}&limit=2")
+      expect oak.ids(first, "items") == ["burger", "hot-dog"]
+      last = alternatives(ann, "{query}&limit=2&from={first.text_at("next")}")
+      expect oak.ids(last, "items") == ["tacos"] and last.json_at("next") == "null"
+      whole = alternatives(ann, "{query}&limit=3")
+      expect oak.ids(whole, "items") == ["burger", "hot-dog", "tacos"]
+      expect whole.json_at("next") == "null"
+    }
+  })
+}
+
+test "the alternatives need a dish, a reader, an approved menu and such a serving, in turn" {
+  with_server(() => {
+    (dee, ann) = oak.with_approved()
+    (bo, missing) = (cook("bo", "elm"), "/schools/oak/menus/2027-03-15/alternatives?remove=pizza")
+    for query in [
+      "",
+      "day=monday",
+      "remove=",
+      "remove=Pizza",
+      "remove=pizza&remove=apple",
+      "remove=pizza&day=",
+      "remove=pizza&day=someday",
+      "remove=pizza&limit=0",
+    ] {
+      for client in [ann, bo] { expect alternatives(client, query).status() == 400 }
+    }
+
+    for other in [bo, admin()] {
+      expect refusal(alternatives(other, "remove=pizza")) == "403 other_school"
+      expect other.get(missing).status() == 403
+    }
+
+    expect ann.get(missing).status() == 404
+    for query in [
+      "remove=pizza&day=tuesday", "remove=pizza&day=friday", "remove=tacos", "remove=soup",
+    ] {
+      expect refusal(alternatives(ann, query)) == "409 not_on_menu"
+    }
+
+    expect district.send_back(dee, 3, "Replan").status() == 200
+    expect refusal(alternatives(ann, "remove=soup")) == "409 wrong_status"
   })
 }

@@ -262,6 +262,7 @@ fn set_up_school(name: Str) -> Customer {
   for i, day in compliance.Weekday.all {
     more = `,"reason":"No rice","revision":` + "{10 + i}"
     body = oak.body([oak.change(day.name, ["rice"], ["pasta"])], more)
+    expect ann.get("{full}/alternatives?remove=rice&day={day.name}").status() == 200
     for route in ["replacements/preview", "replacements"] {
       expect ann.post("{full}/{route}", body).status() == 200
     }

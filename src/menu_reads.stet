@@ -1,10 +1,14 @@
 // The reply to each read of menus, as a function of the stored data and the caller. privacy.stet
 // proves what these keep from other schools, so put any new logic here and not in a handler.
+import error
+import format { Flat }
+import system
 import ./access
+import ./catalog { RecipeView }
 import ./menu { Menu, Status }
 import ./menu_views { EventView, MenuView, Summary }
 import ./paging { Page, Wanted }
-import ./replacement { DayChange }
+import ./replacement { BadChange, DayChange, Shortage }
 import ./state { MenuKey, State }
 import ./workflow
 
@@ -51,4 +55,37 @@ pub fn preview(
   stored = state.find_menu(key)
   replaced = workflow.week_after(state, stored, revision, changes)
   menu_views.view(state, key, Menu { ..stored, stage: :approved(replaced) })
+}
+
+// Lists each recipe that would be accepted in place of the servings that are short.
+pub fn alternatives(
+  state: State,
+  user_id: Str,
+  key: MenuKey,
+  short: Shortage,
+  wanted: Wanted,
+) -> Page<RecipeView> {
+  access.permit_reader(state, user_id, key.0)
+  stored = state.find_menu(key)
+  days = stored.approved_week().days
+  if days.all(day => short.servings_on(day) == 0) {
+    fail error.conflict("there's no such serving", code: "not_on_menu")
+  }
+
+  // With a limit on its bytes, a page of large recipes might not be full.
+  page = state.recipes.all()
+    .page(wanted.from, wanted.limit, max_bytes: system.no_limit, (id, recipe) => {
+      if id == short.remove or not is_accepted(state, stored, short.one_for_one(days, id)) {
+        return none
+      }
+
+      RecipeView { id, recipe: Flat(recipe) }
+    })
+
+  Page { items: page.items, next: page.next }
+}
+
+fn is_accepted(state: State, stored: Menu, changes: [DayChange]) -> Bool {
+  _ = workflow.week_after(state, stored, none, changes) catch _ { return false }
+  true
 }

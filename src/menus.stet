@@ -5,12 +5,13 @@ import time { Date }
 import server/http { Request, Response, SignedIn }
 import server/verbs { Verbs }
 import ./approved { BrokenRules }
+import ./catalog { RecipeView }
 import ./menu { Plan, Substitution }
 import ./menu_reads
 import ./menu_views { EventView, MenuView, Summary }
 import ./names { Comment, Slug }
 import ./paging { Page, Wanted }
-import ./replacement { BadChange, DayChanges, Replacement }
+import ./replacement { BadChange, DayChanges, Replacement, Shortage }
 import ./state { database, MenuKey }
 import ./workflow
 
@@ -36,6 +37,7 @@ pub fn add_routes(edit router: http.Router<Text>) {
 
 // The routes that try out a replacement without making it.
 pub fn add_trial_routes(edit router: http.Router<Text>) {
+  router.read("GET /schools/:school/menus/:week/alternatives", alternatives)
   router.with(http.Options { max_body: max_replacement_bytes }, group => {
     group.read("POST /schools/:school/menus/:week/replacements/preview", preview)
   })
@@ -178,6 +180,18 @@ fn preview(
   answer_replacement(() => database.read(request, state => {
     menu_reads.preview(state, caller.id, key, body.revision, body.changes)
   }))
+}
+
+fn alternatives(
+  caller: SignedIn<Text>,
+  request: Request,
+  school: Slug,
+  week: Date,
+  short: Shortage,
+  wanted: Wanted,
+) -> Page<RecipeView> {
+  key = key_for(school, week)
+  database.read(request, state => menu_reads.alternatives(state, caller.id, key, short, wanted))
 }
 
 fn answer_replacement(

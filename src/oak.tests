@@ -67,6 +67,10 @@ pub fn preview(client: TestClient, changes: List<Text>, more: Str = "") -> Reply
   client.post("{week}/replacements/preview", body(changes, more))
 }
 
+pub fn alternatives(client: TestClient, query: Str) -> Reply {
+  client.get("{week}/alternatives?{query}")
+}
+
 // Returns the ids in one of a reply's lists.
 pub fn ids(reply: Reply, list: Str) -> List<Text> {
   List.filled_by(reply.int_at("{list}.size"), i => reply.text_at("{list}.{i}.id"))

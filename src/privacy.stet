@@ -3,10 +3,11 @@
 import error
 import time { Date }
 import ./approved { BrokenRules }
+import ./catalog { RecipeView }
 import ./menu_reads
 import ./menu_views { EventView, MenuView, Summary }
 import ./paging { Page, Wanted }
-import ./replacement { BadChange, DayChanges }
+import ./replacement { BadChange, DayChanges, Shortage }
 import ./state { State }
 
 // Every route that only reads menus or their history. Add a case for each new one.
@@ -16,11 +17,13 @@ pub type Get =
   | show(Date)
   | history(Date, Wanted)
   | preview(Date, Int?, DayChanges)
+  | alternatives(Date, Shortage, Wanted)
 
 type Outcome =
   | summaries(Page<Summary>)
   | shown(MenuView)
   | events(Page<EventView>)
+  | recipes(Page<RecipeView>)
   | bad_change(BadChange)
   | broken_rules(BrokenRules)
   | refused(error.Error)
@@ -43,6 +46,8 @@ fn reply_to(state: State, user_id: Str, school: Str, get: Get) -> Outcome {
     :history(week, wanted) => :events(menu_reads.history(state, user_id, (school, week), wanted))
     :preview(week, revision, changes) =>
       :shown(menu_reads.preview(state, user_id, (school, week), revision, changes))
+    :alternatives(week, short, wanted) =>
+      :recipes(menu_reads.alternatives(state, user_id, (school, week), short, wanted))
   }
 }
 

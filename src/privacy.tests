@@ -77,6 +77,8 @@ fn trials(client: scenarios.TestClient) -> List<Text> {
     oak.preview(client, [oak.change("monday", ["pasta"], ["pizza"])]),
     oak.preview(client, [oak.change("monday", ["pasta"], ["cake"])]),
     oak.preview(client, [oak.change("friday", ["pasta"], ["rice"])]),
+    oak.alternatives(client, "remove=pasta"),
+    oak.alternatives(client, "remove=pasta&day=friday"),
   ]
 
   replies.map(reply => "{reply.status()} {reply.body}")

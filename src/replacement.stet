@@ -1,7 +1,8 @@
 // A change to several dishes on several days, and what it makes of a week's days. Whether the
 // result meets the bands' rules is for approved.stet to judge.
 import json { Json }
-import ./compliance { Days, Dish, Dishes, Weekday }
+import server/http
+import ./compliance { Day, Days, Dish, Dishes, Weekday }
 import ./names { Comment, Slug }
 import ./nutrition { Recipes }
 
@@ -55,4 +56,28 @@ fn take_away(dishes: [Dish], ids: [Slug]) -> List<Dish>? {
   var left: List<Dish> = copy dishes
   for id in ids { left.remove(try left.find_where(dish => dish.id == id)) }
   left
+}
+
+// Every serving of a dish on one day, or with no day in the whole week.
+pub data Shortage { remove: Slug, day: Weekday? }
+pub Shortage is http.Query { null_is_none = false }
+
+pub fn Shortage.servings_on(self, served: Day) -> Size {
+  if @day is some(named) and named != served.weekday { return 0 }
+  served.dishes.count(dish => dish.id == @remove)
+}
+
+// Returns the changes that put `add` in place of each of those servings.
+pub fn Shortage.one_for_one(self, days: Days, add: Slug) -> List<DayChange> {
+  require add != @remove
+
+  days.filter_map(served => {
+    count = @servings_on(served)
+    if count == 0 { return none }
+    DayChange {
+      day: served.weekday,
+      remove: List.filled(count, @remove),
+      add: List.filled(count, add),
+    }
+  })
 }
