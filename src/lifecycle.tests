@@ -6,6 +6,7 @@ import json
 import random
 import server/scenarios { Reply, TestClient }
 import ./district { admin, cook, dietitian, with_server }
+import ./oak
 
 type Which = Int where 0 <= it <= 2
 type Spot = Int where 0 <= it <= 1
@@ -15,6 +16,12 @@ type Limit = Int where 2 <= it <= 6
 // `due` is whoever the action is meant for.
 type Caller = due | own_cook | other_cook | dietitian | admin
 
+// No plan has day 2, and there's no recipe 3.
+type Id = Int where 0 <= it <= 3
+type Ids = List<Id> where it.size <= 3
+data Change { day: Which, remove: Ids, add: Ids }
+type Changes = List<Change> where it.size <= 2
+
 // A plan has two days of two recipes. The Bools say whether the revision that's named is stale.
 type Action =
   | draft([[Which; 2]; 2])
@@ -22,12 +29,15 @@ type Action =
   | approve(Bool)
   | send_back(Bool)
   | swap(Spot, Which, Which)
+  | replace(Changes, Bool)
 
 // `revise` may name a band that gets two servings of the recipe, where the usual portion is one.
+// `ask` is for the alternatives to a recipe, on one day or all.
 type Step =
   | act(Which, Caller, Action)
   | revise(Which, Sodium, Spot?)
   | set_band(Spot, Limit?)
+  | ask(Which, Which, Spot?)
   | restart
 
 type Steps = List<Step> where it.size <= 20
@@ -36,6 +46,10 @@ type Steps = List<Step> where it.size <= 20
 const schools: List<Text> = ["oak", "oak", "oak-2"]
 const mondays: List<Text> = ["2027-03-08", "2027-03-15", "2027-03-08"]
 const days: List<Text> = ["saturday", "tuesday"]
+
+fn day_name(day: Which) -> Text {
+  if day < days.size { days[day] } else { "friday" }
+}
 
 fn path(which: Which) -> Text { "/schools/{schools[which]}/menus/{mondays[which]}" }
 
@@ -91,10 +105,25 @@ fn broken(served: Served, limits: [Int?]) -> List<Text> {
   lines
 }
 
+fn is_stale(action: Action) -> Bool {
+  action is :approve(true) | :send_back(true) | :replace(_, true)
+}
+
+fn is_malformed(action: Action) -> Bool {
+  match action {
+    :swap(_, removed, added) => removed == added
+    :replace(changes, _) => changes.is_empty()
+      or Set.of(changes.map(change => change.day)).size < changes.size
+      or changes.any(change => change.remove.size + change.add.size == 0)
+      or changes.any(change => Set.of(change.remove).has_any(Set.of(change.add)))
+    else => false
+  }
+}
+
 // Takes an action as the one who's meant to. Returns "ok", or why it's refused.
 fn Menu.take_action(edit self, action: Action, catalog: Catalog) -> Text {
   if @status == "missing" and action is not :draft(_) { return "not_found" }
-  if action is :approve(true) | :send_back(true) { return "stale_revision" }
+  if is_stale(action) { return "stale_revision" }
   match (action, @status[..]) {
     (:draft(plan), "missing" | "draft" | "submitted" | "sent_back") => {
       @served = plan.map(day => day.map(id => catalog.recipes[id]))
@@ -113,31 +142,84 @@ fn Menu.take_action(edit self, action: Action, catalog: Catalog) -> Text {
       var proposed = copy @served
       spot = proposed[day].find_where(dish => dish.id == removed) else return "not_on_menu"
       proposed[day][spot] = catalog.recipes[added]
-      var reasons = broken(proposed, @limits)
-
-      // A band that's new or edited is served the portions that the recipes give it today.
-      newer = List.filled_by(2, band => if catalog.limits[band] == @limits[band] {
-        none
-      } else {
-        catalog.limits[band]
-      })
-
-      today = proposed.map(dishes => dishes.map(dish => {
-        Dish { ..dish, doubled_for: catalog.recipes[dish.id].doubled_for }
-      }))
-
-      for reason in broken(today, newer) {
-        if not reasons.has(reason) { reasons.push("{reason} newer") }
-      }
-
-      if not reasons.is_empty() { return "breaks_rules {reasons}" }
-      @served = proposed
-      @record("approved", "substituted")
+      return @serve(proposed, "substituted", catalog)
     }
+    (:replace(changes, _), "approved") => return @replace(changes, catalog)
     else => return "wrong_status"
   }
 
   "ok"
+}
+
+fn Menu.replace(edit self, changes: [Change], catalog: Catalog) -> Text {
+  var proposed = copy @served
+  for change in changes {
+    day = day_name(change.day)
+    if change.day >= proposed.size { return "not_on_menu {day}" }
+
+    // A removed serving leaves a hole, and the added dishes go in the first.
+    var places: List<Dish?> = proposed[change.day].map(dish => some(dish))
+    for id in change.remove {
+      spot = places.find_where(place => place?.id == id) else return "not_on_menu {day}"
+      places[spot] = none
+    }
+
+    if change.add.has(3) { return "unknown_recipe {day}" }
+    hole = places.find_where(place => place is none) else places.size
+    for i, id in change.add { places.insert(hole + i, catalog.recipes[id]) }
+    proposed[change.day] = places.filter_map(place => place)
+    if not (1 <= proposed[change.day].size <= 20) { return "day_size {day}" }
+  }
+
+  @serve(proposed, "replaced", catalog)
+}
+
+// Judges an approved week's new dishes, and serves them if they pass.
+fn Menu.serve(edit self, proposed: Served, action: Str, catalog: Catalog) -> Text {
+  var reasons = broken(proposed, @limits)
+
+  // A band that's new or edited is served the portions that the recipes give it today.
+  newer = List.filled_by(2, band => if catalog.limits[band] == @limits[band] {
+    none
+  } else {
+    catalog.limits[band]
+  })
+
+  today = proposed.map(dishes => dishes.map(dish => {
+    Dish { ..dish, doubled_for: catalog.recipes[dish.id].doubled_for }
+  }))
+
+  for reason in broken(today, newer) {
+    if not reasons.has(reason) { reasons.push("{reason} newer") }
+  }
+
+  if not reasons.is_empty() { return "breaks_rules {reasons}" }
+  @served = proposed
+  @record("approved", action)
+  "ok"
+}
+
+// Returns the recipes that fit in place of this one, or why the question is refused.
+fn Menu.alternatives(self, id: Which, day: Spot?, catalog: Catalog) -> Text {
+  if @status != "approved" {
+    return if @status == "missing" { "not_found" } else { "wrong_status" }
+  }
+
+  var fitting = List<Text>()
+  for other in catalog.recipes {
+    if other.id == id { continue }
+    var proposed = copy @served, trial = copy self
+    for i, dishes in @served {
+      if day is none or day == i {
+        proposed[i] = dishes.map(dish => if dish.id == id { other } else { dish })
+      }
+    }
+
+    if proposed == @served { return "not_on_menu" }
+    if trial.serve(proposed, "replaced", catalog) == "ok" { fitting.push("r{other.id}") }
+  }
+
+  "fit {fitting.join(" ")}."
 }
 
 // The recipes on the menu that aren't as the week serves them, or aren't as they were approved.
@@ -173,14 +255,50 @@ fn reported(reply: Reply) -> List<Text> {
 fn outcome_of(reply: Reply) -> Text {
   if reply.status() is 200 | 201 { return "ok" }
   code = reply.text_at("error")
-  if code == "breaks_rules" { "{code} {reported(reply)}" } else { code }
+  if code == "breaks_rules" {
+    "{code} {reported(reply)}"
+  } else {
+    oak.refusal(reply).cut(' ').1 else code
+  }
 }
 
-fn send(client: TestClient, menu: Str, action: Action, revision: Int) -> Reply {
-  naming = json.object().put(
-    "revision",
-    if action is :approve(true) | :send_back(true) { revision - 1 } else { revision },
-  )
+fn replacement_body(changes: [Change], revision: Int) -> Text {
+  sent = changes.map(change => {
+    oak.change(
+      day_name(change.day),
+      change.remove.map(id => "r{id}"),
+      change.add.map(id => "r{id}"),
+    )
+  })
+
+  oak.body(sent, `,"revision":` + "{revision}")
+}
+
+// A dietitian previews each replacement first, and has to be told what the cook then is.
+fn replace(dee: TestClient, client: TestClient, menu: Str, body: Str) -> Reply {
+  previewed = dee.post("{menu}/replacements/preview", body)
+  real = client.post("{menu}/replacements", body)
+  if real.status() == 403 { return real }
+  expect previewed.status() == real.status()
+  var expected = copy real.body
+  if real.status() == 200 {
+    revision = real.int_at("revision")
+    expected = expected.replace(`"revision":` + "{revision}", `"revision":` + "{revision - 1}")
+  }
+
+  expect previewed.body == expected
+  real
+}
+
+fn ask(dee: TestClient, which: Which, id: Which, day: Spot?) -> Text {
+  on_day = if day is some(i) { "&day={days[i]}" } else { "" }
+  reply = dee.get("{path(which)}/alternatives?remove=r{id}{on_day}")
+  if reply.status() == 200 { "fit {oak.ids(reply, "items").join(" ")}." } else { outcome_of(reply) }
+}
+
+fn send(dee: TestClient, client: TestClient, menu: Str, action: Action, revision: Int) -> Reply {
+  named = if is_stale(action) { revision - 1 } else { revision }
+  naming = json.object().put("revision", named)
   match action {
     :draft(plan) => {
       planned = List.filled_by(2, i => {
@@ -196,6 +314,7 @@ fn send(client: TestClient, menu: Str, action: Action, revision: Int) -> Reply {
       body = json.object().put("day", days[day]).put("remove", "r{removed}").put("add", "r{added}")
       client.post("{menu}/substitutions", body.finish())
     }
+    :replace(changes, _) => replace(dee, client, menu, replacement_body(changes, named))
   }
 }
 
@@ -259,7 +378,7 @@ fn expect_menus(dee: TestClient, menus: [Menu; 3], catalog: Catalog) {
 }
 
 // Takes the steps on the server and in the model. Returns a line for each action, with the status
-// that it met and how it ended, and one for each change to a band.
+// that it met and how it ended, and one for each change to a band and each question.
 fn compare(steps: [Step]) -> List<Text> {
   (dee, cooks) = (dietitian("dee"), [cook("ann", "oak"), cook("bo", "oak-2")])
   var catalog = Catalog {}, menus = [Menu {}, Menu {}, Menu {}], lines = List<Text>()
@@ -278,8 +397,8 @@ fn compare(steps: [Step]) -> List<Text> {
         }
 
         met = copy menus[which].status
-        reply = send(client, path(which), action, menus[which].history.size)
-        if action is :swap(_, removed, added) and removed == added {
+        reply = send(dee, client, path(which), action, menus[which].history.size)
+        if is_malformed(action) {
           expect reply.status() == 400
         } else if actor != due {
           expect reply.status() == 403
@@ -300,6 +419,11 @@ fn compare(steps: [Step]) -> List<Text> {
         named = if reply.status() == 409 { " {reply.json_at("recipes")}" } else { "" }
         expect "{reply.status()}{named}" == expected
         lines.push("set_band {expected}")
+      }
+      :ask(which, id, day) => {
+        expected = menus[which].alternatives(id, day, catalog)
+        expect ask(dee, which, id, day) == expected
+        lines.push("ask {expected}")
       }
       :restart => {
         scenarios.power_loss()
@@ -363,6 +487,26 @@ test "swaps agree with the model, whatever has become of the bands and recipes" 
   with_server(() => { _ = compare(steps) })
 }
 
+test "alternatives and replacements agree with the model, whatever has become of the catalog" (
+  setups: [Setup; 2],
+) with scenarios {
+  set_time_limit(5m)
+  var steps = copy opening
+  for i, setup in setups {
+    // Three servings on two days are replaced, and then put back.
+    (removed, added): (Id, Id) = if i == 0 { (1, 2) } else { (2, 1) }
+    steps += setup.steps()
+    for day in [none, some(0), some(1)] { steps.push(:ask(0, removed, day)) }
+    changes = [
+      Change { day: 1, remove: [removed, removed], add: [added, added] },
+      Change { day: 0, remove: [removed], add: [added] },
+    ]
+    steps.push(:act(0, :due, :replace(changes, false)))
+  }
+
+  with_server(() => { _ = compare(steps) })
+}
+
 test "a band's removal agrees with the model, whichever recipes give it a portion" (
   doubled_for: [Spot?; 3],
 ) with scenarios {
@@ -373,8 +517,14 @@ test "a band's removal agrees with the model, whichever recipes give it a portio
   with_server(() => { _ = compare(steps) })
 }
 
+fn random_change(edit rng: random.Rng, day: Which) -> Change {
+  remove: Ids = List.filled_by(rng.below(3), _ => rng.below(3))
+  add: Ids = List.filled_by(rng.below(3), _ => if rng.below(12) == 0 { 3 } else { rng.below(3) })
+  Change { day, remove, add: add.filter(id => not remove.has(id)) }
+}
+
 fn random_step(edit rng: random.Rng) -> Step {
-  action: Action = match rng.below(24) {
+  action: Action = match rng.below(36) {
     0 => return :revise(rng.below(3), rng.below(4), none)
     1 => {
       id = rng.below(3)
@@ -386,7 +536,18 @@ fn random_step(edit rng: random.Rng) -> Step {
     9..=11 => :submit
     12..=14 => :approve(rng.below(6) == 0)
     15..=16 => :send_back(rng.below(6) == 0)
-    else => :swap(rng.below(2), rng.below(3), rng.below(3))
+    17..=23 => :swap(rng.below(2), rng.below(3), rng.below(3))
+    24..=26 =>
+      return :ask(rng.below(3), rng.below(3), if rng.below(2) == 0 { none } else { rng.below(2) })
+    else => {
+      first = rng.below(2)
+      var changes: Changes = [random_change(edit rng, first)]
+      if rng.below(2) == 0 {
+        changes.push(random_change(edit rng, if rng.below(6) == 0 { 2 } else { 1 - first }))
+      }
+
+      :replace(changes, rng.below(12) == 0)
+    }
   }
 
   :act(rng.below(3), if rng.below(5) == 0 { Caller.all[rng.below(5)] } else { :due }, action)
@@ -395,14 +556,14 @@ fn random_step(edit rng: random.Rng) -> Step {
 test "a long life agrees with the model, and tries every action at every status" with scenarios {
   set_time_limit(5m)
   var rng = random.new(1), steps = copy opening
-  for i in 1..=800 {
+  for i in 1..=1200 {
     steps.push(if i % 100 == 0 { :restart } else { random_step(edit rng) })
   }
 
   with_server(() => {
     lines = compare(steps)
     for status in ["draft", "submitted", "sent_back", "approved"] {
-      for action in ["draft", "submit", "approve", "send_back", "swap"] {
+      for action in ["draft", "submit", "approve", "send_back", "swap", "replace"] {
         expect lines.any(line => line.starts_with("{status} {action} "))
       }
     }
@@ -420,6 +581,16 @@ test "a long life agrees with the model, and tries every action at every status"
       "approved send_back ok",
       "set_band 204",
       "set_band 409",
+      "replace ok",
+      "replace stale_revision",
+      "replace not_on_menu",
+      "replace unknown_recipe",
+      "replace day_size",
+      "replace breaks_rules",
+      "ask wrong_status",
+      "ask not_on_menu",
+      "ask fit r",
+      "ask fit .",
     ]
 
     expect endings.filter(ending => not lines.any(line => line.contains(ending))) == []
