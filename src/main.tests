@@ -89,6 +89,57 @@ test "of two swaps at once that only fit one at a time, just one is accepted" wi
   })
 }
 
+test "of two replacements at once that only fit one at a time, one is accepted, and only once"
+    with scenarios {
+  with_server(() => {
+    (_, ann) = oak.with_approved()
+    replies = simulate(only: [], () => tasks.map_index(2, i => serve_hot_dog(ann, i)))
+    winner = if replies[0].status() == 200 { 0 } else { 1 }
+    loser = replies[1 - winner]
+    expect replies[winner].status() == 200
+    expect loser.status() == 422 and loser.json_at("violations.0.actual") == "866.66667"
+
+    kill()
+    start([])
+    again = serve_hot_dog(ann, winner)
+    expect again.status() == 200 and again.body == replies[winner].body
+    expect again.int_at("revision") == 4 and ann.get(week).body == again.body
+  })
+}
+
+fn serve_hot_dog(ann: scenarios.TestClient, i: Int) -> scenarios.Reply {
+  keyed = ann.with_header("idempotency-key", "key-{i}")
+  oak.replace(keyed, [
+    oak.change(if i == 0 { "monday" } else { "wednesday" }, ["pizza"], ["hot-dog"]),
+  ])
+}
+
+test "a trial that races with a replacement sees all of it or none" with scenarios {
+  with_server(() => {
+    (dee, ann) = oak.with_approved()
+    (before, both) = (trials(dee), nachos_and_tacos())
+    seen = simulate(only: [], () => tasks.map_index(2, i => {
+      if i == 0 { return trials(dee) }
+      expect oak.replace(ann, both).status() == 200
+      trials(ann)
+    }))
+
+    for i, body in seen[0] { expect body == before[i] or body == seen[1][i] }
+  })
+}
+
+fn trials(client: scenarios.TestClient) -> List<Text> {
+  [
+    oak.preview(client, [oak.change("tuesday", ["burger"], ["tacos"])]).body,
+    oak.alternatives(client, "remove=burger").body,
+  ]
+}
+
+// Monday's change would be too salty without Wednesday's.
+fn nachos_and_tacos() -> List<Text> {
+  [oak.change("monday", ["pizza"], ["nachos"]), oak.change("wednesday", ["pizza"], ["tacos"])]
+}
+
 test "an approval that races with a new draft never approves the new one" with scenarios {
   with_server(() => {
     (dee, ann) = (dietitian("dee"), cook("ann", "oak"))
@@ -168,7 +219,14 @@ test "every kind of write outlasts a power loss, and isn't done again by a retry
       (ann, "POST", "{week}/submit", "", 200),
       (dee, "POST", "{week}/approve", `{"revision":2}`, 200),
       (ann, "POST", "{week}/substitutions", `{"day":"monday","remove":"pasta","add":"soup"}`, 200),
-      (dee, "POST", "{week}/send-back", `{"revision":4,"comment":"Replan"}`, 200),
+      (
+        ann,
+        "POST",
+        "{week}/replacements",
+        oak.body([oak.change("monday", ["soup"], ["rice"])]),
+        200,
+      ),
+      (dee, "POST", "{week}/send-back", `{"revision":5,"comment":"Replan"}`, 200),
       (admin(), "DELETE", leaver, "", 204),
     ] {
       keyed = client.with_header("idempotency-key", "key-{i}")
@@ -223,6 +281,26 @@ test "whatever fails, an acknowledged swap is kept and a retry isn't done twice"
 fn swap_in_rice(ann: scenarios.TestClient, day: Int) -> scenarios.Reply {
   keyed = ann.with_header("idempotency-key", "key-{day}")
   district.substitute(keyed, compliance.Weekday.all[day].name, "pasta", "rice")
+}
+
+test "whatever fails, a replacement is kept whole or not at all, and is only done once"
+    with scenarios {
+  set_time_limit(5m)
+  with_server(() => {
+    (_, ann) = oak.with_approved()
+    keyed = ann.with_header("idempotency-key", "key")
+    reply = simulate(() => oak.replace(keyed, nachos_and_tacos()))
+
+    whole = "monday: nachos apple; tuesday: apple burger apple; wednesday: tacos apple"
+    saved = ann.get(week)
+    outcome = (saved.int_at("revision"), oak.served(saved))
+    expect outcome == (4, whole)
+      or (outcome == (3, oak.as_approved) and reply.end is not :status(200))
+    expect ann.get("{week}/history").int_at("items.size") == saved.int_at("revision")
+
+    expect oak.served(oak.replace(keyed, nachos_and_tacos())) == whole
+    expect ann.get(week).int_at("revision") == 4
+  })
 }
 
 // A customer is a school. It has a menu at each stage, so that each route has a request

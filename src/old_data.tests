@@ -1,11 +1,18 @@
-// Starts the server on data that its rules no longer let it write.
+// Starts the server on data that an older build could have written.
+import time { Date }
 import server/rules
 import server/saved_state
 import server/scenarios
 import server/store
-import ./district { admin_token, dietitian, main_dish }
+import ./approved { Week }
+import ./district { admin_token, cook, dietitian, main_dish, week }
 import ./main
+import ./menu { Menu, Plan, Substitution }
+import ./names { Comment }
 import ./nutrition { Band, FoodGroups, Recipe }
+import ./oak
+import ./samples
+import ./state { MenuKey }
 
 // Two of the server's tables, with no rules.
 type Catalog {
@@ -64,5 +71,81 @@ test "a portion that old data left behind is kept, and blocks no other change" w
     expect dee.put("/recipes/pasta", district.apple).text_at("error") == "unknown_band"
     expect dee.put("/bands/9-12", district.high).status() == 201
     expect dee.delete("/bands/9-12").json_at("recipes") == `["pasta"]`
+  })
+}
+
+// The history's types, as they were before replacements.
+type OldAction =
+  | drafted(Plan)
+  | submitted
+  | sent_back(Comment)
+  | approved
+  | substituted(Substitution)
+
+data OldEvent { at: Moment, by_id: Text, by_name: Text, action: OldAction }
+
+type OldState {
+  recipes: store.Table<Text, Recipe> = store.Table(),
+  menus: store.Table<MenuKey, Menu> = store.Table(),
+  history: store.Table<(Text, Date, Int), OldEvent> = store.Table(),
+}
+
+OldState is store.Tables
+
+OldState is saved_state.Stored {
+  fn rules(_before: OldState, _after: OldState, edit _tx: saved_state.Tx) {}
+}
+
+const old_state = saved_state.Database<OldState>.new()
+
+// Oak's one-day week was approved with pizza, which has been swapped for tacos.
+fn save_swapped_week() {
+  (pizza, tacos) = (samples.dish("pizza"), samples.dish("tacos"))
+  halves = [samples.dish("chicken", 300, 400), samples.dish("roll", 300, 200)]
+  monday = Date { year: 2027, month: 3, day: 8 }
+  actions: List<OldAction> = [
+    :drafted([menu.PlannedDay { day: :monday, dishes: ["pizza"] }]),
+    :submitted,
+    :approved,
+    :substituted(Substitution { day: :monday, remove: "pizza", add: "tacos" }),
+  ]
+
+  with saved_state.Store = old_state.open() {
+    old_state.change(rules.no_caller(), (old_data, tx) => {
+      for dish in [pizza, tacos, halves[0], halves[1]] {
+        old_data.recipes.put(dish.id, dish.recipe)
+      }
+
+      var served = Week.new(samples.days_of([pizza]), [samples.k5()])
+      served.swap(approved.Slot { day: 0, dish: 0 }, tacos, [], old_data.recipes)
+      old_data.menus.put(("oak", monday), Menu { revision: 4, stage: :approved(served) })
+      for i, action in actions {
+        old_data.history.put(("oak", monday, i + 1), OldEvent {
+          at: tx.now,
+          by_id: "",
+          by_name: "Ann",
+          action,
+        })
+      }
+    })
+  }
+}
+
+fn main_on_swapped_week() -> u8 {
+  save_swapped_week() catch e { panic("the old data wasn't saved: {e}") }
+  main.main()
+}
+
+test "a swap from before replacements reads as it did, and a replacement may follow"
+    with scenarios {
+  scenarios.run(main_on_swapped_week, settings: ["ADMIN_TOKEN={admin_token}"], () => {
+    ann = cook("ann", "oak")
+    replaced = oak.replace(ann, [oak.change("monday", ["tacos"], ["chicken", "roll"])])
+    expect replaced.int_at("revision") == 5 and oak.served(replaced) == "monday: chicken roll"
+    expect ann.get("{week}/history")
+      .json_at("items.3")
+      .ends_with(
+        `"action":"substituted","substitution":{"day":"monday","remove":"pizza","add":"tacos"}}`
+      )
   })
 }
