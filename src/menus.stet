@@ -37,7 +37,11 @@ pub fn add_routes(edit router: http.Router<Text>) {
 
 // The routes that try out a replacement without making it.
 pub fn add_trial_routes(edit router: http.Router<Text>) {
-  router.read("GET /schools/:school/menus/:week/alternatives", alternatives)
+  // This may try every recipe, so on a busy server it goes on at a lower priority.
+  router.with(http.Options { slow: :cut }, group => {
+    group.read("GET /schools/:school/menus/:week/alternatives", alternatives)
+  })
+
   router.with(http.Options { max_body: max_replacement_bytes }, group => {
     group.read("POST /schools/:school/menus/:week/replacements/preview", preview)
   })

@@ -80,6 +80,27 @@ fn substitute(ann: web.Client, remove: Int, add: Int) -> web.Response {
   response
 }
 
+data Change is json.Json { day: Text, remove: List<Text>, add: List<Text> }
+
+// Gives each day the next day's 20 dishes, with the longest reason that JSON can spell.
+fn rotation(plan: [Day]) -> Text {
+  changes = List.filled_by(7, i => {
+    Change { day: plan[i].day, remove: plan[i].dishes, add: plan[(i + 1) % 7].dishes }
+  })
+
+  body = json.object().put("changes", changes).put("reason", "🍎".repeat(4000)).finish()
+  body.replace("🍎", `\ud83c\udf4e`)
+}
+
+// Every recipe fits but the dish itself and 141, so there's a full page and one more.
+fn check_alternatives(dee: web.Client) {
+  for number in 142..=202 { enter_recipe(dee, number, 500) }
+  first = dee.get("{week}/alternatives?remove={long_id(0)}&limit=200").json()
+  if first.at("items").items().count() != 200 { panic("a page of alternatives isn't full") }
+  last = dee.get("{week}/alternatives?remove={long_id(0)}&from={first.at("next").text()}").json()
+  if last.at("items").item(0).at("id").text() != long_id(202) { panic("an alternative is missing") }
+}
+
 fn main() {
   var server = start()
   dee = hire(`{"name":"Dee","role":"dietitian"}`)
@@ -88,7 +109,7 @@ fn main() {
   for number in 0..=140 { enter_recipe(dee, number, 500) }
   enter_recipe(dee, 141, 501)
 
-  plan = List.filled_by(7, i => Day {
+  var plan = List.filled_by(7, i => Day {
     day: days[i],
     dishes: List.filled_by(20, j => long_id(20 * i + j)),
   })
@@ -96,11 +117,18 @@ fn main() {
   _ = call(ann, "PUT", week, json.object().put("days", plan).finish())
   _ = call(ann, "POST", "{week}/submit", "")
   _ = call(dee, "POST", "{week}/approve", `{"revision":2}`)
-  swapped = substitute(ann, 139, 140)
-  if swapped.status != 200 { panic("a swap that's exactly on the limit was refused") }
+  if substitute(ann, 139, 140).status != 200 {
+    panic("a swap that's exactly on the limit was refused")
+  }
+
   if substitute(ann, 140, 141).json().at("violations").items().count() != 14 {
     panic("a swap that's over the limit wasn't refused for every band")
   }
+
+  plan[6].dishes[19] = long_id(140)
+  previewed = call(dee, "POST", "{week}/replacements/preview", rotation(plan))
+  replaced = call(ann, "POST", "{week}/replacements", rotation(plan))
+  if previewed.at("days").json() != replaced.at("days").json() { panic("the preview was wrong") }
 
   :response(refused) = dee.send("/bands/{long_id(13)}", web.Request { method: "DELETE" })
     else panic("there was no answer")
@@ -110,10 +138,14 @@ fn main() {
 
   _ = exec.stop(server, :kill, 0s)
   server = start()
-  if ann.get(week).body != swapped.body { panic("the week isn't as it was left") }
+  if ann.get(week).json().root().json() != replaced.root().json() {
+    panic("the week isn't as it was left")
+  }
+
   if dee.get("/recipes?limit=200").json().at("items").items().count() != 142 {
     panic("a recipe is lost")
   }
 
+  check_alternatives(dee)
   if exec.stop(server, :term, 10s) is not :exited(0) { panic("the server didn't stop cleanly") }
 }
