@@ -5,7 +5,6 @@ import ./compliance {
   Day, Days, Dish, NamedBand, Violation, Weekday, is_accurate, meets, names_all,
 }
 import ./nutrition { Recipe, Recipes }
-import ./replacement { DayChange }
 
 pub type Week {
   pub readonly days: Days,
@@ -92,13 +91,23 @@ pub fn Week.swap(edit self, slot: Slot, dish: Dish, current_bands: [NamedBand], 
   @serve(with_dish(@days, slot, dish), current_bands, recipes)
 }
 
-// Makes all of the changes, or fails with `BadChange` or `BrokenRules` and makes none.
-pub fn Week.replace(edit self, changes: [DayChange], current_bands: [NamedBand], recipes: Recipes) {
-  @serve(replacement.apply(@days, changes, recipes), current_bands, recipes)
-}
+// Serves these days in place of the week's, or fails with `BrokenRules`. They have to meet the
+// bands that it was approved under, and the current ones too.
+pub fn Week.serve(edit self, take days: Days, current_bands: [NamedBand], recipes: Recipes) {
+  spec proposed = old days
+  spec reportioned = with_current_portions(proposed, recipes)
+  spec newer_bands = current_bands.filter(band => not (old @bands).has(band))
+  claim succeeds
+    == ((every band in old @bands { meets(proposed, band) })
+      and every band in newer_bands { meets(reportioned, band) })
+  claim if succeeds { identical(@days, proposed) and identical(@bands, old @bands) }
+  claim identical(@days_as_approved(), (old self).days_as_approved())
+  claim if fails { identical(self, old self) }
+  claim if fails BrokenRules(broken) {
+    explains(broken.violations, proposed, old @bands)
+      and explains(broken.newer, reportioned, newer_bands)
+  }
 
-// The new days have to meet the bands that the week was approved under, and the current ones too.
-fn Week.serve(edit self, take days: Days, current_bands: [NamedBand], recipes: Recipes) {
   violations = compliance.violations(days, @bands)
   newer = compliance.violations(
     with_current_portions(days, recipes),

@@ -10,6 +10,7 @@ import ./access
 import ./catalog
 import ./menus
 import ./people
+import ./previews
 import ./privacy
 import ./state { admin_id, database }
 

@@ -7,8 +7,9 @@ import ./access
 import ./catalog { RecipeView }
 import ./menu { Menu, Status }
 import ./menu_views { EventView, MenuView, Summary }
+import ./names { Slug }
 import ./paging { Page, Wanted }
-import ./replacement { BadChange, DayChange, Shortage }
+import ./replacement { DayChanges, Shortage }
 import ./state { MenuKey, State }
 import ./workflow
 
@@ -49,7 +50,7 @@ pub fn preview(
   user_id: Str,
   key: MenuKey,
   revision: Int?,
-  changes: [DayChange],
+  changes: DayChanges,
 ) -> MenuView {
   access.permit_reader(state, user_id, key.0)
   stored = state.find_menu(key)
@@ -65,6 +66,18 @@ pub fn alternatives(
   short: Shortage,
   wanted: Wanted,
 ) -> Page<RecipeView> {
+  // None would be refused. That none is missing is only tested, since pages are beyond the proof.
+  claim if succeeds {
+    state.menus.row(key) is some(stored)
+      and stored.stage is :approved(week)
+      and every item in result.items {
+        item.id != short.remove
+          and if Slug.of(item.id) is some(id) {
+            is_accepted(state, stored, short.one_for_one(week.days, id))
+          }
+      }
+  }
+
   access.permit_reader(state, user_id, key.0)
   stored = state.find_menu(key)
   days = stored.approved_week().days
@@ -85,7 +98,9 @@ pub fn alternatives(
   Page { items: page.items, next: page.next }
 }
 
-fn is_accepted(state: State, stored: Menu, changes: [DayChange]) -> Bool {
+fn is_accepted(state: State, stored: Menu, changes: DayChanges) -> Bool {
+  claim result == (workflow.week_after(state, stored, none, changes) succeeds)
+
   _ = workflow.week_after(state, stored, none, changes) catch _ { return false }
   true
 }

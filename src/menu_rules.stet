@@ -83,7 +83,7 @@ fn is_replacement(state: State, was: Week, now: Week, asked: Replacement) -> Boo
 }
 
 // Another rule checks the bands that the week holds, so this only has to check the rest.
-fn meets_newer_bands(state: State, week: Week) -> Bool {
+pub fn meets_newer_bands(state: State, week: Week) -> Bool {
   if not week.days.all(day => day.dishes.all(dish => state.recipes.has(dish.id))) { return false }
   stored = state.bands.all().to_list().map(((id, rules)) => NamedBand { id, rules })
   days = approved.with_current_portions(week.days, state.recipes)

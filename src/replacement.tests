@@ -39,14 +39,17 @@ test "added dishes go where the earliest removed one stood, or else at the end" 
 }
 
 test "added dishes have the stored figures, and those that stay keep theirs" {
-  changes = [DayChange { day: :monday, add: ["b"] }, DayChange { day: :tuesday, remove: ["a"] }]
+  changes: DayChanges = [
+    DayChange { day: :monday, add: ["b"] },
+    DayChange { day: :tuesday, remove: ["a"] },
+  ]
   expect apply(days(), changes, recipes()) == [
     Day { weekday: :tuesday, dishes: [dish("b"), dish("a"), dish("c")] },
     Day { weekday: :monday, dishes: [dish("b"), dish("b", sodium_mg: 1)] },
   ]
 }
 
-fn refusal(changes: [DayChange]) -> BadChange? {
+fn refusal(changes: DayChanges) -> BadChange? {
   _ = apply(days(), changes, recipes()) catch bad { return bad }
   none
 }

@@ -10,8 +10,8 @@ import ./approved { BrokenRules, Week, explains }
 import ./compliance { Dish, NamedBand, meets }
 import ./menu { Action, Menu, Plan, Stage, Substitution }
 import ./names { Comment }
-import ./replacement { DayChange, Replacement }
-import ./state { MenuKey, State, is_swap }
+import ./replacement { BadChange, DayChanges, Replacement }
+import ./state { MenuKey, State, is_swap, meets_newer_bands }
 
 pub fn draft(edit state: State, tx: Tx, key: MenuKey, plan: Plan) -> Menu {
   claim succeeds
@@ -139,6 +139,24 @@ pub fn replace(
   revision: Int?,
   asked: Replacement,
 ) -> Menu {
+  // It ends just as `week_after` does, and saves that week.
+  claim if is_own_cook(old state, tx, key) and (old state).menus.row(key) is some(stored) {
+    if week_after(old state, stored, revision, asked.changes) returns week {
+      succeeds and result.stage is :approved(saved) and identical(saved, week)
+    } else {
+      fails
+    }
+  } else {
+    fails
+  }
+
+  claim if succeeds { is_saved(old state, state, key, result, :replaced(asked)) }
+  claim if succeeds {
+    result.stage is :approved(week) and meets_newer_bands(old state, week)
+  }
+
+  claim if fails { identical(state, old state) }
+
   access.permit_cook(state, tx.user_id, key)
   replaced = week_after(state, state.find_menu(key), revision, asked.changes)
   state.save_menu(tx, key, :approved(replaced), :replaced(asked))
@@ -146,10 +164,43 @@ pub fn replace(
 
 // Returns the week that a replacement would leave. Fails with `BadChange` for a change that can't
 // be made, and with `BrokenRules` if nutrition is all that's wrong.
-pub fn week_after(state: State, stored: Menu, revision: Int?, changes: [DayChange]) -> Week {
+pub fn week_after(state: State, stored: Menu, revision: Int?, changes: DayChanges) -> Week {
+  claim if (revision is none or revision == stored.revision) and stored.stage is :approved(was) {
+    if replacement.apply(was.days, changes, state.recipes) returns days {
+      reportioned = approved.with_current_portions(days, state.recipes)
+      newer_bands = stored_bands(state).filter(band => not was.bands.has(band))
+      if (every band in was.bands { meets(days, band) })
+          and every band in newer_bands { meets(reportioned, band) } {
+        succeeds
+          and identical(result.days, days)
+          and identical(result.bands, was.bands)
+          and identical(result.days_as_approved(), was.days_as_approved())
+      } else {
+        fails BrokenRules(broken)
+          and explains(broken.violations, days, was.bands)
+          and explains(broken.newer, reportioned, newer_bands)
+      }
+    } else {
+      fails BadChange(bad)
+        and replacement.apply(was.days, changes, state.recipes) fails BadChange(first)
+        and bad == first
+    }
+  } else {
+    fails error.Error(_)
+  }
+
+  claim if succeeds { meets_newer_bands(state, result) }
+
   if revision is some(seen) { stored.check_revision(seen) }
   var week = stored.approved_week()
-  week.replace(changes, state.current_bands(), state.recipes)
+  replaced = replacement.apply(week.days, changes, state.recipes)
+  current = state.current_bands()
+  prove identical(current[..], stored_bands(state))
+  prove identical(
+    current.filter(band => not week.bands.has(band)),
+    stored_bands(state).filter(band => not week.bands.has(band)),
+  )
+  week.serve(replaced, current, state.recipes)
   week
 }
 
