@@ -113,8 +113,6 @@ fn take_away(dishes: [Dish], ids: [Slug]) -> List<Dish>? {
 
   var left: List<Dish> = copy dishes
   for done, id in ids {
-    invariant identical(left[..], left_after(dishes, ids[..done]))
-    invariant left.size == dishes.size - done
     invariant every other: Slug {
       servings(left, other) == servings(dishes, other) - mentions(ids[..done], other)
     }

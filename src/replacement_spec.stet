@@ -66,14 +66,7 @@ proof fn unnamed_dishes_stay(dishes: [Dish], ids: [Slug], change: DayChange) {
   require every id in ids { change.remove.has(id) }
   claim identical(unnamed(left_after(dishes, ids), change), unnamed(dishes, change))
 
-  if ids.last() is some(last) {
-    unnamed_dishes_stay(dishes, ids[..ids.size - 1], change)
-    left = left_after(dishes, ids[..ids.size - 1])
-    if left.find_where(dish => dish.id == last) is some(at) {
-      prove identical(left[..], left[..at] + [left[at]] + left[at + 1..])
-      unnamed_middle(left[..at], [left[at]], left[at + 1..], change)
-    }
-  }
+  if not ids.is_empty() { unnamed_dishes_stay(dishes, ids[..ids.size - 1], change) }
 }
 
 proof fn unnamed_middle(front: [Dish], middle: [Dish], back: [Dish], change: DayChange) {

@@ -195,7 +195,6 @@ pub fn week_after(state: State, stored: Menu, revision: Int?, changes: DayChange
   var week = stored.approved_week()
   replaced = replacement.apply(week.days, changes, state.recipes)
   current = state.current_bands()
-  prove identical(current[..], stored_bands(state))
   prove identical(
     current.filter(band => not week.bands.has(band)),
     stored_bands(state).filter(band => not week.bands.has(band)),
