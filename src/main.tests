@@ -334,7 +334,7 @@ fn set_up_school(name: Str) -> Customer {
   expect dee.post("{full}/approve", `{"revision":2}`).status() == 200
   for day in compliance.Weekday.all {
     swap = json.object().put("day", day.name).put("remove", "pasta").put("add", "rice")
-    expect ann.post("{full}/substitutions", swap.finish()).status() == 200
+    expect ann.post("{full}/substitutions", swap.put("reason", "No pasta").finish()).status() == 200
   }
 
   for i, day in compliance.Weekday.all {
