@@ -1,13 +1,20 @@
 # Notes
 
 ## Open questions
-None.
+- **Should a snow day be refused if the days that are left miss a weekly limit?** The ticket lists no
+  such refusal, but taking off a light day raises the average, and rule 1 says that an approved week
+  meets its limits. We keep rule 1: just those cancellations get 422 `breaks_rules`, after every other
+  refusal. The cook then has to replace dishes on the other days first, or have the week sent back.
+  To let every snow day through, rule 1 would need an exception.
+- **Does a band that was added or edited since the approval count against a cancellation?** We say
+  only if the week meets it now, so that a cancellation is never refused for a band that was missed
+  already. A swap is stricter, and has to meet every such band.
 
 ## What must always hold
-1. An approved week meets every band's daily minimums and weekly limits, however many swaps and
-   replacements it has had.
-2. A refused swap or replacement leaves the menu untouched, and says which band and rule failed, and
-   by how much.
+1. An approved week meets every band's daily minimums and weekly limits, however many swaps,
+   replacements and cancellations it has had.
+2. A refused swap, replacement or cancellation leaves the menu untouched. If it's refused on
+   nutrition, it says which band and rule failed, and by how much.
 3. An accepted swap changes the one dish that the cook named, and nothing else.
 4. Only a dietitian approves a menu, and only the revision that they looked at.
 5. Editing a recipe, or editing or removing a band, never changes an approved week. Every change to
@@ -23,6 +30,8 @@ None.
 11. A preview changes nothing, and never disagrees with the real request at that moment.
 12. The alternatives are just the recipes that would be accepted: none is missing, and none would be
     refused.
+13. A cancellation takes away the one day that it names. Every other day keeps its place, its dishes
+    and their figures.
 
 ## Other rules
 - Every band applies to every school.
@@ -43,11 +52,15 @@ None.
 - Each swap has to pass by itself, so two that only fit together have to be sent as one replacement.
 - What these rules say of a swap's days, bands, figures and portions goes for a replacement too.
 - One replacement may remove a dish from one day and add it to another, where it has current figures.
-- A replacement's event leaves out any `revision` that was sent with it.
+- The event for a replacement or a cancellation leaves out any `revision` that was sent with it.
+- A cancellation is judged by the approved figures of the days that are left. A band that's been added
+  or edited since gets the recipes' current portions, as in a swap.
+- If a recipe was only approved on a day that's been cancelled, and is served on another with other
+  figures, `changed_since_approval` still names it.
 - Whoever may not read a school's menus gets `other_school` from a preview or the alternatives.
 - An empty `day=` in a request for alternatives is a bad day, and doesn't mean the whole week.
 - Each page of alternatives is judged when it's asked for, and reserves nothing.
-- A week that's sent back keeps its swapped and replaced dishes.
+- A week that's sent back keeps its swapped and replaced dishes, and stays without its cancelled days.
 - Recipes, menus and history are never removed. When two people save the same draft, recipe or band,
   the later one wins.
 - A band's removal gets 403 first, then 404, and only then `band_in_use`.
