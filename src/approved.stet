@@ -9,7 +9,7 @@ import ./nutrition { Recipe, Recipes }
 pub type Week {
   pub readonly days: Days,
   pub readonly bands: List<NamedBand>,
-  before_swaps: Days? = none,  // Until the first swap or replacement, that's just `days`.
+  before_swaps: Days? = none,  // Until the week first changes, that's just `days`.
 }
 
 pub Week is store.Row
@@ -116,6 +116,19 @@ pub fn Week.serve(edit self, take days: Days, current_bands: [NamedBand], recipe
   if not violations.is_empty() or not newer.is_empty() { fail BrokenRules { violations, newer } }
   @before_swaps = @days_as_approved()
   @days = days
+}
+
+// Why a day can't be taken off a week, nutrition apart.
+pub type BadDay = not_on_menu | last_day
+
+// Takes a day off, or fails with `BadDay` or `BrokenRules`. That moves the averages, so the days
+// that are left have to meet the week's bands, and each newer one that it has met so far.
+pub fn Week.cancel(edit self, weekday: Weekday, current_bands: [NamedBand], recipes: Recipes) {
+  if not @days.any(day => day.weekday == weekday) { fail BadDay.not_on_menu }
+  left = Days.of(@days.filter(day => day.weekday != weekday)) else fail BadDay.last_day
+  reportioned = with_current_portions(@days, recipes)
+  met = current_bands.filter(band => compliance.violations(reportioned, [band]).is_empty())
+  @serve(left, met, recipes)
 }
 
 // A week's copies of its recipes can't say what a band that came after them is served.

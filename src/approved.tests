@@ -61,6 +61,54 @@ test "a dish is found on the day that's named, and no other" {
   expect two_days().find(:friday, "a") is none
 }
 
+// Without Monday, it's too salty.
+fn uneven_days() -> Days {
+  days_of([dish("a", 600, 800), dish("b", 600, 1000), dish("c", 600, 1100)])
+}
+
+test "a cancellation takes away one day, and never the last" {
+  days = uneven_days()
+  var week = Week.new(days, [k5()])
+  week.cancel(:tuesday, [k5()], recipes())
+  expect week.days == [days[0], days[2]] and week.days_as_approved() == days
+  week.cancel(:wednesday, [k5()], recipes())
+
+  expect week.cancel(:monday, [k5()], recipes()) fails BadDay.last_day
+  expect week.cancel(
+    each(Weekday.tuesday, Weekday.friday),
+    [k5()],
+    recipes(),
+  ) fails BadDay.not_on_menu
+  expect week.days == [days[0]]
+}
+
+// Returns why cancelling Monday is refused, under a newer limit on sodium.
+fn cancellation_refusal(newer_limit: nutrition.Figure) -> BrokenRules? {
+  edited = NamedBand { id: "k-5", rules: Band { ..k5().rules, max_sodium_mg: newer_limit } }
+  var week = Week.new(days_of([dish("a", 600, 700), dish("b"), dish("c", 600, 1100)]), [k5()])
+  before = copy week
+  week.cancel(:monday, [edited], recipes()) catch BrokenRules(broken) {
+    expect week == before
+    return broken
+  }
+
+  none
+}
+
+test "the days that are left have to meet the bands that the week was approved under" {
+  var week = Week.new(uneven_days(), [k5()])
+  expect week.cancel(:monday, [], recipes()) fails BrokenRules { violations: [_], newer: [] }
+  expect week.days == uneven_days()
+}
+
+test "a newer band only stands in a cancellation's way if the week has met it so far" {
+  // The average goes from 900 to 1000 mg.
+  expect cancellation_refusal(newer_limit: 1000) is none
+  expect cancellation_refusal(newer_limit: 900)
+    == BrokenRules { violations: [], newer: [too_salty(900, 100)] }
+  expect cancellation_refusal(newer_limit: 899) is none
+}
+
 // The module's own code never builds this. It's for testing that the store would refuse it.
 pub fn too_salty_week() -> Week {
   Week { days: days_of([dish("a", sodium_mg: 1001)]), bands: [k5()] }
