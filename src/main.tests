@@ -350,6 +350,11 @@ fn set_up_school(name: Str) -> Customer {
   rice = oak.body([oak.change("tuesday", ["pasta"], ["rice"])])
   expect ann.post("{full}/replacements", rice).status() == 200
 
+  // This leaves two days, so that there's still one to cancel.
+  for day in ["wednesday", "thursday", "friday", "saturday", "sunday"] {
+    expect ann.post("{full}/cancellations", json.object().put("day", day).finish()).status() == 200
+  }
+
   // Recipes give the other bands portions, so this is the one that can be removed.
   middle =
     `{"first_grade":6,"last_grade":8,"daily_minimums":{},"max_calories":2000,"max_sodium_mg":2000}`

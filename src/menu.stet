@@ -89,6 +89,9 @@ fn Menu.wrong_status(self) -> error.Error {
 pub data Substitution { day: Weekday, remove: Slug, add: Slug, reason: Comment? = none }
 pub Substitution is Json
 
+pub data Cancellation { day: Weekday, reason: Comment? = none }
+pub Cancellation is Json
+
 pub type Action =
   | drafted(Plan)
   | submitted
@@ -96,6 +99,7 @@ pub type Action =
   | approved
   | substituted(Substitution)
   | replaced(Replacement)
+  | cancelled(Cancellation)
 
 // What made one revision. It has the person's name too, since they may leave.
 pub data Event { at: Moment, by_id: Text, by_name: Text, action: Action }

@@ -16,14 +16,15 @@ fn may_move(job: Job?, school: Str, was: Stage?, now: Stage?) -> Bool {
   }
 }
 
-// The action says what really happened. `is_swap` and `is_replacement` have the details.
+// The action says what really happened. `is_swap`, `is_replacement` and `is_cancellation` have the
+// details.
 fn describes(action: Action, was: Stage?, now: Stage) -> Bool {
   match (action, now) {
     (:drafted(plan), :draft(saved)) => saved == plan
     (:submitted, :submitted(_)) => true
     (:sent_back(comment), :sent_back(_, saved)) => saved == comment
     (:approved, :approved(_)) => was is not some(:approved(_))
-    (:substituted(_) | :replaced(_), :approved(_)) => was is some(:approved(_))
+    (:substituted(_) | :replaced(_) | :cancelled(_), :approved(_)) => was is some(:approved(_))
     else => false
   }
 }
@@ -82,10 +83,33 @@ fn is_replacement(state: State, was: Week, now: Week, asked: Replacement) -> Boo
   now.days == days
 }
 
+// That day was served and now isn't, and the others are just as they were, in the same order.
+fn is_cancellation(was: Week, now: Week, asked: Cancellation) -> Bool {
+  was.days.any(day => day.weekday == asked.day)
+    and now.days == was.days.filter(day => day.weekday != asked.day)
+}
+
 // Another rule checks the bands that the week holds, so this only has to check the rest.
 pub fn meets_newer_bands(state: State, week: Week) -> Bool {
-  if not week.days.all(day => day.dishes.all(dish => state.recipes.has(dish.id))) { return false }
+  if not has_stored_recipes(state, week) { return false }
   stored = state.bands.all().to_list().map(((id, rules)) => NamedBand { id, rules })
   days = approved.with_current_portions(week.days, state.recipes)
   compliance.violations(days, stored.filter(band => not week.bands.has(band))).is_empty()
+}
+
+// Each newer band that the week met before, it still meets.
+fn still_meets_newer_bands(state: State, was: Week, now: Week) -> Bool {
+  if not has_stored_recipes(state, was) or not has_stored_recipes(state, now) { return false }
+  stored = state.bands.all().to_list().map(((id, rules)) => NamedBand { id, rules })
+  days_before = approved.with_current_portions(was.days, state.recipes)
+  days = approved.with_current_portions(now.days, state.recipes)
+  stored.all(band => {
+    was.bands.has(band)
+      or not compliance.violations(days_before, [band]).is_empty()
+      or compliance.violations(days, [band]).is_empty()
+  })
+}
+
+fn has_stored_recipes(state: State, week: Week) -> Bool {
+  week.days.all(day => day.dishes.all(dish => state.recipes.has(dish.id)))
 }

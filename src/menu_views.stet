@@ -4,7 +4,7 @@ import json { Json }
 import time { Date }
 import ./approved { BrokenRules, Week }
 import ./compliance { Amount, Day, Days, Dish, FoodGroup, NamedBand, Nutrient, Violation, Weekday }
-import ./menu { Event, Menu, Plan, Status, Substitution }
+import ./menu { Cancellation, Event, Menu, Plan, Status, Substitution }
 import ./nutrition { Band, Recipe }
 import ./replacement { BadChange, Problem, Replacement }
 import ./state { MenuKey, State }
@@ -202,7 +202,14 @@ pub fn bad_change_view(bad: BadChange) -> BadChangeView {
   BadChangeView { error: bad.problem, message, day: bad.day }
 }
 
-pub type ActionName = drafted | submitted | sent_back | approved | substituted | replaced
+pub type ActionName =
+  | drafted
+  | submitted
+  | sent_back
+  | approved
+  | substituted
+  | replaced
+  | cancelled
 
 pub data Author { id: Text, name: Text }
 
@@ -215,6 +222,7 @@ pub data EventView {
   comment: Text? = none,
   substitution: Substitution? = none,
   replacement: Replacement? = none,
+  cancellation: Cancellation? = none,
 }
 
 pub EventView is Json
@@ -229,13 +237,16 @@ pub fn event_view(revision: Int, event: Event) -> EventView {
     result.comment,
     result.substitution,
     result.replacement,
+    result.cancellation,
   ) {
-    (:drafted, some(plan), none, none, none) => event.action == :drafted(plan)
-    (:submitted, none, none, none, none) => event.action is :submitted
-    (:sent_back, none, some(text), none, none) => event.action is :sent_back(own) and own == text
-    (:approved, none, none, none, none) => event.action is :approved
-    (:substituted, none, none, some(asked), none) => event.action == :substituted(asked)
-    (:replaced, none, none, none, some(asked)) => event.action == :replaced(asked)
+    (:drafted, some(plan), none, none, none, none) => event.action == :drafted(plan)
+    (:submitted, none, none, none, none, none) => event.action is :submitted
+    (:sent_back, none, some(text), none, none, none) =>
+      event.action is :sent_back(own) and own == text
+    (:approved, none, none, none, none, none) => event.action is :approved
+    (:substituted, none, none, some(asked), none, none) => event.action == :substituted(asked)
+    (:replaced, none, none, none, some(asked), none) => event.action == :replaced(asked)
+    (:cancelled, none, none, none, none, some(asked)) => event.action == :cancelled(asked)
     else => false
   }
 
@@ -247,5 +258,6 @@ pub fn event_view(revision: Int, event: Event) -> EventView {
     :approved => EventView { revision, at, by, action: :approved }
     :substituted(substitution) => EventView { revision, at, by, action: :substituted, substitution }
     :replaced(asked) => EventView { revision, at, by, action: :replaced, replacement: asked }
+    :cancelled(cancellation) => EventView { revision, at, by, action: :cancelled, cancellation }
   }
 }

@@ -4,9 +4,10 @@ import json { Json }
 import time { Date }
 import server/http { Request, Response, SignedIn }
 import server/verbs { Verbs }
-import ./approved { BrokenRules }
+import ./approved { BadDay, BrokenRules }
 import ./catalog { RecipeView }
-import ./menu { Plan, Substitution }
+import ./compliance { Weekday }
+import ./menu { Cancellation, Plan, Substitution }
 import ./menu_reads
 import ./menu_views { EventView, MenuView, Summary }
 import ./names { Comment, Slug }
@@ -29,6 +30,7 @@ pub fn add_routes(edit router: http.Router<Text>) {
 
   // allow(mass-assignment): the history keeps the request as the cook sent it
   router.write("POST /schools/:school/menus/:week/substitutions", substitute)
+  router.write("POST /schools/:school/menus/:week/cancellations", cancel)
   router.read("GET /submissions", list_submitted)
   router.with(http.Options { max_body: max_replacement_bytes }, group => {
     group.write("POST /schools/:school/menus/:week/replacements", replace)
@@ -150,6 +152,31 @@ fn substitute(
   database.write(request, caller, (state, tx) => {
     saved = workflow.substitute(edit state, tx, key, asked) catch BrokenRules(broken) {
       return refuse(broken)
+    }
+
+    http.json_of(200, menu_views.view(state, key, saved))
+  })
+}
+
+data NewCancellation is Json { day: Weekday, reason: Comment?, revision: Int? }
+
+fn cancel(
+  caller: SignedIn<Text>,
+  request: Request,
+  school: Slug,
+  week: Date,
+  body: NewCancellation,
+) -> Response {
+  key = key_for(school, week)
+  asked = Cancellation { day: body.day, reason: body.reason }
+  database.write(request, caller, (state, tx) => {
+    saved = workflow.cancel(edit state, tx, key, body.revision, asked) catch failure {
+      match failure {
+        BadDay(:not_on_menu) => fail error.conflict("that day isn't served", code: "not_on_menu")
+        BadDay(:last_day) => fail error.conflict("no other day is served", code: "last_day")
+        BrokenRules(broken) => return refuse(broken)
+        error.Error(other) => fail other
+      }
     }
 
     http.json_of(200, menu_views.view(state, key, saved))

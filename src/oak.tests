@@ -1,4 +1,4 @@
-// Oak's approved week, and other helpers for the tests of a missed delivery.
+// Oak's approved week, and other helpers for the tests of a missed delivery or a snow day.
 import json
 import server/scenarios { Reply, TestClient }
 import ./district { cook, dietitian, week }
@@ -69,6 +69,10 @@ pub fn preview(client: TestClient, changes: List<Text>, more: Str = "") -> Reply
 
 pub fn alternatives(client: TestClient, query: Str) -> Reply {
   client.get("{week}/alternatives?{query}")
+}
+
+pub fn cancel(client: TestClient, day: Str, more: Str = "") -> Reply {
+  client.post("{week}/cancellations", `{"day":"` + day + `"` + more + "}")
 }
 
 // Returns the ids in one of a reply's lists.

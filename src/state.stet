@@ -8,7 +8,7 @@ import server/saved_state { Tx }
 import server/store
 import ./approved { Week }
 import ./compliance { Day, Days, Dish, NamedBand }
-import ./menu { Action, Event, Menu, Plan, Stage, Substitution }
+import ./menu { Action, Cancellation, Event, Menu, Plan, Stage, Substitution }
 import ./names { Name, Slug }
 import ./nutrition { Band, Recipe }
 import ./replacement { Replacement }
@@ -177,6 +177,7 @@ pub State is saved_state.Stored {
       match history.get((school, monday, revision))?.action {
         some(:substituted(asked)) => is_swap(before, week, changed, asked)
         some(:replaced(asked)) => is_replacement(before, week, changed, asked)
+        some(:cancelled(asked)) => is_cancellation(week, changed, asked)
         else => false
       }
     })
@@ -185,13 +186,19 @@ pub State is saved_state.Stored {
       tx.keeps_rule("an approved week changes only in the dishes that its history names", as_named)
     proved require kept_as_named
 
-    is_up_to_date = menus.all_changes(before.menus, (_, _, now) => {
-      some(:approved(week)) = now?.stage else return true
-      meets_newer_bands(before, week)
+    is_up_to_date = menus.all_changes(before.menus, ((school, monday), was, now) => {
+      some(Menu { revision, stage: :approved(week) }) = now else return true
+      if history.get((school, monday, revision))?.action is some(:cancelled(_)) {
+        was?.stage is some(:approved(whole)) and still_meets_newer_bands(before, whole, week)
+      } else {
+        meets_newer_bands(before, week)
+      }
     })
 
-    kept_is_up_to_date =
-      tx.keeps_rule("a swap meets the bands that came after the approval", is_up_to_date)
+    kept_is_up_to_date = tx.keeps_rule(
+      "a swap meets the bands that came after the approval, and a cancellation breaks none",
+      is_up_to_date,
+    )
     proved require kept_is_up_to_date
 
     is_nourishing = menus.all_changes(before.menus, (_, _, now) => {

@@ -1,4 +1,4 @@
-// The six changes that people make to a menu. `State.rules` says what may be saved, but can't see
+// The seven changes that people make to a menu. `State.rules` says what may be saved, but can't see
 // a request, and a server that refused everything would keep it. So the claims here say just when
 // each request is accepted, and that what's saved is what was asked for.
 part workflow_spec
@@ -8,7 +8,7 @@ import server/saved_state { Tx }
 import ./access
 import ./approved { BrokenRules, Week, explains }
 import ./compliance { Dish, NamedBand, meets }
-import ./menu { Action, Menu, Plan, Stage, Substitution }
+import ./menu { Action, Cancellation, Menu, Plan, Stage, Substitution }
 import ./names { Comment }
 import ./replacement { BadChange, DayChanges, Replacement }
 import ./state { MenuKey, State, is_swap, meets_newer_bands }
@@ -201,6 +201,23 @@ pub fn week_after(state: State, stored: Menu, revision: Int?, changes: DayChange
   )
   week.serve(replaced, current, state.recipes)
   week
+}
+
+// Fails with `BadDay` if that day can't go, and with `BrokenRules` if nutrition is all that's
+// wrong.
+pub fn cancel(
+  edit state: State,
+  tx: Tx,
+  key: MenuKey,
+  revision: Int?,
+  asked: Cancellation,
+) -> Menu {
+  access.permit_cook(state, tx.user_id, key)
+  stored = state.find_menu(key)
+  if revision is some(seen) { stored.check_revision(seen) }
+  var week = stored.approved_week()
+  week.cancel(asked.day, state.current_bands(), state.recipes)
+  state.save_menu(tx, key, :approved(week), :cancelled(asked))
 }
 
 fn unknown_recipe(field: Str) -> error.Error {
