@@ -20,6 +20,12 @@ pub fn main_dish(sodium_mg: Int) -> Text { recipe(400, sodium_mg, `"grains":2,"p
 
 pub fn apple(sodium_mg: Int) -> Text { recipe(100, sodium_mg, `"fruit":0.5`) }
 
+pub const plan = `
+  {"days":[{"day":"monday","dishes":["pizza","apple"]},
+    {"day":"tuesday","dishes":["apple","burger","apple"]},
+    {"day":"wednesday","dishes":["pizza","apple"]}]}
+  `
+
 pub const as_approved = "monday: pizza apple; tuesday: apple burger apple; wednesday: pizza apple"
 
 // Returns a dietitian, and Oak's cook. The week is at revision 3, with 2200 of its 2400 mg of
@@ -40,11 +46,6 @@ pub fn with_approved() -> (TestClient, TestClient) {
     expect dee.put("/recipes/{id}", body).status() == 201
   }
 
-  plan = `
-    {"days":[{"day":"monday","dishes":["pizza","apple"]},
-      {"day":"tuesday","dishes":["apple","burger","apple"]},
-      {"day":"wednesday","dishes":["pizza","apple"]}]}
-    `
   expect ann.put(week, plan).status() == 201
   expect district.approve(dee, ann.post("{week}/submit", "").int_at("revision")).status() == 200
   (dee, ann)

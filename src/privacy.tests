@@ -60,6 +60,7 @@ test "no outsider can tell that a school has a menu" {
         district.send_back(outsider, 4, "Replan"),
         district.substitute(outsider, "monday", "rice", "pizza"),
         oak.replace(outsider, [oak.change("monday", ["rice"], ["pasta"])]),
+        oak.cancel(outsider, "monday"),
       ] {
         expect reply.status() == 403
       }

@@ -57,3 +57,144 @@ test "a cancellation is refused if the days that are left are too salty" {
     expect figures(cancel(ann, "monday")) == "6: 550 750"
   })
 }
+
+test "the days that are left have to stay within both limits on calories" {
+  with_server(() => {
+    (dee, ann) = oak.with_approved()
+    expect dee.put("/recipes/broth", oak.recipe(300, 700, `"grains":2,"protein":2`)).status() == 201
+
+    // The days have 300, 900 and 400 calories.
+    uneven = oak.replace(ann, [
+      change("monday", ["pizza", "apple"], ["broth"]),
+      change("tuesday", [], List.filled(3, "apple")),
+      change("wednesday", ["apple"], []),
+    ])
+    expect uneven.status() == 200
+    expect cancel(ann, "tuesday").json_at("violations")
+      == `[{"band":"k-5","rule":"min_calories","limit":400.00000,"actual":350.00000,"by":50.00000}]`
+    expect figures(cancel(ann, "monday")) == "5: 650 750"
+    expect cancel(ann, "wednesday").json_at("violations")
+      == `[{"band":"k-5","rule":"max_calories","limit":700.00000,"actual":900.00000,"by":200.00000}]`
+  })
+}
+
+test "a cancellation can't break a newer band, and isn't held up by one that's already missed" {
+  with_server(() => {
+    (dee, ann) = oak.with_approved()
+    expect dee.put("/bands/k-5", oak.k5.replace("800", "740")).status() == 200
+    expect cancel(ann, "monday").json_at("violations")
+      == `[{"band":"k-5","rule":"max_sodium_mg","limit":740.00000,"actual":750.00000,"by":10.00000,`
+        + `"is_newer_rule":true}]`
+
+    expect dee.put("/bands/k-5", oak.k5.replace("800", "600")).status() == 200
+    left = cancel(ann, "monday")
+    expect figures(left) == "4: 550 750"
+      and left.json_at("changed_since_approval.bands") == `["k-5"]`
+  })
+}
+
+test "a malformed cancellation gets 400, whoever sends it" {
+  with_server(() => {
+    (dee, ann) = oak.with_approved()
+    before = stored(ann)
+    for body in [
+      `{}`,
+      `{"day":"someday"}`,
+      `{"day":null}`,
+      `{"day":"tuesday","reason":" "}`,
+      `{"day":"tuesday","revision":"3"}`,
+      `{"day":"tuesday","remove":"burger"}`,
+    ] {
+      for client in [ann, dee] {
+        expect client.post("{week}/cancellations", body).status() == 400
+      }
+    }
+
+    expect stored(ann) == before
+  })
+}
+
+test "a cancellation needs the school's cook, a menu, its latest revision and an approval, in turn" {
+  with_server(() => {
+    (dee, ann) = oak.with_approved()
+    (before, next_week) = (stored(ann), Text("/schools/oak/menus/2027-03-15"))
+    (path, stale) = ("{next_week}/cancellations", `{"day":"friday","revision":2}`)
+    for other in [dee, cook("bo", "elm"), admin()] {
+      expect refusal(cancel(other, "tuesday")) == "403 own_cooks_only"
+      expect other.post(path, stale).status() == 403
+    }
+
+    for body in [stale, `{"day":"tuesday"}`] { expect ann.post(path, body).status() == 404 }
+    expect ann.put(next_week, district.plan(["pizza", "burger"])).status() == 201
+    expect refusal(ann.post(path, stale)) == "409 stale_revision"
+    for body in [`{"day":"tuesday"}`, `{"day":"friday"}`] {
+      expect refusal(ann.post(path, body)) == "409 wrong_status"
+    }
+
+    for revision in [`,"revision":2`, `,"revision":4`] {
+      expect refusal(cancel(ann, "friday", revision)) == "409 stale_revision"
+    }
+
+    expect refusal(cancel(ann, "friday")) == "409 not_on_menu"
+    expect stored(ann) == before
+  })
+}
+
+test "a cancelled day is like any other that isn't served" {
+  with_server(() => {
+    (_, ann) = oak.with_approved()
+    expect cancel(ann, "monday").status() == 200
+    expect refusal(district.substitute(ann, "monday", "pizza", "tacos")) == "409 not_on_menu"
+    apple = change("monday", [], ["apple"])
+    expect refusal(oak.replace(ann, [apple])) == "409 not_on_menu monday"
+    expect refusal(oak.preview(ann, [apple])) == "409 not_on_menu monday"
+    expect refusal(oak.alternatives(ann, "remove=pizza&day=monday")) == "409 not_on_menu"
+    expect oak.ids(oak.alternatives(ann, "remove=pizza"), "items") == ["burger", "tacos"]
+    expect figures(district.substitute(ann, "wednesday", "pizza", "tacos")) == "5: 550 650"
+  })
+}
+
+test "the other days keep their figures, and a recipe that's no longer served isn't named" {
+  with_server(() => {
+    (dee, ann) = oak.with_approved()
+    for id in ["pizza", "burger"] {
+      expect dee.put("/recipes/{id}", oak.main_dish(750)).status() == 200
+    }
+
+    expect ann.get(week).json_at("changed_since_approval.recipes") == `["burger","pizza"]`
+    left = cancel(ann, "tuesday")
+    expect figures(left) == "4: 500 700"
+    for day in 0..2 {
+      expect left.json_at("days.{day}.dishes.0.sodium_mg") == "700.000"
+    }
+
+    expect left.json_at("changed_since_approval.recipes") == `["pizza"]`
+
+    // The week was approved with another burger, even though that day is gone.
+    swapped = district.substitute(ann, "monday", "pizza", "burger")
+    expect swapped.json_at("changed_since_approval.recipes") == `["burger","pizza"]`
+  })
+}
+
+test "a week that's sent back stays without the day, until it's drafted again" {
+  with_server(() => {
+    (dee, ann) = oak.with_approved()
+    expect cancel(ann, "tuesday").status() == 200
+    returned = district.send_back(dee, 4, "Replan")
+    expect returned.int_at("revision") == 5 and served(returned) == without_tuesday
+
+    expect ann.put(week, oak.plan).status() == 200
+    expect ann.post("{week}/submit", "").status() == 200
+    again = district.approve(dee, 7)
+    expect again.status() == 200 and served(again) == oak.as_approved
+    expect ann.get("{week}/history").text_at("items.3.action") == "cancelled"
+  })
+}
+
+test "a day that has passed may be cancelled" {
+  with_server(() => {
+    (_, ann) = oak.with_approved()
+    scenarios.wait(24h * 14)
+    expect served(cancel(ann, "tuesday")) == without_tuesday
+  })
+}

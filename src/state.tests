@@ -326,6 +326,45 @@ test "a replacement is all that its history names and no more, and meets any new
   expect who_may_replace(before, [monday, tuesday]) == []
 }
 
+fn who_may_cancel(before: State, days: Days, day: compliance.Weekday = :tuesday) -> List<Text> {
+  stage = Stage.approved(Week.new(days, both_bands()))
+  who_may(before, (state, tx) => record(edit state, tx, stage, :cancelled(Cancellation { day })))
+}
+
+test "a cancellation takes away the day that its history names, and changes nothing else" {
+  (dish, stew, edited) =
+    (samples.dish("soup"), samples.dish("stew"), samples.dish("soup", sodium_mg: 1))
+  days = samples.days_of([dish, dish, stew])
+  (monday, tuesday, wednesday) = (days[0], days[1], days[2])
+  var before = menu_at(:approved(Week.new(days, both_bands())))
+  before.recipes.put("soup", edited.recipe)
+  expect who_may_cancel(before, [monday, wednesday]) == ["ann"]
+
+  wrong: List<Days> = [
+    days,
+    [monday],
+    [monday, tuesday],
+    [wednesday, monday],
+    [monday, Day { ..wednesday, weekday: :friday }],
+    [Day { ..monday, dishes: [edited] }, wednesday],
+    [Day { ..monday, dishes: [stew] }, wednesday],
+  ]
+  for left in wrong { expect who_may_cancel(before, left) == [] }
+  expect who_may_cancel(before, days, :friday) == []
+}
+
+test "a cancellation never makes a week miss a newer band that it met" {
+  // The average goes from 800 to 900 mg.
+  days = samples.days_of([samples.dish("soup"), samples.dish("stew", sodium_mg: 700)])
+  var before = menu_at(:approved(Week.new(days, both_bands())))
+  id = each("6-8", "k-5")
+  limits: [(nutrition.Figure, Int)] = [(900, 1), (899, 0), (800, 0), (799, 1)]
+  for (max_sodium_mg, allowed) in limits {
+    before.bands.put(id, Band { ..band(), max_sodium_mg })
+    expect who_may_cancel(before, [days[0]]).size == allowed
+  }
+}
+
 test "a swap meets a band that was added or edited after the approval" {
   (id, swapped) = (each("6-8", "k-5"), week_of([samples.dish("stew")], both_bands()))
   var before = menu_at(approved_stage())
@@ -389,6 +428,7 @@ test "the history says what really happened" {
     :approved,
     :substituted(soup_for_stew()),
     :replaced(soup_for_two()),
+    :cancelled(Cancellation { day: :tuesday }),
   ]
 
   (draft, submitted) = (Stage.draft(soup_plan()), Stage.submitted(soup_plan()))
@@ -401,6 +441,11 @@ test "the history says what really happened" {
       approved_stage(),
       week_of([samples.dish("stew")], both_bands()),
       Action.substituted(soup_for_stew()),
+    ),
+    (
+      week_of([samples.dish("soup"), samples.dish("stew")], both_bands()),
+      approved_stage(),
+      Action.cancelled(Cancellation { day: :tuesday }),
     ),
   ] {
     allowed = actions.filter(action => {
