@@ -30,6 +30,7 @@ type Action =
   | send_back(Bool)
   | swap(Spot, Which, Which)
   | replace(Changes, Bool)
+  | cancel(Which, Bool)
 
 // `revise` may name a band that gets two servings of the recipe, where the usual portion is one.
 // `ask` is for the alternatives to a recipe, on one day or all.
@@ -74,7 +75,7 @@ fn Catalog.set_band(edit self, band: Spot, limit: Limit?) -> Text {
   status
 }
 
-// Each day's dishes.
+// Each day's dishes. A day that's been cancelled has none.
 type Served = List<List<Dish>>
 
 // `served` and `limits` follow the catalog until the menu is approved. `as_approved` is what
@@ -95,18 +96,19 @@ fn Menu.follow(edit self, catalog: Catalog) {
 
 // Returns each band whose limit is broken, and that limit.
 fn broken(served: Served, limits: [Int?]) -> List<Text> {
+  day_count = served.count(day => not day.is_empty())
   var lines = List<Text>()
   for band, limit in limits {
     total =
       served.sum(day => day.sum(dish => dish.sodium * if dish.doubled_for == band { 2 } else { 1 }))
-    if limit is some(max) and total > 2 * max { lines.push("b{band} {max}.00000") }
+    if limit is some(max) and total > day_count * max { lines.push("b{band} {max}.00000") }
   }
 
   lines
 }
 
 fn is_stale(action: Action) -> Bool {
-  action is :approve(true) | :send_back(true) | :replace(_, true)
+  action is :approve(true) | :send_back(true) | :replace(_, true) | :cancel(_, true)
 }
 
 fn is_malformed(action: Action) -> Bool {
@@ -145,17 +147,41 @@ fn Menu.take_action(edit self, action: Action, catalog: Catalog) -> Text {
       return @serve(proposed, "substituted", catalog)
     }
     (:replace(changes, _), "approved") => return @replace(changes, catalog)
+    (:cancel(day, _), "approved") => return @cancel(day, catalog)
     else => return "wrong_status"
   }
 
   "ok"
 }
 
+fn Menu.serves(self, day: Which) -> Bool { day < @served.size and not @served[day].is_empty() }
+
+fn Menu.cancel(edit self, day: Which, catalog: Catalog) -> Text {
+  if not @serves(day) { return "not_on_menu" }
+  if not @serves(1 - day) { return "last_day" }
+  var proposed = copy @served, binding = copy catalog
+  proposed[day] = []
+
+  // A band that the week already misses doesn't count.
+  for band in 0..2 {
+    missed = broken(with_todays_portions(@served, catalog), catalog.limits)
+    if missed.any(line => line.starts_with("b{band} ")) { binding.limits[band] = none }
+  }
+
+  @serve(proposed, "cancelled", binding)
+}
+
+fn with_todays_portions(served: Served, catalog: Catalog) -> Served {
+  served.map(dishes => dishes.map(dish => {
+    Dish { ..dish, doubled_for: catalog.recipes[dish.id].doubled_for }
+  }))
+}
+
 fn Menu.replace(edit self, changes: [Change], catalog: Catalog) -> Text {
   var proposed = copy @served
   for change in changes {
     day = day_name(change.day)
-    if change.day >= proposed.size { return "not_on_menu {day}" }
+    if not @serves(change.day) { return "not_on_menu {day}" }
 
     // A removed serving leaves a hole, and the added dishes go in the first.
     var places: List<Dish?> = proposed[change.day].map(dish => some(dish))
@@ -185,11 +211,7 @@ fn Menu.serve(edit self, proposed: Served, action: Str, catalog: Catalog) -> Tex
     catalog.limits[band]
   })
 
-  today = proposed.map(dishes => dishes.map(dish => {
-    Dish { ..dish, doubled_for: catalog.recipes[dish.id].doubled_for }
-  }))
-
-  for reason in broken(today, newer) {
+  for reason in broken(with_todays_portions(proposed, catalog), newer) {
     if not reasons.has(reason) { reasons.push("{reason} newer") }
   }
 
@@ -315,6 +337,8 @@ fn send(dee: TestClient, client: TestClient, menu: Str, action: Action, revision
       client.post("{menu}/substitutions", body.finish())
     }
     :replace(changes, _) => replace(dee, client, menu, replacement_body(changes, named))
+    :cancel(day, _) =>
+      client.post("{menu}/cancellations", naming.put("day", day_name(day)).finish())
   }
 }
 
@@ -349,8 +373,10 @@ fn expect_menu(dee: TestClient, which: Which, menu: Menu, catalog: Catalog) {
   expect shown.status() == if menu.status == "missing" { 404 } else { 200 }
   if menu.status == "missing" { return }
   expect shown.text_at("status") == menu.status and shown.int_at("revision") == menu.history.size
-  expect column(shown, "days", "day") == days
-  for i, day in menu.served {
+  open_days = [0, 1].filter(i => menu.serves(i))
+  expect column(shown, "days", "day") == open_days.map(i => days[i])
+  for i, open_day in open_days {
+    day = menu.served[open_day]
     expect column(shown, "days.{i}.dishes", "id") == day.map(dish => "r{dish.id}")
     expect column(shown, "days.{i}.dishes", "sodium_mg") == day.map(dish => "{dish.sodium}.000")
   }
@@ -507,6 +533,19 @@ test "alternatives and replacements agree with the model, whatever has become of
   with_server(() => { _ = compare(steps) })
 }
 
+test "cancellations agree with the model, whatever has become of the catalog" (
+  setups: [Setup; 2],
+  day: Spot,
+) with scenarios {
+  set_time_limit(5m)
+
+  // The swap makes the days uneven, and then the bands may change again.
+  var steps = opening + setups[0].steps() + [Step.act(0, :due, :swap(0, 0, 2))] + setups[1].steps()
+  for named in [day, 1 - day, day] { steps.push(:act(0, :due, :cancel(named, false))) }
+  steps.push(:ask(0, 1, none))
+  with_server(() => { _ = compare(steps) })
+}
+
 test "a band's removal agrees with the model, whichever recipes give it a portion" (
   doubled_for: [Spot?; 3],
 ) with scenarios {
@@ -524,7 +563,7 @@ fn random_change(edit rng: random.Rng, day: Which) -> Change {
 }
 
 fn random_step(edit rng: random.Rng) -> Step {
-  action: Action = match rng.below(36) {
+  action: Action = match rng.below(40) {
     0 => return :revise(rng.below(3), rng.below(4), none)
     1 => {
       id = rng.below(3)
@@ -539,6 +578,7 @@ fn random_step(edit rng: random.Rng) -> Step {
     17..=23 => :swap(rng.below(2), rng.below(3), rng.below(3))
     24..=26 =>
       return :ask(rng.below(3), rng.below(3), if rng.below(2) == 0 { none } else { rng.below(2) })
+    27..=30 => :cancel(rng.below(3), rng.below(12) == 0)
     else => {
       first = rng.below(2)
       var changes: Changes = [random_change(edit rng, first)]
@@ -553,9 +593,17 @@ fn random_step(edit rng: random.Rng) -> Step {
   :act(rng.below(3), if rng.below(5) == 0 { Caller.all[rng.below(5)] } else { :due }, action)
 }
 
+// Random steps seldom empty a day, or cancel the only one that keeps the average down.
+const rare_refusals: List<Step> = [
+  :act(0, :due, :replace([Change { day: 1, remove: [1, 1], add: [] }], false)),
+  :revise(2, 3, none),
+  :act(0, :due, :swap(0, 0, 2)),
+  :act(0, :due, :cancel(1, false)),
+]
+
 test "a long life agrees with the model, and tries every action at every status" with scenarios {
   set_time_limit(5m)
-  var rng = random.new(1), steps = copy opening
+  var rng = random.new(1), steps = opening + rare_refusals
   for i in 1..=1200 {
     steps.push(if i % 100 == 0 { :restart } else { random_step(edit rng) })
   }
@@ -563,7 +611,7 @@ test "a long life agrees with the model, and tries every action at every status"
   with_server(() => {
     lines = compare(steps)
     for status in ["draft", "submitted", "sent_back", "approved"] {
-      for action in ["draft", "submit", "approve", "send_back", "swap", "replace"] {
+      for action in ["draft", "submit", "approve", "send_back", "swap", "replace", "cancel"] {
         expect lines.any(line => line.starts_with("{status} {action} "))
       }
     }
@@ -587,6 +635,11 @@ test "a long life agrees with the model, and tries every action at every status"
       "replace unknown_recipe",
       "replace day_size",
       "replace breaks_rules",
+      "cancel ok",
+      "cancel stale_revision",
+      "cancel not_on_menu",
+      "cancel last_day",
+      "cancel breaks_rules",
       "ask wrong_status",
       "ask not_on_menu",
       "ask fit r",
