@@ -140,6 +140,34 @@ fn nachos_and_tacos() -> List<Text> {
   [oak.change("monday", ["pizza"], ["nachos"]), oak.change("wednesday", ["pizza"], ["tacos"])]
 }
 
+test "of two cancellations at once that would leave no day, just one is accepted" with scenarios {
+  with_server(() => {
+    (_, ann) = district.with_approved(["pasta", "rice"])
+    asked = [(ann, "monday"), (cook("cy", "oak"), "tuesday")]
+    replies = simulate(only: [], () => tasks.map_index(2, i => oak.cancel(asked[i].0, asked[i].1)))
+    loser = if replies[0].status() == 200 { 1 } else { 0 }
+    expect replies[1 - loser].status() == 200 and oak.refusal(replies[loser]) == "409 last_day"
+
+    shown = ann.get(week)
+    expect shown.int_at("revision") == 4 and shown.text_at("days.0.day") == asked[loser].1
+  })
+}
+
+test "of a cancellation and a swap at once that only fit one at a time, just one is accepted"
+    with scenarios {
+  with_server(() => {
+    (_, ann) = oak.with_approved()
+    cy = cook("cy", "oak")
+    statuses = simulate(only: [], () => tasks.map_index(2, i => {
+      if i == 0 { return oak.cancel(ann, "monday").status() }
+      district.substitute(cy, "tuesday", "burger", "nachos").status()
+    }))
+
+    outcome = "{statuses} {ann.get(week).json_at("bands.0.average_sodium_mg")}"
+    expect outcome is "[200, 422] 750.00000" | "[422, 200] 800.00000"
+  })
+}
+
 test "an approval that races with a new draft never approves the new one" with scenarios {
   with_server(() => {
     (dee, ann) = (dietitian("dee"), cook("ann", "oak"))
@@ -215,7 +243,7 @@ test "every kind of write outlasts a power loss, and isn't done again by a retry
       (dee, "DELETE", Text("/bands/k-5"), Text(""), 204),
       (dee, "PUT", "/bands/young", district.k5, 201),
       (dee, "PUT", "/recipes/soup", district.main_dish(1), 201),
-      (ann, "PUT", week, district.plan(["pasta"]), 201),
+      (ann, "PUT", week, district.plan(["pasta", "pasta"]), 201),
       (ann, "POST", "{week}/submit", "", 200),
       (dee, "POST", "{week}/approve", `{"revision":2}`, 200),
       (ann, "POST", "{week}/substitutions", `{"day":"monday","remove":"pasta","add":"soup"}`, 200),
@@ -226,7 +254,8 @@ test "every kind of write outlasts a power loss, and isn't done again by a retry
         oak.body([oak.change("monday", ["soup"], ["rice"])]),
         200,
       ),
-      (dee, "POST", "{week}/send-back", `{"revision":5,"comment":"Replan"}`, 200),
+      (ann, "POST", "{week}/cancellations", `{"day":"tuesday"}`, 200),
+      (dee, "POST", "{week}/send-back", `{"revision":6,"comment":"Replan"}`, 200),
       (admin(), "DELETE", leaver, "", 204),
     ] {
       keyed = client.with_header("idempotency-key", "key-{i}")
@@ -300,6 +329,28 @@ test "whatever fails, a replacement is kept whole or not at all, and is only don
 
     expect oak.served(oak.replace(keyed, nachos_and_tacos())) == whole
     expect ann.get(week).int_at("revision") == 4
+  })
+}
+
+test "whatever fails, an acknowledged cancellation is kept and a retry isn't done twice"
+    with scenarios {
+  set_time_limit(5m)
+  with_server(() => {
+    (_, ann) = oak.with_approved()
+    keyed = ann.with_header("idempotency-key", "key")
+    reply = simulate(() => oak.cancel(keyed, "tuesday"))
+
+    left = "monday: pizza apple; wednesday: pizza apple"
+    saved = ann.get(week)
+    outcome = (saved.int_at("revision"), oak.served(saved))
+    expect outcome == (4, left)
+      or (outcome == (3, oak.as_approved) and reply.end is not :status(200))
+    expect ann.get("{week}/history").int_at("items.size") == saved.int_at("revision")
+
+    expect oak.served(oak.cancel(keyed, "tuesday")) == left
+    kill()
+    start([])
+    expect oak.cancel(keyed, "tuesday").status() == 200 and ann.get(week).int_at("revision") == 4
   })
 }
 

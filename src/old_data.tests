@@ -1,16 +1,19 @@
 // Starts the server on data that an older build could have written.
+import json
 import time { Date }
 import server/rules
 import server/saved_state
 import server/scenarios
 import server/store
 import ./approved { Week }
+import ./compliance { Day, Days, Dish, NamedBand }
 import ./district { admin_token, cook, dietitian, main_dish, week }
 import ./main
 import ./menu { Menu, Plan, Substitution }
 import ./names { Comment }
 import ./nutrition { Band, FoodGroups, Recipe }
 import ./oak
+import ./replacement { DayChange, Replacement }
 import ./samples
 import ./state { MenuKey }
 
@@ -146,6 +149,87 @@ test "a swap from before replacements reads as it did, and a replacement may fol
       .json_at("items.3")
       .ends_with(
         `"action":"substituted","substitution":{"day":"monday","remove":"pizza","add":"tacos"}}`
+      )
+  })
+}
+
+// The history's types, as they were after replacements and before cancellations.
+type LaterAction =
+  | drafted(Plan)
+  | submitted
+  | sent_back(Comment)
+  | approved
+  | substituted(Substitution)
+  | replaced(Replacement)
+
+data LaterEvent { at: Moment, by_id: Text, by_name: Text, action: LaterAction }
+
+type LaterState {
+  bands: store.Table<Text, Band> = store.Table(),
+  recipes: store.Table<Text, Recipe> = store.Table(),
+  menus: store.Table<MenuKey, Menu> = store.Table(),
+  history: store.Table<(Text, Date, Int), LaterEvent> = store.Table(),
+}
+
+LaterState is store.Tables
+
+LaterState is saved_state.Stored {
+  fn rules(_before: LaterState, _after: LaterState, edit _tx: saved_state.Tx) {}
+}
+
+const later_state = saved_state.Database<LaterState>.new()
+
+// This is the week in oak.tests, after Monday's pizza has been replaced with tacos.
+fn save_replaced_week() {
+  k5 = NamedBand { id: "k-5", rules: json.decode<Band>(oak.k5) }
+  tacos = Dish { id: "tacos", recipe: json.decode<Recipe>(oak.main_dish(500)) }
+  pizza = Dish { id: "pizza", recipe: json.decode<Recipe>(oak.main_dish(700)) }
+  burger = Dish { id: "burger", recipe: json.decode<Recipe>(oak.main_dish(800)) }
+  apple = Dish { id: "apple", recipe: json.decode<Recipe>(oak.apple(0)) }
+  days: Days = [
+    Day { weekday: :monday, dishes: [pizza, apple] },
+    Day { weekday: :tuesday, dishes: [apple, burger, apple] },
+    Day { weekday: :wednesday, dishes: [pizza, apple] },
+  ]
+
+  asked = Replacement { changes: [DayChange { day: :monday, remove: ["pizza"], add: ["tacos"] }] }
+  plan = json.parse(oak.plan).at("days").decode<Plan>()
+  actions: List<LaterAction> = [:drafted(plan), :submitted, :approved, :replaced(asked)]
+  monday = Date { year: 2027, month: 3, day: 8 }
+  with saved_state.Store = later_state.open() {
+    later_state.change(rules.no_caller(), (old_data, tx) => {
+      old_data.bands.put(k5.id, k5.rules)
+      for dish in [tacos, pizza, burger, apple] { old_data.recipes.put(dish.id, dish.recipe) }
+      var served = Week.new(days, [k5])
+      served.serve(replacement.apply(days, asked.changes, old_data.recipes), [], old_data.recipes)
+      old_data.menus.put(("oak", monday), Menu { revision: 4, stage: :approved(served) })
+      for i, action in actions {
+        event = LaterEvent { at: tx.now, by_id: "", by_name: "Ann", action }
+        old_data.history.put(("oak", monday, i + 1), event)
+      }
+    })
+  }
+}
+
+fn main_on_replaced_week() -> u8 {
+  save_replaced_week() catch e { panic("the old data wasn't saved: {e}") }
+  main.main()
+}
+
+test "a replacement from before cancellations reads as it did, and a cancellation may follow"
+    with scenarios {
+  scenarios.run(main_on_replaced_week, settings: ["ADMIN_TOKEN={admin_token}"], () => {
+    ann = cook("ann", "oak")
+    left = oak.cancel(ann, "wednesday")
+    expect left.status() == 200 and left.int_at("revision") == 5
+    expect left.json_at("bands.0.average_calories") == "550.00000"
+    expect left.json_at("bands.0.average_sodium_mg") == "650.00000"
+    expect ann.get("{week}/history")
+      .json_at("items.3")
+      .ends_with(
+        `"action":"replaced","replacement":`
+          + oak.body([oak.change("monday", ["pizza"], ["tacos"])])
+          + "}"
       )
   })
 }

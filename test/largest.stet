@@ -101,6 +101,15 @@ fn check_alternatives(dee: web.Client) {
   if last.at("items").item(0).at("id").text() != long_id(202) { panic("an alternative is missing") }
 }
 
+// Takes off all but the last day, each with the longest reason that JSON can spell.
+fn check_cancellations(ann: web.Client) {
+  for i, day in days[..6] {
+    body = json.object().put("day", day).put("reason", "🍎".repeat(4000)).finish()
+    left = call(ann, "POST", "{week}/cancellations", body.replace("🍎", `\ud83c\udf4e`))
+    if left.at("days").items().count() != 6 - i { panic("a cancellation didn't take one day off") }
+  }
+}
+
 fn main() {
   var server = start()
   dee = hire(`{"name":"Dee","role":"dietitian"}`)
@@ -147,5 +156,6 @@ fn main() {
   }
 
   check_alternatives(dee)
+  check_cancellations(ann)
   if exec.stop(server, :term, 10s) is not :exited(0) { panic("the server didn't stop cleanly") }
 }
