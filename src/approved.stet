@@ -124,11 +124,59 @@ pub type BadDay = not_on_menu | last_day
 // Takes a day off, or fails with `BadDay` or `BrokenRules`. That moves the averages, so the days
 // that are left have to meet the week's bands, and each newer one that it has met so far.
 pub fn Week.cancel(edit self, weekday: Weekday, current_bands: [NamedBand], recipes: Recipes) {
+  spec was = old self
+  claim if every day in was.days { day.weekday != weekday } {
+    fails BadDay(:not_on_menu)
+  } else if Days.of(was.days.filter(day => day.weekday != weekday)) is some(days) {
+    proposed = with_current_portions(days, recipes)
+    newer_bands = was.newer_bands_met(current_bands, with_current_portions(was.days, recipes))
+    if (every band in was.bands { meets(days, band) })
+        and every band in newer_bands { meets(proposed, band) } {
+      succeeds and identical(@days, days)
+    } else {
+      fails BrokenRules(broken)
+        and explains(broken.violations, days, was.bands)
+        and explains(broken.newer, proposed, newer_bands)
+    }
+  } else {
+    fails BadDay(:last_day)
+  }
+
+  claim identical(@bands, was.bands) and identical(@days_as_approved(), was.days_as_approved())
+  claim if fails { identical(self, was) }
+
+  // No other day's lunch is lost or altered, and the day that's named is never still on the menu.
+  claim every day in was.days {
+    day.weekday == weekday or any kept in @days { identical(kept, day) }
+  }
+
+  claim if succeeds {
+    every day in @days { day.weekday != weekday }
+  }
+
+  // The week never comes to miss a band that it met.
+  claim if succeeds {
+    (before, after) =
+      (with_current_portions(was.days, recipes), with_current_portions(@days, recipes))
+    every band in current_bands {
+      if was.bands.has(band) {
+        meets(@days, band)
+      } else {
+        meets(after, band) or not meets(before, band)
+      }
+    }
+  }
+
   if not @days.any(day => day.weekday == weekday) { fail BadDay.not_on_menu }
   left = Days.of(@days.filter(day => day.weekday != weekday)) else fail BadDay.last_day
   reportioned = with_current_portions(@days, recipes)
   met = current_bands.filter(band => compliance.violations(reportioned, [band]).is_empty())
   @serve(left, met, recipes)
+}
+
+// The current bands that the week doesn't hold, and that these days meet.
+pub spec fn Week.newer_bands_met(self, current_bands: [NamedBand], days: [Day]) -> [NamedBand] {
+  current_bands.filter(band => meets(days, band)).filter(band => not @bands.has(band))
 }
 
 // A week's copies of its recipes can't say what a band that came after them is served.

@@ -98,7 +98,7 @@ pub fn meets_newer_bands(state: State, week: Week) -> Bool {
 }
 
 // Each newer band that the week met before, it still meets.
-fn still_meets_newer_bands(state: State, was: Week, now: Week) -> Bool {
+pub fn still_meets_newer_bands(state: State, was: Week, now: Week) -> Bool {
   if not has_stored_recipes(state, was) or not has_stored_recipes(state, now) { return false }
   stored = state.bands.all().to_list().map(((id, rules)) => NamedBand { id, rules })
   days_before = approved.with_current_portions(was.days, state.recipes)

@@ -6,12 +6,12 @@ part workflow_spec
 import error
 import server/saved_state { Tx }
 import ./access
-import ./approved { BrokenRules, Week, explains }
-import ./compliance { Dish, NamedBand, meets }
+import ./approved { BadDay, BrokenRules, Week, explains }
+import ./compliance { Days, Dish, NamedBand, meets }
 import ./menu { Action, Cancellation, Menu, Plan, Stage, Substitution }
 import ./names { Comment }
 import ./replacement { BadChange, DayChanges, Replacement }
-import ./state { MenuKey, State, is_swap, meets_newer_bands }
+import ./state { MenuKey, State, is_swap, meets_newer_bands, still_meets_newer_bands }
 
 pub fn draft(edit state: State, tx: Tx, key: MenuKey, plan: Plan) -> Menu {
   claim succeeds
@@ -212,11 +212,48 @@ pub fn cancel(
   revision: Int?,
   asked: Cancellation,
 ) -> Menu {
+  claim if is_own_cook(old state, tx, key)
+      and (revision is none or revision == (old state).menus.row(key)?.revision)
+      and stage_of(old state, key) is some(:approved(was)) {
+    if every day in was.days { day.weekday != asked.day } {
+      fails BadDay(:not_on_menu)
+    } else if Days.of(was.days.filter(day => day.weekday != asked.day)) is some(days) {
+      reportioned = approved.with_current_portions(days, (old state).recipes)
+      newer_bands = was.newer_bands_met(
+        stored_bands(old state),
+        approved.with_current_portions(was.days, (old state).recipes),
+      )
+      if (every band in was.bands { meets(days, band) })
+          and every band in newer_bands { meets(reportioned, band) } {
+        succeeds and result.stage is :approved(saved) and identical(saved.days, days)
+      } else {
+        fails BrokenRules(broken)
+          and explains(broken.violations, days, was.bands)
+          and explains(broken.newer, reportioned, newer_bands)
+      }
+    } else {
+      fails BadDay(:last_day)
+    }
+  } else {
+    fails error.Error(_)
+  }
+
+  claim if succeeds { is_saved(old state, state, key, result, :cancelled(asked)) }
+  claim if succeeds {
+    stage_of(old state, key) is some(:approved(was))
+      and result.stage is :approved(saved)
+      and still_meets_newer_bands(old state, was, saved)
+  }
+
+  claim if fails { identical(state, old state) }
+
   access.permit_cook(state, tx.user_id, key)
   stored = state.find_menu(key)
   if revision is some(seen) { stored.check_revision(seen) }
   var week = stored.approved_week()
-  week.cancel(asked.day, state.current_bands(), state.recipes)
+  current = state.current_bands()
+  prove identical(current[..], stored_bands(state))
+  week.cancel(asked.day, current, state.recipes)
   state.save_menu(tx, key, :approved(week), :cancelled(asked))
 }
 
