@@ -13,8 +13,8 @@
 ## What must always hold
 1. An approved week meets every band's daily minimums and weekly limits, however many swaps,
    replacements and cancellations it has had.
-2. A refused swap, replacement or cancellation leaves the menu untouched. If it's refused on
-   nutrition, it says which band and rule failed, and by how much.
+2. A refused swap or replacement leaves the menu untouched, and says which band and rule failed, and
+   by how much. So does a cancellation that's refused on nutrition.
 3. An accepted swap changes the one dish that the cook named, and nothing else.
 4. Only a dietitian approves a menu, and only the revision that they looked at.
 5. Editing a recipe, or editing or removing a band, never changes an approved week. Every change to

@@ -183,7 +183,7 @@ pub State is saved_state.Stored {
     })
 
     kept_as_named =
-      tx.keeps_rule("an approved week changes only in the dishes that its history names", as_named)
+      tx.keeps_rule("an approved week changes only in the way that its history names", as_named)
     proved require kept_as_named
 
     is_up_to_date = menus.all_changes(before.menus, ((school, monday), was, now) => {
