@@ -1,5 +1,50 @@
 # Reviews
 
+## 2027-01-06, of 76977e2
+**No bug was found.** This looked where the review below didn't, and adds six cases for the owner.
+
+### What was tried
+All of it was run against the built server.
+- Data from builds of 96c1b9e, 2c96c8b and 69a585f, opened directly and through each in turn, after a
+  kill or a clean stop, among 13,200 random requests. Every menu, history and list read as before, and
+  each retry got its first reply. Those builds refuse the newer data, and leave it unharmed.
+- Pages of 1,300 weeks at schools with similar ids, of submissions while they were being approved, and
+  of a history with 700 of the longest reasons. Nothing was missed or repeated.
+- A token revoked halfway through a request, `HEAD` requests, and null, repeated or reordered portions.
+- A journal that can't grow, and full memory. Writes get 507, and none that was acknowledged is lost.
+  A journal that's missing, emptied or has a flipped bit is refused. See also case 6.
+- 100 schools with 120 weeks each, and 2,000 recipes. 100 cooks who asked for alternatives at once all
+  had them within 1.8 s, and a restart took 1 s. With 30,000 recipes, removing a band took 0.02 s. A
+  retry's key still worked after 20,000 others.
+
+### For the owner to decide
+The worst comes first. The band and the dishes are those of the review below.
+
+1. **Should saving a recipe without `portions` erase them?** Pasta has 800 mg and gives `k-5` 1.5
+   servings, so a week of it is refused approval, at 1200 mg. A dietitian saves it with a new name and
+   the same figures, and leaves out `portions`. The same revision is then approved, at 800 mg. A `PUT`
+   replaces the whole recipe, but this is the harm that you had mended for a band's removal.
+2. **Should an approved week show that it misses a newer band?** The week averages 600 mg, and a band
+   is added for grades 6 to 8 that allows 550. `GET WEEK` still has `"violations":[]`. The band is named
+   in `changed_since_approval`, just as it would be if the week met it.
+3. **Should a submission ignore its body?** Ann drafts revision 1, and another cook redrafts the week.
+   Ann submits with `{"revision":1}` and gets 200, so the other cook's dishes are submitted in her
+   name. Any `days` that she sends are ignored too. No body is documented for this route, but README.md
+   says that a cook who names a revision has to name the latest, and a draft or a swap gives 400 for one.
+4. **Should an edited band be able to block every swap?** `k-5` is moved from 400–700 calories to
+   750–850. A week that's already approved has to meet both, so no swap or replacement can pass. The
+   only way to cover a missed delivery is a send-back, which loses the approved figures.
+5. **Should adding a dish and removing it again change the approved figures?** Monday is approved with
+   tacos and an apple, at 500 mg, and the apple is then corrected from 0 to 200 mg. A cook adds an apple
+   by mistake, and removes one. The first serving goes, which is the approved one, so the same dishes
+   now show 700 mg. The apple is named in `changed_since_approval`.
+6. **Should README.md say how to back up and move the data?** It says nothing, and only the log warns
+   that there's no backup. The store's library behaves like this if the files are meddled with:
+   - The folder was swapped for a copy while the server ran. For about 7 ms, up to four writes got 201
+     but went only to the old folder. Later writes got 503, while `/healthz` still gave 200.
+   - After a kill, the journal's last 3,000 bytes of data were cut off. The server started with 33 of
+     its 50 menus. After a clean stop, the same cut is refused.
+
 ## 2027-01-06, of 0745482
 **No bug was found.** Six cases follow the written rules but could hurt a user, and are listed below.
 
