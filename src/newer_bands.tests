@@ -1,0 +1,58 @@
+// A band is added or edited after the week in two_days.tests has been approved.
+import server/scenarios
+import ./district { substitute, week, with_server }
+import ./oak { cancel, change }
+import ./two_days { k5, recipe, verdict }
+
+with scenarios
+
+const half_portion = `,"portions":{"k-5":0.5}`
+
+test "saving a recipe as a double serving doesn't let through a change that's too salty" {
+  with_server(() => {
+    (dee, ann) = two_days.with_approved()
+    expect dee.put("/bands/k-5", k5(700)).status() == 200
+    expect dee.put("/recipes/pizza", recipe(800, 1400, half_portion)).status() == 200
+
+    hot_dog = change("monday", ["tacos"], ["hot-dog"])
+    too_salty = "422: newer k-5 max_sodium_mg 700 800 100"
+    expect verdict(substitute(ann, "monday", "tacos", "hot-dog")) == too_salty
+    expect verdict(oak.preview(ann, [hot_dog])) == too_salty
+    expect verdict(oak.replace(ann, [hot_dog])) == too_salty
+    expect oak.ids(oak.alternatives(ann, "remove=tacos"), "items") == ["pizza"]
+
+    expect dee.put("/bands/k-5", k5(650)).status() == 200
+    expect verdict(cancel(ann, "monday")) == "422: newer k-5 max_sodium_mg 650 700 50"
+  })
+}
+
+test "saving a recipe as a half serving doesn't get a good swap refused" {
+  with_server(() => {
+    (dee, ann) = two_days.with_approved()
+    expect dee.put("/bands/k-5", k5(750)).status() == 200
+    expect dee.put("/recipes/pizza", recipe(200, 350, `,"portions":{"k-5":2}`)).status() == 200
+
+    swapped = substitute(ann, "monday", "tacos", "burger")
+    expect verdict(swapped) == "200: none" and swapped.int_at("revision") == 4
+    expect swapped.json_at("bands.0.average_sodium_mg") == "750.00000"
+    expect swapped.json_at("days.1.dishes.0.calories") == "400.000"
+    expect swapped.json_at("days.1.dishes.0.sodium_mg") == "700.000"
+  })
+}
+
+test "a corrected figure only counts once the band has been edited" {
+  with_server(() => {
+    (dee, ann) = two_days.with_approved()
+    expect dee.put("/recipes/pizza", recipe(400, 1000)).status() == 200
+    burger = change("monday", ["tacos"], ["burger"])
+    previewed = oak.preview(ann, [burger])
+    expect verdict(previewed) == "200: none"
+    expect previewed.json_at("bands.0.average_sodium_mg") == "750.00000"
+
+    expect dee.put("/bands/k-5", k5(800).replace("700", "690")).status() == 200
+    shown = ann.get(week)
+    expect verdict(shown) == "200: none"
+    expect shown.json_at("bands.0.average_sodium_mg") == "600.00000"
+    expect verdict(oak.preview(ann, [burger])) == "422: newer k-5 max_sodium_mg 800 900 100"
+  })
+}
