@@ -90,8 +90,12 @@ data Menu {
 
 fn Menu.follow(edit self, catalog: Catalog) {
   if @status == "approved" { return }
-  @served = @served.map(day => day.map(dish => catalog.recipes[dish.id]))
+  @served = as_drafted_today(@served, catalog)
   @limits = catalog.limits
+}
+
+fn as_drafted_today(served: Served, catalog: Catalog) -> Served {
+  served.map(day => day.map(dish => catalog.recipes[dish.id]))
 }
 
 // Returns each band whose limit is broken, and that limit.
@@ -164,17 +168,11 @@ fn Menu.cancel(edit self, day: Which, catalog: Catalog) -> Text {
 
   // A band that the week already misses doesn't count.
   for band in 0..2 {
-    missed = broken(with_todays_portions(@served, catalog), catalog.limits)
+    missed = broken(as_drafted_today(@served, catalog), catalog.limits)
     if missed.any(line => line.starts_with("b{band} ")) { binding.limits[band] = none }
   }
 
   @serve(proposed, "cancelled", binding)
-}
-
-fn with_todays_portions(served: Served, catalog: Catalog) -> Served {
-  served.map(dishes => dishes.map(dish => {
-    Dish { ..dish, doubled_for: catalog.recipes[dish.id].doubled_for }
-  }))
 }
 
 fn Menu.replace(edit self, changes: [Change], catalog: Catalog) -> Text {
@@ -204,14 +202,14 @@ fn Menu.replace(edit self, changes: [Change], catalog: Catalog) -> Text {
 fn Menu.serve(edit self, proposed: Served, action: Str, catalog: Catalog) -> Text {
   var reasons = broken(proposed, @limits)
 
-  // A band that's new or edited is served the portions that the recipes give it today.
+  // A band that's new or edited counts the week as it would count a draft.
   newer = List.filled_by(2, band => if catalog.limits[band] == @limits[band] {
     none
   } else {
     catalog.limits[band]
   })
 
-  for reason in broken(with_todays_portions(proposed, catalog), newer) {
+  for reason in broken(as_drafted_today(proposed, catalog), newer) {
     if not reasons.has(reason) { reasons.push("{reason} newer") }
   }
 

@@ -110,6 +110,12 @@ pub fn still_meets_newer_bands(state: State, was: Week, now: Week) -> Bool {
   })
 }
 
+// The days that a newer band judges are just those that a draft of the same dishes has today.
+pub proof fn newer_bands_count_a_draft(state: State, week: Week, plan: Plan) {
+  require serves(week, plan)
+  claim identical(approved.with_current_portions(week.days, state.recipes), state.days_for(plan))
+}
+
 fn has_stored_recipes(state: State, week: Week) -> Bool {
   week.days.all(day => day.dishes.all(dish => state.recipes.has(dish.id)))
 }
