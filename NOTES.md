@@ -32,6 +32,8 @@
     refused.
 13. A cancellation takes away the one day that it names. Every other day keeps its place, its dishes
     and their figures.
+14. A newer band, which is one that's been added or edited since a week's approval, counts the week
+    just as it would count a draft of the same dishes today.
 
 ## Other rules
 - Every band applies to every school.
@@ -39,9 +41,8 @@
 - An approval names only the menu's revision, and is judged by the figures and rules of that moment.
 - Approved figures don't outlast a send-back.
 - A swap may be recorded for a day that has passed.
-- A swap meets the bands as they were approved, and as they are now. A band that's been added or
-  edited since is judged by the recipes' current portions.
-- The dishes that stay in an approved week keep their approved figures when a swap is judged.
+- A swap meets the bands as they were approved, by the week's own figures, and every newer band.
+- A band that's been edited back to just what a week was approved under isn't newer for that week.
 - A cook may redraft a submitted menu, which takes it out of the dietitians' list until it's
   submitted again. A menu that was sent back may be submitted again unchanged.
 - Editing a recipe or a band doesn't make a new revision of the menus that use it.
@@ -53,8 +54,6 @@
 - What these rules say of a swap's days, bands, figures and portions goes for a replacement too.
 - One replacement may remove a dish from one day and add it to another, where it has current figures.
 - The event for a replacement or a cancellation leaves out any `revision` that was sent with it.
-- A cancellation is judged by the approved figures of the days that are left. A band that's been added
-  or edited since gets the recipes' current portions, as in a swap.
 - If a recipe was only approved on a day that's been cancelled, and is served on another with other
   figures, `changed_since_approval` still names it.
 - Whoever may not read a school's menus gets `other_school` from a preview or the alternatives.

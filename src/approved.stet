@@ -75,17 +75,17 @@ pub fn Week.has(self, slot: Slot) -> Bool {
 pub fn Week.swap(edit self, slot: Slot, dish: Dish, current_bands: [NamedBand], recipes: Recipes) {
   require @has(slot)
   spec proposed = with_dish(old @days, slot, dish)
-  spec reportioned = with_current_portions(proposed, recipes)
+  spec as_drafted = with_current_recipes(proposed, recipes)
   spec newer_bands = current_bands.filter(band => not (old @bands).has(band))
   claim succeeds
     == ((every band in old @bands { meets(proposed, band) })
-      and every band in newer_bands { meets(reportioned, band) })
+      and every band in newer_bands { meets(as_drafted, band) })
   claim if succeeds { identical(@days, proposed) and identical(@bands, old @bands) }
   claim identical(@days_as_approved(), (old self).days_as_approved())
   claim if fails { identical(self, old self) }
   claim if fails BrokenRules(broken) {
     explains(broken.violations, proposed, old @bands)
-      and explains(broken.newer, reportioned, newer_bands)
+      and explains(broken.newer, as_drafted, newer_bands)
   }
 
   @serve(with_dish(@days, slot, dish), current_bands, recipes)
@@ -95,22 +95,22 @@ pub fn Week.swap(edit self, slot: Slot, dish: Dish, current_bands: [NamedBand], 
 // bands that it was approved under, and the current ones too.
 pub fn Week.serve(edit self, take days: Days, current_bands: [NamedBand], recipes: Recipes) {
   spec proposed = old days
-  spec reportioned = with_current_portions(proposed, recipes)
+  spec as_drafted = with_current_recipes(proposed, recipes)
   spec newer_bands = current_bands.filter(band => not (old @bands).has(band))
   claim succeeds
     == ((every band in old @bands { meets(proposed, band) })
-      and every band in newer_bands { meets(reportioned, band) })
+      and every band in newer_bands { meets(as_drafted, band) })
   claim if succeeds { identical(@days, proposed) and identical(@bands, old @bands) }
   claim identical(@days_as_approved(), (old self).days_as_approved())
   claim if fails { identical(self, old self) }
   claim if fails BrokenRules(broken) {
     explains(broken.violations, proposed, old @bands)
-      and explains(broken.newer, reportioned, newer_bands)
+      and explains(broken.newer, as_drafted, newer_bands)
   }
 
   violations = compliance.violations(days, @bands)
   newer = compliance.violations(
-    with_current_portions(days, recipes),
+    with_current_recipes(days, recipes),
     current_bands.filter(band => not @bands.has(band)),
   )
   if not violations.is_empty() or not newer.is_empty() { fail BrokenRules { violations, newer } }
@@ -128,8 +128,8 @@ pub fn Week.cancel(edit self, weekday: Weekday, current_bands: [NamedBand], reci
   claim if every day in was.days { day.weekday != weekday } {
     fails BadDay(:not_on_menu)
   } else if Days.of(was.days.filter(day => day.weekday != weekday)) is some(days) {
-    proposed = with_current_portions(days, recipes)
-    newer_bands = was.newer_bands_met(current_bands, with_current_portions(was.days, recipes))
+    proposed = with_current_recipes(days, recipes)
+    newer_bands = was.newer_bands_met(current_bands, with_current_recipes(was.days, recipes))
     if (every band in was.bands { meets(days, band) })
         and every band in newer_bands { meets(proposed, band) } {
       succeeds and identical(@days, days)
@@ -157,7 +157,7 @@ pub fn Week.cancel(edit self, weekday: Weekday, current_bands: [NamedBand], reci
   // The week never comes to miss a band that it met.
   claim if succeeds {
     (before, after) =
-      (with_current_portions(was.days, recipes), with_current_portions(@days, recipes))
+      (with_current_recipes(was.days, recipes), with_current_recipes(@days, recipes))
     every band in current_bands {
       if was.bands.has(band) {
         meets(@days, band)
@@ -169,8 +169,8 @@ pub fn Week.cancel(edit self, weekday: Weekday, current_bands: [NamedBand], reci
 
   if not @days.any(day => day.weekday == weekday) { fail BadDay.not_on_menu }
   left = Days.of(@days.filter(day => day.weekday != weekday)) else fail BadDay.last_day
-  reportioned = with_current_portions(@days, recipes)
-  met = current_bands.filter(band => compliance.violations(reportioned, [band]).is_empty())
+  as_drafted = with_current_recipes(@days, recipes)
+  met = current_bands.filter(band => compliance.violations(as_drafted, [band]).is_empty())
   @serve(left, met, recipes)
 }
 
@@ -179,25 +179,23 @@ pub spec fn Week.newer_bands_met(self, current_bands: [NamedBand], days: [Day]) 
   current_bands.filter(band => meets(days, band)).filter(band => not @bands.has(band))
 }
 
-// A week's copies of its recipes can't say what a band that came after them is served.
-pub fn with_current_portions(days: Days, recipes: Recipes) -> Days {
-  // Each dish keeps its place and its figures.
+// Returns the days as a draft would have them today, which is how a newer band counts them. A
+// portion only makes sense with the figures that it was saved with, so none of the copy is kept.
+pub fn with_current_recipes(days: Days, recipes: Recipes) -> Days {
   claim result.size == days.size
   claim every i, day in days {
     result[i].weekday == day.weekday
       and result[i].dishes.size == day.dishes.size
       and every j, dish in day.dishes {
-        recipes.row(dish.id) is some(current) and identical(result[i].dishes[j], Dish {
-          ..dish,
-          recipe: Recipe { ..dish.recipe, portions: current.portions },
-        })
+        recipes.row(dish.id) is some(current)
+          and identical(result[i].dishes[j], Dish { ..dish, recipe: current })
       }
   }
 
   days.map(day => {
     dishes = day.dishes.map(dish => {
       current = recipes.get(dish.id) else panic("a week's recipes are stored, and never removed")
-      Dish { ..dish, recipe: Recipe { ..dish.recipe, portions: current.portions } }
+      Dish { ..dish, recipe: current }
     })
 
     Day { ..day, dishes }

@@ -7,10 +7,11 @@ const tuesday = Slot { day: 1, dish: 0 }
 // Each of its two days is 100 mg under the limit on sodium.
 fn two_days() -> Week { Week.new(days_of([dish("a"), dish("b")]), [k5()]) }
 
-// None of them gives a band a portion of its own.
-fn recipes() -> Recipes {
+// Stores the usual dishes' recipes, and then those of `others`.
+fn recipes(others: [Dish] = []) -> Recipes {
   var stored: Recipes = store.Table()
   for id in ["a", "b", "c", "salty"] { stored.put(id, dish("a").recipe) }
+  for other in others { stored.put(other.id, other.recipe) }
   stored
 }
 
@@ -40,10 +41,9 @@ test "a swap is judged along with all the earlier ones" {
 // Returns why swapping in Monday's dish with this much sodium is refused, under a newer limit.
 fn refusal(sodium_mg: nutrition.Figure, newer_limit: nutrition.Figure) -> BrokenRules? {
   edited = NamedBand { id: "k-5", rules: Band { ..k5().rules, max_sodium_mg: newer_limit } }
+  added = dish("c", sodium_mg: sodium_mg)
   var week = two_days()
-  week.swap(monday, dish("c", sodium_mg: sodium_mg), [edited], recipes()) catch broken {
-    return broken
-  }
+  week.swap(monday, added, [edited], recipes([added])) catch broken { return broken }
 
   none
 }
@@ -85,9 +85,10 @@ test "a cancellation takes away one day, and never the last" {
 // Returns why cancelling Monday is refused, under a newer limit on sodium.
 fn cancellation_refusal(newer_limit: nutrition.Figure) -> BrokenRules? {
   edited = NamedBand { id: "k-5", rules: Band { ..k5().rules, max_sodium_mg: newer_limit } }
-  var week = Week.new(days_of([dish("a", 600, 700), dish("b"), dish("c", 600, 1100)]), [k5()])
+  dishes = [dish("a", 600, 700), dish("b"), dish("c", 600, 1100)]
+  var week = Week.new(days_of(dishes), [k5()])
   before = copy week
-  week.cancel(:monday, [edited], recipes()) catch BrokenRules(broken) {
+  week.cancel(:monday, [edited], recipes(dishes)) catch BrokenRules(broken) {
     expect week == before
     return broken
   }

@@ -79,10 +79,11 @@ test "an added dish has today's figures, and a newer rule has to be met" {
     expect added.json_at("days.0.dishes.2.sodium_mg") == "200.000"
     expect added.json_at("changed_since_approval.recipes") == `["apple"]`
 
-    expect dee.put("/bands/k-5", oak.k5.replace("800", "750")).status() == 200
+    // The edited band counts all five apples at 200 mg.
+    expect dee.put("/bands/k-5", oak.k5.replace("800", "1000")).status() == 200
     expect fitting(ann, "remove=pizza&day=monday") == ["tacos"]
     expect replace(ann, [change("monday", ["pizza"], ["chicken", "roll"])]).json_at("violations")
-      == `[{"band":"k-5","rule":"max_sodium_mg","limit":750.00000,"actual":766.66667,"by":16.66667,`
+      == `[{"band":"k-5","rule":"max_sodium_mg","limit":1000.00000,"actual":1033.33334,"by":33.33334,`
         + `"is_newer_rule":true}]`
   })
 }

@@ -93,7 +93,7 @@ fn is_cancellation(was: Week, now: Week, asked: Cancellation) -> Bool {
 pub fn meets_newer_bands(state: State, week: Week) -> Bool {
   if not has_stored_recipes(state, week) { return false }
   stored = state.bands.all().to_list().map(((id, rules)) => NamedBand { id, rules })
-  days = approved.with_current_portions(week.days, state.recipes)
+  days = approved.with_current_recipes(week.days, state.recipes)
   compliance.violations(days, stored.filter(band => not week.bands.has(band))).is_empty()
 }
 
@@ -101,8 +101,8 @@ pub fn meets_newer_bands(state: State, week: Week) -> Bool {
 pub fn still_meets_newer_bands(state: State, was: Week, now: Week) -> Bool {
   if not has_stored_recipes(state, was) or not has_stored_recipes(state, now) { return false }
   stored = state.bands.all().to_list().map(((id, rules)) => NamedBand { id, rules })
-  days_before = approved.with_current_portions(was.days, state.recipes)
-  days = approved.with_current_portions(now.days, state.recipes)
+  days_before = approved.with_current_recipes(was.days, state.recipes)
+  days = approved.with_current_recipes(now.days, state.recipes)
   stored.all(band => {
     was.bands.has(band)
       or not compliance.violations(days_before, [band]).is_empty()
@@ -111,9 +111,14 @@ pub fn still_meets_newer_bands(state: State, was: Week, now: Week) -> Bool {
 }
 
 // The days that a newer band judges are just those that a draft of the same dishes has today.
-pub proof fn newer_bands_count_a_draft(state: State, week: Week, plan: Plan) {
+// Nothing calls this.
+pub fn newer_bands_count_a_draft(state: State, week: Week, plan: Plan) -> ProofOnly<Bool> {
   require serves(week, plan)
-  claim identical(approved.with_current_portions(week.days, state.recipes), state.days_for(plan))
+  claim result
+
+  counted = approved.with_current_recipes(week.days, state.recipes)
+  drafted = state.days_for(plan)
+  proof_only(identical(counted, drafted))
 }
 
 fn has_stored_recipes(state: State, week: Week) -> Bool {

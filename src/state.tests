@@ -322,7 +322,10 @@ test "a replacement is all that its history names and no more, and meets any new
     expect who_may_replace(before, [monday, tuesday], both) == []
   }
 
-  before.bands.put("6-8", Band { ..band(), max_sodium_mg: 899 })
+  // With the edited soup, the average is 450.5 mg.
+  before.bands.put("6-8", Band { ..band(), max_sodium_mg: 451 })
+  expect who_may_replace(before, [monday, tuesday]) == ["ann"]
+  before.bands.put("6-8", Band { ..band(), max_sodium_mg: 450 })
   expect who_may_replace(before, [monday, tuesday]) == []
 }
 
@@ -357,6 +360,7 @@ test "a cancellation never makes a week miss a newer band that it met" {
   // The average goes from 800 to 900 mg.
   days = samples.days_of([samples.dish("soup"), samples.dish("stew", sodium_mg: 700)])
   var before = menu_at(:approved(Week.new(days, both_bands())))
+  before.recipes.put("stew", days[1].dishes[0].recipe)
   id = each("6-8", "k-5")
   limits: [(nutrition.Figure, Int)] = [(900, 1), (899, 0), (800, 0), (799, 1)]
   for (max_sodium_mg, allowed) in limits {

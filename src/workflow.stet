@@ -95,15 +95,15 @@ pub fn substitute(edit state: State, tx: Tx, key: MenuKey, asked: Substitution) 
       and week.find(asked.day, asked.remove) is some(named)
       and (old state).recipes.row(asked.add) is some(added) {
     days = approved.with_dish(week.days, named, Dish { id: asked.add, recipe: added })
-    reportioned = approved.with_current_portions(days, (old state).recipes)
+    as_drafted = approved.with_current_recipes(days, (old state).recipes)
     newer_bands = stored_bands(old state).filter(band => not week.bands.has(band))
     if (every band in week.bands { meets(days, band) })
-        and every band in newer_bands { meets(reportioned, band) } {
+        and every band in newer_bands { meets(as_drafted, band) } {
       succeeds
     } else {
       fails BrokenRules(broken)
         and explains(broken.violations, days, week.bands)
-        and explains(broken.newer, reportioned, newer_bands)
+        and explains(broken.newer, as_drafted, newer_bands)
     }
   } else {
     fails
@@ -167,10 +167,10 @@ pub fn replace(
 pub fn week_after(state: State, stored: Menu, revision: Int?, changes: DayChanges) -> Week {
   claim if (revision is none or revision == stored.revision) and stored.stage is :approved(was) {
     if replacement.apply(was.days, changes, state.recipes) returns days {
-      reportioned = approved.with_current_portions(days, state.recipes)
+      as_drafted = approved.with_current_recipes(days, state.recipes)
       newer_bands = stored_bands(state).filter(band => not was.bands.has(band))
       if (every band in was.bands { meets(days, band) })
-          and every band in newer_bands { meets(reportioned, band) } {
+          and every band in newer_bands { meets(as_drafted, band) } {
         succeeds
           and identical(result.days, days)
           and identical(result.bands, was.bands)
@@ -178,7 +178,7 @@ pub fn week_after(state: State, stored: Menu, revision: Int?, changes: DayChange
       } else {
         fails BrokenRules(broken)
           and explains(broken.violations, days, was.bands)
-          and explains(broken.newer, reportioned, newer_bands)
+          and explains(broken.newer, as_drafted, newer_bands)
       }
     } else {
       fails BadChange(bad)
@@ -218,18 +218,18 @@ pub fn cancel(
     if every day in was.days { day.weekday != asked.day } {
       fails BadDay(:not_on_menu)
     } else if Days.of(was.days.filter(day => day.weekday != asked.day)) is some(days) {
-      reportioned = approved.with_current_portions(days, (old state).recipes)
+      as_drafted = approved.with_current_recipes(days, (old state).recipes)
       newer_bands = was.newer_bands_met(
         stored_bands(old state),
-        approved.with_current_portions(was.days, (old state).recipes),
+        approved.with_current_recipes(was.days, (old state).recipes),
       )
       if (every band in was.bands { meets(days, band) })
-          and every band in newer_bands { meets(reportioned, band) } {
+          and every band in newer_bands { meets(as_drafted, band) } {
         succeeds and result.stage is :approved(saved) and identical(saved.days, days)
       } else {
         fails BrokenRules(broken)
           and explains(broken.violations, days, was.bands)
-          and explains(broken.newer, reportioned, newer_bands)
+          and explains(broken.newer, as_drafted, newer_bands)
       }
     } else {
       fails BadDay(:last_day)
