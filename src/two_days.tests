@@ -11,6 +11,11 @@ pub fn k5(max_sodium_mg: Int, more: Str = "") -> Text {
     + "{max_sodium_mg}{more}}"
 }
 
+// A band like k5, for grades 6 to 8.
+pub fn middle(max_sodium_mg: Int) -> Text {
+  k5(max_sodium_mg).replace(`"first_grade":0,"last_grade":5`, `"first_grade":6,"last_grade":8`)
+}
+
 pub fn recipe(calories: Int, sodium_mg: Int, more: Str = "") -> Text {
   `{"name":"Dish",` + "\"calories\":{calories},\"sodium_mg\":{sodium_mg}{more}}"
 }
