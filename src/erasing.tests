@@ -1,6 +1,8 @@
 // A dietitian saves over a recipe or a band, and leaves some of its fields out.
+import json
 import server/scenarios { Reply }
 import ./district { with_server }
+import ./nutrition { Band, Portion, Recipe }
 import ./oak { refusal }
 import ./two_days { k5, next_week, recipe, verdict }
 
@@ -77,5 +79,69 @@ test "a null isn't a way to erase a field, and a recipe's other refusals come fi
 
     misspelled = renamed_burger(`,"portions":{"k-6":1.5}`)
     expect refusal(dee.put("/recipes/burger", misspelled)) == "422 unknown_band"
+  })
+}
+
+fn without(body: Str, names: [Text]) -> Text {
+  var tree = json.parse(body).tree()
+  for name in names { _ = tree.remove(name) }
+  tree.json()
+}
+
+// Saves `edited` over `stored`, with each set of its fields left out that a body may lack. It names
+// no field, so it also covers any that's added later.
+fn expect_nothing_erased(dee: scenarios.TestClient, path: Str, stored: Str, edited: Str) {
+  names = json.parse(edited).root().entries().map(member => Text(member.name)).sorted()
+  optional = names.filter(name => {
+    district.admin().put(path, without(edited, [name])).status() != 400
+  })
+
+  defaults = dee.put(path, without(edited, optional))
+  expect defaults.status() == 201 and not optional.is_empty()
+
+  var choices: List<List<Text>> = [[]]
+  for name in optional { choices += choices.map(choice => choice + [name]) }
+  for left_out in choices {
+    before = dee.put(path, stored)
+    expect before.status() == 200
+    in_use = left_out.filter(name => before.json_at(name) != defaults.json_at(name))
+    (rows, reply) = (scenarios.stored_rows(), dee.put(path, without(edited, left_out)))
+    if in_use.is_empty() {
+      expect reply.status() == 200
+      for name in names {
+        source = json.parse(if left_out.has(name) { stored } else { edited })
+        expect reply.json_at(name) == source.at(name).json()
+      }
+    } else {
+      expect at_risk(reply) == json.encode(in_use) and scenarios.stored_rows() == rows
+    }
+  }
+}
+
+// A recipe is only saved with portions for bands that exist.
+fn with_portion(drawn: Recipe, portion: Portion?) -> Text {
+  var saved = Recipe { ..drawn, portions: Map() }
+  if portion is some(own) { saved.portions["k-5"] = own }
+  json.encode(saved)
+}
+
+test "no field that's left out of a recipe is erased" (
+  recipes: [Recipe; 2],
+  portions: [Portion?; 2],
+) {
+  set_time_limit(5m)
+  (stored, edited) = (with_portion(recipes[0], portions[0]), with_portion(recipes[1], portions[1]))
+  with_server(() => {
+    dee = district.dietitian("dee")
+    expect dee.put("/bands/k-5", k5(800)).status() == 201
+    expect_nothing_erased(dee, "/recipes/dish", stored, edited)
+  })
+}
+
+test "no field that's left out of a band is erased" (stored: Band, edited: Band) {
+  set_time_limit(5m)
+  with_server(() => {
+    dee = district.dietitian("dee")
+    expect_nothing_erased(dee, "/bands/band", json.encode(stored), json.encode(edited))
   })
 }
