@@ -34,6 +34,7 @@
     and their figures.
 14. A newer band, which is one that's been added or edited since a week's approval, counts the week
     just as it would count a draft of the same dishes today.
+15. Leaving a field out of a recipe or a band never erases that field.
 
 ## Other rules
 - Every band applies to every school.
@@ -64,7 +65,7 @@
   the later one wins.
 - A band's removal gets 403 first, then 404, and only then `band_in_use`.
 - Old data may hold a portion for a removed band. It's still shown, and applies to any new band with
-  that id. Otherwise it has to be left out when its recipe is next saved. It blocks no other change.
+  that id. Otherwise its recipe's next save has to send `portions` without it. It blocks no other change.
 - A dish that's swapped in brings its recipe's current portions. So if the week was approved under a
   band that has since been removed, that band gets its usual portion of the dish.
 - Schools aren't registered: a school is whatever id the administrator gives its cooks.

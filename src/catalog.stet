@@ -35,19 +35,73 @@ fn list_bands(_: SignedIn<Text>, request: Request) -> BandsView {
   })
 }
 
-fn save_band(caller: SignedIn<Text>, request: Request, id: Slug, band: Band) -> Response {
+fn save_band(
+  caller: SignedIn<Text>,
+  request: Request,
+  id: Slug,
+  band: Band,
+  body: http.Later<json.Doc>,
+) -> Response {
+  sent = field_names(body.read())
   database.write(request, caller, (state, tx) => {
-    access.permit_dietitian(state, tx.user_id)
-    for other in state.bands.all() {
-      if other.key() != id and other.value().shares_a_grade(band) {
-        fail error.conflict("another band has one of those grades", code: "grades_overlap")
-      }
+    status: u16 = if state.bands.has(id) { 200 } else { 201 }
+    store_band(edit state, tx.user_id, id, band, sent) catch WouldErase(erased) {
+      return refuse_save(erased)
     }
 
-    status: u16 = if state.bands.has(id) { 200 } else { 201 }
-    state.bands.put(id, band)
     http.json_of(status, BandView { id, band: Flat(band) })
   })
+}
+
+// `sent` names the request's fields, and the others have their defaults in `band`. Fails with
+// `WouldErase` if those are all that's wrong.
+fn store_band(edit state: State, user_id: Str, id: Str, band: Band, sent: [Text]) {
+  claim if succeeds and (old state).bands.row(id) is some(was) {
+    state.bands.row(id) is some(now)
+      and (sent.has("min_calories") or now.min_calories == was.min_calories)
+      and (sent.has("portion") or now.portion == was.portion)
+  }
+
+  claim if fails { identical(state, old state) }
+
+  access.permit_dietitian(state, user_id)
+  for other in state.bands.all() {
+    if other.key() != id and other.value().shares_a_grade(band) {
+      fail error.conflict("another band has one of those grades", code: "grades_overlap")
+    }
+  }
+
+  if state.bands.get(id) is some(stored) {
+    var changed = List<Text>()
+    if band.min_calories != stored.min_calories { changed.push("min_calories") }
+    if band.portion != stored.portion { changed.push("portion") }
+    check_all_sent(changed, sent)
+  }
+
+  state.bands.put(id, band)
+}
+
+// A record can't say whether a field was sent, or left to its default.
+fn field_names(body: json.Doc) -> List<Text> {
+  members = body.root().as_object() else panic("the body has been read as a record")
+  members.map(member => Text(member.name))
+}
+
+data WouldErase { fields: List<Text> }
+data WouldEraseView is Json { error: Text, message: Text, fields: List<Text> }
+
+fn check_all_sent(changed: [Text], sent: [Text]) {
+  fields = changed.filter(name => not sent.has(name))
+  if not fields.is_empty() { fail WouldErase { fields: fields.sorted() } }
+}
+
+fn refuse_save(erased: WouldErase) -> Response {
+  message = "send each of these fields, with its stored value to keep it, or another to replace it"
+  http.json(409, json.encode(WouldEraseView {
+    error: "would_erase",
+    message,
+    fields: erased.fields,
+  }))
 }
 
 data BandInUse { recipes: List<Text> }
@@ -128,22 +182,52 @@ fn show_recipe(_: SignedIn<Text>, id: Slug) -> RecipeView {
   RecipeView { id, recipe: Flat(error.found(database.state().recipes.get(id))) }
 }
 
-fn save_recipe(caller: SignedIn<Text>, request: Request, id: Slug, recipe: Recipe) -> Response {
+fn save_recipe(
+  caller: SignedIn<Text>,
+  request: Request,
+  id: Slug,
+  recipe: Recipe,
+  body: http.Later<json.Doc>,
+) -> Response {
+  sent = field_names(body.read())
   database.write(request, caller, (state, tx) => {
-    access.permit_dietitian(state, tx.user_id)
-
-    // A misspelled band would otherwise get its usual portion, with no warning.
-    for band_id, _ in recipe.portions {
-      if not state.bands.has(band_id) {
-        fail error.with_field(
-          error.new(422, "isn't a band", code: "unknown_band"),
-          "portions.{band_id}",
-        )
-      }
+    status: u16 = if state.recipes.has(id) { 200 } else { 201 }
+    store_recipe(edit state, tx.user_id, id, recipe, sent) catch WouldErase(erased) {
+      return refuse_save(erased)
     }
 
-    status: u16 = if state.recipes.has(id) { 200 } else { 201 }
-    state.recipes.put(id, recipe)
     http.json_of(status, RecipeView { id, recipe: Flat(recipe) })
   })
+}
+
+// `sent` and the failures are as for `store_band`.
+fn store_recipe(edit state: State, user_id: Str, id: Str, recipe: Recipe, sent: [Text]) {
+  claim if succeeds and (old state).recipes.row(id) is some(was) {
+    state.recipes.row(id) is some(now)
+      and (sent.has("food_groups") or now.food_groups == was.food_groups)
+      and (sent.has("portions") or now.portions == was.portions)
+  }
+
+  claim if fails { identical(state, old state) }
+
+  access.permit_dietitian(state, user_id)
+
+  // A misspelled band would otherwise get its usual portion, with no warning.
+  for band_id, _ in recipe.portions {
+    if not state.bands.has(band_id) {
+      fail error.with_field(
+        error.new(422, "isn't a band", code: "unknown_band"),
+        "portions.{band_id}",
+      )
+    }
+  }
+
+  if state.recipes.get(id) is some(stored) {
+    var changed = List<Text>()
+    if recipe.food_groups != stored.food_groups { changed.push("food_groups") }
+    if recipe.portions != stored.portions { changed.push("portions") }
+    check_all_sent(changed, sent)
+  }
+
+  state.recipes.put(id, recipe)
 }

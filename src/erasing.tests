@@ -1,5 +1,6 @@
 // A dietitian saves over a recipe or a band, and leaves some of its fields out.
 import json
+import tasks
 import server/scenarios { Reply }
 import ./district { with_server }
 import ./nutrition { Band, Portion, Recipe }
@@ -79,6 +80,20 @@ test "a null isn't a way to erase a field, and a recipe's other refusals come fi
 
     misspelled = renamed_burger(`,"portions":{"k-6":1.5}`)
     expect refusal(dee.put("/recipes/burger", misspelled)) == "422 unknown_band"
+  })
+}
+
+test "a rename that races with a new portion never erases it" {
+  with_server(() => {
+    (dee, _) = two_days.with_approved()
+    eve = district.dietitian("eve")
+    statuses = simulate(only: [], () => tasks.map_index(2, i => {
+      if i == 0 { return dee.put("/recipes/burger", renamed_burger()).status() }
+      eve.put("/recipes/burger", recipe(400, 800, large_portion)).status()
+    }))
+
+    expect "{statuses}" is "[200, 200]" | "[409, 200]"
+    expect dee.get("/recipes/burger").json_at("portions") == `{"k-5":1.50}`
   })
 }
 

@@ -326,7 +326,8 @@ test "renaming a band doesn't let through a swap that's too salty for it" {
 
     district.drop_apple_portion(dee)
     for (id, sodium_mg) in [("pasta", 450), ("pizza", 650)] {
-      expect dee.put("/recipes/{id}", main_dish(sodium_mg)).status() == 200
+      recipe = main_dish(sodium_mg).replace(`"name"`, `"portions":{},"name"`)
+      expect dee.put("/recipes/{id}", recipe).status() == 200
     }
 
     expect dee.delete("/bands/9-12").status() == 204

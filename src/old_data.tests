@@ -69,6 +69,7 @@ test "a portion that old data left behind is kept, and blocks no other change" w
     expect dee.put("/recipes/rice", main_dish(10)).status() == 200
     expect dee.delete("/bands/9-12").status() == 404
     expect dee.delete("/bands/high").status() == 204
+    expect dee.put("/recipes/pasta", main_dish(800)).json_at("fields") == `["portions"]`
 
     // It can't be saved again, unless a new band takes that id, and with it the portion.
     expect dee.put("/recipes/pasta", district.apple).text_at("error") == "unknown_band"
