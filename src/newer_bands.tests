@@ -56,3 +56,18 @@ test "a corrected figure only counts once the band has been edited" {
     expect verdict(oak.preview(ann, [burger])) == "422: newer k-5 max_sodium_mg 800 900 100"
   })
 }
+
+fn with_fruit(band: Str) -> Text { band.replace(`{}`, `{"fruit":0.5}`) }
+
+test "a newer band's missed minimum doesn't excuse a cancellation from its limit on sodium" {
+  with_server(() => {
+    (dee, ann) = two_days.with_approved()
+    expect dee.put("/bands/k-5", with_fruit(k5(650))).status() == 200
+    before = oak.stored(ann)
+    expect verdict(cancel(ann, "monday")) == "422: newer k-5 max_sodium_mg 650 700 50"
+    expect oak.stored(ann) == before
+
+    left = cancel(ann, "tuesday")
+    expect left.status() == 200 and left.int_at("revision") == 4
+  })
+}
