@@ -2,7 +2,7 @@
 // or change one. `State.rules` proves that each one that's saved meets its bands' rules.
 import server/store
 import ./compliance {
-  Day, Days, Dish, NamedBand, Violation, Weekday, is_accurate, meets, names_all,
+  Day, Days, Dish, NamedBand, Violation, Weekday, breaks, is_accurate, meets, names_all,
 }
 import ./nutrition { Recipe, Recipes }
 
@@ -154,7 +154,7 @@ pub fn Week.cancel(edit self, weekday: Weekday, current_bands: [NamedBand], reci
     every day in @days { day.weekday != weekday }
   }
 
-  // The week never comes to miss a band that it met.
+  // The week never comes to miss a limit that it met.
   claim if succeeds {
     (before, after) =
       (with_current_recipes(was.days, recipes), with_current_recipes(@days, recipes))
@@ -162,7 +162,7 @@ pub fn Week.cancel(edit self, weekday: Weekday, current_bands: [NamedBand], reci
       if was.bands.has(band) {
         meets(@days, band)
       } else {
-        meets(after, band) or not meets(before, band)
+        every rule: compliance.Rule { breaks(before, band, rule) or not breaks(after, band, rule) }
       }
     }
   }

@@ -31,7 +31,7 @@ pub spec fn names_all(reasons: [Violation], days: [Day], band: NamedBand) -> Boo
   }
 }
 
-spec fn breaks(days: [Day], band: NamedBand, rule: Rule) -> Bool {
+pub spec fn breaks(days: [Day], band: NamedBand, rule: Rule) -> Bool {
   match rule {
     :daily_minimum(weekday, group) => any day in days {
       day.weekday == weekday and is_short_of(day, band, group)

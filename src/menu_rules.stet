@@ -97,16 +97,17 @@ pub fn meets_newer_bands(state: State, week: Week) -> Bool {
   compliance.violations(days, stored.filter(band => not week.bands.has(band))).is_empty()
 }
 
-// Each newer band that the week met before, it still meets.
+// Each rule of a newer band that the week met before, it still meets.
 pub fn still_meets_newer_bands(state: State, was: Week, now: Week) -> Bool {
   if not has_stored_recipes(state, was) or not has_stored_recipes(state, now) { return false }
   stored = state.bands.all().to_list().map(((id, rules)) => NamedBand { id, rules })
   days_before = approved.with_current_recipes(was.days, state.recipes)
   days = approved.with_current_recipes(now.days, state.recipes)
   stored.all(band => {
-    was.bands.has(band)
-      or not compliance.violations(days_before, [band]).is_empty()
-      or compliance.violations(days, [band]).is_empty()
+    if was.bands.has(band) { return true }
+    missed = compliance.violations(days_before, [band])
+    compliance.violations(days, [band])
+      .all(miss => missed.any(earlier => earlier.rule == miss.rule))
   })
 }
 

@@ -356,15 +356,21 @@ test "a cancellation takes away the day that its history names, and changes noth
   expect who_may_cancel(before, days, :friday) == []
 }
 
-test "a cancellation never makes a week miss a newer band that it met" {
+test "a cancellation never makes a week miss a newer limit that it met, whatever else it misses" {
   // The average goes from 800 to 900 mg.
   days = samples.days_of([samples.dish("soup"), samples.dish("stew", sodium_mg: 700)])
   var before = menu_at(:approved(Week.new(days, both_bands())))
   before.recipes.put("stew", days[1].dishes[0].recipe)
   id = each("6-8", "k-5")
   limits: [(nutrition.Figure, Int)] = [(900, 1), (899, 0), (800, 0), (799, 1)]
+  rules = each(
+    band(),
+    Band { ..band(), daily_minimums: nutrition.FoodGroups { milk: 1 } },
+    Band { ..band(), min_calories: 601 },
+    Band { ..band(), max_calories: 599 },
+  )
   for (max_sodium_mg, allowed) in limits {
-    before.bands.put(id, Band { ..band(), max_sodium_mg })
+    before.bands.put(id, Band { ..rules, max_sodium_mg })
     expect who_may_cancel(before, [days[0]]).size == allowed
   }
 }
