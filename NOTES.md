@@ -1,14 +1,7 @@
 # Notes
 
 ## Open questions
-- **Should a snow day be refused if the days that are left miss a weekly limit?** The ticket lists no
-  such refusal, but taking off a light day raises the average, and rule 1 says that an approved week
-  meets its limits. We keep rule 1: just those cancellations get 422 `breaks_rules`, after every other
-  refusal. The cook then has to replace dishes on the other days first, or have the week sent back.
-  To let every snow day through, rule 1 would need an exception.
-- **Does a band that was added or edited since the approval count against a cancellation?** We say
-  only if the week meets it now, so that a cancellation is never refused for a band that was missed
-  already. A swap is stricter, and has to meet every such band.
+None.
 
 ## What must always hold
 1. An approved week meets every band's daily minimums and weekly limits, however many swaps,
@@ -35,6 +28,7 @@
 14. A newer band, which is one that's been added or edited since a week's approval, counts the week
     just as it would count a draft of the same dishes today.
 15. Leaving a field out of a recipe or a band never erases that field.
+16. A cancellation never makes a week miss a limit that it met.
 
 ## Other rules
 - Every band applies to every school.

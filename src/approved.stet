@@ -2,7 +2,8 @@
 // or change one. `State.rules` proves that each one that's saved meets its bands' rules.
 import server/store
 import ./compliance {
-  Day, Days, Dish, NamedBand, Violation, Weekday, breaks, is_accurate, meets, names_all,
+  Day, Days, Dish, NamedBand, Violation, Weekday, is_accurate, is_new, meets, names_all,
+  names_all_new, still_meets,
 }
 import ./nutrition { Recipe, Recipes }
 
@@ -25,6 +26,18 @@ pub spec fn explains(reasons: [Violation], days: [Day], bands: [NamedBand]) -> B
   (every reason in reasons {
     any band in bands { is_accurate(reason, days, band) }
   }) and every band in bands { names_all(reasons, days, band) }
+}
+
+// The same, for just the rules that were met before.
+pub spec fn explains_new(
+  reasons: [Violation],
+  before: [Day],
+  after: [Day],
+  bands: [NamedBand],
+) -> Bool {
+  (every reason in reasons {
+    any band in bands { is_new(reason, before, after, band) }
+  }) and every band in bands { names_all_new(reasons, before, after, band) }
 }
 
 // Fails with `BrokenRules` unless the days meet every band's rules.
@@ -108,35 +121,29 @@ pub fn Week.serve(edit self, take days: Days, current_bands: [NamedBand], recipe
       and explains(broken.newer, as_drafted, newer_bands)
   }
 
-  violations = compliance.violations(days, @bands)
-  newer = compliance.violations(
-    with_current_recipes(days, recipes),
-    current_bands.filter(band => not @bands.has(band)),
-  )
-  if not violations.is_empty() or not newer.is_empty() { fail BrokenRules { violations, newer } }
-  @before_swaps = @days_as_approved()
-  @days = days
+  newer = compliance.violations(with_current_recipes(days, recipes), @newer_bands(current_bands))
+  @serve_unless_broken(days, newer)
 }
 
 // Why a day can't be taken off a week, nutrition apart.
 pub type BadDay = not_on_menu | last_day
 
 // Takes a day off, or fails with `BadDay` or `BrokenRules`. That moves the averages, so the days
-// that are left have to meet the week's bands, and each newer one that it has met so far.
+// that are left have to meet the week's bands, and each rule of a newer one that it meets now.
 pub fn Week.cancel(edit self, weekday: Weekday, current_bands: [NamedBand], recipes: Recipes) {
   spec was = old self
   claim if every day in was.days { day.weekday != weekday } {
     fails BadDay(:not_on_menu)
   } else if Days.of(was.days.filter(day => day.weekday != weekday)) is some(days) {
-    proposed = with_current_recipes(days, recipes)
-    newer_bands = was.newer_bands_met(current_bands, with_current_recipes(was.days, recipes))
+    (before, after) = (with_current_recipes(was.days, recipes), with_current_recipes(days, recipes))
+    newer_bands = current_bands.filter(band => not was.bands.has(band))
     if (every band in was.bands { meets(days, band) })
-        and every band in newer_bands { meets(proposed, band) } {
+        and every band in newer_bands { still_meets(before, after, band) } {
       succeeds and identical(@days, days)
     } else {
       fails BrokenRules(broken)
         and explains(broken.violations, days, was.bands)
-        and explains(broken.newer, proposed, newer_bands)
+        and explains_new(broken.newer, before, after, newer_bands)
     }
   } else {
     fails BadDay(:last_day)
@@ -159,24 +166,29 @@ pub fn Week.cancel(edit self, weekday: Weekday, current_bands: [NamedBand], reci
     (before, after) =
       (with_current_recipes(was.days, recipes), with_current_recipes(@days, recipes))
     every band in current_bands {
-      if was.bands.has(band) {
-        meets(@days, band)
-      } else {
-        every rule: compliance.Rule { breaks(before, band, rule) or not breaks(after, band, rule) }
-      }
+      if was.bands.has(band) { meets(@days, band) } else { still_meets(before, after, band) }
     }
   }
 
   if not @days.any(day => day.weekday == weekday) { fail BadDay.not_on_menu }
   left = Days.of(@days.filter(day => day.weekday != weekday)) else fail BadDay.last_day
-  as_drafted = with_current_recipes(@days, recipes)
-  met = current_bands.filter(band => compliance.violations(as_drafted, [band]).is_empty())
-  @serve(left, met, recipes)
+  newer = compliance.new_violations(
+    with_current_recipes(@days, recipes),
+    with_current_recipes(left, recipes),
+    @newer_bands(current_bands),
+  )
+  @serve_unless_broken(left, newer)
 }
 
-// The current bands that the week doesn't hold, and that these days meet.
-pub spec fn Week.newer_bands_met(self, current_bands: [NamedBand], days: [Day]) -> [NamedBand] {
-  current_bands.filter(band => meets(days, band)).filter(band => not @bands.has(band))
+fn Week.serve_unless_broken(edit self, take days: Days, take newer: List<Violation>) {
+  violations = compliance.violations(days, @bands)
+  if not violations.is_empty() or not newer.is_empty() { fail BrokenRules { violations, newer } }
+  @before_swaps = @days_as_approved()
+  @days = days
+}
+
+fn Week.newer_bands(self, current_bands: [NamedBand]) -> List<NamedBand> {
+  current_bands.filter(band => not @bands.has(band))
 }
 
 // Returns the days as a draft would have them today, which is how a newer band counts them. A

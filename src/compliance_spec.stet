@@ -44,6 +44,25 @@ pub spec fn breaks(days: [Day], band: NamedBand, rule: Rule) -> Bool {
   }
 }
 
+// Each of this band's rules that was met before is met after.
+pub spec fn still_meets(before: [Day], after: [Day], band: NamedBand) -> Bool {
+  every rule: Rule { breaks(before, band, rule) or not breaks(after, band, rule) }
+}
+
+// Each rule that was met before and is broken after is among the reasons, with the right amounts.
+pub spec fn names_all_new(reasons: [Violation], before: [Day], after: [Day], band: NamedBand) -> Bool {
+  every rule: Rule {
+    if breaks(after, band, rule) and not breaks(before, band, rule) {
+      any reason in reasons { reason.rule == rule and is_accurate(reason, after, band) }
+    }
+  }
+}
+
+// The violation is accurate after, and its rule was met before.
+pub spec fn is_new(violation: Violation, before: [Day], after: [Day], band: NamedBand) -> Bool {
+  is_accurate(violation, after, band) and not breaks(before, band, violation.rule)
+}
+
 spec fn is_short_of(day: Day, band: NamedBand, group: FoodGroup) -> Bool {
   served(day, band, :food(group)) < exact(group_figure(band.rules.daily_minimums, group))
 }

@@ -166,7 +166,7 @@ fn Menu.cancel(edit self, day: Which, catalog: Catalog) -> Text {
   var proposed = copy @served, binding = copy catalog
   proposed[day] = []
 
-  // A band that the week already misses doesn't count.
+  // A rule that the week already misses doesn't count, and here each band has just one.
   for band in 0..2 {
     missed = broken(as_drafted_today(@served, catalog), catalog.limits)
     if missed.any(line => line.starts_with("b{band} ")) { binding.limits[band] = none }

@@ -103,12 +103,8 @@ pub fn still_meets_newer_bands(state: State, was: Week, now: Week) -> Bool {
   stored = state.bands.all().to_list().map(((id, rules)) => NamedBand { id, rules })
   days_before = approved.with_current_recipes(was.days, state.recipes)
   days = approved.with_current_recipes(now.days, state.recipes)
-  stored.all(band => {
-    if was.bands.has(band) { return true }
-    missed = compliance.violations(days_before, [band])
-    compliance.violations(days, [band])
-      .all(miss => missed.any(earlier => earlier.rule == miss.rule))
-  })
+  newer = stored.filter(band => not was.bands.has(band))
+  compliance.new_violations(days_before, days, newer).is_empty()
 }
 
 // The days that a newer band judges are just those that a draft of the same dishes has today.

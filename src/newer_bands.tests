@@ -71,3 +71,33 @@ test "a newer band's missed minimum doesn't excuse a cancellation from its limit
     expect left.status() == 200 and left.int_at("revision") == 4
   })
 }
+
+test "a rule that's missed already doesn't block a cancellation, or excuse another band's" {
+  with_server(() => {
+    (dee, ann) = two_days.with_approved()
+    expect dee.put("/bands/6-8", two_days.middle(550)).status() == 201
+    expect dee.put("/bands/k-5", k5(650)).status() == 200
+    expect verdict(cancel(ann, "monday")) == "422: newer k-5 max_sodium_mg 650 700 50"
+    expect dee.put("/bands/k-5", k5(700)).status() == 200
+    expect cancel(ann, "monday").status() == 200
+  })
+}
+
+test "a week that's short of a newer band's calories can't be left with too many" {
+  with_server(() => {
+    (dee, ann) = two_days.with_approved()
+    expect dee.put("/recipes/pizza", recipe(800, 700)).status() == 200
+    expect dee.put("/bands/k-5", k5(800, `,"min_calories":650`)).status() == 200
+    expect verdict(cancel(ann, "monday")) == "422: newer k-5 max_calories 700 800 100"
+    expect cancel(ann, "tuesday").status() == 200
+  })
+}
+
+test "a missed limit doesn't excuse a cancellation from the one that the week was approved under" {
+  with_server(() => {
+    (dee, ann) = two_days.with_approved()
+    expect substitute(ann, "tuesday", "pizza", "hot-dog").status() == 200
+    expect dee.put("/bands/k-5", k5(550)).status() == 200
+    expect verdict(cancel(ann, "monday")) == "422: k-5 max_sodium_mg 800 900 100"
+  })
+}

@@ -6,8 +6,8 @@ part workflow_spec
 import error
 import server/saved_state { Tx }
 import ./access
-import ./approved { BadDay, BrokenRules, Week, explains }
-import ./compliance { Days, Dish, NamedBand, meets }
+import ./approved { BadDay, BrokenRules, Week, explains, explains_new }
+import ./compliance { Days, Dish, NamedBand, meets, still_meets }
 import ./menu { Action, Cancellation, Menu, Plan, Stage, Substitution }
 import ./names { Comment }
 import ./replacement { BadChange, DayChanges, Replacement }
@@ -218,18 +218,16 @@ pub fn cancel(
     if every day in was.days { day.weekday != asked.day } {
       fails BadDay(:not_on_menu)
     } else if Days.of(was.days.filter(day => day.weekday != asked.day)) is some(days) {
-      as_drafted = approved.with_current_recipes(days, (old state).recipes)
-      newer_bands = was.newer_bands_met(
-        stored_bands(old state),
-        approved.with_current_recipes(was.days, (old state).recipes),
-      )
+      before = approved.with_current_recipes(was.days, (old state).recipes)
+      after = approved.with_current_recipes(days, (old state).recipes)
+      newer_bands = stored_bands(old state).filter(band => not was.bands.has(band))
       if (every band in was.bands { meets(days, band) })
-          and every band in newer_bands { meets(as_drafted, band) } {
+          and every band in newer_bands { still_meets(before, after, band) } {
         succeeds and result.stage is :approved(saved) and identical(saved.days, days)
       } else {
         fails BrokenRules(broken)
           and explains(broken.violations, days, was.bands)
-          and explains(broken.newer, as_drafted, newer_bands)
+          and explains_new(broken.newer, before, after, newer_bands)
       }
     } else {
       fails BadDay(:last_day)
