@@ -63,12 +63,18 @@ test "a newer band's missed minimum doesn't excuse a cancellation from its limit
   with_server(() => {
     (dee, ann) = two_days.with_approved()
     expect dee.put("/bands/k-5", with_fruit(k5(650))).status() == 200
+    (monday, tuesday) = (
+      "newer k-5 daily_minimums monday fruit 0.50000 0 0.50000",
+      "newer k-5 daily_minimums tuesday fruit 0.50000 0 0.50000",
+    )
+    expect verdict(ann.get(week)) == "200: {monday}; {tuesday}"
+
     before = oak.stored(ann)
     expect verdict(cancel(ann, "monday")) == "422: newer k-5 max_sodium_mg 650 700 50"
     expect oak.stored(ann) == before
 
     left = cancel(ann, "tuesday")
-    expect left.status() == 200 and left.int_at("revision") == 4
+    expect verdict(left) == "200: {monday}" and left.int_at("revision") == 4
   })
 }
 
@@ -99,5 +105,23 @@ test "a missed limit doesn't excuse a cancellation from the one that the week wa
     expect substitute(ann, "tuesday", "pizza", "hot-dog").status() == 200
     expect dee.put("/bands/k-5", k5(550)).status() == 200
     expect verdict(cancel(ann, "monday")) == "422: k-5 max_sodium_mg 800 900 100"
+  })
+}
+
+test "a week shows that it misses a newer band, and is otherwise as it was" {
+  with_server(() => {
+    (dee, ann) = two_days.with_approved()
+    (as_approved, history) = (ann.get(week), ann.get("{week}/history"))
+    expect dee.put("/bands/6-8", two_days.middle(550)).status() == 201
+    shown = ann.get(week)
+    expect verdict(shown) == "200: newer 6-8 max_sodium_mg 550 600 50"
+    for part in ["status", "revision", "days", "bands"] {
+      expect shown.json_at(part) == as_approved.json_at(part)
+    }
+
+    expect ann.get("{week}/history").body == history.body
+    expect verdict(cancel(ann, "monday")) == "200: newer 6-8 max_sodium_mg 550 700 150"
+    expect dee.delete("/bands/6-8").status() == 204
+    expect verdict(ann.get(week)) == "200: none"
   })
 }
