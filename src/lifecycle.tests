@@ -201,15 +201,7 @@ fn Menu.replace(edit self, changes: [Change], catalog: Catalog) -> Text {
 // Judges an approved week's new dishes, and serves them if they pass.
 fn Menu.serve(edit self, proposed: Served, action: Str, catalog: Catalog) -> Text {
   var reasons = broken(proposed, @limits)
-
-  // A band that's new or edited counts the week as it would count a draft.
-  newer = List.filled_by(2, band => if catalog.limits[band] == @limits[band] {
-    none
-  } else {
-    catalog.limits[band]
-  })
-
-  for reason in broken(as_drafted_today(proposed, catalog), newer) {
+  for reason in @broken_newer(proposed, catalog) {
     if not reasons.has(reason) { reasons.push("{reason} newer") }
   }
 
@@ -217,6 +209,17 @@ fn Menu.serve(edit self, proposed: Served, action: Str, catalog: Catalog) -> Tex
   @served = proposed
   @record("approved", action)
   "ok"
+}
+
+// A band that's new or edited counts the week as it would count a draft.
+fn Menu.broken_newer(self, served: Served, catalog: Catalog) -> List<Text> {
+  newer = List.filled_by(2, band => if catalog.limits[band] == @limits[band] {
+    none
+  } else {
+    catalog.limits[band]
+  })
+
+  broken(as_drafted_today(served, catalog), newer)
 }
 
 // Returns the recipes that fit in place of this one, or why the question is refused.
@@ -381,7 +384,8 @@ fn expect_menu(dee: TestClient, which: Which, menu: Menu, catalog: Catalog) {
 
   expect column(shown, "bands", "rules.max_sodium_mg")
     == menu.limits.filter_map(limit => "{try limit}.000")
-  expect reported(shown) == broken(menu.served, menu.limits)
+  newer = menu.broken_newer(menu.served, catalog).map(reason => "{reason} newer")
+  expect reported(shown) == broken(menu.served, menu.limits) + newer
   expect column(dee.get("{path(which)}/history?limit=200"), "items", "action") == menu.history
   if menu.status == "approved" {
     expect shown.json_at("changed_since_approval.recipes")

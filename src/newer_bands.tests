@@ -1,6 +1,8 @@
 // A band is added or edited after the week in two_days.tests has been approved.
+import json
 import server/scenarios
 import ./district { substitute, week, with_server }
+import ./nutrition { Band, Portion, Recipe }
 import ./oak { cancel, change }
 import ./two_days { k5, recipe, verdict }
 
@@ -123,5 +125,38 @@ test "a week shows that it misses a newer band, and is otherwise as it was" {
     expect verdict(cancel(ann, "monday")) == "200: newer 6-8 max_sodium_mg 550 700 150"
     expect dee.delete("/bands/6-8").status() == 204
     expect verdict(ann.get(week)) == "200: none"
+  })
+}
+
+// Returns a menu's violations of one band, as they'd be shown if it were newer.
+fn as_newer(menu: scenarios.Reply, band: Str) -> Text {
+  shown = List.filled_by(menu.int_at("violations.size"), i => menu.json_at("violations.{i}"))
+  marked = shown
+    .filter(violation => violation.contains(json.quote(band)))
+    .map(violation => violation.replace("}", `,"is_newer_rule":true}`))
+  "[{marked.join(",")}]"
+}
+
+test "a week shows just the violations of a newer band that a draft of its dishes does" (
+  drawn: Band,
+  is_added: Bool,
+  recipes: [(Recipe, Portion?); 2],
+) {
+  set_time_limit(5m)
+
+  // No band had these grades, so this one is newer whatever its limits are.
+  (id, grade): (Text, nutrition.Grade) = if is_added { ("6-8", 6) } else { ("k-5", 0) }
+  band = Band { ..drawn, first_grade: grade, last_grade: grade }
+  with_server(() => {
+    (dee, ann) = two_days.with_approved()
+    expect dee.put("/bands/{id}", json.encode(band)).status() == if is_added { 201 } else { 200 }
+    for i, dish in ["tacos", "pizza"] {
+      var edited = Recipe { ..recipes[i].0, portions: Map() }
+      if recipes[i].1 is some(portion) { edited.portions[id] = portion }
+      expect dee.put("/recipes/{dish}", json.encode(edited)).status() == 200
+    }
+
+    draft = ann.put(two_days.next_week, two_days.plan)
+    expect ann.get(week).json_at("violations") == as_newer(draft, id)
   })
 }
