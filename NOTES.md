@@ -4,8 +4,8 @@
 None.
 
 ## What must always hold
-1. An approved week meets every band's daily minimums and weekly limits, however many swaps,
-   replacements and cancellations it has had.
+1. An approved week meets the daily minimums and weekly limits of every band that it was approved
+   under, however many swaps, replacements and cancellations it has had.
 2. A refused swap or replacement leaves the menu untouched, and says which band and rule failed, and
    by how much. So does a cancellation that's refused on nutrition.
 3. An accepted swap changes the one dish that the cook named, and nothing else.

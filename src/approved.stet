@@ -121,7 +121,7 @@ pub fn Week.serve(edit self, take days: Days, current_bands: [NamedBand], recipe
       and explains(broken.newer, as_drafted, newer_bands)
   }
 
-  newer = compliance.violations(with_current_recipes(days, recipes), @newer_bands(current_bands))
+  newer = @newer_violations(days, current_bands, recipes)
   @serve_unless_broken(days, newer)
 }
 
@@ -185,6 +185,16 @@ fn Week.serve_unless_broken(edit self, take days: Days, take newer: List<Violati
   if not violations.is_empty() or not newer.is_empty() { fail BrokenRules { violations, newer } }
   @before_swaps = @days_as_approved()
   @days = days
+}
+
+// Returns each rule that these days break, of the bands added or edited since the approval.
+pub fn Week.newer_violations(
+  self,
+  days: Days,
+  current_bands: [NamedBand],
+  recipes: Recipes,
+) -> List<Violation> {
+  compliance.violations(with_current_recipes(days, recipes), @newer_bands(current_bands))
 }
 
 fn Week.newer_bands(self, current_bands: [NamedBand]) -> List<NamedBand> {

@@ -37,6 +37,12 @@ pub fn view(state: State, key: MenuKey, shown: Menu) -> MenuView {
     :approved(week) => (copy week.days, copy week.bands)
   }
 
+  newer: List<Violation> = if shown.stage is :approved(week) {
+    week.newer_violations(days, state.current_bands(), state.recipes)
+  } else {
+    []
+  }
+
   MenuView {
     summary: Flat(summary(key, shown)),
     comment: if shown.stage is :sent_back(_, comment) { comment } else { none },
@@ -47,7 +53,7 @@ pub fn view(state: State, key: MenuKey, shown: Menu) -> MenuView {
     },
     days: days.map(day_view),
     bands: bands.map(band => band_view(days, band)),
-    violations: compliance.violations(days, bands).map(violation_view),
+    violations: compliance.violations(days, bands).map(violation_view) + newer.map(newer_view),
   }
 }
 
@@ -164,6 +170,10 @@ fn violation_view(violation: Violation) -> ViolationView {
   }
 }
 
+fn newer_view(violation: Violation) -> ViolationView {
+  ViolationView { ..violation_view(violation), is_newer_rule: true }
+}
+
 pub data Refusal { error: Text, message: Text, violations: List<ViolationView> }
 pub Refusal is Json
 
@@ -180,12 +190,10 @@ pub fn refusal(broken: BrokenRules) -> Refusal {
 
   // An edited band repeats the violations of the limits that it has kept.
   newer = broken.newer.filter(violation => not broken.violations.has(violation))
-  newer_views =
-    newer.map(violation => ViolationView { ..violation_view(violation), is_newer_rule: true })
   Refusal {
     error: "breaks_rules",
     message: "the week wouldn't meet every band's rules",
-    violations: broken.violations.map(violation_view) + newer_views,
+    violations: broken.violations.map(violation_view) + newer.map(newer_view),
   }
 }
 

@@ -161,9 +161,13 @@ test "an approved week keeps its figures and rules, until a dietitian sends it b
     expect dee.delete("/bands/9-12").status() == 204
     scenarios.kill()
     scenarios.start([])
-    for part in ["revision", "status", "days", "bands", "violations"] {
+    for part in ["revision", "status", "days", "bands"] {
       expect ann.get(week).json_at(part) == as_approved.json_at(part)
     }
+
+    expect ann.get(week).json_at("violations")
+      == `[{"band":"k-5","rule":"max_sodium_mg","limit":900.00000,"actual":1350.00000,"by":450.00000,`
+        + `"is_newer_rule":true}]`
 
     reopened = district.send_back(dee, 3, "The pasta is saltier than we thought")
     expect reopened.text_at("days.1.dishes.0.id") == "rice"
