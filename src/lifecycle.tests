@@ -23,9 +23,10 @@ data Change { day: Which, remove: Ids, add: Ids }
 type Changes = List<Change> where it.size <= 2
 
 // A plan has two days of two recipes. The Bools say whether the revision that's named is stale.
+// A submission may name none.
 type Action =
   | draft([[Which; 2]; 2])
-  | submit
+  | submit(Bool?)
   | approve(Bool)
   | send_back(Bool)
   | swap(Spot, Which, Which)
@@ -112,7 +113,11 @@ fn broken(served: Served, limits: [Int?]) -> List<Text> {
 }
 
 fn is_stale(action: Action) -> Bool {
-  action is :approve(true) | :send_back(true) | :replace(_, true) | :cancel(_, true)
+  action is :submit(some(true))
+    | :approve(true)
+    | :send_back(true)
+    | :replace(_, true)
+    | :cancel(_, true)
 }
 
 fn is_malformed(action: Action) -> Bool {
@@ -135,7 +140,7 @@ fn Menu.take_action(edit self, action: Action, catalog: Catalog) -> Text {
       @served = plan.map(day => day.map(id => catalog.recipes[id]))
       @record("draft", "drafted")
     }
-    (:submit, "draft" | "sent_back") => @record("submitted", "submitted")
+    (:submit(_), "draft" | "sent_back") => @record("submitted", "submitted")
     (:send_back(_), "submitted" | "approved") => @record("sent_back", "sent_back")
     (:approve(_), "submitted") => {
       if catalog.limits.all(limit => limit is none) { return "no_bands" }
@@ -330,7 +335,8 @@ fn send(dee: TestClient, client: TestClient, menu: Str, action: Action, revision
 
       client.put(menu, `{"days":[` + planned.join(",") + "]}")
     }
-    :submit => client.post("{menu}/submit", "")
+    :submit(none) => client.post("{menu}/submit", "")
+    :submit(some(_)) => client.post("{menu}/submit", naming.finish())
     :approve(_) => client.post("{menu}/approve", naming.finish())
     :send_back(_) => client.post("{menu}/send-back", naming.put("comment", "No").finish())
     :swap(day, removed, added) => {
@@ -469,12 +475,12 @@ fn compare(steps: [Step]) -> List<Text> {
 // Generated runs are short, so they start with one menu approved and another submitted.
 const opening: List<Step> = [
   :act(0, :due, :draft([[0, 1], [1, 1]])),
-  :act(0, :due, :submit),
+  :act(0, :due, :submit(none)),
   :act(0, :due, :approve(false)),  // This is refused, since there are no bands yet.
   :set_band(0, 3),
   :act(0, :due, :approve(false)),
   :act(1, :due, :draft([[0, 2], [2, 1]])),
-  :act(1, :due, :submit),
+  :act(1, :due, :submit(none)),
 ]
 
 test "a menu's life agrees with a plain model" (steps: Steps) with scenarios {
@@ -574,7 +580,8 @@ fn random_step(edit rng: random.Rng) -> Step {
     2..=3 => return :set_band(rng.below(2), none)
     4..=6 => return :set_band(rng.below(2), 2 + rng.below(5))
     7..=8 => :draft([[rng.below(3), rng.below(3)], [rng.below(3), rng.below(3)]])
-    9..=11 => :submit
+    9 => :submit(none)
+    10..=11 => :submit(rng.below(4) == 0)
     12..=14 => :approve(rng.below(6) == 0)
     15..=16 => :send_back(rng.below(6) == 0)
     17..=23 => :swap(rng.below(2), rng.below(3), rng.below(3))
@@ -628,6 +635,7 @@ test "a long life agrees with the model, and tries every action at every status"
       "newer",
       "swap ok",
       "sent_back submit ok",
+      "submit stale_revision",
       "approved send_back ok",
       "set_band 204",
       "set_band 409",

@@ -1,4 +1,5 @@
 // A cook submits a week, and may name the revision that they read.
+import json
 import server/scenarios { TestClient }
 import ./district { cook, with_server }
 import ./oak { refusal }
@@ -73,4 +74,38 @@ test "a submission needn't name a revision" {
     // This has no content type.
     expect ann.call_with_bytes("POST", submit, []).text_at("status") == "submitted"
   })
+}
+
+// A route that takes no revision has to refuse one, or its caller would think that it was checked.
+test "no change to a menu overlooks a stale revision, or a field that it doesn't know" {
+  with_server(() => {
+    (dee, ann) = with_redrafted()
+    for (client, method, route, body, stale_status) in [
+      (ann, "PUT", "", Text(two_days.plan), 400),
+      (ann, "POST", "/submit", `{}`, 409),
+      (dee, "POST", "/approve", `{"revision":4}`, 409),
+      (ann, "POST", "/substitutions", `{"day":"monday","remove":"tacos","add":"burger"}`, 400),
+      (ann, "POST", "/replacements", oak.body([oak.change("monday", ["burger"], ["tacos"])]), 409),
+      (ann, "POST", "/cancellations", `{"day":"monday"}`, 409),
+      (dee, "POST", "/send-back", `{"revision":8,"comment":"Replan"}`, 409),
+    ] {
+      (path, before) = (next_week + route, scenarios.stored_rows())
+      latest = ann.get(next_week).int_at("revision")
+      for revision in -1..=latest + 1 {
+        if revision == latest { continue }
+        expect client.call(method, path, with_field(body, "revision", revision)).status()
+          == stale_status
+      }
+
+      expect client.call(method, path, with_field(body, "version", latest)).status() == 400
+      expect scenarios.stored_rows() == before
+      expect client.call(method, path, body).status() == 200
+    }
+  })
+}
+
+fn with_field(body: Str, name: Str, number: Int) -> Text {
+  var tree = json.parse(body).tree()
+  _ = tree.put(name, json.parse("{number}").tree())
+  tree.json()
 }
