@@ -98,10 +98,13 @@ fn draft(
   })
 }
 
-fn submit(caller: SignedIn<Text>, request: Request, school: Slug, week: Date) -> Response {
+data Submission is Json { revision: Int? }
+
+fn submit(caller: SignedIn<Text>, request: Request, school: Slug, week: Date, sent: http.Body, body: http.Later<Submission>) -> Response {
+  revision = if sent.bytes.is_empty() { none } else { body.read().revision }
   key = key_for(school, week)
   database.write(request, caller, (state, tx) => {
-    saved = workflow.submit(edit state, tx, key)
+    saved = workflow.submit(edit state, tx, key, revision)
     http.json_of(200, menu_views.view(state, key, saved))
   })
 }

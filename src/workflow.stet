@@ -34,14 +34,17 @@ pub fn draft(edit state: State, tx: Tx, key: MenuKey, plan: Plan) -> Menu {
   state.save_menu(tx, key, :draft(plan), :drafted(plan))
 }
 
-pub fn submit(edit state: State, tx: Tx, key: MenuKey) -> Menu {
+pub fn submit(edit state: State, tx: Tx, key: MenuKey, revision: Int?) -> Menu {
   claim succeeds
     == (is_own_cook(old state, tx, key)
+      and (revision is none or revision == (old state).menus.row(key)?.revision)
       and stage_of(old state, key) is some(:draft(_) | :sent_back(_, _)))
   claim if succeeds { is_saved(old state, state, key, result, :submitted) }
 
   access.permit_cook(state, tx.user_id, key)
-  plan = state.find_menu(key).plan_to_submit()
+  stored = state.find_menu(key)
+  if revision is some(seen) { stored.check_revision(seen) }
+  plan = stored.plan_to_submit()
   state.save_menu(tx, key, :submitted(plan), :submitted)
 }
 
