@@ -101,6 +101,24 @@ fn check_alternatives(dee: web.Client) {
   if last.at("items").item(0).at("id").text() != long_id(202) { panic("an alternative is missing") }
 }
 
+// Edits each band so that the week misses two weekly limits, and four minimums on every day.
+fn check_newer_bands(dee: web.Client) {
+  for number in 0..14 {
+    groups: List<Text> = ["vegetables", "grains", "protein", "milk"]
+    band = json.object()
+      .put("first_grade", number - 1)
+      .put("last_grade", number - 1)
+      .put("daily_minimums", Map.of(groups, group => (group, 100_000)))
+      .put("max_calories", 0)
+      .put("max_sodium_mg", 0)
+    _ = call(dee, "PUT", "/bands/{long_id(number)}", band.finish())
+  }
+
+  if dee.get(week).json().at("violations").items().count() != 14 * (2 + 4 * 7) {
+    panic("a missed rule of a newer band isn't shown")
+  }
+}
+
 // Takes off all but the last day, each with the longest reason that JSON can spell.
 fn check_cancellations(ann: web.Client) {
   for i, day in days[..6] {
@@ -156,6 +174,7 @@ fn main() {
   }
 
   check_alternatives(dee)
+  check_newer_bands(dee)
   check_cancellations(ann)
   if exec.stop(server, :term, 10s) is not :exited(0) { panic("the server didn't stop cleanly") }
 }
