@@ -117,6 +117,7 @@ pub fn substitute(edit state: State, tx: Tx, key: MenuKey, asked: Substitution) 
     stage_of(old state, key) is some(:approved(week))
       and result.stage is :approved(swapped)
       and is_swap(old state, week, swapped, asked)
+      and meets_newer_bands(old state, swapped)
   }
 
   claim if fails { identical(state, old state) }
