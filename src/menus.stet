@@ -5,7 +5,6 @@ import time { Date }
 import server/http { Request, Response, SignedIn }
 import server/verbs { Verbs }
 import ./approved { BadDay, BrokenRules }
-import ./catalog { RecipeView }
 import ./compliance { Weekday }
 import ./menu { Cancellation, Plan, Substitution }
 import ./menu_reads
@@ -223,9 +222,13 @@ fn alternatives(
   week: Date,
   short: Shortage,
   wanted: Wanted,
-) -> Page<RecipeView> {
+) -> Response {
   key = key_for(school, week)
-  database.read(request, state => menu_reads.alternatives(state, caller.id, key, short, wanted))
+
+  // Only work inside the read may run past the limit on CPU time, so the page is encoded there.
+  database.read(request, state => {
+    http.json_of(200, menu_reads.alternatives(state, caller.id, key, short, wanted))
+  })
 }
 
 fn answer_replacement(
