@@ -50,7 +50,12 @@ pub spec fn still_meets(before: [Day], after: [Day], band: NamedBand) -> Bool {
 }
 
 // Each rule that was met before and is broken after is among the reasons, with the right amounts.
-pub spec fn names_all_new(reasons: [Violation], before: [Day], after: [Day], band: NamedBand) -> Bool {
+pub spec fn names_all_new(
+  reasons: [Violation],
+  before: [Day],
+  after: [Day],
+  band: NamedBand,
+) -> Bool {
   every rule: Rule {
     if breaks(after, band, rule) and not breaks(before, band, rule) {
       any reason in reasons { reason.rule == rule and is_accurate(reason, after, band) }

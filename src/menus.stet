@@ -99,7 +99,14 @@ fn draft(
 
 data Submission is Json { revision: Int? }
 
-fn submit(caller: SignedIn<Text>, request: Request, school: Slug, week: Date, sent: http.Body, body: http.Later<Submission>) -> Response {
+fn submit(
+  caller: SignedIn<Text>,
+  request: Request,
+  school: Slug,
+  week: Date,
+  sent: http.Body,
+  body: http.Later<Submission>,
+) -> Response {
   revision = if sent.bytes.is_empty() { none } else { body.read().revision }
   key = key_for(school, week)
   database.write(request, caller, (state, tx) => {
