@@ -4,31 +4,28 @@
 None.
 
 ## What must always hold
+A *newer band* is one that's been added or edited since a week's approval.
+
 1. An approved week meets the daily minimums and weekly limits of every band that it was approved
-   under, however many swaps, replacements and cancellations it has had.
-2. A refused swap or replacement leaves the menu untouched, and says which band and rule failed, and
-   by how much. So does a cancellation that's refused on nutrition.
-3. An accepted swap changes the one dish that the cook named, and nothing else.
-4. Only a dietitian approves a menu, and only the revision that they looked at.
-5. Editing a recipe, or editing or removing a band, never changes an approved week. Every change to
+   under, by its own figures, however many swaps, replacements and cancellations it has had.
+2. An accepted swap or replacement also meets every newer band. A cancellation never makes a week
+   miss a limit that it met.
+3. A newer band counts a week just as it would count a draft of the same dishes today.
+4. A swap, a replacement or a cancellation happens whole or not at all, and changes only the servings
+   or the one day that it names. Every other day and dish keeps its order and its figures.
+5. A refusal changes nothing. One on nutrition says which band and rule failed, and by how much. One
+   of a band's removal names every recipe that's in the way, and no other.
+6. Only a dietitian approves a menu, and only the revision that they looked at.
+7. Editing a recipe, or editing or removing a band, never changes an approved week. Every change to
    a menu is in its history.
-6. Only dietitians change the figures and the rules, and a cook only reaches their own school's
+8. Only dietitians change the figures and the rules, and a cook only reaches their own school's
    menus.
-7. A change that was acknowledged is never lost, and a retry under the same key within a day isn't
-   done twice.
-8. A recipe only has portions for bands that exist, apart from any that were left in old data.
-9. A refused removal of a band changes nothing, and names every recipe that's in the way, and no
-   other.
-10. A replacement happens whole or not at all, and changes only the servings that it names.
-11. A preview changes nothing, and never disagrees with the real request at that moment.
-12. The alternatives are just the recipes that would be accepted: none is missing, and none would be
-    refused.
-13. A cancellation takes away the one day that it names. Every other day keeps its place, its dishes
-    and their figures.
-14. A newer band, which is one that's been added or edited since a week's approval, counts the week
-    just as it would count a draft of the same dishes today.
-15. Leaving a field out of a recipe or a band never erases that field.
-16. A cancellation never makes a week miss a limit that it met.
+9. A preview changes nothing, and never disagrees with the real request at that moment. The
+   alternatives are just the recipes that would be accepted: none is missing, and none would be refused.
+10. A recipe only has portions for bands that exist, apart from any that were left in old data.
+11. Leaving a field out of a recipe or a band never erases that field.
+12. A change that was acknowledged is never lost, and a retry under the same key within a day isn't
+    done twice.
 
 ## Other rules
 - Every band applies to every school.
@@ -36,7 +33,6 @@ None.
 - An approval names only the menu's revision, and is judged by the figures and rules of that moment.
 - Approved figures don't outlast a send-back.
 - A swap may be recorded for a day that has passed.
-- A swap meets the bands as they were approved, by the week's own figures, and every newer band.
 - A band that's been edited back to just what a week was approved under isn't newer for that week.
 - A cook may redraft a submitted menu, which takes it out of the dietitians' list until it's
   submitted again. A menu that was sent back may be submitted again unchanged.
