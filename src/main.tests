@@ -9,6 +9,7 @@ import server/scenarios { anonymous, as_user, kill, start }
 import ./district { admin, cook, dietitian, week, with_server }
 import ./compliance
 import ./oak
+import ./two_days
 
 test "only the administrator gives out tokens" with scenarios {
   with_server(() => {
@@ -285,6 +286,17 @@ test "a retry doesn't add a person twice, or show their token again" with scenar
     token = keyed.post("/people", body).text_at("token")
     expect not keyed.post("/people", body).contains(token)
     expect admin().get("/people").int_at("items.size") == 1
+  })
+}
+
+test "a key can't be used again for another swap" with scenarios {
+  with_server(() => {
+    (_, ann) = two_days.with_approved()
+    keyed = ann.with_header("idempotency-key", "key")
+    first = district.substitute(keyed, "monday", "tacos", "burger")
+    expect first.status() == 200 and first.int_at("revision") == 4
+    expect oak.refusal(district.substitute(keyed, "tuesday", "pizza", "burger")) == "409 key_reused"
+    expect ann.get(week).body == first.body
   })
 }
 

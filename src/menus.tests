@@ -1,5 +1,7 @@
 import server/scenarios
 import ./district { admin, cook, dietitian, main_dish, plan, stock, week, with_server }
+import ./oak
+import ./two_days
 
 with scenarios
 
@@ -413,5 +415,22 @@ test "a dish that's listed twice is served twice, and a swap replaces the first"
     swapped = district.substitute(ann, "sunday", "roll", "bun")
     expect List.filled_by(3, i => swapped.text_at("days.0.dishes.{i}.id"))
       == ["apple", "bun", "roll"]
+  })
+}
+
+test "a band that's been removed gets its usual portion of a dish that's swapped in" {
+  with_server(() => {
+    (dee, ann) = two_days.with_approved()
+    large = two_days.recipe(400, 900, `,"portions":{"k-5":1.5}`)
+    expect dee.put("/recipes/hot-dog", large).status() == 200
+    expect two_days.verdict(district.substitute(ann, "monday", "tacos", "hot-dog"))
+      == "422: k-5 max_sodium_mg 800 1025 225"
+
+    expect dee.put("/recipes/hot-dog", two_days.recipe(400, 900, `,"portions":{}`)).status() == 200
+    expect dee.delete("/bands/k-5").status() == 204
+    swapped = district.substitute(ann, "monday", "tacos", "hot-dog")
+    expect swapped.status() == 200 and swapped.int_at("revision") == 4
+    expect oak.ids(swapped, "bands") == ["k-5"]
+    expect swapped.json_at("bands.0.average_sodium_mg") == "800.00000"
   })
 }

@@ -160,3 +160,48 @@ test "a week shows just the violations of a newer band that a draft of its dishe
     expect ann.get(week).json_at("violations") == as_newer(draft, id)
   })
 }
+
+test "any edit to a band makes it count today's recipes, until it's edited back" {
+  with_server(() => {
+    (dee, ann) = two_days.with_approved()
+    expect dee.put("/recipes/pizza", recipe(400, 1000)).status() == 200
+    expect dee.put("/bands/k-5", k5(740)).status() == 200
+    expect verdict(ann.get(week)) == "200: newer k-5 max_sodium_mg 740 750 10"
+
+    expect dee.put("/bands/k-5", k5(800)).status() == 200
+    shown = ann.get(week)
+    expect verdict(shown) == "200: none"
+    expect shown.json_at("changed_since_approval") == `{"recipes":["pizza"],"bands":[]}`
+    swapped = substitute(ann, "monday", "tacos", "burger")
+    expect verdict(swapped) == "200: none" and swapped.int_at("revision") == 4
+    expect swapped.json_at("bands.0.average_sodium_mg") == "750.00000"
+  })
+}
+
+test "a swap has to meet even a newer rule that the week already misses" {
+  with_server(() => {
+    (dee, ann) = two_days.with_approved()
+    expect dee.put("/bands/k-5", k5(550)).status() == 200
+    expect dee.put("/recipes/soup", recipe(400, 650)).status() == 201
+    expect verdict(substitute(ann, "tuesday", "pizza", "soup"))
+      == "422: newer k-5 max_sodium_mg 550 575 25"
+    expect oak.ids(oak.alternatives(ann, "remove=pizza"), "items") == ["tacos"]
+    expect verdict(substitute(ann, "tuesday", "pizza", "tacos")) == "200: none"
+  })
+}
+
+test "no swap passes if a band's new range of calories is outside its approved one" {
+  with_server(() => {
+    (dee, ann) = two_days.with_approved()
+    expect dee.put("/recipes/feast", recipe(1100, 400)).status() == 201
+    moved = `
+      {"first_grade":0,"last_grade":5,"daily_minimums":{},
+       "min_calories":750,"max_calories":850,"max_sodium_mg":800}
+      `
+    expect dee.put("/bands/k-5", moved).status() == 200
+    expect verdict(ann.get(week)) == "200: newer k-5 min_calories 750 400 350"
+    expect verdict(substitute(ann, "monday", "tacos", "feast"))
+      == "422: k-5 max_calories 700 750 50"
+    expect oak.alternatives(ann, "remove=tacos").body == `{"items":[],"next":null}`
+  })
+}

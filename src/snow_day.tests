@@ -2,6 +2,7 @@
 import server/scenarios { Reply }
 import ./district { admin, cook, week, with_server }
 import ./oak { cancel, change, refusal, served, stored }
+import ./two_days
 
 with scenarios
 
@@ -196,5 +197,28 @@ test "a day that has passed may be cancelled" {
     (_, ann) = oak.with_approved()
     scenarios.wait(24h * 14)
     expect served(cancel(ann, "tuesday")) == without_tuesday
+  })
+}
+
+test "a longer closure is judged one day at a time, even if its last day would meet the band" {
+  with_server(() => {
+    (dee, ann) = two_days.with_approved()
+    expect dee.put("/recipes/nachos", two_days.recipe(400, 1200)).status() == 201
+    expect dee.put("/recipes/feast", two_days.recipe(1100, 400)).status() == 201
+    uneven = `
+      {"days":[{"day":"monday","dishes":["nachos"]},{"day":"tuesday","dishes":["feast"]},
+        {"day":"wednesday","dishes":["burger"]}]}
+      `
+    wednesday = `{"days":[{"day":"wednesday","dishes":["burger"]}]}`
+    expect two_days.verdict(ann.put(two_days.next_week, wednesday)) == "201: none"
+    expect ann.put(two_days.next_week, uneven).status() == 200
+    expect ann.post("{two_days.next_week}/submit", "").status() == 200
+    expect dee.post("{two_days.next_week}/approve", `{"revision":3}`).status() == 200
+
+    path = "{two_days.next_week}/cancellations"
+    expect two_days.verdict(ann.post(path, `{"day":"monday"}`))
+      == "422: k-5 max_calories 700 750 50"
+    expect two_days.verdict(ann.post(path, `{"day":"tuesday"}`))
+      == "422: k-5 max_sodium_mg 800 1000 200"
   })
 }
