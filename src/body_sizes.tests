@@ -1,7 +1,8 @@
 // The limits on a request's body.
 import server/scenarios
-import ./district { week, with_server }
-import ./oak { change, refusal }
+import ./district { with_server }
+import ./replies { refusal }
+import ./requests { change, replacement_body, week }
 import ./two_days
 
 with scenarios
@@ -18,7 +19,7 @@ test "a body may have 65,536 bytes" {
 test "the body of a replacement or its preview may have 131,072 bytes" {
   with_server(() => {
     (_, ann) = two_days.with_approved()
-    burger = oak.body([change("monday", ["tacos"], ["burger"])])
+    burger = replacement_body([change("monday", ["tacos"], ["burger"])])
     for path in ["{week}/replacements/preview", "{week}/replacements"] {
       expect refusal(ann.post(path, burger.pad_end(131_073))) == "413 too_large"
       expect ann.post(path, burger.pad_end(131_072)).status() == 200

@@ -1,7 +1,8 @@
 import json
 import tasks
 import server/scenarios { TestClient }
-import ./district { admin, apple, cook, dietitian, high, k5, stock, week, with_server }
+import ./district { admin, apple, cook, dietitian, high, k5, stock, with_server }
+import ./requests { approve, week }
 
 with scenarios
 
@@ -92,7 +93,7 @@ test "renaming a band doesn't get a week approved that's too salty for it" {
   with_server(() => {
     (dee, _) = with_salty_week()
     (removal, renamed) = (dee.delete("/bands/9-12"), dee.put("/bands/high", teens))
-    approval = district.approve(dee, 2)
+    approval = approve(dee, 2)
     expect approval.status() == 422
     expect approval.json_at("violations")
       == `[{"band":"9-12","rule":"max_sodium_mg","limit":1000.00000,"actual":1200.00000,"by":200.00000}]`
@@ -168,7 +169,7 @@ test "an approved week doesn't stand in the way of a removal, and keeps the band
   with_server(() => {
     (dee, ann) = with_salty_week()
     expect dee.put("/recipes/pasta", recipe(400, 800, `{"9-12":1.25}`)).status() == 200
-    as_approved = district.approve(dee, 2)
+    as_approved = approve(dee, 2)
     expect dee.put("/recipes/pasta", recipe(400, 800)).status() == 200
     expect dee.put("/recipes/apple", recipe(100, 0)).status() == 200
     expect dee.delete("/bands/9-12").status() == 204

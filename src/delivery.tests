@@ -1,7 +1,11 @@
 // A cook covers a missed delivery in the week that oak.tests sets up.
 import server/scenarios
-import ./district { admin, cook, week, with_server }
-import ./oak { alternatives, change, preview, refusal, replace, served, stored }
+import ./district { admin, cook, with_server }
+import ./oak
+import ./replies { ids, refusal, served }
+import ./requests {
+  alternatives, change, preview, replace, replacement_body, send_back, stored, substitute, week,
+}
 
 with scenarios
 
@@ -32,7 +36,7 @@ test "one dish is replaced by two, in one revision, and a swap may follow" {
         + `"add":["chicken","roll"]}],"reason":"no pizza"}}`
     )
 
-    expect district.substitute(ann, "monday", "chicken", "tacos").int_at("revision") == 5
+    expect substitute(ann, "monday", "chicken", "tacos").int_at("revision") == 5
   })
 }
 
@@ -64,8 +68,11 @@ test "a change may only add or only remove, and is recorded with both lists" {
     ])
     expect replaced.status() == 200 and replaced.int_at("revision") == 4
     expect served(replaced) == "monday: pizza apple apple; tuesday: tacos apple; wednesday: pizza"
-    expect ann.get("{week}/history").json_at("items.3.replacement")
-      == oak.body([tacos, change("monday", [], ["apple"]), change("wednesday", ["apple"], [])])
+    expect ann.get("{week}/history").json_at("items.3.replacement") == replacement_body([
+      tacos,
+      change("monday", [], ["apple"]),
+      change("wednesday", ["apple"], []),
+    ])
   })
 }
 
@@ -95,22 +102,22 @@ test "a malformed replacement gets 400, whoever sends it" {
     too_many: List<Text> = List.filled(21, "apple")
     for body in [
       "\{}",
-      oak.body([]),
-      oak.body([tacos, change("monday", [], ["apple"])]),
-      oak.body(List.filled(8, tacos)),
-      oak.body([`{"day":"monday"}`]),
-      oak.body([change("monday", [], [])]),
-      oak.body([change("monday", ["pizza", "apple"], ["tacos", "apple"])]),
-      oak.body([change("monday", too_many, [])]),
-      oak.body([change("monday", [], too_many)]),
-      oak.body([change("someday", [], ["apple"])]),
-      oak.body([change("monday", [], ["Apple"])]),
-      oak.body([`{"add":["apple"]}`]),
-      oak.body([`{"day":"monday","add":"apple"}`]),
-      oak.body([`{"day":"monday","remove":null,"add":["apple"]}`]),
-      oak.body([`{"day":"monday","add":["apple"],"drop":["pizza"]}`]),
-      oak.body([tacos], `,"reason":" "`),
-      oak.body([tacos], `,"revision":"3"`),
+      replacement_body([]),
+      replacement_body([tacos, change("monday", [], ["apple"])]),
+      replacement_body(List.filled(8, tacos)),
+      replacement_body([`{"day":"monday"}`]),
+      replacement_body([change("monday", [], [])]),
+      replacement_body([change("monday", ["pizza", "apple"], ["tacos", "apple"])]),
+      replacement_body([change("monday", too_many, [])]),
+      replacement_body([change("monday", [], too_many)]),
+      replacement_body([change("someday", [], ["apple"])]),
+      replacement_body([change("monday", [], ["Apple"])]),
+      replacement_body([`{"add":["apple"]}`]),
+      replacement_body([`{"day":"monday","add":"apple"}`]),
+      replacement_body([`{"day":"monday","remove":null,"add":["apple"]}`]),
+      replacement_body([`{"day":"monday","add":["apple"],"drop":["pizza"]}`]),
+      replacement_body([tacos], `,"reason":" "`),
+      replacement_body([tacos], `,"revision":"3"`),
     ] {
       for client in [ann, dee] {
         refused = client.post("{week}/replacements", body)
@@ -130,17 +137,17 @@ test "a replacement needs the school's cook, a menu, its latest revision and an 
     missing = "/schools/oak/menus/2027-03-15/replacements"
     for other in [dee, cook("bo", "elm"), admin()] {
       expect refusal(replace(other, [good])) == "403 own_cooks_only"
-      expect other.post(missing, oak.body([good])).status() == 403
+      expect other.post(missing, replacement_body([good])).status() == 403
     }
 
-    expect ann.post(missing, oak.body([good], `,"revision":2`)).status() == 404
+    expect ann.post(missing, replacement_body([good], `,"revision":2`)).status() == 404
     for revision in [`,"revision":2`, `,"revision":4`] {
       expect refusal(replace(ann, [good], revision)) == "409 stale_revision"
     }
 
     expect stored(ann) == before
 
-    expect district.send_back(dee, 3, "Replan").status() == 200
+    expect send_back(dee, 3, "Replan").status() == 200
     friday = change("friday", [], ["apple"])
     expect refusal(replace(ann, [friday], `,"revision":3`)) == "409 stale_revision"
     expect refusal(replace(ann, [friday], `,"revision":4`)) == "409 wrong_status"
@@ -202,7 +209,7 @@ test "a preview saves and reserves nothing, and is judged afresh under the same 
 
     expect stored(ann) == before
 
-    expect district.substitute(ann, "wednesday", "pizza", "burger").status() == 200
+    expect substitute(ann, "wednesday", "pizza", "burger").status() == 200
     again = preview(keyed, [hot_dog])
     expect again.status() == 422 and again.json_at("violations.0.actual") == "833.33334"
     expect_same(again, replace(keyed, [hot_dog]))
@@ -232,7 +239,7 @@ test "a preview shows just what the real request then does, and ignores its key"
 }
 
 fn fitting(client: scenarios.TestClient, query: Str) -> List<Text> {
-  oak.ids(alternatives(client, query), "items")
+  ids(alternatives(client, query), "items")
 }
 
 test "the alternatives fit in place of every serving, on one day or in the whole week" {
@@ -262,11 +269,11 @@ test "every page of alternatives but the last is full, however many recipes don'
       }
 
       first = alternatives(ann, "{query}&limit=2")
-      expect oak.ids(first, "items") == ["burger", "hot-dog"]
+      expect ids(first, "items") == ["burger", "hot-dog"]
       last = alternatives(ann, "{query}&limit=2&from={first.text_at("next")}")
-      expect oak.ids(last, "items") == ["tacos"] and last.json_at("next") == "null"
+      expect ids(last, "items") == ["tacos"] and last.json_at("next") == "null"
       whole = alternatives(ann, "{query}&limit=3")
-      expect oak.ids(whole, "items") == ["burger", "hot-dog", "tacos"]
+      expect ids(whole, "items") == ["burger", "hot-dog", "tacos"]
       expect whole.json_at("next") == "null"
     }
   })
@@ -301,7 +308,7 @@ test "the alternatives need a dish, a reader, an approved menu and such a servin
       expect refusal(alternatives(ann, query)) == "409 not_on_menu"
     }
 
-    expect district.send_back(dee, 3, "Replan").status() == 200
+    expect send_back(dee, 3, "Replan").status() == 200
     expect refusal(alternatives(ann, "remove=soup")) == "409 wrong_status"
   })
 }

@@ -3,6 +3,7 @@ import json
 import server/scenarios { Reply, TestClient, as_user }
 import ./compliance { Weekday }
 import ./main
+import ./requests { approve, week }
 
 pub const admin_token = "the-administrators-long-token"
 
@@ -68,8 +69,6 @@ pub fn drop_apple_portion(dee: TestClient) {
   expect dee.put("/recipes/apple", apple.replace(`"9-12":2`, "")).status() == 200
 }
 
-pub const week: Text = "/schools/oak/menus/2027-03-08"
-
 // Serves one of these main dishes and an apple on each day, starting on Monday.
 pub fn plan(mains: [Str]) -> Text {
   days = List.filled_by(mains.size, i => {
@@ -79,26 +78,10 @@ pub fn plan(mains: [Str]) -> Text {
   `{"days":[` + days.join(",") + "]}"
 }
 
-pub fn send_back(dee: TestClient, revision: Int, comment: Str) -> Reply {
-  dee.post(
-    "{week}/send-back",
-    json.object().put("revision", revision).put("comment", comment).finish(),
-  )
-}
-
 // Returns the revision that's now waiting for a dietitian.
 pub fn submit(ann: TestClient, mains: [Str]) -> Int {
   expect ann.put(week, plan(mains)).status() is 200 | 201
   ann.post("{week}/submit", "").int_at("revision")
-}
-
-pub fn approve(dee: TestClient, revision: Int) -> Reply {
-  dee.post("{week}/approve", json.object().put("revision", revision).finish())
-}
-
-pub fn substitute(ann: TestClient, day: Str, remove: Str, add: Str) -> Reply {
-  body = json.object().put("day", day).put("remove", remove).put("add", add)
-  ann.post("{week}/substitutions", body.finish())
 }
 
 // Returns a dietitian, and a cook at Oak whose week has been approved with these main dishes.

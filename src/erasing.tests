@@ -4,8 +4,9 @@ import tasks
 import server/scenarios { Reply }
 import ./district { with_server }
 import ./nutrition { Band, Portion, Recipe }
-import ./oak { refusal }
-import ./two_days { k5, next_week, recipe, verdict }
+import ./replies { refusal, verdict }
+import ./requests { next_week, stored }
+import ./two_days { k5, recipe }
 
 with scenarios
 

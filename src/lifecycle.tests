@@ -6,7 +6,8 @@ import json
 import random
 import server/scenarios { Reply, TestClient }
 import ./district { admin, cook, dietitian, with_server }
-import ./oak
+import ./replies
+import ./requests { replacement_body }
 
 type Which = Int where 0 <= it <= 2
 type Spot = Int where 0 <= it <= 1
@@ -286,20 +287,20 @@ fn outcome_of(reply: Reply) -> Text {
   if code == "breaks_rules" {
     "{code} {reported(reply)}"
   } else {
-    oak.refusal(reply).cut(' ').1 else code
+    replies.refusal(reply).cut(' ').1 else code
   }
 }
 
-fn replacement_body(changes: [Change], revision: Int) -> Text {
+fn body_of(changes: [Change], revision: Int) -> Text {
   sent = changes.map(change => {
-    oak.change(
+    requests.change(
       day_name(change.day),
       change.remove.map(id => "r{id}"),
       change.add.map(id => "r{id}"),
     )
   })
 
-  oak.body(sent, `,"revision":` + "{revision}")
+  replacement_body(sent, `,"revision":` + "{revision}")
 }
 
 // A dietitian previews each replacement first, and has to be told what the cook then is.
@@ -321,7 +322,11 @@ fn replace(dee: TestClient, client: TestClient, menu: Str, body: Str) -> Reply {
 fn ask(dee: TestClient, which: Which, id: Which, day: Spot?) -> Text {
   on_day = if day is some(i) { "&day={days[i]}" } else { "" }
   reply = dee.get("{path(which)}/alternatives?remove=r{id}{on_day}")
-  if reply.status() == 200 { "fit {oak.ids(reply, "items").join(" ")}." } else { outcome_of(reply) }
+  if reply.status() == 200 {
+    "fit {replies.ids(reply, "items").join(" ")}."
+  } else {
+    outcome_of(reply)
+  }
 }
 
 fn send(dee: TestClient, client: TestClient, menu: Str, action: Action, revision: Int) -> Reply {
@@ -343,7 +348,7 @@ fn send(dee: TestClient, client: TestClient, menu: Str, action: Action, revision
       body = json.object().put("day", days[day]).put("remove", "r{removed}").put("add", "r{added}")
       client.post("{menu}/substitutions", body.finish())
     }
-    :replace(changes, _) => replace(dee, client, menu, replacement_body(changes, named))
+    :replace(changes, _) => replace(dee, client, menu, body_of(changes, named))
     :cancel(day, _) =>
       client.post("{menu}/cancellations", naming.put("day", day_name(day)).finish())
   }

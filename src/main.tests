@@ -6,9 +6,14 @@ import tasks
 import server/access_test { Customer }
 import server/request_search
 import server/scenarios { anonymous, as_user, kill, start }
-import ./district { admin, cook, dietitian, week, with_server }
 import ./compliance
+import ./district { admin, cook, dietitian, with_server }
 import ./oak
+import ./replies { refusal, served }
+import ./requests {
+  alternatives, approve, cancel, change, preview, replace, replacement_body, send_back, substitute,
+  week,
+}
 import ./two_days
 
 test "only the administrator gives out tokens" with scenarios {
@@ -82,7 +87,7 @@ test "of two swaps at once that only fit one at a time, just one is accepted" wi
     (_, ann) = district.with_approved(["pasta", "pasta", "pasta", "pasta"])
     swaps = [(ann, "monday"), (cook("cy", "oak"), "tuesday")]
     statuses = simulate(only: [], () => tasks.map_index(2, i => {
-      district.substitute(swaps[i].0, swaps[i].1, "pasta", "pizza").status()
+      substitute(swaps[i].0, swaps[i].1, "pasta", "pizza").status()
     }))
 
     expect statuses.has(200) and statuses.has(422)
@@ -110,9 +115,7 @@ test "of two replacements at once that only fit one at a time, one is accepted, 
 
 fn serve_hot_dog(ann: scenarios.TestClient, i: Int) -> scenarios.Reply {
   keyed = ann.with_header("idempotency-key", "key-{i}")
-  oak.replace(keyed, [
-    oak.change(if i == 0 { "monday" } else { "wednesday" }, ["pizza"], ["hot-dog"]),
-  ])
+  replace(keyed, [change(if i == 0 { "monday" } else { "wednesday" }, ["pizza"], ["hot-dog"])])
 }
 
 test "a trial that races with a replacement sees all of it or none" with scenarios {
@@ -121,7 +124,7 @@ test "a trial that races with a replacement sees all of it or none" with scenari
     (before, both) = (trials(dee), nachos_and_tacos())
     seen = simulate(only: [], () => tasks.map_index(2, i => {
       if i == 0 { return trials(dee) }
-      expect oak.replace(ann, both).status() == 200
+      expect replace(ann, both).status() == 200
       trials(ann)
     }))
 
@@ -131,23 +134,23 @@ test "a trial that races with a replacement sees all of it or none" with scenari
 
 fn trials(client: scenarios.TestClient) -> List<Text> {
   [
-    oak.preview(client, [oak.change("tuesday", ["burger"], ["tacos"])]).body,
-    oak.alternatives(client, "remove=burger").body,
+    preview(client, [change("tuesday", ["burger"], ["tacos"])]).body,
+    alternatives(client, "remove=burger").body,
   ]
 }
 
 // Monday's change would be too salty without Wednesday's.
 fn nachos_and_tacos() -> List<Text> {
-  [oak.change("monday", ["pizza"], ["nachos"]), oak.change("wednesday", ["pizza"], ["tacos"])]
+  [change("monday", ["pizza"], ["nachos"]), change("wednesday", ["pizza"], ["tacos"])]
 }
 
 test "of two cancellations at once that would leave no day, just one is accepted" with scenarios {
   with_server(() => {
     (_, ann) = district.with_approved(["pasta", "rice"])
     asked = [(ann, "monday"), (cook("cy", "oak"), "tuesday")]
-    replies = simulate(only: [], () => tasks.map_index(2, i => oak.cancel(asked[i].0, asked[i].1)))
+    replies = simulate(only: [], () => tasks.map_index(2, i => cancel(asked[i].0, asked[i].1)))
     loser = if replies[0].status() == 200 { 1 } else { 0 }
-    expect replies[1 - loser].status() == 200 and oak.refusal(replies[loser]) == "409 last_day"
+    expect replies[1 - loser].status() == 200 and refusal(replies[loser]) == "409 last_day"
 
     shown = ann.get(week)
     expect shown.int_at("revision") == 4 and shown.text_at("days.0.day") == asked[loser].1
@@ -160,8 +163,8 @@ test "of a cancellation and a swap at once that only fit one at a time, just one
     (_, ann) = oak.with_approved()
     cy = cook("cy", "oak")
     statuses = simulate(only: [], () => tasks.map_index(2, i => {
-      if i == 0 { return oak.cancel(ann, "monday").status() }
-      district.substitute(cy, "tuesday", "burger", "nachos").status()
+      if i == 0 { return cancel(ann, "monday").status() }
+      substitute(cy, "tuesday", "burger", "nachos").status()
     }))
 
     outcome = "{statuses} {ann.get(week).json_at("bands.0.average_sodium_mg")}"
@@ -175,7 +178,7 @@ test "an approval that races with a new draft never approves the new one" with s
     district.stock(dee)
     revision = district.submit(ann, ["pasta"])
     statuses = simulate(only: [], () => tasks.map_index(2, i => {
-      if i == 0 { return district.approve(dee, revision).status() }
+      if i == 0 { return approve(dee, revision).status() }
       status = ann.put(week, district.plan(["rice"])).status()
       _ = ann.post("{week}/submit", "")
       status
@@ -192,8 +195,8 @@ test "a swap that races with a send-back is either in the returned plan, or refu
   with_server(() => {
     (dee, ann) = district.with_approved(["pasta"])
     statuses = simulate(only: [], () => tasks.map_index(2, i => {
-      if i == 0 { return district.send_back(dee, 3, "Replan").status() }
-      district.substitute(ann, "monday", "pasta", "rice").status()
+      if i == 0 { return send_back(dee, 3, "Replan").status() }
+      substitute(ann, "monday", "pasta", "rice").status()
     }))
 
     shown = ann.get(week)
@@ -209,7 +212,7 @@ test "an approval that races with a recipe's edit freezes the figures that it ch
     district.stock(dee)
     revision = district.submit(ann, ["pasta"])
     statuses = simulate(only: [], () => tasks.map_index(2, i => {
-      if i == 0 { return district.approve(dee, revision).status() }
+      if i == 0 { return approve(dee, revision).status() }
       eve.put("/recipes/pasta", district.main_dish(2000)).status()
     }))
 
@@ -225,7 +228,7 @@ test "a swap that races with its cook's removal is either recorded, or refused" 
     path = "/people/{ann.get("/me").text_at("id")}"
     statuses = simulate(only: [], () => tasks.map_index(2, i => {
       if i == 0 { return admin().delete(path).status() }
-      district.substitute(ann, "monday", "pasta", "rice").status()
+      substitute(ann, "monday", "pasta", "rice").status()
     }))
 
     outcome = "{statuses} {dee.get("{week}/history").int_at("items.size")}"
@@ -252,7 +255,7 @@ test "every kind of write outlasts a power loss, and isn't done again by a retry
         ann,
         "POST",
         "{week}/replacements",
-        oak.body([oak.change("monday", ["soup"], ["rice"])]),
+        replacement_body([change("monday", ["soup"], ["rice"])]),
         200,
       ),
       (ann, "POST", "{week}/cancellations", `{"day":"tuesday"}`, 200),
@@ -293,9 +296,9 @@ test "a key can't be used again for another swap" with scenarios {
   with_server(() => {
     (_, ann) = two_days.with_approved()
     keyed = ann.with_header("idempotency-key", "key")
-    first = district.substitute(keyed, "monday", "tacos", "burger")
+    first = substitute(keyed, "monday", "tacos", "burger")
     expect first.status() == 200 and first.int_at("revision") == 4
-    expect oak.refusal(district.substitute(keyed, "tuesday", "pizza", "burger")) == "409 key_reused"
+    expect refusal(substitute(keyed, "tuesday", "pizza", "burger")) == "409 key_reused"
     expect ann.get(week).body == first.body
   })
 }
@@ -321,7 +324,7 @@ test "whatever fails, an acknowledged swap is kept and a retry isn't done twice"
 
 fn swap_in_rice(ann: scenarios.TestClient, day: Int) -> scenarios.Reply {
   keyed = ann.with_header("idempotency-key", "key-{day}")
-  district.substitute(keyed, compliance.Weekday.all[day].name, "pasta", "rice")
+  substitute(keyed, compliance.Weekday.all[day].name, "pasta", "rice")
 }
 
 test "whatever fails, a replacement is kept whole or not at all, and is only done once"
@@ -330,16 +333,16 @@ test "whatever fails, a replacement is kept whole or not at all, and is only don
   with_server(() => {
     (_, ann) = oak.with_approved()
     keyed = ann.with_header("idempotency-key", "key")
-    reply = simulate(() => oak.replace(keyed, nachos_and_tacos()))
+    reply = simulate(() => replace(keyed, nachos_and_tacos()))
 
     whole = "monday: nachos apple; tuesday: apple burger apple; wednesday: tacos apple"
     saved = ann.get(week)
-    outcome = (saved.int_at("revision"), oak.served(saved))
+    outcome = (saved.int_at("revision"), served(saved))
     expect outcome == (4, whole)
       or (outcome == (3, oak.as_approved) and reply.end is not :status(200))
     expect ann.get("{week}/history").int_at("items.size") == saved.int_at("revision")
 
-    expect oak.served(oak.replace(keyed, nachos_and_tacos())) == whole
+    expect served(replace(keyed, nachos_and_tacos())) == whole
     expect ann.get(week).int_at("revision") == 4
   })
 }
@@ -350,19 +353,19 @@ test "whatever fails, an acknowledged cancellation is kept and a retry isn't don
   with_server(() => {
     (_, ann) = oak.with_approved()
     keyed = ann.with_header("idempotency-key", "key")
-    reply = simulate(() => oak.cancel(keyed, "tuesday"))
+    reply = simulate(() => cancel(keyed, "tuesday"))
 
     left = "monday: pizza apple; wednesday: pizza apple"
     saved = ann.get(week)
-    outcome = (saved.int_at("revision"), oak.served(saved))
+    outcome = (saved.int_at("revision"), served(saved))
     expect outcome == (4, left)
       or (outcome == (3, oak.as_approved) and reply.end is not :status(200))
     expect ann.get("{week}/history").int_at("items.size") == saved.int_at("revision")
 
-    expect oak.served(oak.cancel(keyed, "tuesday")) == left
+    expect served(cancel(keyed, "tuesday")) == left
     kill()
     start([])
-    expect oak.cancel(keyed, "tuesday").status() == 200 and ann.get(week).int_at("revision") == 4
+    expect cancel(keyed, "tuesday").status() == 200 and ann.get(week).int_at("revision") == 4
   })
 }
 
@@ -402,7 +405,7 @@ fn set_up_school(name: Str) -> Customer {
 
   for i, day in compliance.Weekday.all {
     more = `,"reason":"No rice","revision":` + "{10 + i}"
-    body = oak.body([oak.change(day.name, ["rice"], ["pasta"])], more)
+    body = replacement_body([change(day.name, ["rice"], ["pasta"])], more)
     expect ann.get("{full}/alternatives?remove=rice&day={day.name}").status() == 200
     for route in ["replacements/preview", "replacements"] {
       expect ann.post("{full}/{route}", body).status() == 200
@@ -410,7 +413,7 @@ fn set_up_school(name: Str) -> Customer {
   }
 
   // The search can't replay a request that names its revision, so this one doesn't.
-  rice = oak.body([oak.change("tuesday", ["pasta"], ["rice"])])
+  rice = replacement_body([change("tuesday", ["pasta"], ["rice"])])
   expect ann.post("{full}/replacements", rice).status() == 200
 
   // This leaves two days, so that there's still one to cancel.

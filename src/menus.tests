@@ -1,6 +1,7 @@
 import server/scenarios
-import ./district { admin, cook, dietitian, main_dish, plan, stock, week, with_server }
-import ./oak
+import ./district { admin, cook, dietitian, main_dish, plan, stock, with_server }
+import ./replies { ids, verdict }
+import ./requests { week }
 import ./two_days
 
 with scenarios
@@ -97,7 +98,7 @@ test "a submitted menu waits for a dietitian, who may send it back with a commen
     stock(dee)
     expect ann.post("{week}/submit", "").status() == 404
     expect ann.put(week, plan(["pizza"])).status() == 201
-    expect district.send_back(dee, 1, "Too salty").text_at("error") == "wrong_status"
+    expect requests.send_back(dee, 1, "Too salty").text_at("error") == "wrong_status"
     expect dee.post("{week}/submit", "").status() == 403
     expect ann.post("{week}/submit", "").text_at("status") == "submitted"
     expect ann.post("{week}/submit", "").text_at("message")
@@ -106,10 +107,10 @@ test "a submitted menu waits for a dietitian, who may send it back with a commen
       == `[{"school":"oak","week":"2027-03-08","revision":2,"status":"submitted"}]`
     expect ann.get("/submissions").status() == 403
 
-    expect district.send_back(ann, 2, "Too salty").status() == 403
-    expect district.send_back(dee, 2, " ").status() == 400
-    expect district.send_back(dee, 1, "Too salty").text_at("error") == "stale_revision"
-    expect district.send_back(dee, 2, "Too salty").text_at("status") == "sent_back"
+    expect requests.send_back(ann, 2, "Too salty").status() == 403
+    expect requests.send_back(dee, 2, " ").status() == 400
+    expect requests.send_back(dee, 1, "Too salty").text_at("error") == "stale_revision"
+    expect requests.send_back(dee, 2, "Too salty").text_at("status") == "sent_back"
     expect ann.get(week).text_at("comment") == "Too salty"
     expect dee.get("/submissions").int_at("items.size") == 0
 
@@ -123,12 +124,12 @@ test "only a dietitian approves, and only the revision that they read" {
     (dee, ann) = (dietitian("dee"), cook("ann", "oak"))
     stock(dee)
     read_by_dee = district.submit(ann, ["pasta"])
-    for other in [ann, admin()] { expect district.approve(other, read_by_dee).status() == 403 }
+    for other in [ann, admin()] { expect requests.approve(other, read_by_dee).status() == 403 }
 
     latest = district.submit(ann, ["rice"])
-    expect district.approve(dee, read_by_dee).text_at("error") == "stale_revision"
-    expect district.approve(dee, latest).text_at("status") == "approved"
-    expect district.approve(dee, latest + 1).text_at("error") == "wrong_status"
+    expect requests.approve(dee, read_by_dee).text_at("error") == "stale_revision"
+    expect requests.approve(dee, latest).text_at("status") == "approved"
+    expect requests.approve(dee, latest + 1).text_at("error") == "wrong_status"
     expect ann.put(week, plan(["pizza"])).text_at("error") == "wrong_status"
     expect ann.post("{week}/submit", "").text_at("error") == "wrong_status"
   })
@@ -140,14 +141,14 @@ test "a menu isn't approved if it breaks a rule, or there are no rules" {
     stock(dee)
     revision = district.submit(ann, ["pasta"])
     expect dee.put("/recipes/pasta", main_dish(961)).status() == 200
-    refused = district.approve(dee, revision)
+    refused = requests.approve(dee, revision)
     expect refused.status() == 422 and refused.int_at("violations.size") == 1
     expect refused.text_at("violations.0.band") == "9-12"
     expect refused.json_at("violations.0.by") == "1.25000"
 
     district.drop_apple_portion(dee)
     for band in ["k-5", "9-12"] { expect dee.delete("/bands/{band}").status() == 204 }
-    expect district.approve(dee, revision).text_at("error") == "no_bands"
+    expect requests.approve(dee, revision).text_at("error") == "no_bands"
     expect ann.get(week).text_at("status") == "submitted"
   })
 }
@@ -156,7 +157,7 @@ test "an approved week keeps its figures and rules, until a dietitian sends it b
   with_server(() => {
     (dee, ann) = (dietitian("dee"), cook("ann", "oak"))
     stock(dee)
-    as_approved = district.approve(dee, district.submit(ann, ["pasta", "rice"]))
+    as_approved = requests.approve(dee, district.submit(ann, ["pasta", "rice"]))
     expect dee.put("/recipes/pasta", main_dish(2000)).status() == 200
     expect dee.put("/bands/k-5", district.k5.replace("1000", "900")).status() == 200
     district.drop_apple_portion(dee)
@@ -171,7 +172,7 @@ test "an approved week keeps its figures and rules, until a dietitian sends it b
       == `[{"band":"k-5","rule":"max_sodium_mg","limit":900.00000,"actual":1350.00000,"by":450.00000,`
         + `"is_newer_rule":true}]`
 
-    reopened = district.send_back(dee, 3, "The pasta is saltier than we thought")
+    reopened = requests.send_back(dee, 3, "The pasta is saltier than we thought")
     expect reopened.text_at("days.1.dishes.0.id") == "rice"
     expect reopened.json_at("violations.0.by") == "450.00000"
   })
@@ -181,7 +182,7 @@ test "an approved week names the recipes and bands that have changed since" {
   with_server(() => {
     (dee, ann) = (dietitian("dee"), cook("ann", "oak"))
     stock(dee)
-    expect district.approve(dee, district.submit(ann, ["pasta", "rice", "pasta"])).status() == 200
+    expect requests.approve(dee, district.submit(ann, ["pasta", "rice", "pasta"])).status() == 200
     stock(dee)  // Saving the same figures again isn't a change.
     expect ann.get(week).json_at("changed_since_approval") == `{"recipes":[],"bands":[]}`
 
@@ -202,8 +203,8 @@ test "swapping a dish out and back doesn't hide that its recipe has changed" {
   with_server(() => {
     (dee, ann) = district.with_approved(["pasta"])
     expect dee.put("/recipes/pasta", main_dish(950)).status() == 200
-    expect district.substitute(ann, "monday", "pasta", "rice").status() == 200
-    restored = district.substitute(ann, "monday", "rice", "pasta")
+    expect requests.substitute(ann, "monday", "pasta", "rice").status() == 200
+    restored = requests.substitute(ann, "monday", "rice", "pasta")
     expect restored.json_at("days.0.dishes.0.sodium_mg") == "950.000"
     expect restored.json_at("changed_since_approval.recipes") == `["pasta"]`
 
@@ -216,17 +217,17 @@ test "swapping a dish out and back doesn't hide that its recipe has changed" {
 test "a refused substitution says what failed and by how much, and changes nothing" {
   with_server(() => {
     (_, ann) = district.with_approved(["pasta", "pasta", "pasta", "pasta"])
-    accepted = district.substitute(ann, "monday", "pasta", "pizza")
+    accepted = requests.substitute(ann, "monday", "pasta", "pizza")
     expect accepted.text_at("days.0.dishes.0.id") == "pizza" and accepted.int_at("revision") == 4
     expect accepted.text_at("days.1.dishes.0.id") == "pasta"
 
-    second_pizza = district.substitute(ann, "tuesday", "pasta", "pizza")
+    second_pizza = requests.substitute(ann, "tuesday", "pasta", "pizza")
     expect second_pizza.status() == 422 and second_pizza.text_at("error") == "breaks_rules"
     expect second_pizza.int_at("violations.size") == 2
     expect second_pizza.json_at("violations.0")
       == `{"band":"9-12","rule":"max_sodium_mg","limit":1200.00000,"actual":1312.50000,"by":112.50000}`
 
-    no_fruit = district.substitute(ann, "tuesday", "apple", "rice")
+    no_fruit = requests.substitute(ann, "tuesday", "apple", "rice")
     expect no_fruit.json_at("violations.0")
       == `{"band":"9-12","rule":"daily_minimums","day":"tuesday","food_group":"fruit",`
         + `"limit":1.00000,"actual":0.00000,"by":1.00000}`
@@ -243,15 +244,15 @@ test "a substitution needs the school's cook, an approved week, and two differen
   with_server(() => {
     (dee, ann) = district.with_approved(["pasta", "rice"])
     for other in [dee, admin(), cook("bo", "elm")] {
-      expect district.substitute(other, "monday", "pasta", "rice").status() == 403
+      expect requests.substitute(other, "monday", "pasta", "rice").status() == 403
     }
 
-    expect district.substitute(ann, "tuesday", "pasta", "rice").text_at("error") == "not_on_menu"
-    expect district.substitute(ann, "friday", "pasta", "rice").text_at("error") == "not_on_menu"
-    expect district.substitute(ann, "monday", "pasta", "cake").text_at("error") == "unknown_recipe"
-    expect district.substitute(ann, "monday", "pasta", "pasta").status() == 400
-    expect district.send_back(dee, 3, "Replan").status() == 200
-    expect district.substitute(ann, "monday", "pasta", "rice").text_at("error") == "wrong_status"
+    expect requests.substitute(ann, "tuesday", "pasta", "rice").text_at("error") == "not_on_menu"
+    expect requests.substitute(ann, "friday", "pasta", "rice").text_at("error") == "not_on_menu"
+    expect requests.substitute(ann, "monday", "pasta", "cake").text_at("error") == "unknown_recipe"
+    expect requests.substitute(ann, "monday", "pasta", "pasta").status() == 400
+    expect requests.send_back(dee, 3, "Replan").status() == 200
+    expect requests.substitute(ann, "monday", "pasta", "rice").text_at("error") == "wrong_status"
   })
 }
 
@@ -259,7 +260,7 @@ test "a dish that's swapped in has today's figures, and the others keep their ap
   with_server(() => {
     (dee, ann) = district.with_approved(["pasta", "rice"])
     expect dee.put("/recipes/pasta", main_dish(900)).status() == 200
-    swapped = district.substitute(ann, "tuesday", "rice", "pasta")
+    swapped = requests.substitute(ann, "tuesday", "rice", "pasta")
     expect swapped.json_at("days.0.dishes.0.sodium_mg") == "800.000"
     expect swapped.json_at("days.1.dishes.0.sodium_mg") == "900.000"
   })
@@ -269,13 +270,13 @@ test "a substitution also has to meet the rules that came after the approval" {
   with_server(() => {
     (dee, ann) = district.with_approved(["rice"])
     expect dee.put("/bands/k-5", district.k5.replace("1000", "750")).status() == 200
-    refused = district.substitute(ann, "monday", "rice", "pasta")
+    refused = requests.substitute(ann, "monday", "rice", "pasta")
     expect refused.int_at("violations.size") == 1
       and refused.json_at("violations.0.by") == "50.00000"
     expect refused.json_at("violations.0.is_newer_rule") == "true"
 
     // Both versions of k-5 have the same minimum for fruit, and it's reported once.
-    no_fruit = district.substitute(ann, "monday", "apple", "rice")
+    no_fruit = requests.substitute(ann, "monday", "apple", "rice")
     expect no_fruit.body.count(`"band":"k-5","rule":"daily_minimums"`) == 1
   })
 }
@@ -286,10 +287,10 @@ test "a substitution has to meet a band that was added after the approval" {
     middle =
       `{"first_grade":6,"last_grade":8,"daily_minimums":{},"max_calories":700,"max_sodium_mg":875}`
     expect dee.put("/bands/6-8", middle).status() == 201
-    expect district.substitute(ann, "tuesday", "rice", "pasta").status() == 200
+    expect requests.substitute(ann, "tuesday", "rice", "pasta").status() == 200
 
     before = ann.get(week)
-    refused = district.substitute(ann, "wednesday", "rice", "pasta")
+    refused = requests.substitute(ann, "wednesday", "rice", "pasta")
     expect refused.status() == 422
     expect refused.json_at("violations")
       == `[{"band":"6-8","rule":"max_sodium_mg","limit":875.00000,"actual":900.00000,"by":25.00000,`
@@ -297,7 +298,7 @@ test "a substitution has to meet a band that was added after the approval" {
     expect ann.get(week).body == before.body
 
     expect dee.delete("/bands/6-8").status() == 204
-    expect district.substitute(ann, "wednesday", "rice", "pasta").status() == 200
+    expect requests.substitute(ann, "wednesday", "rice", "pasta").status() == 200
   })
 }
 
@@ -306,15 +307,15 @@ test "a recipe's portion for a newer band counts for the dishes that were approv
     (dee, ann) = district.with_approved(["rice"])
     middle = `{"first_grade":6,"last_grade":8,"daily_minimums":{"fruit":1},"max_calories":900,"max_sodium_mg":900}`
     expect dee.put("/bands/6-8", middle).status() == 201
-    expect district.substitute(ann, "monday", "rice", "pasta").json_at("violations.0.by")
+    expect requests.substitute(ann, "monday", "rice", "pasta").json_at("violations.0.by")
       == "0.50000"
 
     // 9-12 hasn't been edited, so it keeps the two apples that were approved.
     expect dee.put("/recipes/apple", district.apple.replace(`"9-12":2`, `"6-8":2`)).status() == 200
-    swapped = district.substitute(ann, "monday", "rice", "pasta")
+    swapped = requests.substitute(ann, "monday", "rice", "pasta")
     expect swapped.json_at("days.0.dishes.1.portions") == `{"9-12":2.00}`
 
-    expect district.send_back(dee, 4, "There's a new band").json_at("days.0.dishes.1.portions")
+    expect requests.send_back(dee, 4, "There's a new band").json_at("days.0.dishes.1.portions")
       == `{"6-8":2.00}`
   })
 }
@@ -326,8 +327,8 @@ test "renaming a band doesn't let through a swap that's too salty for it" {
     expect dee.put("/bands/9-12", rules).status() == 201
     expect dee.put("/recipes/apple", district.apple).status() == 201
     serve_double(dee, "9-12")
-    expect district.approve(dee, district.submit(ann, ["pasta", "pasta"])).status() == 200
-    expect district.substitute(ann, "monday", "pasta", "pizza").json_at("violations.0.actual")
+    expect requests.approve(dee, district.submit(ann, ["pasta", "pasta"])).status() == 200
+    expect requests.substitute(ann, "monday", "pasta", "pizza").json_at("violations.0.actual")
       == "1100.00000"
 
     district.drop_apple_portion(dee)
@@ -339,7 +340,7 @@ test "renaming a band doesn't let through a swap that's too salty for it" {
     expect dee.delete("/bands/9-12").status() == 204
     expect dee.put("/bands/high", rules).status() == 201
     serve_double(dee, "high")
-    refused = district.substitute(ann, "monday", "pasta", "pizza")
+    refused = requests.substitute(ann, "monday", "pasta", "pizza")
     expect refused.status() == 422
     expect refused.json_at("violations")
       == `[{"band":"high","rule":"max_sodium_mg","limit":1000.00000,"actual":1100.00000,"by":100.00000,`
@@ -360,7 +361,7 @@ test "a substitution still has to meet a band that was removed after the approva
     (dee, ann) = district.with_approved(["rice", "rice"])
     district.drop_apple_portion(dee)
     for band in ["k-5", "9-12"] { expect dee.delete("/bands/{band}").status() == 204 }
-    expect district.substitute(ann, "monday", "rice", "pizza").json_at("violations")
+    expect requests.substitute(ann, "monday", "rice", "pizza").json_at("violations")
       == `[{"band":"9-12","rule":"max_sodium_mg","limit":1200.00000,"actual":1250.00000,"by":50.00000}]`
   })
 }
@@ -369,11 +370,11 @@ test "a menu that was sent back may be submitted again unchanged" {
   with_server(() => {
     (dee, ann) = (dietitian("dee"), cook("ann", "oak"))
     stock(dee)
-    returned = district.send_back(dee, district.submit(ann, ["pasta", "rice"]), "Is this right?")
+    returned = requests.send_back(dee, district.submit(ann, ["pasta", "rice"]), "Is this right?")
     again = ann.post("{week}/submit", "")
     expect again.text_at("status") == "submitted" and not again.contains("Is this right?")
     expect again.json_at("days") == returned.json_at("days")
-    expect district.approve(dee, again.int_at("revision")).text_at("status") == "approved"
+    expect requests.approve(dee, again.int_at("revision")).text_at("status") == "approved"
   })
 }
 
@@ -383,7 +384,7 @@ test "the history says what each revision was, who made it and when" {
     scenarios.wait(24h)
     swap = `{"day":"monday","remove":"pasta","add":"rice","reason":"The truck broke down"}`
     expect ann.post("{week}/substitutions", swap).status() == 200
-    expect district.send_back(dee, 4, "Replan").status() == 200
+    expect requests.send_back(dee, 4, "Replan").status() == 200
 
     events = ann.get("{week}/history")
     expect events.int_at("items.size") == 5
@@ -410,9 +411,9 @@ test "a dish that's listed twice is served twice, and a swap replaces the first"
     for id in ["roll", "bun"] { expect dee.put("/recipes/{id}", half).status() == 201 }
     drafted = ann.put(week, `{"days":[{"day":"sunday","dishes":["apple","roll","roll"]}]}`)
     expect drafted.json_at("bands.1.days.0.calories") == "600.00000"
-    expect district.approve(dee, ann.post("{week}/submit", "").int_at("revision")).status() == 200
+    expect requests.approve(dee, ann.post("{week}/submit", "").int_at("revision")).status() == 200
 
-    swapped = district.substitute(ann, "sunday", "roll", "bun")
+    swapped = requests.substitute(ann, "sunday", "roll", "bun")
     expect List.filled_by(3, i => swapped.text_at("days.0.dishes.{i}.id"))
       == ["apple", "bun", "roll"]
   })
@@ -423,14 +424,14 @@ test "a band that's been removed gets its usual portion of a dish that's swapped
     (dee, ann) = two_days.with_approved()
     large = two_days.recipe(400, 900, `,"portions":{"k-5":1.5}`)
     expect dee.put("/recipes/hot-dog", large).status() == 200
-    expect two_days.verdict(district.substitute(ann, "monday", "tacos", "hot-dog"))
+    expect verdict(requests.substitute(ann, "monday", "tacos", "hot-dog"))
       == "422: k-5 max_sodium_mg 800 1025 225"
 
     expect dee.put("/recipes/hot-dog", two_days.recipe(400, 900, `,"portions":{}`)).status() == 200
     expect dee.delete("/bands/k-5").status() == 204
-    swapped = district.substitute(ann, "monday", "tacos", "hot-dog")
+    swapped = requests.substitute(ann, "monday", "tacos", "hot-dog")
     expect swapped.status() == 200 and swapped.int_at("revision") == 4
-    expect oak.ids(swapped, "bands") == ["k-5"]
+    expect ids(swapped, "bands") == ["k-5"]
     expect swapped.json_at("bands.0.average_sodium_mg") == "800.00000"
   })
 }

@@ -3,7 +3,8 @@
 import json
 import random
 import server/scenarios { Reply, TestClient }
-import ./district { cook, dietitian, week, with_server }
+import ./district { cook, dietitian, with_server }
+import ./requests { approve, substitute, week }
 
 type Small = Int where 0 <= it <= 4
 type Which = Int where 0 <= it <= 2
@@ -114,7 +115,7 @@ fn compare(first: [Figures; 3], steps: [Step]) -> List<Text> {
   for number in 0..2 { save_recipe(dee, number, plain) }
   planned = days.map(day => `{"day":"` + day + `","dishes":["r0","r1"]}`)
   expect ann.put(week, `{"days":[` + planned.join(",") + "]}").status() == 201
-  expect district.approve(dee, ann.post("{week}/submit", "").int_at("revision")).status() == 200
+  expect approve(dee, ann.post("{week}/submit", "").int_at("revision")).status() == 200
 
   var outcomes = List<Text>()
   var recipes = first, served: Served = List.filled(3, [(0, plain), (1, plain)])
@@ -127,7 +128,7 @@ fn compare(first: [Figures; 3], steps: [Step]) -> List<Text> {
       }
       :swap(day, spot, added) => {
         removed = served[day][spot].0
-        reply = district.substitute(ann, days[day], "r{removed}", "r{added}")
+        reply = substitute(ann, days[day], "r{removed}", "r{added}")
         var proposed = copy served
         proposed[day][if served[day][0].0 == removed { 0 } else { 1 }] = (added, recipes[added])
         if added == removed {

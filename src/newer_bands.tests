@@ -1,10 +1,13 @@
 // A band is added or edited after the week in two_days.tests has been approved.
 import json
 import server/scenarios
-import ./district { substitute, week, with_server }
+import ./district { with_server }
 import ./nutrition { Band, Portion, Recipe }
-import ./oak { cancel, change }
-import ./two_days { k5, recipe, verdict }
+import ./replies { ids, verdict }
+import ./requests {
+  alternatives, cancel, change, next_week, preview, replace, stored, substitute, week,
+}
+import ./two_days { k5, recipe }
 
 with scenarios
 
@@ -19,9 +22,9 @@ test "saving a recipe as a double serving doesn't let through a change that's to
     hot_dog = change("monday", ["tacos"], ["hot-dog"])
     too_salty = "422: newer k-5 max_sodium_mg 700 800 100"
     expect verdict(substitute(ann, "monday", "tacos", "hot-dog")) == too_salty
-    expect verdict(oak.preview(ann, [hot_dog])) == too_salty
-    expect verdict(oak.replace(ann, [hot_dog])) == too_salty
-    expect oak.ids(oak.alternatives(ann, "remove=tacos"), "items") == ["pizza"]
+    expect verdict(preview(ann, [hot_dog])) == too_salty
+    expect verdict(replace(ann, [hot_dog])) == too_salty
+    expect ids(alternatives(ann, "remove=tacos"), "items") == ["pizza"]
 
     expect dee.put("/bands/k-5", k5(650)).status() == 200
     expect verdict(cancel(ann, "monday")) == "422: newer k-5 max_sodium_mg 650 700 50"
@@ -47,7 +50,7 @@ test "a corrected figure only counts once the band has been edited" {
     (dee, ann) = two_days.with_approved()
     expect dee.put("/recipes/pizza", recipe(400, 1000)).status() == 200
     burger = change("monday", ["tacos"], ["burger"])
-    previewed = oak.preview(ann, [burger])
+    previewed = preview(ann, [burger])
     expect verdict(previewed) == "200: none"
     expect previewed.json_at("bands.0.average_sodium_mg") == "750.00000"
 
@@ -55,7 +58,7 @@ test "a corrected figure only counts once the band has been edited" {
     shown = ann.get(week)
     expect verdict(shown) == "200: none"
     expect shown.json_at("bands.0.average_sodium_mg") == "600.00000"
-    expect verdict(oak.preview(ann, [burger])) == "422: newer k-5 max_sodium_mg 800 900 100"
+    expect verdict(preview(ann, [burger])) == "422: newer k-5 max_sodium_mg 800 900 100"
   })
 }
 
@@ -71,9 +74,9 @@ test "a newer band's missed minimum doesn't excuse a cancellation from its limit
     )
     expect verdict(ann.get(week)) == "200: {monday}; {tuesday}"
 
-    before = oak.stored(ann)
+    before = stored(ann)
     expect verdict(cancel(ann, "monday")) == "422: newer k-5 max_sodium_mg 650 700 50"
-    expect oak.stored(ann) == before
+    expect stored(ann) == before
 
     left = cancel(ann, "tuesday")
     expect verdict(left) == "200: {monday}" and left.int_at("revision") == 4
@@ -156,7 +159,7 @@ test "a week shows just the violations of a newer band that a draft of its dishe
       expect dee.put("/recipes/{dish}", json.encode(edited)).status() == 200
     }
 
-    draft = ann.put(two_days.next_week, two_days.plan)
+    draft = ann.put(next_week, two_days.plan)
     expect ann.get(week).json_at("violations") == as_newer(draft, id)
   })
 }
@@ -185,7 +188,7 @@ test "a swap has to meet even a newer rule that the week already misses" {
     expect dee.put("/recipes/soup", recipe(400, 650)).status() == 201
     expect verdict(substitute(ann, "tuesday", "pizza", "soup"))
       == "422: newer k-5 max_sodium_mg 550 575 25"
-    expect oak.ids(oak.alternatives(ann, "remove=pizza"), "items") == ["tacos"]
+    expect ids(alternatives(ann, "remove=pizza"), "items") == ["tacos"]
     expect verdict(substitute(ann, "tuesday", "pizza", "tacos")) == "200: none"
   })
 }
@@ -202,6 +205,6 @@ test "no swap passes if a band's new range of calories is outside its approved o
     expect verdict(ann.get(week)) == "200: newer k-5 min_calories 750 400 350"
     expect verdict(substitute(ann, "monday", "tacos", "feast"))
       == "422: k-5 max_calories 700 750 50"
-    expect oak.alternatives(ann, "remove=tacos").body == `{"items":[],"next":null}`
+    expect alternatives(ann, "remove=tacos").body == `{"items":[],"next":null}`
   })
 }

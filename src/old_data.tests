@@ -7,13 +7,15 @@ import server/scenarios
 import server/store
 import ./approved { Week }
 import ./compliance { Day, Days, Dish, NamedBand }
-import ./district { admin_token, cook, dietitian, main_dish, week }
+import ./district { admin_token, cook, dietitian, main_dish }
 import ./main
 import ./menu { Menu, Plan, Substitution }
 import ./names { Comment }
 import ./nutrition { Band, FoodGroups, Recipe }
 import ./oak
 import ./replacement { DayChange, Replacement }
+import ./replies { served }
+import ./requests { cancel, change, replace, replacement_body, week }
 import ./samples
 import ./state { MenuKey }
 
@@ -144,8 +146,8 @@ test "a swap from before replacements reads as it did, and a replacement may fol
     with scenarios {
   scenarios.run(main_on_swapped_week, settings: ["ADMIN_TOKEN={admin_token}"], () => {
     ann = cook("ann", "oak")
-    replaced = oak.replace(ann, [oak.change("monday", ["tacos"], ["chicken", "roll"])])
-    expect replaced.int_at("revision") == 5 and oak.served(replaced) == "monday: chicken roll"
+    replaced = replace(ann, [change("monday", ["tacos"], ["chicken", "roll"])])
+    expect replaced.int_at("revision") == 5 and served(replaced) == "monday: chicken roll"
     expect ann.get("{week}/history")
       .json_at("items.3")
       .ends_with(
@@ -221,7 +223,7 @@ test "a replacement from before cancellations reads as it did, and a cancellatio
     with scenarios {
   scenarios.run(main_on_replaced_week, settings: ["ADMIN_TOKEN={admin_token}"], () => {
     ann = cook("ann", "oak")
-    left = oak.cancel(ann, "wednesday")
+    left = cancel(ann, "wednesday")
     expect left.status() == 200 and left.int_at("revision") == 5
     expect left.json_at("bands.0.average_calories") == "550.00000"
     expect left.json_at("bands.0.average_sodium_mg") == "650.00000"
@@ -229,7 +231,7 @@ test "a replacement from before cancellations reads as it did, and a cancellatio
       .json_at("items.3")
       .ends_with(
         `"action":"replaced","replacement":`
-          + oak.body([oak.change("monday", ["pizza"], ["tacos"])])
+          + replacement_body([change("monday", ["pizza"], ["tacos"])])
           + "}"
       )
   })

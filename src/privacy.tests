@@ -6,9 +6,11 @@ import server/saved_state
 import server/scenarios { anonymous }
 import server/two_worlds
 import ./access
-import ./district { admin, cook, dietitian, plan, stock, week, with_server }
+import ./district { admin, cook, dietitian, plan, stock, with_server }
 import ./main
-import ./oak
+import ./requests {
+  alternatives, approve, cancel, change, preview, replace, send_back, substitute, week,
+}
 import ./state { admin_id, database }
 
 with scenarios
@@ -47,8 +49,8 @@ test "no outsider can tell that a school has a menu" {
     stock(dee)
     expect bo.put("/schools/oa/menus/2027-03-08", plan(["rice"])).status() == 201
     _ = worlds.secretly(owner: ann, outsiders: [bo, admin(), anonymous()], () => {
-      expect district.approve(dee, district.submit(ann, ["pasta"])).status() == 200
-      district.substitute(ann, "monday", "pasta", "rice")
+      expect approve(dee, district.submit(ann, ["pasta"])).status() == 200
+      substitute(ann, "monday", "pasta", "rice")
     })
 
     // These writes have inputs that have to agree, so they can't be made up one at a time.
@@ -56,11 +58,11 @@ test "no outsider can tell that a school has a menu" {
       for reply in [
         outsider.put(week, plan(["rice"])),
         outsider.post("{week}/submit", ""),
-        district.approve(outsider, 4),
-        district.send_back(outsider, 4, "Replan"),
-        district.substitute(outsider, "monday", "rice", "pizza"),
-        oak.replace(outsider, [oak.change("monday", ["rice"], ["pasta"])]),
-        oak.cancel(outsider, "monday"),
+        approve(outsider, 4),
+        send_back(outsider, 4, "Replan"),
+        substitute(outsider, "monday", "rice", "pizza"),
+        replace(outsider, [change("monday", ["rice"], ["pasta"])]),
+        cancel(outsider, "monday"),
       ] {
         expect reply.status() == 403
       }
@@ -73,13 +75,13 @@ test "no outsider can tell that a school has a menu" {
 // Returns the replies to trials that would each end another way for the school's own cook.
 fn trials(client: scenarios.TestClient) -> List<Text> {
   replies = [
-    oak.preview(client, [oak.change("monday", ["pasta"], ["rice"])]),
-    oak.preview(client, [oak.change("monday", ["pasta"], ["rice"])], `,"revision":1`),
-    oak.preview(client, [oak.change("monday", ["pasta"], ["pizza"])]),
-    oak.preview(client, [oak.change("monday", ["pasta"], ["cake"])]),
-    oak.preview(client, [oak.change("friday", ["pasta"], ["rice"])]),
-    oak.alternatives(client, "remove=pasta"),
-    oak.alternatives(client, "remove=pasta&day=friday"),
+    preview(client, [change("monday", ["pasta"], ["rice"])]),
+    preview(client, [change("monday", ["pasta"], ["rice"])], `,"revision":1`),
+    preview(client, [change("monday", ["pasta"], ["pizza"])]),
+    preview(client, [change("monday", ["pasta"], ["cake"])]),
+    preview(client, [change("friday", ["pasta"], ["rice"])]),
+    alternatives(client, "remove=pasta"),
+    alternatives(client, "remove=pasta&day=friday"),
   ]
 
   replies.map(reply => "{reply.status()} {reply.body}")
@@ -93,7 +95,7 @@ test "an outsider's trials end the same way whether a menu is missing, submitted
     (hidden, missing) = (outsiders.map(trials), trials(ann))
     revision = district.submit(ann, ["pasta"])
     expect outsiders.map(trials) == hidden and trials(ann) != missing
-    expect district.approve(dee, revision).status() == 200
+    expect approve(dee, revision).status() == 200
     expect outsiders.map(trials) == hidden
   })
 }

@@ -1,7 +1,8 @@
 // A change to a menu may name the revision that its sender read.
 import server/scenarios
 import ./district { with_server }
-import ./oak { change, refusal, stored }
+import ./replies { refusal }
+import ./requests { cancel, change, preview, replace, stored }
 import ./two_days
 
 with scenarios
@@ -11,9 +12,9 @@ test "a stale revision is refused even if it comes with a reason" {
     (_, ann) = two_days.with_approved()
     (before, stale) = (stored(ann), `,"reason":"snow","revision":2`)
     burger = change("monday", ["tacos"], ["burger"])
-    expect refusal(oak.cancel(ann, "monday", stale)) == "409 stale_revision"
-    expect refusal(oak.replace(ann, [burger], stale)) == "409 stale_revision"
-    expect refusal(oak.preview(ann, [burger], stale)) == "409 stale_revision"
+    expect refusal(cancel(ann, "monday", stale)) == "409 stale_revision"
+    expect refusal(replace(ann, [burger], stale)) == "409 stale_revision"
+    expect refusal(preview(ann, [burger], stale)) == "409 stale_revision"
     expect stored(ann) == before
   })
 }
@@ -22,8 +23,8 @@ test "a revision of null names none" {
   with_server(() => {
     (_, ann) = two_days.with_approved()
     (burger, unnamed) = (change("monday", ["tacos"], ["burger"]), `,"revision":null`)
-    expect oak.preview(ann, [burger], unnamed).int_at("revision") == 3
-    expect oak.replace(ann, [burger], unnamed).int_at("revision") == 4
-    expect oak.cancel(ann, "monday", unnamed).int_at("revision") == 5
+    expect preview(ann, [burger], unnamed).int_at("revision") == 3
+    expect replace(ann, [burger], unnamed).int_at("revision") == 4
+    expect cancel(ann, "monday", unnamed).int_at("revision") == 5
   })
 }

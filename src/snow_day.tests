@@ -1,7 +1,12 @@
 // A cook takes a day off the week that oak.tests sets up.
 import server/scenarios { Reply }
-import ./district { admin, cook, week, with_server }
-import ./oak { cancel, change, refusal, served, stored }
+import ./district { admin, cook, with_server }
+import ./oak
+import ./replies { ids, refusal, served, verdict }
+import ./requests {
+  alternatives, approve, cancel, change, next_week, preview, replace, send_back, stored, substitute,
+  week,
+}
 import ./two_days
 
 with scenarios
@@ -48,13 +53,13 @@ test "days are taken off one after another, but not the last" {
 test "a cancellation is refused if the days that are left are too salty" {
   with_server(() => {
     (_, ann) = oak.with_approved()
-    expect district.substitute(ann, "tuesday", "burger", "nachos").status() == 200
+    expect substitute(ann, "tuesday", "burger", "nachos").status() == 200
     (before, refused) = (stored(ann), cancel(ann, "monday"))
     expect refusal(refused) == "422 breaks_rules" and stored(ann) == before
     expect refused.json_at("violations")
       == `[{"band":"k-5","rule":"max_sodium_mg","limit":800.00000,"actual":850.00000,"by":50.00000}]`
 
-    expect district.substitute(ann, "wednesday", "pizza", "tacos").status() == 200
+    expect substitute(ann, "wednesday", "pizza", "tacos").status() == 200
     expect figures(cancel(ann, "monday")) == "6: 550 750"
   })
 }
@@ -65,7 +70,7 @@ test "the days that are left have to stay within both limits on calories" {
     expect dee.put("/recipes/broth", oak.recipe(300, 700, `"grains":2,"protein":2`)).status() == 201
 
     // The days have 300, 900 and 400 calories.
-    uneven = oak.replace(ann, [
+    uneven = replace(ann, [
       change("monday", ["pizza", "apple"], ["broth"]),
       change("tuesday", [], List.filled(3, "apple")),
       change("wednesday", ["apple"], []),
@@ -118,7 +123,7 @@ test "a malformed cancellation gets 400, whoever sends it" {
 test "a cancellation needs the school's cook, a menu, its latest revision and an approval, in turn" {
   with_server(() => {
     (dee, ann) = oak.with_approved()
-    (before, next_week) = (stored(ann), Text("/schools/oak/menus/2027-03-15"))
+    before = stored(ann)
     (path, stale) = ("{next_week}/cancellations", `{"day":"friday","revision":2}`)
     for other in [dee, cook("bo", "elm"), admin()] {
       expect refusal(cancel(other, "tuesday")) == "403 own_cooks_only"
@@ -145,13 +150,13 @@ test "a cancelled day is like any other that isn't served" {
   with_server(() => {
     (_, ann) = oak.with_approved()
     expect cancel(ann, "monday").status() == 200
-    expect refusal(district.substitute(ann, "monday", "pizza", "tacos")) == "409 not_on_menu"
+    expect refusal(substitute(ann, "monday", "pizza", "tacos")) == "409 not_on_menu"
     apple = change("monday", [], ["apple"])
-    expect refusal(oak.replace(ann, [apple])) == "409 not_on_menu monday"
-    expect refusal(oak.preview(ann, [apple])) == "409 not_on_menu monday"
-    expect refusal(oak.alternatives(ann, "remove=pizza&day=monday")) == "409 not_on_menu"
-    expect oak.ids(oak.alternatives(ann, "remove=pizza"), "items") == ["burger", "tacos"]
-    expect figures(district.substitute(ann, "wednesday", "pizza", "tacos")) == "5: 550 650"
+    expect refusal(replace(ann, [apple])) == "409 not_on_menu monday"
+    expect refusal(preview(ann, [apple])) == "409 not_on_menu monday"
+    expect refusal(alternatives(ann, "remove=pizza&day=monday")) == "409 not_on_menu"
+    expect ids(alternatives(ann, "remove=pizza"), "items") == ["burger", "tacos"]
+    expect figures(substitute(ann, "wednesday", "pizza", "tacos")) == "5: 550 650"
   })
 }
 
@@ -172,7 +177,7 @@ test "the other days keep their figures, and a recipe that's no longer served is
     expect left.json_at("changed_since_approval.recipes") == `["pizza"]`
 
     // The week was approved with another burger, even though that day is gone.
-    swapped = district.substitute(ann, "monday", "pizza", "burger")
+    swapped = substitute(ann, "monday", "pizza", "burger")
     expect swapped.json_at("changed_since_approval.recipes") == `["burger","pizza"]`
   })
 }
@@ -181,12 +186,12 @@ test "a week that's sent back stays without the day, until it's drafted again" {
   with_server(() => {
     (dee, ann) = oak.with_approved()
     expect cancel(ann, "tuesday").status() == 200
-    returned = district.send_back(dee, 4, "Replan")
+    returned = send_back(dee, 4, "Replan")
     expect returned.int_at("revision") == 5 and served(returned) == without_tuesday
 
     expect ann.put(week, oak.plan).status() == 200
     expect ann.post("{week}/submit", "").status() == 200
-    again = district.approve(dee, 7)
+    again = approve(dee, 7)
     expect again.status() == 200 and served(again) == oak.as_approved
     expect ann.get("{week}/history").text_at("items.3.action") == "cancelled"
   })
@@ -210,15 +215,13 @@ test "a longer closure is judged one day at a time, even if its last day would m
         {"day":"wednesday","dishes":["burger"]}]}
       `
     wednesday = `{"days":[{"day":"wednesday","dishes":["burger"]}]}`
-    expect two_days.verdict(ann.put(two_days.next_week, wednesday)) == "201: none"
-    expect ann.put(two_days.next_week, uneven).status() == 200
-    expect ann.post("{two_days.next_week}/submit", "").status() == 200
-    expect dee.post("{two_days.next_week}/approve", `{"revision":3}`).status() == 200
+    expect verdict(ann.put(next_week, wednesday)) == "201: none"
+    expect ann.put(next_week, uneven).status() == 200
+    expect ann.post("{next_week}/submit", "").status() == 200
+    expect dee.post("{next_week}/approve", `{"revision":3}`).status() == 200
 
-    path = "{two_days.next_week}/cancellations"
-    expect two_days.verdict(ann.post(path, `{"day":"monday"}`))
-      == "422: k-5 max_calories 700 750 50"
-    expect two_days.verdict(ann.post(path, `{"day":"tuesday"}`))
-      == "422: k-5 max_sodium_mg 800 1000 200"
+    path = "{next_week}/cancellations"
+    expect verdict(ann.post(path, `{"day":"monday"}`)) == "422: k-5 max_calories 700 750 50"
+    expect verdict(ann.post(path, `{"day":"tuesday"}`)) == "422: k-5 max_sodium_mg 800 1000 200"
   })
 }

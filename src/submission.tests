@@ -2,8 +2,9 @@
 import json
 import server/scenarios { TestClient }
 import ./district { cook, with_server }
-import ./oak { refusal }
-import ./two_days { next_week }
+import ./replies { refusal }
+import ./requests { change, next_week, replacement_body }
+import ./two_days
 
 with scenarios
 
@@ -85,7 +86,13 @@ test "no change to a menu overlooks a stale revision, or a field that it doesn't
       (ann, "POST", "/submit", `{}`, 409),
       (dee, "POST", "/approve", `{"revision":4}`, 409),
       (ann, "POST", "/substitutions", `{"day":"monday","remove":"tacos","add":"burger"}`, 400),
-      (ann, "POST", "/replacements", oak.body([oak.change("monday", ["burger"], ["tacos"])]), 409),
+      (
+        ann,
+        "POST",
+        "/replacements",
+        replacement_body([change("monday", ["burger"], ["tacos"])]),
+        409,
+      ),
       (ann, "POST", "/cancellations", `{"day":"monday"}`, 409),
       (dee, "POST", "/send-back", `{"revision":8,"comment":"Replan"}`, 409),
     ] {

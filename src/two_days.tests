@@ -1,10 +1,8 @@
 // A week of tacos and pizza, whose band and recipes start with none of the fields that may be left
 // out. In each helper, `more` is any other fields, each after a comma.
-import json
 import server/scenarios { Reply, TestClient }
-import ./district { cook, dietitian, week }
-
-pub const next_week: Text = "/schools/oak/menus/2027-03-15"
+import ./district { cook, dietitian }
+import ./requests { approve, week }
 
 pub fn k5(max_sodium_mg: Int, more: Str = "") -> Text {
   `{"first_grade":0,"last_grade":5,"daily_minimums":{},"max_calories":700,"max_sodium_mg":`
@@ -33,27 +31,6 @@ pub fn with_approved() -> (TestClient, TestClient) {
   }
 
   expect ann.put(week, plan).status() == 201
-  expect district.approve(dee, ann.post("{week}/submit", "").int_at("revision")).status() == 200
+  expect approve(dee, ann.post("{week}/submit", "").int_at("revision")).status() == 200
   (dee, ann)
-}
-
-// Returns a reply's status and violations, as in "422: newer k-5 max_sodium_mg 700 800 100". The
-// numbers are the limit, the actual amount and the miss.
-pub fn verdict(reply: Reply) -> Text {
-  lines = List.filled_by(reply.int_at("violations.size"), i => {
-    (at, shown) = ("violations.{i}", reply.json_at("violations.{i}"))
-    var words = List<Text>()
-    if shown.contains(`"is_newer_rule":true`) { words.push("newer") }
-    for name in ["band", "rule", "day", "food_group"] {
-      if shown.contains(json.quote(name)) { words.push(reply.text_at("{at}.{name}")) }
-    }
-
-    for name in ["limit", "actual", "by"] {
-      words.push(reply.json_at("{at}.{name}").trim_suffix(".00000"))
-    }
-
-    words.join(" ")
-  })
-
-  "{reply.status()}: {if lines.is_empty() { "none" } else { lines.join("; ") }}"
 }
