@@ -3,14 +3,14 @@ import server/scenarios
 import ./district { with_server }
 import ./replies { refusal }
 import ./requests { change, replacement_body, week }
-import ./two_days
+import ./two_days { recipe, with_two_days }
 
 with scenarios
 
 test "a body may have 65,536 bytes" {
   with_server(() => {
-    (dee, _) = two_days.with_approved()
-    soup = two_days.recipe(400, 650)
+    (dee, _) = with_two_days()
+    soup = recipe(400, 650)
     expect refusal(dee.put("/recipes/soup", soup.pad_end(65_537))) == "413 too_large"
     expect dee.put("/recipes/soup", soup.pad_end(65_536)).status() == 201
   })
@@ -18,7 +18,7 @@ test "a body may have 65,536 bytes" {
 
 test "the body of a replacement or its preview may have 131,072 bytes" {
   with_server(() => {
-    (_, ann) = two_days.with_approved()
+    (_, ann) = with_two_days()
     burger = replacement_body([change("monday", ["tacos"], ["burger"])])
     for path in ["{week}/replacements/preview", "{week}/replacements"] {
       expect refusal(ann.post(path, burger.pad_end(131_073))) == "413 too_large"

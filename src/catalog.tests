@@ -1,8 +1,9 @@
 import json
 import tasks
 import server/scenarios { TestClient }
-import ./district { admin, apple, cook, dietitian, high, k5, stock, with_server }
+import ./district { admin, cook, dietitian, with_server }
 import ./requests { approve, week }
+import ./two_bands { apple, high_band, stock, young_band }
 
 with scenarios
 
@@ -21,7 +22,7 @@ test "a dietitian enters recipes and bands, and a cook reads them" {
 
     for other in [ann, admin()] {
       expect other.put("/recipes/apple", apple).status() == 403
-      expect other.put("/bands/k-5", k5).status() == 403
+      expect other.put("/bands/k-5", young_band).status() == 403
       expect other.delete("/bands/k-5").status() == 403
     }
   })
@@ -30,19 +31,20 @@ test "a dietitian enters recipes and bands, and a cook reads them" {
 test "a grade is in at most one band" {
   with_server(() => {
     dee = dietitian("dee")
-    expect dee.put("/bands/k-5", k5).status() == 201
-    expect dee.put("/bands/k-5", k5).status() == 200
+    expect dee.put("/bands/k-5", young_band).status() == 201
+    expect dee.put("/bands/k-5", young_band).status() == 200
 
-    from_5 = high.replace(`"first_grade":9`, `"first_grade":5`)
+    from_5 = high_band.replace(`"first_grade":9`, `"first_grade":5`)
     expect dee.put("/bands/5-12", from_5).text_at("error") == "grades_overlap"
     expect dee.delete("/bands/k-5").status() == 204
     expect dee.delete("/bands/k-5").status() == 404
     expect dee.put("/bands/5-12", from_5).status() == 201
 
     // The same holds from below, and when a band is edited.
-    expect dee.put("/bands/k-5", k5).text_at("error") == "grades_overlap"
-    expect dee.put("/bands/k-5", k5.replace(`"last_grade":5`, `"last_grade":4`)).status() == 201
-    expect dee.put("/bands/k-5", k5).text_at("error") == "grades_overlap"
+    expect dee.put("/bands/k-5", young_band).text_at("error") == "grades_overlap"
+    expect dee.put("/bands/k-5", young_band.replace(`"last_grade":5`, `"last_grade":4`)).status()
+      == 201
+    expect dee.put("/bands/k-5", young_band).text_at("error") == "grades_overlap"
     expect dee.get("/bands").int_at("items.1.last_grade") == 4
   })
 }
@@ -64,8 +66,9 @@ test "figures that are missing, misspelled or out of range are refused" {
 
     expect dee.put("/recipes/apple", apple.replace("9-12", "9-11")).text_at("field")
       == "portions.9-11"
-    expect dee.put("/bands/k-5", k5.replace("550", "651")).status() == 400
-    expect dee.put("/bands/k-5", k5.replace(`"first_grade":0`, `"first_grade":6`)).status() == 400
+    expect dee.put("/bands/k-5", young_band.replace("550", "651")).status() == 400
+    expect dee.put("/bands/k-5", young_band.replace(`"first_grade":0`, `"first_grade":6`)).status()
+      == 400
   })
 }
 

@@ -1,17 +1,17 @@
-// A cook covers a missed delivery in the week that oak.tests sets up.
+// A cook covers a missed delivery in the week that three_days.tests sets up.
 import server/scenarios
 import ./district { admin, cook, with_server }
-import ./oak
 import ./replies { ids, refusal, served }
 import ./requests {
   alternatives, change, preview, replace, replacement_body, send_back, stored, substitute, week,
 }
+import ./three_days { entree, protein_band, side_apple, with_three_days }
 
 with scenarios
 
 test "one dish is replaced by two, in one revision, and a swap may follow" {
   with_server(() => {
-    (_, ann) = oak.with_approved()
+    (_, ann) = with_three_days()
     alone = replace(ann, [change("monday", ["pizza"], ["chicken"])])
     expect refusal(alone) == "422 breaks_rules"
     expect alone.json_at("violations")
@@ -42,7 +42,7 @@ test "one dish is replaced by two, in one revision, and a swap may follow" {
 
 test "only the finished week is judged, and a refusal makes none of the changes" {
   with_server(() => {
-    (_, ann) = oak.with_approved()
+    (_, ann) = with_three_days()
     (before, nachos) = (stored(ann), change("monday", ["pizza"], ["nachos"]))
     expect replace(ann, [nachos]).json_at("violations")
       == `[{"band":"k-5","rule":"max_sodium_mg","limit":800.00000,"actual":833.33334,"by":33.33334}]`
@@ -59,7 +59,7 @@ test "only the finished week is judged, and a refusal makes none of the changes"
 
 test "a change may only add or only remove, and is recorded with both lists" {
   with_server(() => {
-    (_, ann) = oak.with_approved()
+    (_, ann) = with_three_days()
     tacos = change("tuesday", ["burger", "apple"], ["tacos"])
     replaced = replace(ann, [
       tacos,
@@ -78,8 +78,8 @@ test "a change may only add or only remove, and is recorded with both lists" {
 
 test "an added dish has today's figures, and a newer rule has to be met" {
   with_server(() => {
-    (dee, ann) = oak.with_approved()
-    expect dee.put("/recipes/apple", oak.apple(200)).status() == 200
+    (dee, ann) = with_three_days()
+    expect dee.put("/recipes/apple", side_apple(200)).status() == 200
     added = replace(ann, [change("monday", [], ["apple"])])
     expect added.json_at("bands.0.average_sodium_mg") == "800.00000"
     expect added.json_at("days.0.dishes.1.sodium_mg") == "0.000"
@@ -87,7 +87,7 @@ test "an added dish has today's figures, and a newer rule has to be met" {
     expect added.json_at("changed_since_approval.recipes") == `["apple"]`
 
     // The edited band counts all five apples at 200 mg.
-    expect dee.put("/bands/k-5", oak.k5.replace("800", "1000")).status() == 200
+    expect dee.put("/bands/k-5", protein_band.replace("800", "1000")).status() == 200
     expect fitting(ann, "remove=pizza&day=monday") == ["tacos"]
     expect replace(ann, [change("monday", ["pizza"], ["chicken", "roll"])]).json_at("violations")
       == `[{"band":"k-5","rule":"max_sodium_mg","limit":1000.00000,"actual":1033.33334,"by":33.33334,`
@@ -97,7 +97,7 @@ test "an added dish has today's figures, and a newer rule has to be met" {
 
 test "a malformed replacement gets 400, whoever sends it" {
   with_server(() => {
-    (dee, ann) = oak.with_approved()
+    (dee, ann) = with_three_days()
     (before, tacos) = (stored(ann), change("monday", ["pizza"], ["tacos"]))
     too_many: List<Text> = List.filled(21, "apple")
     for body in [
@@ -132,7 +132,7 @@ test "a malformed replacement gets 400, whoever sends it" {
 
 test "a replacement needs the school's cook, a menu, its latest revision and an approval, in turn" {
   with_server(() => {
-    (dee, ann) = oak.with_approved()
+    (dee, ann) = with_three_days()
     (before, good) = (stored(ann), change("monday", ["pizza"], ["chicken", "roll"]))
     missing = "/schools/oak/menus/2027-03-15/replacements"
     for other in [dee, cook("bo", "elm"), admin()] {
@@ -156,7 +156,7 @@ test "a replacement needs the school's cook, a menu, its latest revision and an 
 
 test "the first change that can't be made is refused, with its day" {
   with_server(() => {
-    (_, ann) = oak.with_approved()
+    (_, ann) = with_three_days()
     before = stored(ann)
     refused: List<(List<Text>, Text)> = [
       (
@@ -193,7 +193,7 @@ fn expect_same(previewed: scenarios.Reply, real: scenarios.Reply) {
 
 test "a preview saves and reserves nothing, and is judged afresh under the same key" {
   with_server(() => {
-    (dee, ann) = oak.with_approved()
+    (dee, ann) = with_three_days()
     (before, hot_dog) = (stored(ann), change("monday", ["pizza"], ["hot-dog"]))
     keyed = ann.with_header("idempotency-key", "key")
     for client in [keyed, dee] {
@@ -221,8 +221,8 @@ test "a preview saves and reserves nothing, and is judged afresh under the same 
 
 test "a preview shows just what the real request then does, and ignores its key" {
   with_server(() => {
-    (dee, ann) = oak.with_approved()
-    expect dee.put("/recipes/pizza", oak.main_dish(600)).status() == 200
+    (dee, ann) = with_three_days()
+    expect dee.put("/recipes/pizza", entree(600)).status() == 200
     keyed = ann.with_header("idempotency-key", "key")
 
     // No pizza with the approved figures is left, and the recipe still has to be named.
@@ -244,7 +244,7 @@ fn fitting(client: scenarios.TestClient, query: Str) -> List<Text> {
 
 test "the alternatives fit in place of every serving, on one day or in the whole week" {
   with_server(() => {
-    (dee, ann) = oak.with_approved()
+    (dee, ann) = with_three_days()
     before = stored(ann)
     for client in [ann, dee] {
       expect fitting(client, "remove=pizza&day=monday") == ["burger", "hot-dog", "tacos"]
@@ -261,11 +261,11 @@ test "the alternatives fit in place of every serving, on one day or in the whole
 test "every page of alternatives but the last is full, however many recipes don't fit" {
   set_time_limit(5m)
   with_server(() => {
-    (dee, ann) = oak.with_approved()
+    (dee, ann) = with_three_days()
     query = "remove=pizza&day=monday"
     for more in [0, 2000] {
       for i in 0..more {
-        expect dee.put("/recipes/n{i.zero_pad(4)}", oak.main_dish(1000)).status() == 201
+        expect dee.put("/recipes/n{i.zero_pad(4)}", entree(1000)).status() == 201
       }
 
       first = alternatives(ann, "{query}&limit=2")
@@ -281,7 +281,7 @@ test "every page of alternatives but the last is full, however many recipes don'
 
 test "the alternatives need a dish, a reader, an approved menu and such a serving, in turn" {
   with_server(() => {
-    (dee, ann) = oak.with_approved()
+    (dee, ann) = with_three_days()
     (bo, missing) = (cook("bo", "elm"), "/schools/oak/menus/2027-03-15/alternatives?remove=pizza")
     for query in [
       "",

@@ -1,9 +1,7 @@
-// Helpers for the tests that run the real server on a simulated network, disk and clock.
+// Runs the real server on a simulated network, disk and clock, and signs people in to it.
 import json
 import server/scenarios { Reply, TestClient, as_user }
-import ./compliance { Weekday }
 import ./main
-import ./requests { approve, week }
 
 pub const admin_token = "the-administrators-long-token"
 
@@ -27,67 +25,4 @@ pub fn cook(name: Str, school: Str) -> TestClient {
 pub fn dietitian(name: Str) -> TestClient {
   body = json.object().put("name", name).put("role", "dietitian")
   as_user(name).with_login(admin().post("/people", body.finish()))
-}
-
-pub const k5 = `
-  {"first_grade":0,"last_grade":5,"daily_minimums":{"fruit":0.5,"grains":1},
-   "min_calories":550,"max_calories":650,"max_sodium_mg":1000}
-  `
-
-pub const high = `
-  {"first_grade":9,"last_grade":12,"portion":1.25,
-   "daily_minimums":{"fruit":1,"grains":2},
-   "min_calories":750,"max_calories":850,"max_sodium_mg":1200}
-  `
-
-pub const apple = `
-  {"name":"Apple","calories":100,"sodium_mg":0,"food_groups":{"fruit":0.5},
-   "portions":{"9-12":2}}
-  `
-
-// A main dish, which with an apple meets both bands' rules if its sodium is at most 960 mg.
-pub fn main_dish(sodium_mg: Int) -> Text {
-  `{"name":"Main","calories":500,"food_groups":{"grains":2},"sodium_mg":` + "{sodium_mg}}"
-}
-
-// Enters two bands and a few recipes.
-pub fn stock(dee: TestClient) {
-  for (path, body) in [
-    ("/bands/k-5", copy k5),
-    ("/bands/9-12", copy high),
-    ("/recipes/apple", copy apple),
-    ("/recipes/pasta", main_dish(800)),
-    ("/recipes/rice", main_dish(700)),
-    ("/recipes/pizza", main_dish(1300)),
-  ] {
-    expect dee.put(path, body).status() is 200 | 201
-  }
-}
-
-// Saves the apple without its portion for 9-12, so that the band can be removed.
-pub fn drop_apple_portion(dee: TestClient) {
-  expect dee.put("/recipes/apple", apple.replace(`"9-12":2`, "")).status() == 200
-}
-
-// Serves one of these main dishes and an apple on each day, starting on Monday.
-pub fn plan(mains: [Str]) -> Text {
-  days = List.filled_by(mains.size, i => {
-    `{"day":"` + Weekday.all[i].name + `","dishes":["` + mains[i] + `","apple"]}`
-  })
-
-  `{"days":[` + days.join(",") + "]}"
-}
-
-// Returns the revision that's now waiting for a dietitian.
-pub fn submit(ann: TestClient, mains: [Str]) -> Int {
-  expect ann.put(week, plan(mains)).status() is 200 | 201
-  ann.post("{week}/submit", "").int_at("revision")
-}
-
-// Returns a dietitian, and a cook at Oak whose week has been approved with these main dishes.
-pub fn with_approved(mains: [Str]) -> (TestClient, TestClient) {
-  (dee, ann) = (dietitian("dee"), cook("ann", "oak"))
-  stock(dee)
-  expect approve(dee, submit(ann, mains)).status() == 200
-  (dee, ann)
 }

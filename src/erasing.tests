@@ -2,11 +2,11 @@
 import json
 import tasks
 import server/scenarios { Reply }
-import ./district { with_server }
+import ./district { admin, dietitian, with_server }
 import ./nutrition { Band, Portion, Recipe }
 import ./replies { refusal, verdict }
 import ./requests { next_week, stored }
-import ./two_days { k5, recipe }
+import ./two_days { middle_band, plain_band, recipe, with_two_days }
 
 with scenarios
 
@@ -23,7 +23,7 @@ fn renamed_burger(more: Str = "") -> Text { recipe(400, 800, more).replace("Dish
 
 test "renaming a recipe doesn't get a week approved that's too salty" {
   with_server(() => {
-    (dee, ann) = two_days.with_approved()
+    (dee, ann) = with_two_days()
     expect dee.put("/recipes/burger", recipe(400, 800, grains + large_portion)).status() == 200
     expect ann.put(next_week, `{"days":[{"day":"monday","dishes":["burger"]}]}`).status() == 201
     expect ann.post("{next_week}/submit", "").status() == 200
@@ -51,32 +51,33 @@ test "renaming a recipe doesn't get a week approved that's too salty" {
 
 test "a band doesn't lose its portion or its minimum for calories by leaving them out" {
   with_server(() => {
-    (dee, ann) = two_days.with_approved()
-    expect dee.put("/bands/k-5", k5(800, `,"portion":1.5,"min_calories":300`)).status() == 200
-    expect dee.put("/bands/6-8", two_days.middle(800)).status() == 201
+    (dee, ann) = with_two_days()
+    expect dee.put("/bands/k-5", plain_band(800, `,"portion":1.5,"min_calories":300`)).status()
+      == 200
+    expect dee.put("/bands/6-8", middle_band(800)).status() == 201
 
     before = scenarios.stored_rows()
-    expect at_risk(dee.put("/bands/k-5", k5(800))) == `["min_calories","portion"]`
-    expect ann.put("/bands/k-5", k5(800)).status() == 403
-    wider = k5(800).replace(`"last_grade":5`, `"last_grade":6`)
+    expect at_risk(dee.put("/bands/k-5", plain_band(800))) == `["min_calories","portion"]`
+    expect ann.put("/bands/k-5", plain_band(800)).status() == 403
+    wider = plain_band(800).replace(`"last_grade":5`, `"last_grade":6`)
     expect refusal(dee.put("/bands/k-5", wider)) == "409 grades_overlap"
     expect scenarios.stored_rows() == before
 
-    expect dee.put("/bands/k-5", k5(800, `,"portion":1,"min_calories":0`)).status() == 200
-    expect dee.put("/bands/k-5", k5(800)).status() == 200
+    expect dee.put("/bands/k-5", plain_band(800, `,"portion":1,"min_calories":0`)).status() == 200
+    expect dee.put("/bands/k-5", plain_band(800)).status() == 200
   })
 }
 
 test "a null isn't a way to erase a field, and a recipe's other refusals come first" {
   with_server(() => {
-    (dee, _) = two_days.with_approved()
+    (dee, _) = with_two_days()
     expect dee.put("/recipes/burger", recipe(400, 800, grains + large_portion)).status() == 200
     for more in [`,"portions":null`, `,"food_groups":null`, `,"Portions":{}`] {
       expect dee.put("/recipes/burger", renamed_burger(more)).status() == 400
     }
 
     for more in [`,"portion":null`, `,"min_calories":null`] {
-      expect dee.put("/bands/k-5", k5(800, more)).status() == 400
+      expect dee.put("/bands/k-5", plain_band(800, more)).status() == 400
     }
 
     misspelled = renamed_burger(`,"portions":{"k-6":1.5}`)
@@ -86,8 +87,8 @@ test "a null isn't a way to erase a field, and a recipe's other refusals come fi
 
 test "a rename that races with a new portion never erases it" {
   with_server(() => {
-    (dee, _) = two_days.with_approved()
-    eve = district.dietitian("eve")
+    (dee, _) = with_two_days()
+    eve = dietitian("eve")
     statuses = simulate(only: [], () => tasks.map_index(2, i => {
       if i == 0 { return dee.put("/recipes/burger", renamed_burger()).status() }
       eve.put("/recipes/burger", recipe(400, 800, large_portion)).status()
@@ -108,9 +109,7 @@ fn without(body: Str, names: [Text]) -> Text {
 // no field, so it also covers any that's added later.
 fn expect_nothing_erased(dee: scenarios.TestClient, path: Str, stored: Str, edited: Str) {
   names = json.parse(edited).root().entries().map(member => Text(member.name)).sorted()
-  optional = names.filter(name => {
-    district.admin().put(path, without(edited, [name])).status() != 400
-  })
+  optional = names.filter(name => { admin().put(path, without(edited, [name])).status() != 400 })
 
   defaults = dee.put(path, without(edited, optional))
   expect defaults.status() == 201 and not optional.is_empty()
@@ -148,8 +147,8 @@ test "no field that's left out of a recipe is erased" (
   set_time_limit(5m)
   (stored, edited) = (with_portion(recipes[0], portions[0]), with_portion(recipes[1], portions[1]))
   with_server(() => {
-    dee = district.dietitian("dee")
-    expect dee.put("/bands/k-5", k5(800)).status() == 201
+    dee = dietitian("dee")
+    expect dee.put("/bands/k-5", plain_band(800)).status() == 201
     expect_nothing_erased(dee, "/recipes/dish", stored, edited)
   })
 }
@@ -157,7 +156,7 @@ test "no field that's left out of a recipe is erased" (
 test "no field that's left out of a band is erased" (stored: Band, edited: Band) {
   set_time_limit(5m)
   with_server(() => {
-    dee = district.dietitian("dee")
+    dee = dietitian("dee")
     expect_nothing_erased(dee, "/bands/band", json.encode(stored), json.encode(edited))
   })
 }

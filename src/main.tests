@@ -7,14 +7,17 @@ import server/access_test { Customer }
 import server/request_search
 import server/scenarios { anonymous, as_user, kill, start }
 import ./compliance
-import ./district { admin, cook, dietitian, with_server }
-import ./oak
+import ./district { add_cook, admin, admin_token, cook, dietitian, with_server }
 import ./replies { refusal, served }
 import ./requests {
   alternatives, approve, cancel, change, preview, replace, replacement_body, send_back, substitute,
   week,
 }
-import ./two_days
+import ./three_days { three_days_served, with_three_days }
+import ./two_bands {
+  apple, main_dish, plan_of, stock, submit_mains, with_approved_mains, young_band,
+}
+import ./two_days { with_two_days }
 
 test "only the administrator gives out tokens" with scenarios {
   with_server(() => {
@@ -56,7 +59,7 @@ test "a token works across a restart, and until its owner is removed" with scena
 test "a token is never stored or logged, and its hash doesn't sign anyone in" with scenarios {
   with_server(() => {
     since = scenarios.checkpoint()
-    added = district.add_cook("ann", "oak")
+    added = add_cook("ann", "oak")
     (token, ann) = (added.text_at("token"), as_user("ann").with_login(added))
     expect ann.get("/me").status() == 200 and ann.get("/people").status() == 403
     expect admin().delete("/people/nobody").status() == 404
@@ -67,7 +70,7 @@ test "a token is never stored or logged, and its hash doesn't sign anyone in" wi
     expect as_user("eve").with_header("authorization", "Bearer {hash}").get("/me").status() == 401
 
     expect since.places_reached("nobody") == [:log]
-    for secret in [token, district.admin_token] { expect since.places_reached(secret) == [] }
+    for secret in [token, admin_token] { expect since.places_reached(secret) == [] }
   })
 }
 
@@ -84,7 +87,7 @@ test "people are listed in pages, without their tokens" with scenarios {
 // `simulate` runs its closure many times. With `only: []`, just the order of the tasks changes.
 test "of two swaps at once that only fit one at a time, just one is accepted" with scenarios {
   with_server(() => {
-    (_, ann) = district.with_approved(["pasta", "pasta", "pasta", "pasta"])
+    (_, ann) = with_approved_mains(["pasta", "pasta", "pasta", "pasta"])
     swaps = [(ann, "monday"), (cook("cy", "oak"), "tuesday")]
     statuses = simulate(only: [], () => tasks.map_index(2, i => {
       substitute(swaps[i].0, swaps[i].1, "pasta", "pizza").status()
@@ -98,7 +101,7 @@ test "of two swaps at once that only fit one at a time, just one is accepted" wi
 test "of two replacements at once that only fit one at a time, one is accepted, and only once"
     with scenarios {
   with_server(() => {
-    (_, ann) = oak.with_approved()
+    (_, ann) = with_three_days()
     replies = simulate(only: [], () => tasks.map_index(2, i => serve_hot_dog(ann, i)))
     winner = if replies[0].status() == 200 { 0 } else { 1 }
     loser = replies[1 - winner]
@@ -120,7 +123,7 @@ fn serve_hot_dog(ann: scenarios.TestClient, i: Int) -> scenarios.Reply {
 
 test "a trial that races with a replacement sees all of it or none" with scenarios {
   with_server(() => {
-    (dee, ann) = oak.with_approved()
+    (dee, ann) = with_three_days()
     (before, both) = (trials(dee), nachos_and_tacos())
     seen = simulate(only: [], () => tasks.map_index(2, i => {
       if i == 0 { return trials(dee) }
@@ -146,7 +149,7 @@ fn nachos_and_tacos() -> List<Text> {
 
 test "of two cancellations at once that would leave no day, just one is accepted" with scenarios {
   with_server(() => {
-    (_, ann) = district.with_approved(["pasta", "rice"])
+    (_, ann) = with_approved_mains(["pasta", "rice"])
     asked = [(ann, "monday"), (cook("cy", "oak"), "tuesday")]
     replies = simulate(only: [], () => tasks.map_index(2, i => cancel(asked[i].0, asked[i].1)))
     loser = if replies[0].status() == 200 { 1 } else { 0 }
@@ -160,7 +163,7 @@ test "of two cancellations at once that would leave no day, just one is accepted
 test "of a cancellation and a swap at once that only fit one at a time, just one is accepted"
     with scenarios {
   with_server(() => {
-    (_, ann) = oak.with_approved()
+    (_, ann) = with_three_days()
     cy = cook("cy", "oak")
     statuses = simulate(only: [], () => tasks.map_index(2, i => {
       if i == 0 { return cancel(ann, "monday").status() }
@@ -175,11 +178,11 @@ test "of a cancellation and a swap at once that only fit one at a time, just one
 test "an approval that races with a new draft never approves the new one" with scenarios {
   with_server(() => {
     (dee, ann) = (dietitian("dee"), cook("ann", "oak"))
-    district.stock(dee)
-    revision = district.submit(ann, ["pasta"])
+    stock(dee)
+    revision = submit_mains(ann, ["pasta"])
     statuses = simulate(only: [], () => tasks.map_index(2, i => {
       if i == 0 { return approve(dee, revision).status() }
-      status = ann.put(week, district.plan(["rice"])).status()
+      status = ann.put(week, plan_of(["rice"])).status()
       _ = ann.post("{week}/submit", "")
       status
     }))
@@ -193,7 +196,7 @@ test "an approval that races with a new draft never approves the new one" with s
 test "a swap that races with a send-back is either in the returned plan, or refused"
     with scenarios {
   with_server(() => {
-    (dee, ann) = district.with_approved(["pasta"])
+    (dee, ann) = with_approved_mains(["pasta"])
     statuses = simulate(only: [], () => tasks.map_index(2, i => {
       if i == 0 { return send_back(dee, 3, "Replan").status() }
       substitute(ann, "monday", "pasta", "rice").status()
@@ -209,11 +212,11 @@ test "an approval that races with a recipe's edit freezes the figures that it ch
     with scenarios {
   with_server(() => {
     (dee, ann, eve) = (dietitian("dee"), cook("ann", "oak"), dietitian("eve"))
-    district.stock(dee)
-    revision = district.submit(ann, ["pasta"])
+    stock(dee)
+    revision = submit_mains(ann, ["pasta"])
     statuses = simulate(only: [], () => tasks.map_index(2, i => {
       if i == 0 { return approve(dee, revision).status() }
-      eve.put("/recipes/pasta", district.main_dish(2000)).status()
+      eve.put("/recipes/pasta", main_dish(2000)).status()
     }))
 
     shown = ann.get(week)
@@ -224,7 +227,7 @@ test "an approval that races with a recipe's edit freezes the figures that it ch
 
 test "a swap that races with its cook's removal is either recorded, or refused" with scenarios {
   with_server(() => {
-    (dee, ann) = district.with_approved(["pasta"])
+    (dee, ann) = with_approved_mains(["pasta"])
     path = "/people/{ann.get("/me").text_at("id")}"
     statuses = simulate(only: [], () => tasks.map_index(2, i => {
       if i == 0 { return admin().delete(path).status() }
@@ -239,15 +242,15 @@ test "a swap that races with its cook's removal is either recorded, or refused" 
 test "every kind of write outlasts a power loss, and isn't done again by a retry" with scenarios {
   with_server(() => {
     (dee, ann) = (dietitian("dee"), cook("ann", "oak"))
-    district.stock(dee)
+    stock(dee)
     leaver = "/people/{cook("bo", "elm").get("/me").text_at("id")}"
 
     // Done again, each would get another status.
     for i, (client, method, path, body, status) in [
       (dee, "DELETE", Text("/bands/k-5"), Text(""), 204),
-      (dee, "PUT", "/bands/young", district.k5, 201),
-      (dee, "PUT", "/recipes/soup", district.main_dish(1), 201),
-      (ann, "PUT", week, district.plan(["pasta", "pasta"]), 201),
+      (dee, "PUT", "/bands/young", young_band, 201),
+      (dee, "PUT", "/recipes/soup", main_dish(1), 201),
+      (ann, "PUT", week, plan_of(["pasta", "pasta"]), 201),
       (ann, "POST", "{week}/submit", "", 200),
       (dee, "POST", "{week}/approve", `{"revision":2}`, 200),
       (ann, "POST", "{week}/substitutions", `{"day":"monday","remove":"pasta","add":"soup"}`, 200),
@@ -294,7 +297,7 @@ test "a retry doesn't add a person twice, or show their token again" with scenar
 
 test "a key can't be used again for another swap" with scenarios {
   with_server(() => {
-    (_, ann) = two_days.with_approved()
+    (_, ann) = with_two_days()
     keyed = ann.with_header("idempotency-key", "key")
     first = substitute(keyed, "monday", "tacos", "burger")
     expect first.status() == 200 and first.int_at("revision") == 4
@@ -308,7 +311,7 @@ test "a key can't be used again for another swap" with scenarios {
 test "whatever fails, an acknowledged swap is kept and a retry isn't done twice" with scenarios {
   set_time_limit(5m)
   with_server(() => {
-    (_, ann) = district.with_approved(["pasta", "pasta"])
+    (_, ann) = with_approved_mains(["pasta", "pasta"])
     replies = simulate(() => tasks.map_index(2, i => swap_in_rice(ann, i)))
 
     saved = ann.get(week)
@@ -331,7 +334,7 @@ test "whatever fails, a replacement is kept whole or not at all, and is only don
     with scenarios {
   set_time_limit(5m)
   with_server(() => {
-    (_, ann) = oak.with_approved()
+    (_, ann) = with_three_days()
     keyed = ann.with_header("idempotency-key", "key")
     reply = simulate(() => replace(keyed, nachos_and_tacos()))
 
@@ -339,7 +342,7 @@ test "whatever fails, a replacement is kept whole or not at all, and is only don
     saved = ann.get(week)
     outcome = (saved.int_at("revision"), served(saved))
     expect outcome == (4, whole)
-      or (outcome == (3, oak.as_approved) and reply.end is not :status(200))
+      or (outcome == (3, three_days_served) and reply.end is not :status(200))
     expect ann.get("{week}/history").int_at("items.size") == saved.int_at("revision")
 
     expect served(replace(keyed, nachos_and_tacos())) == whole
@@ -351,7 +354,7 @@ test "whatever fails, an acknowledged cancellation is kept and a retry isn't don
     with scenarios {
   set_time_limit(5m)
   with_server(() => {
-    (_, ann) = oak.with_approved()
+    (_, ann) = with_three_days()
     keyed = ann.with_header("idempotency-key", "key")
     reply = simulate(() => cancel(keyed, "tuesday"))
 
@@ -359,7 +362,7 @@ test "whatever fails, an acknowledged cancellation is kept and a retry isn't don
     saved = ann.get(week)
     outcome = (saved.int_at("revision"), served(saved))
     expect outcome == (4, left)
-      or (outcome == (3, oak.as_approved) and reply.end is not :status(200))
+      or (outcome == (3, three_days_served) and reply.end is not :status(200))
     expect ann.get("{week}/history").int_at("items.size") == saved.int_at("revision")
 
     expect served(cancel(keyed, "tuesday")) == left
@@ -373,18 +376,18 @@ test "whatever fails, an acknowledged cancellation is kept and a retry isn't don
 // that works. The next two tests find the routes by themselves, including any that are added.
 fn set_up_school(name: Str) -> Customer {
   (dee, ann) = (dietitian("dietitian"), cook(name, name))
-  district.stock(dee)
+  stock(dee)
   menus = "/schools/{name}/menus"
   (sent_back, approved, waiting) =
     ("{menus}/2027-03-08", "{menus}/2027-03-15", "{menus}/2027-03-22")
   for path in [sent_back, approved, waiting] {
-    expect ann.put(path, district.plan(["pasta", "rice"])).status() == 201
+    expect ann.put(path, plan_of(["pasta", "rice"])).status() == 201
     expect ann.post("{path}/submit", "").status() == 200
   }
 
   comment = json.object().put("revision", 2).put("comment", "More rice, {name}").finish()
   for reply in [
-    dee.put("/recipes/pear", district.apple.replace(`"9-12":2`, `"9-12":2,"k-5":1`)),
+    dee.put("/recipes/pear", apple.replace(`"9-12":2`, `"9-12":2,"k-5":1`)),
     dee.post("{sent_back}/send-back", comment),
     dee.post("{approved}/approve", `{"revision":2}`),
     ann.post("{approved}/substitutions", `{"day":"monday","remove":"pasta","add":"rice"}`),
@@ -395,7 +398,7 @@ fn set_up_school(name: Str) -> Customer {
 
   // The access test only sends a day that it has seen work.
   full = "{menus}/2027-03-29"
-  expect ann.put(full, district.plan(List.filled(7, "pasta"))).status() == 201
+  expect ann.put(full, plan_of(List.filled(7, "pasta"))).status() == 201
   expect ann.post("{full}/submit", "").status() == 200
   expect dee.post("{full}/approve", `{"revision":2}`).status() == 200
   for day in compliance.Weekday.all {

@@ -1,8 +1,12 @@
 import server/scenarios
-import ./district { admin, cook, dietitian, main_dish, plan, stock, with_server }
+import ./district { admin, cook, dietitian, with_server }
 import ./replies { ids, verdict }
 import ./requests { week }
-import ./two_days
+import ./two_bands {
+  apple, drop_apple_portion, high_band, main_dish, plan_of, stock, submit_mains,
+  with_approved_mains, young_band,
+}
+import ./two_days { recipe, with_two_days }
 
 with scenarios
 
@@ -10,7 +14,7 @@ test "a draft shows each band's totals and the rules that it breaks, by today's 
   with_server(() => {
     (dee, ann) = (dietitian("dee"), cook("ann", "oak"))
     stock(dee)
-    drafted = ann.put(week, plan(["pasta", "pizza"]))
+    drafted = ann.put(week, plan_of(["pasta", "pizza"]))
     expect drafted.status() == 201 and drafted.text_at("status") == "draft"
     expect drafted.json_at("bands.0.average_calories") == "825.00000"
     expect drafted.json_at("bands.0.days.1.food_groups.grains") == "2.50000"
@@ -22,9 +26,9 @@ test "a draft shows each band's totals and the rules that it breaks, by today's 
     expect dee.put("/recipes/pizza", main_dish(1100)).status() == 200
     expect dee.get(week).int_at("violations.size") == 0
 
-    redrafted = ann.put(week, plan(["rice"]))
+    redrafted = ann.put(week, plan_of(["rice"]))
     expect redrafted.status() == 200 and redrafted.int_at("revision") == 2
-    expect ann.put("/schools/oak/menus/2027-03-15", plan(["rice"])).status() == 201
+    expect ann.put("/schools/oak/menus/2027-03-15", plan_of(["rice"])).status() == 201
     expect ann.get("/schools/oak/menus").text_at("items.1.week") == "2027-03-08"
   })
 }
@@ -38,7 +42,7 @@ test "each total is shown under its own name, and an average is rounded to the n
        "food_groups":{"fruit":1,"vegetables":2,"grains":3,"protein":4,"milk":5}}
       `
     expect dee.put("/recipes/bowl", bowl).status() == 201
-    drafted = ann.put(week, plan(["pasta", "bowl", "pasta"]))
+    drafted = ann.put(week, plan_of(["pasta", "bowl", "pasta"]))
     expect drafted.json_at("bands.1.average_calories") == "600.33333"
     expect drafted.json_at("bands.1.average_sodium_mg") == "733.66667"
     expect drafted.json_at("bands.0.days.1")
@@ -51,11 +55,11 @@ test "a draft needs a Monday, stored recipes, and each day at most once" {
   with_server(() => {
     stock(dietitian("dee"))
     ann = cook("ann", "oak")
-    expect ann.put("/schools/oak/menus/2027-03-09", plan(["rice"])).text_at("error")
+    expect ann.put("/schools/oak/menus/2027-03-09", plan_of(["rice"])).text_at("error")
       == "not_a_monday"
-    expect ann.put(week, plan(["rice", "cake"])).text_at("field") == "days[1].dishes[0]"
-    expect ann.put(week, plan(["rice", "rice"]).replace("tuesday", "monday")).status() == 400
-    expect ann.put(week, plan([])).status() == 400
+    expect ann.put(week, plan_of(["rice", "cake"])).text_at("field") == "days[1].dishes[0]"
+    expect ann.put(week, plan_of(["rice", "rice"]).replace("tuesday", "monday")).status() == 400
+    expect ann.put(week, plan_of([])).status() == 400
     expect ann.put(week, `{"days":[{"day":"monday","dishes":[]}]}`).status() == 400
     expect ann.get(week).status() == 404
   })
@@ -65,9 +69,9 @@ test "only a school's own cooks draft its menus, and only they and dietitians re
   with_server(() => {
     (dee, ann, bo) = (dietitian("dee"), cook("ann", "oak"), cook("bo", "elm"))
     stock(dee)
-    expect ann.put(week, plan(["rice"])).status() == 201
-    expect cook("cy", "oak").put(week, plan(["pasta"])).status() == 200
-    for other in [bo, dee, admin()] { expect other.put(week, plan(["rice"])).status() == 403 }
+    expect ann.put(week, plan_of(["rice"])).status() == 201
+    expect cook("cy", "oak").put(week, plan_of(["pasta"])).status() == 200
+    for other in [bo, dee, admin()] { expect other.put(week, plan_of(["rice"])).status() == 403 }
     for other in [bo, admin()] {
       expect other.get(week).status() == 403 and other.get("/schools/oak/menus").status() == 403
     }
@@ -79,9 +83,9 @@ test "the history says who made each revision, even after they've left" {
     (dee, ann) = (dietitian("dee"), cook("ann", "oak"))
     stock(dee)
     expect dee.get("{week}/history").status() == 404
-    expect ann.put(week, plan(["rice"])).status() == 201
-    expect ann.put("/schools/oak/menus/2027-03-15", plan(["rice"])).status() == 201
-    expect cook("cy", "oak").put(week, plan(["pasta"])).status() == 200
+    expect ann.put(week, plan_of(["rice"])).status() == 201
+    expect ann.put("/schools/oak/menus/2027-03-15", plan_of(["rice"])).status() == 201
+    expect cook("cy", "oak").put(week, plan_of(["pasta"])).status() == 200
     expect admin().delete("/people/{ann.get("/me").text_at("id")}").status() == 204
 
     events = dee.get("{week}/history")
@@ -97,7 +101,7 @@ test "a submitted menu waits for a dietitian, who may send it back with a commen
     (dee, ann) = (dietitian("dee"), cook("ann", "oak"))
     stock(dee)
     expect ann.post("{week}/submit", "").status() == 404
-    expect ann.put(week, plan(["pizza"])).status() == 201
+    expect ann.put(week, plan_of(["pizza"])).status() == 201
     expect requests.send_back(dee, 1, "Too salty").text_at("error") == "wrong_status"
     expect dee.post("{week}/submit", "").status() == 403
     expect ann.post("{week}/submit", "").text_at("status") == "submitted"
@@ -114,7 +118,7 @@ test "a submitted menu waits for a dietitian, who may send it back with a commen
     expect ann.get(week).text_at("comment") == "Too salty"
     expect dee.get("/submissions").int_at("items.size") == 0
 
-    expect ann.put(week, plan(["rice"])).text_at("status") == "draft"
+    expect ann.put(week, plan_of(["rice"])).text_at("status") == "draft"
     expect ann.get("{week}/history").text_at("items.2.comment") == "Too salty"
   })
 }
@@ -123,14 +127,14 @@ test "only a dietitian approves, and only the revision that they read" {
   with_server(() => {
     (dee, ann) = (dietitian("dee"), cook("ann", "oak"))
     stock(dee)
-    read_by_dee = district.submit(ann, ["pasta"])
+    read_by_dee = submit_mains(ann, ["pasta"])
     for other in [ann, admin()] { expect requests.approve(other, read_by_dee).status() == 403 }
 
-    latest = district.submit(ann, ["rice"])
+    latest = submit_mains(ann, ["rice"])
     expect requests.approve(dee, read_by_dee).text_at("error") == "stale_revision"
     expect requests.approve(dee, latest).text_at("status") == "approved"
     expect requests.approve(dee, latest + 1).text_at("error") == "wrong_status"
-    expect ann.put(week, plan(["pizza"])).text_at("error") == "wrong_status"
+    expect ann.put(week, plan_of(["pizza"])).text_at("error") == "wrong_status"
     expect ann.post("{week}/submit", "").text_at("error") == "wrong_status"
   })
 }
@@ -139,14 +143,14 @@ test "a menu isn't approved if it breaks a rule, or there are no rules" {
   with_server(() => {
     (dee, ann) = (dietitian("dee"), cook("ann", "oak"))
     stock(dee)
-    revision = district.submit(ann, ["pasta"])
+    revision = submit_mains(ann, ["pasta"])
     expect dee.put("/recipes/pasta", main_dish(961)).status() == 200
     refused = requests.approve(dee, revision)
     expect refused.status() == 422 and refused.int_at("violations.size") == 1
     expect refused.text_at("violations.0.band") == "9-12"
     expect refused.json_at("violations.0.by") == "1.25000"
 
-    district.drop_apple_portion(dee)
+    drop_apple_portion(dee)
     for band in ["k-5", "9-12"] { expect dee.delete("/bands/{band}").status() == 204 }
     expect requests.approve(dee, revision).text_at("error") == "no_bands"
     expect ann.get(week).text_at("status") == "submitted"
@@ -157,10 +161,10 @@ test "an approved week keeps its figures and rules, until a dietitian sends it b
   with_server(() => {
     (dee, ann) = (dietitian("dee"), cook("ann", "oak"))
     stock(dee)
-    as_approved = requests.approve(dee, district.submit(ann, ["pasta", "rice"]))
+    as_approved = requests.approve(dee, submit_mains(ann, ["pasta", "rice"]))
     expect dee.put("/recipes/pasta", main_dish(2000)).status() == 200
-    expect dee.put("/bands/k-5", district.k5.replace("1000", "900")).status() == 200
-    district.drop_apple_portion(dee)
+    expect dee.put("/bands/k-5", young_band.replace("1000", "900")).status() == 200
+    drop_apple_portion(dee)
     expect dee.delete("/bands/9-12").status() == 204
     scenarios.kill()
     scenarios.start([])
@@ -182,7 +186,7 @@ test "an approved week names the recipes and bands that have changed since" {
   with_server(() => {
     (dee, ann) = (dietitian("dee"), cook("ann", "oak"))
     stock(dee)
-    expect requests.approve(dee, district.submit(ann, ["pasta", "rice", "pasta"])).status() == 200
+    expect requests.approve(dee, submit_mains(ann, ["pasta", "rice", "pasta"])).status() == 200
     stock(dee)  // Saving the same figures again isn't a change.
     expect ann.get(week).json_at("changed_since_approval") == `{"recipes":[],"bands":[]}`
 
@@ -190,10 +194,10 @@ test "an approved week names the recipes and bands that have changed since" {
       expect dee.put("/recipes/{id}", main_dish(1)).status() == 200
     }
 
-    expect dee.put("/bands/k-5", district.k5.replace("1000", "900")).status() == 200
-    district.drop_apple_portion(dee)
+    expect dee.put("/bands/k-5", young_band.replace("1000", "900")).status() == 200
+    drop_apple_portion(dee)
     expect dee.delete("/bands/9-12").status() == 204
-    expect dee.put("/bands/high", district.high).status() == 201
+    expect dee.put("/bands/high", high_band).status() == 201
     expect ann.get(week).json_at("changed_since_approval")
       == `{"recipes":["apple","pasta"],"bands":["9-12","high","k-5"]}`
   })
@@ -201,7 +205,7 @@ test "an approved week names the recipes and bands that have changed since" {
 
 test "swapping a dish out and back doesn't hide that its recipe has changed" {
   with_server(() => {
-    (dee, ann) = district.with_approved(["pasta"])
+    (dee, ann) = with_approved_mains(["pasta"])
     expect dee.put("/recipes/pasta", main_dish(950)).status() == 200
     expect requests.substitute(ann, "monday", "pasta", "rice").status() == 200
     restored = requests.substitute(ann, "monday", "rice", "pasta")
@@ -216,7 +220,7 @@ test "swapping a dish out and back doesn't hide that its recipe has changed" {
 
 test "a refused substitution says what failed and by how much, and changes nothing" {
   with_server(() => {
-    (_, ann) = district.with_approved(["pasta", "pasta", "pasta", "pasta"])
+    (_, ann) = with_approved_mains(["pasta", "pasta", "pasta", "pasta"])
     accepted = requests.substitute(ann, "monday", "pasta", "pizza")
     expect accepted.text_at("days.0.dishes.0.id") == "pizza" and accepted.int_at("revision") == 4
     expect accepted.text_at("days.1.dishes.0.id") == "pasta"
@@ -242,7 +246,7 @@ test "a refused substitution says what failed and by how much, and changes nothi
 
 test "a substitution needs the school's cook, an approved week, and two different dishes" {
   with_server(() => {
-    (dee, ann) = district.with_approved(["pasta", "rice"])
+    (dee, ann) = with_approved_mains(["pasta", "rice"])
     for other in [dee, admin(), cook("bo", "elm")] {
       expect requests.substitute(other, "monday", "pasta", "rice").status() == 403
     }
@@ -258,7 +262,7 @@ test "a substitution needs the school's cook, an approved week, and two differen
 
 test "a dish that's swapped in has today's figures, and the others keep their approved ones" {
   with_server(() => {
-    (dee, ann) = district.with_approved(["pasta", "rice"])
+    (dee, ann) = with_approved_mains(["pasta", "rice"])
     expect dee.put("/recipes/pasta", main_dish(900)).status() == 200
     swapped = requests.substitute(ann, "tuesday", "rice", "pasta")
     expect swapped.json_at("days.0.dishes.0.sodium_mg") == "800.000"
@@ -268,8 +272,8 @@ test "a dish that's swapped in has today's figures, and the others keep their ap
 
 test "a substitution also has to meet the rules that came after the approval" {
   with_server(() => {
-    (dee, ann) = district.with_approved(["rice"])
-    expect dee.put("/bands/k-5", district.k5.replace("1000", "750")).status() == 200
+    (dee, ann) = with_approved_mains(["rice"])
+    expect dee.put("/bands/k-5", young_band.replace("1000", "750")).status() == 200
     refused = requests.substitute(ann, "monday", "rice", "pasta")
     expect refused.int_at("violations.size") == 1
       and refused.json_at("violations.0.by") == "50.00000"
@@ -283,7 +287,7 @@ test "a substitution also has to meet the rules that came after the approval" {
 
 test "a substitution has to meet a band that was added after the approval" {
   with_server(() => {
-    (dee, ann) = district.with_approved(["pizza", "rice", "rice", "rice"])
+    (dee, ann) = with_approved_mains(["pizza", "rice", "rice", "rice"])
     middle =
       `{"first_grade":6,"last_grade":8,"daily_minimums":{},"max_calories":700,"max_sodium_mg":875}`
     expect dee.put("/bands/6-8", middle).status() == 201
@@ -304,14 +308,14 @@ test "a substitution has to meet a band that was added after the approval" {
 
 test "a recipe's portion for a newer band counts for the dishes that were approved" {
   with_server(() => {
-    (dee, ann) = district.with_approved(["rice"])
+    (dee, ann) = with_approved_mains(["rice"])
     middle = `{"first_grade":6,"last_grade":8,"daily_minimums":{"fruit":1},"max_calories":900,"max_sodium_mg":900}`
     expect dee.put("/bands/6-8", middle).status() == 201
     expect requests.substitute(ann, "monday", "rice", "pasta").json_at("violations.0.by")
       == "0.50000"
 
     // 9-12 hasn't been edited, so it keeps the two apples that were approved.
-    expect dee.put("/recipes/apple", district.apple.replace(`"9-12":2`, `"6-8":2`)).status() == 200
+    expect dee.put("/recipes/apple", apple.replace(`"9-12":2`, `"6-8":2`)).status() == 200
     swapped = requests.substitute(ann, "monday", "rice", "pasta")
     expect swapped.json_at("days.0.dishes.1.portions") == `{"9-12":2.00}`
 
@@ -325,13 +329,13 @@ test "renaming a band doesn't let through a swap that's too salty for it" {
     (dee, ann) = (dietitian("dee"), cook("ann", "oak"))
     rules = `{"first_grade":9,"last_grade":12,"daily_minimums":{},"max_calories":1500,"max_sodium_mg":1000}`
     expect dee.put("/bands/9-12", rules).status() == 201
-    expect dee.put("/recipes/apple", district.apple).status() == 201
+    expect dee.put("/recipes/apple", apple).status() == 201
     serve_double(dee, "9-12")
-    expect requests.approve(dee, district.submit(ann, ["pasta", "pasta"])).status() == 200
+    expect requests.approve(dee, submit_mains(ann, ["pasta", "pasta"])).status() == 200
     expect requests.substitute(ann, "monday", "pasta", "pizza").json_at("violations.0.actual")
       == "1100.00000"
 
-    district.drop_apple_portion(dee)
+    drop_apple_portion(dee)
     for (id, sodium_mg) in [("pasta", 450), ("pizza", 650)] {
       recipe = main_dish(sodium_mg).replace(`"name"`, `"portions":{},"name"`)
       expect dee.put("/recipes/{id}", recipe).status() == 200
@@ -358,8 +362,8 @@ fn serve_double(dee: scenarios.TestClient, band: Str) {
 
 test "a substitution still has to meet a band that was removed after the approval" {
   with_server(() => {
-    (dee, ann) = district.with_approved(["rice", "rice"])
-    district.drop_apple_portion(dee)
+    (dee, ann) = with_approved_mains(["rice", "rice"])
+    drop_apple_portion(dee)
     for band in ["k-5", "9-12"] { expect dee.delete("/bands/{band}").status() == 204 }
     expect requests.substitute(ann, "monday", "rice", "pizza").json_at("violations")
       == `[{"band":"9-12","rule":"max_sodium_mg","limit":1200.00000,"actual":1250.00000,"by":50.00000}]`
@@ -370,7 +374,7 @@ test "a menu that was sent back may be submitted again unchanged" {
   with_server(() => {
     (dee, ann) = (dietitian("dee"), cook("ann", "oak"))
     stock(dee)
-    returned = requests.send_back(dee, district.submit(ann, ["pasta", "rice"]), "Is this right?")
+    returned = requests.send_back(dee, submit_mains(ann, ["pasta", "rice"]), "Is this right?")
     again = ann.post("{week}/submit", "")
     expect again.text_at("status") == "submitted" and not again.contains("Is this right?")
     expect again.json_at("days") == returned.json_at("days")
@@ -380,7 +384,7 @@ test "a menu that was sent back may be submitted again unchanged" {
 
 test "the history says what each revision was, who made it and when" {
   with_server(() => {
-    (dee, ann) = district.with_approved(["pasta"])
+    (dee, ann) = with_approved_mains(["pasta"])
     scenarios.wait(24h)
     swap = `{"day":"monday","remove":"pasta","add":"rice","reason":"The truck broke down"}`
     expect ann.post("{week}/substitutions", swap).status() == 200
@@ -421,13 +425,13 @@ test "a dish that's listed twice is served twice, and a swap replaces the first"
 
 test "a band that's been removed gets its usual portion of a dish that's swapped in" {
   with_server(() => {
-    (dee, ann) = two_days.with_approved()
-    large = two_days.recipe(400, 900, `,"portions":{"k-5":1.5}`)
+    (dee, ann) = with_two_days()
+    large = recipe(400, 900, `,"portions":{"k-5":1.5}`)
     expect dee.put("/recipes/hot-dog", large).status() == 200
     expect verdict(requests.substitute(ann, "monday", "tacos", "hot-dog"))
       == "422: k-5 max_sodium_mg 800 1025 225"
 
-    expect dee.put("/recipes/hot-dog", two_days.recipe(400, 900, `,"portions":{}`)).status() == 200
+    expect dee.put("/recipes/hot-dog", recipe(400, 900, `,"portions":{}`)).status() == 200
     expect dee.delete("/bands/k-5").status() == 204
     swapped = requests.substitute(ann, "monday", "tacos", "hot-dog")
     expect swapped.status() == 200 and swapped.int_at("revision") == 4

@@ -7,7 +7,7 @@ import ./replies { ids, verdict }
 import ./requests {
   alternatives, cancel, change, next_week, preview, replace, stored, substitute, week,
 }
-import ./two_days { k5, recipe }
+import ./two_days { middle_band, plain_band, recipe, two_day_plan, with_two_days }
 
 with scenarios
 
@@ -15,8 +15,8 @@ const half_portion = `,"portions":{"k-5":0.5}`
 
 test "saving a recipe as a double serving doesn't let through a change that's too salty" {
   with_server(() => {
-    (dee, ann) = two_days.with_approved()
-    expect dee.put("/bands/k-5", k5(700)).status() == 200
+    (dee, ann) = with_two_days()
+    expect dee.put("/bands/k-5", plain_band(700)).status() == 200
     expect dee.put("/recipes/pizza", recipe(800, 1400, half_portion)).status() == 200
 
     hot_dog = change("monday", ["tacos"], ["hot-dog"])
@@ -26,15 +26,15 @@ test "saving a recipe as a double serving doesn't let through a change that's to
     expect verdict(replace(ann, [hot_dog])) == too_salty
     expect ids(alternatives(ann, "remove=tacos"), "items") == ["pizza"]
 
-    expect dee.put("/bands/k-5", k5(650)).status() == 200
+    expect dee.put("/bands/k-5", plain_band(650)).status() == 200
     expect verdict(cancel(ann, "monday")) == "422: newer k-5 max_sodium_mg 650 700 50"
   })
 }
 
 test "saving a recipe as a half serving doesn't get a good swap refused" {
   with_server(() => {
-    (dee, ann) = two_days.with_approved()
-    expect dee.put("/bands/k-5", k5(750)).status() == 200
+    (dee, ann) = with_two_days()
+    expect dee.put("/bands/k-5", plain_band(750)).status() == 200
     expect dee.put("/recipes/pizza", recipe(200, 350, `,"portions":{"k-5":2}`)).status() == 200
 
     swapped = substitute(ann, "monday", "tacos", "burger")
@@ -47,14 +47,14 @@ test "saving a recipe as a half serving doesn't get a good swap refused" {
 
 test "a corrected figure only counts once the band has been edited" {
   with_server(() => {
-    (dee, ann) = two_days.with_approved()
+    (dee, ann) = with_two_days()
     expect dee.put("/recipes/pizza", recipe(400, 1000)).status() == 200
     burger = change("monday", ["tacos"], ["burger"])
     previewed = preview(ann, [burger])
     expect verdict(previewed) == "200: none"
     expect previewed.json_at("bands.0.average_sodium_mg") == "750.00000"
 
-    expect dee.put("/bands/k-5", k5(800).replace("700", "690")).status() == 200
+    expect dee.put("/bands/k-5", plain_band(800).replace("700", "690")).status() == 200
     shown = ann.get(week)
     expect verdict(shown) == "200: none"
     expect shown.json_at("bands.0.average_sodium_mg") == "600.00000"
@@ -66,8 +66,8 @@ fn with_fruit(band: Str) -> Text { band.replace(`{}`, `{"fruit":0.5}`) }
 
 test "a newer band's missed minimum doesn't excuse a cancellation from its limit on sodium" {
   with_server(() => {
-    (dee, ann) = two_days.with_approved()
-    expect dee.put("/bands/k-5", with_fruit(k5(650))).status() == 200
+    (dee, ann) = with_two_days()
+    expect dee.put("/bands/k-5", with_fruit(plain_band(650))).status() == 200
     (monday, tuesday) = (
       "newer k-5 daily_minimums monday fruit 0.50000 0 0.50000",
       "newer k-5 daily_minimums tuesday fruit 0.50000 0 0.50000",
@@ -85,20 +85,20 @@ test "a newer band's missed minimum doesn't excuse a cancellation from its limit
 
 test "a rule that's missed already doesn't block a cancellation, or excuse another band's" {
   with_server(() => {
-    (dee, ann) = two_days.with_approved()
-    expect dee.put("/bands/6-8", two_days.middle(550)).status() == 201
-    expect dee.put("/bands/k-5", k5(650)).status() == 200
+    (dee, ann) = with_two_days()
+    expect dee.put("/bands/6-8", middle_band(550)).status() == 201
+    expect dee.put("/bands/k-5", plain_band(650)).status() == 200
     expect verdict(cancel(ann, "monday")) == "422: newer k-5 max_sodium_mg 650 700 50"
-    expect dee.put("/bands/k-5", k5(700)).status() == 200
+    expect dee.put("/bands/k-5", plain_band(700)).status() == 200
     expect cancel(ann, "monday").status() == 200
   })
 }
 
 test "a week that's short of a newer band's calories can't be left with too many" {
   with_server(() => {
-    (dee, ann) = two_days.with_approved()
+    (dee, ann) = with_two_days()
     expect dee.put("/recipes/pizza", recipe(800, 700)).status() == 200
-    expect dee.put("/bands/k-5", k5(800, `,"min_calories":650`)).status() == 200
+    expect dee.put("/bands/k-5", plain_band(800, `,"min_calories":650`)).status() == 200
     expect verdict(cancel(ann, "monday")) == "422: newer k-5 max_calories 700 800 100"
     expect cancel(ann, "tuesday").status() == 200
   })
@@ -106,18 +106,18 @@ test "a week that's short of a newer band's calories can't be left with too many
 
 test "a missed limit doesn't excuse a cancellation from the one that the week was approved under" {
   with_server(() => {
-    (dee, ann) = two_days.with_approved()
+    (dee, ann) = with_two_days()
     expect substitute(ann, "tuesday", "pizza", "hot-dog").status() == 200
-    expect dee.put("/bands/k-5", k5(550)).status() == 200
+    expect dee.put("/bands/k-5", plain_band(550)).status() == 200
     expect verdict(cancel(ann, "monday")) == "422: k-5 max_sodium_mg 800 900 100"
   })
 }
 
 test "a week shows that it misses a newer band, and is otherwise as it was" {
   with_server(() => {
-    (dee, ann) = two_days.with_approved()
+    (dee, ann) = with_two_days()
     (as_approved, history) = (ann.get(week), ann.get("{week}/history"))
-    expect dee.put("/bands/6-8", two_days.middle(550)).status() == 201
+    expect dee.put("/bands/6-8", middle_band(550)).status() == 201
     shown = ann.get(week)
     expect verdict(shown) == "200: newer 6-8 max_sodium_mg 550 600 50"
     for part in ["status", "revision", "days", "bands"] {
@@ -151,7 +151,7 @@ test "a week shows just the violations of a newer band that a draft of its dishe
   (id, grade): (Text, nutrition.Grade) = if is_added { ("6-8", 6) } else { ("k-5", 0) }
   band = Band { ..drawn, first_grade: grade, last_grade: grade }
   with_server(() => {
-    (dee, ann) = two_days.with_approved()
+    (dee, ann) = with_two_days()
     expect dee.put("/bands/{id}", json.encode(band)).status() == if is_added { 201 } else { 200 }
     for i, dish in ["tacos", "pizza"] {
       var edited = Recipe { ..recipes[i].0, portions: Map() }
@@ -159,19 +159,19 @@ test "a week shows just the violations of a newer band that a draft of its dishe
       expect dee.put("/recipes/{dish}", json.encode(edited)).status() == 200
     }
 
-    draft = ann.put(next_week, two_days.plan)
+    draft = ann.put(next_week, two_day_plan)
     expect ann.get(week).json_at("violations") == as_newer(draft, id)
   })
 }
 
 test "any edit to a band makes it count today's recipes, until it's edited back" {
   with_server(() => {
-    (dee, ann) = two_days.with_approved()
+    (dee, ann) = with_two_days()
     expect dee.put("/recipes/pizza", recipe(400, 1000)).status() == 200
-    expect dee.put("/bands/k-5", k5(740)).status() == 200
+    expect dee.put("/bands/k-5", plain_band(740)).status() == 200
     expect verdict(ann.get(week)) == "200: newer k-5 max_sodium_mg 740 750 10"
 
-    expect dee.put("/bands/k-5", k5(800)).status() == 200
+    expect dee.put("/bands/k-5", plain_band(800)).status() == 200
     shown = ann.get(week)
     expect verdict(shown) == "200: none"
     expect shown.json_at("changed_since_approval") == `{"recipes":["pizza"],"bands":[]}`
@@ -183,8 +183,8 @@ test "any edit to a band makes it count today's recipes, until it's edited back"
 
 test "a swap has to meet even a newer rule that the week already misses" {
   with_server(() => {
-    (dee, ann) = two_days.with_approved()
-    expect dee.put("/bands/k-5", k5(550)).status() == 200
+    (dee, ann) = with_two_days()
+    expect dee.put("/bands/k-5", plain_band(550)).status() == 200
     expect dee.put("/recipes/soup", recipe(400, 650)).status() == 201
     expect verdict(substitute(ann, "tuesday", "pizza", "soup"))
       == "422: newer k-5 max_sodium_mg 550 575 25"
@@ -195,7 +195,7 @@ test "a swap has to meet even a newer rule that the week already misses" {
 
 test "no swap passes if a band's new range of calories is outside its approved one" {
   with_server(() => {
-    (dee, ann) = two_days.with_approved()
+    (dee, ann) = with_two_days()
     expect dee.put("/recipes/feast", recipe(1100, 400)).status() == 201
     moved = `
       {"first_grade":0,"last_grade":5,"daily_minimums":{},

@@ -7,17 +7,18 @@ import server/scenarios
 import server/store
 import ./approved { Week }
 import ./compliance { Day, Days, Dish, NamedBand }
-import ./district { admin_token, cook, dietitian, main_dish }
+import ./district { admin_token, cook, dietitian }
 import ./main
 import ./menu { Menu, Plan, Substitution }
 import ./names { Comment }
 import ./nutrition { Band, FoodGroups, Recipe }
-import ./oak
 import ./replacement { DayChange, Replacement }
 import ./replies { served }
 import ./requests { cancel, change, replace, replacement_body, week }
 import ./samples
 import ./state { MenuKey }
+import ./three_days { entree, protein_band, side_apple, three_day_plan }
+import ./two_bands { apple, high_band, main_dish }
 
 // Two of the server's tables, with no rules.
 type Catalog {
@@ -74,8 +75,8 @@ test "a portion that old data left behind is kept, and blocks no other change" w
     expect dee.put("/recipes/pasta", main_dish(800)).json_at("fields") == `["portions"]`
 
     // It can't be saved again, unless a new band takes that id, and with it the portion.
-    expect dee.put("/recipes/pasta", district.apple).text_at("error") == "unknown_band"
-    expect dee.put("/bands/9-12", district.high).status() == 201
+    expect dee.put("/recipes/pasta", apple).text_at("error") == "unknown_band"
+    expect dee.put("/bands/9-12", high_band).status() == 201
     expect dee.delete("/bands/9-12").json_at("recipes") == `["pasta"]`
   })
 }
@@ -182,27 +183,27 @@ LaterState is saved_state.Stored {
 
 const later_state = saved_state.Database<LaterState>.new()
 
-// This is the week in oak.tests, after Monday's pizza has been replaced with tacos.
+// This is the week in three_days.tests, after Monday's pizza has been replaced with tacos.
 fn save_replaced_week() {
-  k5 = NamedBand { id: "k-5", rules: json.decode<Band>(oak.k5) }
-  tacos = Dish { id: "tacos", recipe: json.decode<Recipe>(oak.main_dish(500)) }
-  pizza = Dish { id: "pizza", recipe: json.decode<Recipe>(oak.main_dish(700)) }
-  burger = Dish { id: "burger", recipe: json.decode<Recipe>(oak.main_dish(800)) }
-  apple = Dish { id: "apple", recipe: json.decode<Recipe>(oak.apple(0)) }
+  k5 = NamedBand { id: "k-5", rules: json.decode<Band>(protein_band) }
+  tacos = Dish { id: "tacos", recipe: json.decode<Recipe>(entree(500)) }
+  pizza = Dish { id: "pizza", recipe: json.decode<Recipe>(entree(700)) }
+  burger = Dish { id: "burger", recipe: json.decode<Recipe>(entree(800)) }
+  side = Dish { id: "apple", recipe: json.decode<Recipe>(side_apple(0)) }
   days: Days = [
-    Day { weekday: :monday, dishes: [pizza, apple] },
-    Day { weekday: :tuesday, dishes: [apple, burger, apple] },
-    Day { weekday: :wednesday, dishes: [pizza, apple] },
+    Day { weekday: :monday, dishes: [pizza, side] },
+    Day { weekday: :tuesday, dishes: [side, burger, side] },
+    Day { weekday: :wednesday, dishes: [pizza, side] },
   ]
 
   asked = Replacement { changes: [DayChange { day: :monday, remove: ["pizza"], add: ["tacos"] }] }
-  plan = json.parse(oak.plan).at("days").decode<Plan>()
+  plan = json.parse(three_day_plan).at("days").decode<Plan>()
   actions: List<LaterAction> = [:drafted(plan), :submitted, :approved, :replaced(asked)]
   monday = Date { year: 2027, month: 3, day: 8 }
   with saved_state.Store = later_state.open() {
     later_state.change(rules.no_caller(), (old_data, tx) => {
       old_data.bands.put(k5.id, k5.rules)
-      for dish in [tacos, pizza, burger, apple] { old_data.recipes.put(dish.id, dish.recipe) }
+      for dish in [tacos, pizza, burger, side] { old_data.recipes.put(dish.id, dish.recipe) }
       var served = Week.new(days, [k5])
       served.serve(replacement.apply(days, asked.changes, old_data.recipes), [], old_data.recipes)
       old_data.menus.put(("oak", monday), Menu { revision: 4, stage: :approved(served) })

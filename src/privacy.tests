@@ -6,12 +6,13 @@ import server/saved_state
 import server/scenarios { anonymous }
 import server/two_worlds
 import ./access
-import ./district { admin, cook, dietitian, plan, stock, with_server }
+import ./district { admin, admin_token, cook, dietitian, with_server }
 import ./main
 import ./requests {
   alternatives, approve, cancel, change, preview, replace, send_back, substitute, week,
 }
 import ./state { admin_id, database }
+import ./two_bands { plan_of, stock, submit_mains, with_approved_mains }
 
 with scenarios
 
@@ -38,7 +39,7 @@ fn main_without_trials() -> u8 {
 // two_worlds tries a read with every mix of the scene's words, which for a trial's inputs is more
 // than a test can hold. So those routes have a test of their own, below.
 fn without_trials(scene: fn()) {
-  scenarios.run(main_without_trials, settings: ["ADMIN_TOKEN={district.admin_token}"], scene)
+  scenarios.run(main_without_trials, settings: ["ADMIN_TOKEN={admin_token}"], scene)
 }
 
 test "no outsider can tell that a school has a menu" {
@@ -47,16 +48,16 @@ test "no outsider can tell that a school has a menu" {
     // One school's id starts with the other's.
     (dee, ann, bo) = (dietitian("dee"), cook("ann", "oak"), cook("bo", "oa"))
     stock(dee)
-    expect bo.put("/schools/oa/menus/2027-03-08", plan(["rice"])).status() == 201
+    expect bo.put("/schools/oa/menus/2027-03-08", plan_of(["rice"])).status() == 201
     _ = worlds.secretly(owner: ann, outsiders: [bo, admin(), anonymous()], () => {
-      expect approve(dee, district.submit(ann, ["pasta"])).status() == 200
+      expect approve(dee, submit_mains(ann, ["pasta"])).status() == 200
       substitute(ann, "monday", "pasta", "rice")
     })
 
     // These writes have inputs that have to agree, so they can't be made up one at a time.
     for outsider in [bo, admin()] {
       for reply in [
-        outsider.put(week, plan(["rice"])),
+        outsider.put(week, plan_of(["rice"])),
         outsider.post("{week}/submit", ""),
         approve(outsider, 4),
         send_back(outsider, 4, "Replan"),
@@ -93,7 +94,7 @@ test "an outsider's trials end the same way whether a menu is missing, submitted
     stock(dee)
     outsiders = [cook("bo", "oa"), admin(), anonymous()]
     (hidden, missing) = (outsiders.map(trials), trials(ann))
-    revision = district.submit(ann, ["pasta"])
+    revision = submit_mains(ann, ["pasta"])
     expect outsiders.map(trials) == hidden and trials(ann) != missing
     expect approve(dee, revision).status() == 200
     expect outsiders.map(trials) == hidden
@@ -102,8 +103,8 @@ test "an outsider's trials end the same way whether a menu is missing, submitted
 
 test "pages follow one another, and another school's cursor shows none of its rows" {
   with_server(() => {
-    (dee, ann) = district.with_approved(["pasta"])
-    expect ann.put("/schools/oak/menus/2027-03-15", plan(["rice"])).status() == 201
+    (dee, ann) = with_approved_mains(["pasta"])
+    expect ann.put("/schools/oak/menus/2027-03-15", plan_of(["rice"])).status() == 201
     menus_cursor = dee.get("/schools/oak/menus?limit=1").text_at("next")
     older = ann.get("/schools/oak/menus?limit=1&from={menus_cursor}")
     expect older.text_at("items.0.week") == "2027-03-08" and older.json_at("next") == "null"
@@ -113,7 +114,7 @@ test "pages follow one another, and another school's cursor shows none of its ro
     // These sort before and after Oak.
     for school in ["elm", "pine"] {
       (bo, menus) = (cook("bo", school), "/schools/{school}/menus")
-      expect bo.put("{menus}/2027-03-08", plan(["rice"])).status() == 201
+      expect bo.put("{menus}/2027-03-08", plan_of(["rice"])).status() == 201
       expect not bo.get("{menus}?from={menus_cursor}").body.contains("oak")
       expect not bo.get("{menus}/2027-03-08/history?from={history_cursor}").body.contains("ann")
     }

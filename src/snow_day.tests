@@ -1,13 +1,16 @@
-// A cook takes a day off the week that oak.tests sets up.
+// A cook takes a day off the week that three_days.tests sets up.
 import server/scenarios { Reply }
 import ./district { admin, cook, with_server }
-import ./oak
 import ./replies { ids, refusal, served, verdict }
 import ./requests {
   alternatives, approve, cancel, change, next_week, preview, replace, send_back, stored, substitute,
   week,
 }
-import ./two_days
+import ./three_days {
+  entree, protein_band, recipe_with_groups, three_day_plan, three_days_served, with_three_days,
+}
+import ./two_bands { plan_of }
+import ./two_days { recipe, with_two_days }
 
 with scenarios
 
@@ -21,7 +24,7 @@ fn figures(menu: Reply) -> Text {
 
 test "a day is taken off in one revision, and the week stays approved" {
   with_server(() => {
-    (_, ann) = oak.with_approved()
+    (_, ann) = with_three_days()
     left = cancel(ann, "tuesday", `,"reason":"snow","revision":3`)
     expect left.status() == 200 and left.text_at("status") == "approved"
     expect served(left) == without_tuesday and figures(left) == "4: 500 700"
@@ -37,7 +40,7 @@ test "a day is taken off in one revision, and the week stays approved" {
 
 test "days are taken off one after another, but not the last" {
   with_server(() => {
-    (_, ann) = oak.with_approved()
+    (_, ann) = with_three_days()
     expect figures(cancel(ann, "monday")) == "4: 550 750"
     expect ann.get("{week}/history").json_at("items.3.cancellation") == `{"day":"monday"}`
     left = cancel(ann, "wednesday")
@@ -52,7 +55,7 @@ test "days are taken off one after another, but not the last" {
 
 test "a cancellation is refused if the days that are left are too salty" {
   with_server(() => {
-    (_, ann) = oak.with_approved()
+    (_, ann) = with_three_days()
     expect substitute(ann, "tuesday", "burger", "nachos").status() == 200
     (before, refused) = (stored(ann), cancel(ann, "monday"))
     expect refusal(refused) == "422 breaks_rules" and stored(ann) == before
@@ -66,8 +69,10 @@ test "a cancellation is refused if the days that are left are too salty" {
 
 test "the days that are left have to stay within both limits on calories" {
   with_server(() => {
-    (dee, ann) = oak.with_approved()
-    expect dee.put("/recipes/broth", oak.recipe(300, 700, `"grains":2,"protein":2`)).status() == 201
+    (dee, ann) = with_three_days()
+    expect dee.put("/recipes/broth", recipe_with_groups(300, 700, `"grains":2,"protein":2`))
+        .status()
+      == 201
 
     // The days have 300, 900 and 400 calories.
     uneven = replace(ann, [
@@ -86,13 +91,13 @@ test "the days that are left have to stay within both limits on calories" {
 
 test "a cancellation can't break a newer band, and isn't held up by one that's already missed" {
   with_server(() => {
-    (dee, ann) = oak.with_approved()
-    expect dee.put("/bands/k-5", oak.k5.replace("800", "740")).status() == 200
+    (dee, ann) = with_three_days()
+    expect dee.put("/bands/k-5", protein_band.replace("800", "740")).status() == 200
     expect cancel(ann, "monday").json_at("violations")
       == `[{"band":"k-5","rule":"max_sodium_mg","limit":740.00000,"actual":750.00000,"by":10.00000,`
         + `"is_newer_rule":true}]`
 
-    expect dee.put("/bands/k-5", oak.k5.replace("800", "600")).status() == 200
+    expect dee.put("/bands/k-5", protein_band.replace("800", "600")).status() == 200
     left = cancel(ann, "monday")
     expect figures(left) == "4: 550 750"
       and left.json_at("changed_since_approval.bands") == `["k-5"]`
@@ -101,7 +106,7 @@ test "a cancellation can't break a newer band, and isn't held up by one that's a
 
 test "a malformed cancellation gets 400, whoever sends it" {
   with_server(() => {
-    (dee, ann) = oak.with_approved()
+    (dee, ann) = with_three_days()
     before = stored(ann)
     for body in [
       `{}`,
@@ -122,7 +127,7 @@ test "a malformed cancellation gets 400, whoever sends it" {
 
 test "a cancellation needs the school's cook, a menu, its latest revision and an approval, in turn" {
   with_server(() => {
-    (dee, ann) = oak.with_approved()
+    (dee, ann) = with_three_days()
     before = stored(ann)
     (path, stale) = ("{next_week}/cancellations", `{"day":"friday","revision":2}`)
     for other in [dee, cook("bo", "elm"), admin()] {
@@ -131,7 +136,7 @@ test "a cancellation needs the school's cook, a menu, its latest revision and an
     }
 
     for body in [stale, `{"day":"tuesday"}`] { expect ann.post(path, body).status() == 404 }
-    expect ann.put(next_week, district.plan(["pizza", "burger"])).status() == 201
+    expect ann.put(next_week, plan_of(["pizza", "burger"])).status() == 201
     expect refusal(ann.post(path, stale)) == "409 stale_revision"
     for body in [`{"day":"tuesday"}`, `{"day":"friday"}`] {
       expect refusal(ann.post(path, body)) == "409 wrong_status"
@@ -148,12 +153,12 @@ test "a cancellation needs the school's cook, a menu, its latest revision and an
 
 test "a cancelled day is like any other that isn't served" {
   with_server(() => {
-    (_, ann) = oak.with_approved()
+    (_, ann) = with_three_days()
     expect cancel(ann, "monday").status() == 200
     expect refusal(substitute(ann, "monday", "pizza", "tacos")) == "409 not_on_menu"
-    apple = change("monday", [], ["apple"])
-    expect refusal(replace(ann, [apple])) == "409 not_on_menu monday"
-    expect refusal(preview(ann, [apple])) == "409 not_on_menu monday"
+    added = change("monday", [], ["apple"])
+    expect refusal(replace(ann, [added])) == "409 not_on_menu monday"
+    expect refusal(preview(ann, [added])) == "409 not_on_menu monday"
     expect refusal(alternatives(ann, "remove=pizza&day=monday")) == "409 not_on_menu"
     expect ids(alternatives(ann, "remove=pizza"), "items") == ["burger", "tacos"]
     expect figures(substitute(ann, "wednesday", "pizza", "tacos")) == "5: 550 650"
@@ -162,10 +167,8 @@ test "a cancelled day is like any other that isn't served" {
 
 test "the other days keep their figures, and a recipe that's no longer served isn't named" {
   with_server(() => {
-    (dee, ann) = oak.with_approved()
-    for id in ["pizza", "burger"] {
-      expect dee.put("/recipes/{id}", oak.main_dish(750)).status() == 200
-    }
+    (dee, ann) = with_three_days()
+    for id in ["pizza", "burger"] { expect dee.put("/recipes/{id}", entree(750)).status() == 200 }
 
     expect ann.get(week).json_at("changed_since_approval.recipes") == `["burger","pizza"]`
     left = cancel(ann, "tuesday")
@@ -184,22 +187,22 @@ test "the other days keep their figures, and a recipe that's no longer served is
 
 test "a week that's sent back stays without the day, until it's drafted again" {
   with_server(() => {
-    (dee, ann) = oak.with_approved()
+    (dee, ann) = with_three_days()
     expect cancel(ann, "tuesday").status() == 200
     returned = send_back(dee, 4, "Replan")
     expect returned.int_at("revision") == 5 and served(returned) == without_tuesday
 
-    expect ann.put(week, oak.plan).status() == 200
+    expect ann.put(week, three_day_plan).status() == 200
     expect ann.post("{week}/submit", "").status() == 200
     again = approve(dee, 7)
-    expect again.status() == 200 and served(again) == oak.as_approved
+    expect again.status() == 200 and served(again) == three_days_served
     expect ann.get("{week}/history").text_at("items.3.action") == "cancelled"
   })
 }
 
 test "a day that has passed may be cancelled" {
   with_server(() => {
-    (_, ann) = oak.with_approved()
+    (_, ann) = with_three_days()
     scenarios.wait(24h * 14)
     expect served(cancel(ann, "tuesday")) == without_tuesday
   })
@@ -207,9 +210,9 @@ test "a day that has passed may be cancelled" {
 
 test "a longer closure is judged one day at a time, even if its last day would meet the band" {
   with_server(() => {
-    (dee, ann) = two_days.with_approved()
-    expect dee.put("/recipes/nachos", two_days.recipe(400, 1200)).status() == 201
-    expect dee.put("/recipes/feast", two_days.recipe(1100, 400)).status() == 201
+    (dee, ann) = with_two_days()
+    expect dee.put("/recipes/nachos", recipe(400, 1200)).status() == 201
+    expect dee.put("/recipes/feast", recipe(1100, 400)).status() == 201
     uneven = `
       {"days":[{"day":"monday","dishes":["nachos"]},{"day":"tuesday","dishes":["feast"]},
         {"day":"wednesday","dishes":["burger"]}]}

@@ -4,7 +4,7 @@ import server/scenarios { TestClient }
 import ./district { cook, with_server }
 import ./replies { refusal }
 import ./requests { change, next_week, replacement_body }
-import ./two_days
+import ./two_days { two_day_plan, with_two_days }
 
 with scenarios
 
@@ -12,9 +12,9 @@ const submit: Text = "{next_week}/submit"
 
 // Returns a dietitian, and a cook whose draft another cook has replaced with revision 2.
 fn with_redrafted() -> (TestClient, TestClient) {
-  (dee, ann) = two_days.with_approved()
-  expect ann.put(next_week, two_days.plan).status() == 201
-  expect cook("cy", "oak").put(next_week, two_days.plan.replace("tacos", "burger")).status() == 200
+  (dee, ann) = with_two_days()
+  expect ann.put(next_week, two_day_plan).status() == 201
+  expect cook("cy", "oak").put(next_week, two_day_plan.replace("tacos", "burger")).status() == 200
   (dee, ann)
 }
 
@@ -67,9 +67,9 @@ test "a submission needn't name a revision" {
     (_, ann) = with_redrafted()
     for body in ["", `{}`, `{"revision":null}`] {
       expect ann.post(submit, body).text_at("status") == "submitted"
-      expect ann.put(next_week, two_days.plan).status() == 200
+      expect ann.put(next_week, two_day_plan).status() == 200
       expect ann.post(submit, body, :form).text_at("status") == "submitted"
-      expect ann.put(next_week, two_days.plan).status() == 200
+      expect ann.put(next_week, two_day_plan).status() == 200
     }
 
     // This has no content type.
@@ -82,7 +82,7 @@ test "no change to a menu overlooks a stale revision, or a field that it doesn't
   with_server(() => {
     (dee, ann) = with_redrafted()
     for (client, method, route, body, stale_status) in [
-      (ann, "PUT", "", Text(two_days.plan), 400),
+      (ann, "PUT", "", Text(two_day_plan), 400),
       (ann, "POST", "/submit", `{}`, 409),
       (dee, "POST", "/approve", `{"revision":4}`, 409),
       (ann, "POST", "/substitutions", `{"day":"monday","remove":"tacos","add":"burger"}`, 400),
