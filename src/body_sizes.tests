@@ -1,16 +1,17 @@
 // The limits on a request's body.
+import json
 import server/scenarios
 import ./district { with_server }
 import ./replies { refusal }
 import ./requests { change, replacement_body, week }
-import ./two_days { recipe, with_two_days }
+import ./two_days { plain_dish, with_two_days }
 
 with scenarios
 
 test "a body may have 65,536 bytes" {
   with_server(() => {
     (dee, _) = with_two_days()
-    soup = recipe(400, 650)
+    soup = json.encode(plain_dish(650))
     expect refusal(dee.put("/recipes/soup", soup.pad_end(65_537))) == "413 too_large"
     expect dee.put("/recipes/soup", soup.pad_end(65_536)).status() == 201
   })

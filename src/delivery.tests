@@ -1,9 +1,11 @@
 // A cook covers a missed delivery in the week that three_days.tests sets up.
 import server/scenarios
+import ./bodies { BandBody, RecipeBody }
 import ./district { admin, cook, with_server }
 import ./replies { ids, refusal, served }
 import ./requests {
-  alternatives, change, preview, replace, replacement_body, send_back, stored, substitute, week,
+  add_recipe, alternatives, change, edit_band, edit_recipe, preview, replace, replacement_body,
+  send_back, stored, substitute, week,
 }
 import ./three_days { entree, protein_band, side_apple, with_three_days }
 
@@ -79,7 +81,7 @@ test "a change may only add or only remove, and is recorded with both lists" {
 test "an added dish has today's figures, and a newer rule has to be met" {
   with_server(() => {
     (dee, ann) = with_three_days()
-    expect dee.put("/recipes/apple", side_apple(200)).status() == 200
+    edit_recipe(dee, "apple", RecipeBody { ..side_apple, sodium_mg: 200 })
     added = replace(ann, [change("monday", [], ["apple"])])
     expect added.json_at("bands.0.average_sodium_mg") == "800.00000"
     expect added.json_at("days.0.dishes.1.sodium_mg") == "0.000"
@@ -87,7 +89,7 @@ test "an added dish has today's figures, and a newer rule has to be met" {
     expect added.json_at("changed_since_approval.recipes") == `["apple"]`
 
     // The edited band counts all five apples at 200 mg.
-    expect dee.put("/bands/k-5", protein_band.replace("800", "1000")).status() == 200
+    edit_band(dee, "k-5", BandBody { ..protein_band, max_sodium_mg: 1000 })
     expect fitting(ann, "remove=pizza&day=monday") == ["tacos"]
     expect replace(ann, [change("monday", ["pizza"], ["chicken", "roll"])]).json_at("violations")
       == `[{"band":"k-5","rule":"max_sodium_mg","limit":1000.00000,"actual":1033.33334,"by":33.33334,`
@@ -222,7 +224,7 @@ test "a preview saves and reserves nothing, and is judged afresh under the same 
 test "a preview shows just what the real request then does, and ignores its key" {
   with_server(() => {
     (dee, ann) = with_three_days()
-    expect dee.put("/recipes/pizza", entree(600)).status() == 200
+    edit_recipe(dee, "pizza", entree(600))
     keyed = ann.with_header("idempotency-key", "key")
 
     // No pizza with the approved figures is left, and the recipe still has to be named.
@@ -264,9 +266,7 @@ test "every page of alternatives but the last is full, however many recipes don'
     (dee, ann) = with_three_days()
     query = "remove=pizza&day=monday"
     for more in [0, 2000] {
-      for i in 0..more {
-        expect dee.put("/recipes/n{i.zero_pad(4)}", entree(1000)).status() == 201
-      }
+      for i in 0..more { add_recipe(dee, "n{i.zero_pad(4)}", entree(1000)) }
 
       first = alternatives(ann, "{query}&limit=2")
       expect ids(first, "items") == ["burger", "hot-dog"]

@@ -2,11 +2,16 @@
 import json
 import tasks
 import server/scenarios { Reply }
+import ./bodies {
+  BandBody, Groups, RecipeBody, no_portions, portion_for, with_field, without_fields,
+}
 import ./district { admin, dietitian, with_server }
 import ./nutrition { Band, Portion, Recipe }
 import ./replies { refusal, verdict }
-import ./requests { next_week, stored }
-import ./two_days { middle_band, plain_band, recipe, with_two_days }
+import ./requests {
+  add_band, add_recipe, edit_band, edit_recipe, next_week, put_band, put_recipe, stored,
+}
+import ./two_days { middle_band, plain_band, plain_dish, with_two_days }
 
 with scenarios
 
@@ -16,72 +21,74 @@ fn at_risk(reply: Reply) -> Text {
   reply.json_at("fields")
 }
 
-const grains = `,"food_groups":{"grains":2}`
-const large_portion = `,"portions":{"k-5":1.5}`
-
-fn renamed_burger(more: Str = "") -> Text { recipe(400, 800, more).replace("Dish", "Big burger") }
+const grains = Groups { grains: 2 }
+const large_portion = portion_for("k-5", 1.5)
+const large_burger = RecipeBody { ..plain_dish(800), food_groups: grains, portions: large_portion }
+const renamed_burger = RecipeBody { ..plain_dish(800), name: "Big burger" }
 
 test "renaming a recipe doesn't get a week approved that's too salty" {
   with_server(() => {
     (dee, ann) = with_two_days()
-    expect dee.put("/recipes/burger", recipe(400, 800, grains + large_portion)).status() == 200
+    edit_recipe(dee, "burger", large_burger)
     expect ann.put(next_week, `{"days":[{"day":"monday","dishes":["burger"]}]}`).status() == 201
     expect ann.post("{next_week}/submit", "").status() == 200
 
     before = scenarios.stored_rows()
-    refused = dee.put("/recipes/burger", renamed_burger())
+    refused = put_recipe(dee, "burger", renamed_burger)
     expect at_risk(refused) == `["food_groups","portions"]`
     expect refused.text_at("message")
       == "send each of these fields, with its stored value to keep it, or another to replace it"
-    expect ann.put("/recipes/burger", renamed_burger()).status() == 403
-    expect at_risk(dee.put("/recipes/burger", renamed_burger(grains))) == `["portions"]`
+    expect put_recipe(ann, "burger", renamed_burger).status() == 403
+    with_grains = RecipeBody { ..renamed_burger, food_groups: grains }
+    expect at_risk(put_recipe(dee, "burger", with_grains)) == `["portions"]`
     expect scenarios.stored_rows() == before
     expect dee.get("/recipes/burger").text_at("name") == "Dish"
     expect verdict(dee.post("{next_week}/approve", `{"revision":2}`))
       == "422: k-5 max_sodium_mg 800 1200 400"
 
-    expect dee.put("/recipes/burger", renamed_burger(grains + `,"portions":{}`)).status() == 200
+    edit_recipe(dee, "burger", RecipeBody { ..with_grains, portions: no_portions })
     approval = dee.post("{next_week}/approve", `{"revision":2}`)
     expect approval.status() == 200 and approval.json_at("bands.0.average_sodium_mg") == "800.00000"
 
-    expect dee.put("/recipes/tacos", recipe(400, 500)).status() == 200
-    expect dee.put("/recipes/soup", recipe(400, 500)).status() == 201
+    edit_recipe(dee, "tacos", plain_dish(500))
+    add_recipe(dee, "soup", plain_dish(500))
   })
 }
 
 test "a band doesn't lose its portion or its minimum for calories by leaving them out" {
   with_server(() => {
     (dee, ann) = with_two_days()
-    expect dee.put("/bands/k-5", plain_band(800, `,"portion":1.5,"min_calories":300`)).status()
-      == 200
-    expect dee.put("/bands/6-8", middle_band(800)).status() == 201
+    edit_band(dee, "k-5", BandBody { ..plain_band, portion: 1.5, min_calories: 300 })
+    add_band(dee, "6-8", middle_band)
 
     before = scenarios.stored_rows()
-    expect at_risk(dee.put("/bands/k-5", plain_band(800))) == `["min_calories","portion"]`
-    expect ann.put("/bands/k-5", plain_band(800)).status() == 403
-    wider = plain_band(800).replace(`"last_grade":5`, `"last_grade":6`)
-    expect refusal(dee.put("/bands/k-5", wider)) == "409 grades_overlap"
+    expect at_risk(put_band(dee, "k-5", plain_band)) == `["min_calories","portion"]`
+    expect put_band(ann, "k-5", plain_band).status() == 403
+    wider = BandBody { ..plain_band, last_grade: 6 }
+    expect refusal(put_band(dee, "k-5", wider)) == "409 grades_overlap"
     expect scenarios.stored_rows() == before
 
-    expect dee.put("/bands/k-5", plain_band(800, `,"portion":1,"min_calories":0`)).status() == 200
-    expect dee.put("/bands/k-5", plain_band(800)).status() == 200
+    edit_band(dee, "k-5", BandBody { ..plain_band, portion: 1, min_calories: 0 })
+    edit_band(dee, "k-5", plain_band)
   })
 }
 
 test "a null isn't a way to erase a field, and a recipe's other refusals come first" {
   with_server(() => {
     (dee, _) = with_two_days()
-    expect dee.put("/recipes/burger", recipe(400, 800, grains + large_portion)).status() == 200
-    for more in [`,"portions":null`, `,"food_groups":null`, `,"Portions":{}`] {
-      expect dee.put("/recipes/burger", renamed_burger(more)).status() == 400
+    edit_recipe(dee, "burger", large_burger)
+    for (name, value) in [("portions", "null"), ("food_groups", "null"), ("Portions", `{}`)] {
+      body = with_field(json.encode(renamed_burger), name, value)
+      expect dee.put("/recipes/burger", body).status() == 400
     }
 
-    for more in [`,"portion":null`, `,"min_calories":null`] {
-      expect dee.put("/bands/k-5", plain_band(800, more)).status() == 400
+    for name in ["portion", "min_calories"] {
+      expect dee.put("/bands/k-5", with_field(json.encode(plain_band), name, "null")).status()
+        == 400
     }
 
-    misspelled = renamed_burger(`,"portions":{"k-6":1.5}`)
-    expect refusal(dee.put("/recipes/burger", misspelled)) == "422 unknown_band"
+    misspelled = RecipeBody { ..renamed_burger, portions: portion_for("k-6", 1.5) }
+    expect refusal(put_recipe(dee, "burger", misspelled)) == "422 unknown_band"
   })
 }
 
@@ -90,8 +97,8 @@ test "a rename that races with a new portion never erases it" {
     (dee, _) = with_two_days()
     eve = dietitian("eve")
     statuses = simulate(only: [], () => tasks.map_index(2, i => {
-      if i == 0 { return dee.put("/recipes/burger", renamed_burger()).status() }
-      eve.put("/recipes/burger", recipe(400, 800, large_portion)).status()
+      if i == 0 { return put_recipe(dee, "burger", renamed_burger).status() }
+      put_recipe(eve, "burger", RecipeBody { ..plain_dish(800), portions: large_portion }).status()
     }))
 
     expect "{statuses}" is "[200, 200]" | "[409, 200]"
@@ -99,19 +106,15 @@ test "a rename that races with a new portion never erases it" {
   })
 }
 
-fn without(body: Str, names: [Text]) -> Text {
-  var tree = json.parse(body).tree()
-  for name in names { _ = tree.remove(name) }
-  tree.json()
-}
-
 // Saves `edited` over `stored`, with each set of its fields left out that a body may lack. It names
 // no field, so it also covers any that's added later.
 fn expect_nothing_erased(dee: scenarios.TestClient, path: Str, stored: Str, edited: Str) {
   names = json.parse(edited).root().entries().map(member => Text(member.name)).sorted()
-  optional = names.filter(name => { admin().put(path, without(edited, [name])).status() != 400 })
+  optional = names.filter(name => {
+    admin().put(path, without_fields(edited, [name])).status() != 400
+  })
 
-  defaults = dee.put(path, without(edited, optional))
+  defaults = dee.put(path, without_fields(edited, optional))
   expect defaults.status() == 201 and not optional.is_empty()
 
   var choices: List<List<Text>> = [[]]
@@ -120,7 +123,7 @@ fn expect_nothing_erased(dee: scenarios.TestClient, path: Str, stored: Str, edit
     before = dee.put(path, stored)
     expect before.status() == 200
     in_use = left_out.filter(name => before.json_at(name) != defaults.json_at(name))
-    (rows, reply) = (scenarios.stored_rows(), dee.put(path, without(edited, left_out)))
+    (rows, reply) = (scenarios.stored_rows(), dee.put(path, without_fields(edited, left_out)))
     if in_use.is_empty() {
       expect reply.status() == 200
       for name in names {
@@ -148,7 +151,7 @@ test "no field that's left out of a recipe is erased" (
   (stored, edited) = (with_portion(recipes[0], portions[0]), with_portion(recipes[1], portions[1]))
   with_server(() => {
     dee = dietitian("dee")
-    expect dee.put("/bands/k-5", plain_band(800)).status() == 201
+    add_band(dee, "k-5", plain_band)
     expect_nothing_erased(dee, "/recipes/dish", stored, edited)
   })
 }

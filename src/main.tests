@@ -6,12 +6,13 @@ import tasks
 import server/access_test { Customer }
 import server/request_search
 import server/scenarios { anonymous, as_user, kill, start }
+import ./bodies { BandBody, RecipeBody }
 import ./compliance
 import ./district { add_cook, admin, admin_token, cook, dietitian, with_server }
 import ./replies { refusal, served }
 import ./requests {
-  alternatives, approve, cancel, change, preview, replace, replacement_body, send_back, substitute,
-  week,
+  add_band, alternatives, approve, cancel, change, preview, put_band, put_recipe, replace,
+  replacement_body, send_back, substitute, week,
 }
 import ./three_days { three_days_served, with_three_days }
 import ./two_bands {
@@ -216,7 +217,7 @@ test "an approval that races with a recipe's edit freezes the figures that it ch
     revision = submit_mains(ann, ["pasta"])
     statuses = simulate(only: [], () => tasks.map_index(2, i => {
       if i == 0 { return approve(dee, revision).status() }
-      eve.put("/recipes/pasta", main_dish(2000)).status()
+      put_recipe(eve, "pasta", main_dish(2000)).status()
     }))
 
     shown = ann.get(week)
@@ -248,8 +249,8 @@ test "every kind of write outlasts a power loss, and isn't done again by a retry
     // Done again, each would get another status.
     for i, (client, method, path, body, status) in [
       (dee, "DELETE", Text("/bands/k-5"), Text(""), 204),
-      (dee, "PUT", "/bands/young", young_band, 201),
-      (dee, "PUT", "/recipes/soup", main_dish(1), 201),
+      (dee, "PUT", "/bands/young", json.encode(young_band), 201),
+      (dee, "PUT", "/recipes/soup", json.encode(main_dish(1)), 201),
       (ann, "PUT", week, plan_of(["pasta", "pasta"]), 201),
       (ann, "POST", "{week}/submit", "", 200),
       (dee, "POST", "{week}/approve", `{"revision":2}`, 200),
@@ -387,7 +388,10 @@ fn set_up_school(name: Str) -> Customer {
 
   comment = json.object().put("revision", 2).put("comment", "More rice, {name}").finish()
   for reply in [
-    dee.put("/recipes/pear", apple.replace(`"9-12":2`, `"9-12":2,"k-5":1`)),
+    put_recipe(dee, "pear", RecipeBody {
+      ..apple,
+      portions: Map.of_pairs([("9-12", 2), ("k-5", 1)]),
+    }),
     dee.post("{sent_back}/send-back", comment),
     dee.post("{approved}/approve", `{"revision":2}`),
     ann.post("{approved}/substitutions", `{"day":"monday","remove":"pasta","add":"rice"}`),
@@ -425,11 +429,10 @@ fn set_up_school(name: Str) -> Customer {
   }
 
   // Recipes give the other bands portions, so this is the one that can be removed.
-  middle =
-    `{"first_grade":6,"last_grade":8,"daily_minimums":{},"max_calories":2000,"max_sodium_mg":2000}`
-  expect dee.put("/bands/6-8", middle).status() is 200 | 201
+  middle = BandBody { first_grade: 6, last_grade: 8, max_calories: 2000, max_sodium_mg: 2000 }
+  expect put_band(dee, "6-8", middle).status() is 200 | 201
   expect dee.delete("/bands/6-8").status() == 204
-  expect dee.put("/bands/6-8", middle).status() == 201
+  add_band(dee, "6-8", middle)
 
   spare = cook("{name} spare", name)
   removal = admin().new_request("DELETE", "/people/{spare.get("/me").text_at("id")}", "")

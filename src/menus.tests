@@ -1,12 +1,13 @@
 import server/scenarios
+import ./bodies { BandBody, Groups, RecipeBody, no_portions, portion_for }
 import ./district { admin, cook, dietitian, with_server }
 import ./replies { ids, verdict }
-import ./requests { week }
+import ./requests { add_band, add_recipe, edit_band, edit_recipe, put_recipe, week }
 import ./two_bands {
   apple, drop_apple_portion, high_band, main_dish, plan_of, stock, submit_mains,
   with_approved_mains, young_band,
 }
-import ./two_days { recipe, with_two_days }
+import ./two_days { plain_dish, with_two_days }
 
 with scenarios
 
@@ -23,7 +24,7 @@ test "a draft shows each band's totals and the rules that it breaks, by today's 
     expect drafted.json_at("violations.1")
       == `{"band":"k-5","rule":"max_sodium_mg","limit":1000.00000,"actual":1050.00000,"by":50.00000}`
 
-    expect dee.put("/recipes/pizza", main_dish(1100)).status() == 200
+    edit_recipe(dee, "pizza", main_dish(1100))
     expect dee.get(week).int_at("violations.size") == 0
 
     redrafted = ann.put(week, plan_of(["rice"]))
@@ -58,7 +59,8 @@ test "a draft needs a Monday, stored recipes, and each day at most once" {
     expect ann.put("/schools/oak/menus/2027-03-09", plan_of(["rice"])).text_at("error")
       == "not_a_monday"
     expect ann.put(week, plan_of(["rice", "cake"])).text_at("field") == "days[1].dishes[0]"
-    expect ann.put(week, plan_of(["rice", "rice"]).replace("tuesday", "monday")).status() == 400
+    twice = `{"days":[{"day":"monday","dishes":["rice"]},{"day":"monday","dishes":["rice"]}]}`
+    expect ann.put(week, twice).status() == 400
     expect ann.put(week, plan_of([])).status() == 400
     expect ann.put(week, `{"days":[{"day":"monday","dishes":[]}]}`).status() == 400
     expect ann.get(week).status() == 404
@@ -144,7 +146,7 @@ test "a menu isn't approved if it breaks a rule, or there are no rules" {
     (dee, ann) = (dietitian("dee"), cook("ann", "oak"))
     stock(dee)
     revision = submit_mains(ann, ["pasta"])
-    expect dee.put("/recipes/pasta", main_dish(961)).status() == 200
+    edit_recipe(dee, "pasta", main_dish(961))
     refused = requests.approve(dee, revision)
     expect refused.status() == 422 and refused.int_at("violations.size") == 1
     expect refused.text_at("violations.0.band") == "9-12"
@@ -162,8 +164,8 @@ test "an approved week keeps its figures and rules, until a dietitian sends it b
     (dee, ann) = (dietitian("dee"), cook("ann", "oak"))
     stock(dee)
     as_approved = requests.approve(dee, submit_mains(ann, ["pasta", "rice"]))
-    expect dee.put("/recipes/pasta", main_dish(2000)).status() == 200
-    expect dee.put("/bands/k-5", young_band.replace("1000", "900")).status() == 200
+    edit_recipe(dee, "pasta", main_dish(2000))
+    edit_band(dee, "k-5", BandBody { ..young_band, max_sodium_mg: 900 })
     drop_apple_portion(dee)
     expect dee.delete("/bands/9-12").status() == 204
     scenarios.kill()
@@ -190,14 +192,12 @@ test "an approved week names the recipes and bands that have changed since" {
     stock(dee)  // Saving the same figures again isn't a change.
     expect ann.get(week).json_at("changed_since_approval") == `{"recipes":[],"bands":[]}`
 
-    for id in ["pasta", "pizza"] {
-      expect dee.put("/recipes/{id}", main_dish(1)).status() == 200
-    }
+    for id in ["pasta", "pizza"] { edit_recipe(dee, id, main_dish(1)) }
 
-    expect dee.put("/bands/k-5", young_band.replace("1000", "900")).status() == 200
+    edit_band(dee, "k-5", BandBody { ..young_band, max_sodium_mg: 900 })
     drop_apple_portion(dee)
     expect dee.delete("/bands/9-12").status() == 204
-    expect dee.put("/bands/high", high_band).status() == 201
+    add_band(dee, "high", high_band)
     expect ann.get(week).json_at("changed_since_approval")
       == `{"recipes":["apple","pasta"],"bands":["9-12","high","k-5"]}`
   })
@@ -206,7 +206,7 @@ test "an approved week names the recipes and bands that have changed since" {
 test "swapping a dish out and back doesn't hide that its recipe has changed" {
   with_server(() => {
     (dee, ann) = with_approved_mains(["pasta"])
-    expect dee.put("/recipes/pasta", main_dish(950)).status() == 200
+    edit_recipe(dee, "pasta", main_dish(950))
     expect requests.substitute(ann, "monday", "pasta", "rice").status() == 200
     restored = requests.substitute(ann, "monday", "rice", "pasta")
     expect restored.json_at("days.0.dishes.0.sodium_mg") == "950.000"
@@ -263,7 +263,7 @@ test "a substitution needs the school's cook, an approved week, and two differen
 test "a dish that's swapped in has today's figures, and the others keep their approved ones" {
   with_server(() => {
     (dee, ann) = with_approved_mains(["pasta", "rice"])
-    expect dee.put("/recipes/pasta", main_dish(900)).status() == 200
+    edit_recipe(dee, "pasta", main_dish(900))
     swapped = requests.substitute(ann, "tuesday", "rice", "pasta")
     expect swapped.json_at("days.0.dishes.0.sodium_mg") == "800.000"
     expect swapped.json_at("days.1.dishes.0.sodium_mg") == "900.000"
@@ -273,7 +273,7 @@ test "a dish that's swapped in has today's figures, and the others keep their ap
 test "a substitution also has to meet the rules that came after the approval" {
   with_server(() => {
     (dee, ann) = with_approved_mains(["rice"])
-    expect dee.put("/bands/k-5", young_band.replace("1000", "750")).status() == 200
+    edit_band(dee, "k-5", BandBody { ..young_band, max_sodium_mg: 750 })
     refused = requests.substitute(ann, "monday", "rice", "pasta")
     expect refused.int_at("violations.size") == 1
       and refused.json_at("violations.0.by") == "50.00000"
@@ -288,9 +288,8 @@ test "a substitution also has to meet the rules that came after the approval" {
 test "a substitution has to meet a band that was added after the approval" {
   with_server(() => {
     (dee, ann) = with_approved_mains(["pizza", "rice", "rice", "rice"])
-    middle =
-      `{"first_grade":6,"last_grade":8,"daily_minimums":{},"max_calories":700,"max_sodium_mg":875}`
-    expect dee.put("/bands/6-8", middle).status() == 201
+    middle = BandBody { first_grade: 6, last_grade: 8, max_calories: 700, max_sodium_mg: 875 }
+    add_band(dee, "6-8", middle)
     expect requests.substitute(ann, "tuesday", "rice", "pasta").status() == 200
 
     before = ann.get(week)
@@ -309,13 +308,20 @@ test "a substitution has to meet a band that was added after the approval" {
 test "a recipe's portion for a newer band counts for the dishes that were approved" {
   with_server(() => {
     (dee, ann) = with_approved_mains(["rice"])
-    middle = `{"first_grade":6,"last_grade":8,"daily_minimums":{"fruit":1},"max_calories":900,"max_sodium_mg":900}`
-    expect dee.put("/bands/6-8", middle).status() == 201
+    middle = BandBody {
+      first_grade: 6,
+      last_grade: 8,
+      daily_minimums: Groups { fruit: 1 },
+      max_calories: 900,
+      max_sodium_mg: 900,
+    }
+
+    add_band(dee, "6-8", middle)
     expect requests.substitute(ann, "monday", "rice", "pasta").json_at("violations.0.by")
       == "0.50000"
 
     // 9-12 hasn't been edited, so it keeps the two apples that were approved.
-    expect dee.put("/recipes/apple", apple.replace(`"9-12":2`, `"6-8":2`)).status() == 200
+    edit_recipe(dee, "apple", RecipeBody { ..apple, portions: portion_for("6-8", 2) })
     swapped = requests.substitute(ann, "monday", "rice", "pasta")
     expect swapped.json_at("days.0.dishes.1.portions") == `{"9-12":2.00}`
 
@@ -327,9 +333,9 @@ test "a recipe's portion for a newer band counts for the dishes that were approv
 test "renaming a band doesn't let through a swap that's too salty for it" {
   with_server(() => {
     (dee, ann) = (dietitian("dee"), cook("ann", "oak"))
-    rules = `{"first_grade":9,"last_grade":12,"daily_minimums":{},"max_calories":1500,"max_sodium_mg":1000}`
-    expect dee.put("/bands/9-12", rules).status() == 201
-    expect dee.put("/recipes/apple", apple).status() == 201
+    rules = BandBody { first_grade: 9, last_grade: 12, max_calories: 1500, max_sodium_mg: 1000 }
+    add_band(dee, "9-12", rules)
+    add_recipe(dee, "apple", apple)
     serve_double(dee, "9-12")
     expect requests.approve(dee, submit_mains(ann, ["pasta", "pasta"])).status() == 200
     expect requests.substitute(ann, "monday", "pasta", "pizza").json_at("violations.0.actual")
@@ -337,12 +343,12 @@ test "renaming a band doesn't let through a swap that's too salty for it" {
 
     drop_apple_portion(dee)
     for (id, sodium_mg) in [("pasta", 450), ("pizza", 650)] {
-      recipe = main_dish(sodium_mg).replace(`"name"`, `"portions":{},"name"`)
-      expect dee.put("/recipes/{id}", recipe).status() == 200
+      recipe = RecipeBody { ..main_dish(sodium_mg), portions: no_portions }
+      edit_recipe(dee, id, recipe)
     }
 
     expect dee.delete("/bands/9-12").status() == 204
-    expect dee.put("/bands/high", rules).status() == 201
+    add_band(dee, "high", rules)
     serve_double(dee, "high")
     refused = requests.substitute(ann, "monday", "pasta", "pizza")
     expect refused.status() == 422
@@ -355,8 +361,8 @@ test "renaming a band doesn't let through a swap that's too salty for it" {
 // Gives the band two servings of pasta, at 450 mg each, and of pizza, at 650.
 fn serve_double(dee: scenarios.TestClient, band: Str) {
   for (id, sodium_mg) in [("pasta", 450), ("pizza", 650)] {
-    recipe = main_dish(sodium_mg).replace(`"name"`, `"portions":{"` + band + `":2},"name"`)
-    expect dee.put("/recipes/{id}", recipe).status() is 200 | 201
+    recipe = RecipeBody { ..main_dish(sodium_mg), portions: portion_for(band, 2) }
+    expect put_recipe(dee, id, recipe).status() is 200 | 201
   }
 }
 
@@ -411,8 +417,14 @@ test "a dish that's listed twice is served twice, and a swap replaces the first"
   with_server(() => {
     (dee, ann) = (dietitian("dee"), cook("ann", "oak"))
     stock(dee)
-    half = `{"name":"Half","calories":250,"sodium_mg":400,"food_groups":{"grains":1}}`
-    for id in ["roll", "bun"] { expect dee.put("/recipes/{id}", half).status() == 201 }
+    half = RecipeBody {
+      name: "Half",
+      calories: 250,
+      sodium_mg: 400,
+      food_groups: Groups { grains: 1 },
+    }
+
+    for id in ["roll", "bun"] { add_recipe(dee, id, half) }
     drafted = ann.put(week, `{"days":[{"day":"sunday","dishes":["apple","roll","roll"]}]}`)
     expect drafted.json_at("bands.1.days.0.calories") == "600.00000"
     expect requests.approve(dee, ann.post("{week}/submit", "").int_at("revision")).status() == 200
@@ -426,12 +438,12 @@ test "a dish that's listed twice is served twice, and a swap replaces the first"
 test "a band that's been removed gets its usual portion of a dish that's swapped in" {
   with_server(() => {
     (dee, ann) = with_two_days()
-    large = recipe(400, 900, `,"portions":{"k-5":1.5}`)
-    expect dee.put("/recipes/hot-dog", large).status() == 200
+    large = RecipeBody { ..plain_dish(900), portions: portion_for("k-5", 1.5) }
+    edit_recipe(dee, "hot-dog", large)
     expect verdict(requests.substitute(ann, "monday", "tacos", "hot-dog"))
       == "422: k-5 max_sodium_mg 800 1025 225"
 
-    expect dee.put("/recipes/hot-dog", recipe(400, 900, `,"portions":{}`)).status() == 200
+    edit_recipe(dee, "hot-dog", RecipeBody { ..large, portions: no_portions })
     expect dee.delete("/bands/k-5").status() == 204
     swapped = requests.substitute(ann, "monday", "tacos", "hot-dog")
     expect swapped.status() == 200 and swapped.int_at("revision") == 4

@@ -1,23 +1,24 @@
 // A band is added or edited after the week in two_days.tests has been approved.
 import json
 import server/scenarios
+import ./bodies { BandBody, Groups, RecipeBody, portion_for }
 import ./district { with_server }
 import ./nutrition { Band, Portion, Recipe }
 import ./replies { ids, verdict }
 import ./requests {
-  alternatives, cancel, change, next_week, preview, replace, stored, substitute, week,
+  add_band, add_recipe, alternatives, cancel, change, edit_band, edit_recipe, next_week, preview,
+  replace, stored, substitute, week,
 }
-import ./two_days { middle_band, plain_band, recipe, two_day_plan, with_two_days }
+import ./two_days { middle_band, plain_band, plain_dish, two_day_plan, with_two_days }
 
 with scenarios
-
-const half_portion = `,"portions":{"k-5":0.5}`
 
 test "saving a recipe as a double serving doesn't let through a change that's too salty" {
   with_server(() => {
     (dee, ann) = with_two_days()
-    expect dee.put("/bands/k-5", plain_band(700)).status() == 200
-    expect dee.put("/recipes/pizza", recipe(800, 1400, half_portion)).status() == 200
+    edit_band(dee, "k-5", BandBody { ..plain_band, max_sodium_mg: 700 })
+    doubled = RecipeBody { calories: 800, sodium_mg: 1400, portions: portion_for("k-5", 0.5) }
+    edit_recipe(dee, "pizza", doubled)
 
     hot_dog = change("monday", ["tacos"], ["hot-dog"])
     too_salty = "422: newer k-5 max_sodium_mg 700 800 100"
@@ -26,7 +27,7 @@ test "saving a recipe as a double serving doesn't let through a change that's to
     expect verdict(replace(ann, [hot_dog])) == too_salty
     expect ids(alternatives(ann, "remove=tacos"), "items") == ["pizza"]
 
-    expect dee.put("/bands/k-5", plain_band(650)).status() == 200
+    edit_band(dee, "k-5", BandBody { ..plain_band, max_sodium_mg: 650 })
     expect verdict(cancel(ann, "monday")) == "422: newer k-5 max_sodium_mg 650 700 50"
   })
 }
@@ -34,8 +35,9 @@ test "saving a recipe as a double serving doesn't let through a change that's to
 test "saving a recipe as a half serving doesn't get a good swap refused" {
   with_server(() => {
     (dee, ann) = with_two_days()
-    expect dee.put("/bands/k-5", plain_band(750)).status() == 200
-    expect dee.put("/recipes/pizza", recipe(200, 350, `,"portions":{"k-5":2}`)).status() == 200
+    edit_band(dee, "k-5", BandBody { ..plain_band, max_sodium_mg: 750 })
+    halved = RecipeBody { calories: 200, sodium_mg: 350, portions: portion_for("k-5", 2) }
+    edit_recipe(dee, "pizza", halved)
 
     swapped = substitute(ann, "monday", "tacos", "burger")
     expect verdict(swapped) == "200: none" and swapped.int_at("revision") == 4
@@ -48,13 +50,13 @@ test "saving a recipe as a half serving doesn't get a good swap refused" {
 test "a corrected figure only counts once the band has been edited" {
   with_server(() => {
     (dee, ann) = with_two_days()
-    expect dee.put("/recipes/pizza", recipe(400, 1000)).status() == 200
+    edit_recipe(dee, "pizza", plain_dish(1000))
     burger = change("monday", ["tacos"], ["burger"])
     previewed = preview(ann, [burger])
     expect verdict(previewed) == "200: none"
     expect previewed.json_at("bands.0.average_sodium_mg") == "750.00000"
 
-    expect dee.put("/bands/k-5", plain_band(800).replace("700", "690")).status() == 200
+    edit_band(dee, "k-5", BandBody { ..plain_band, max_calories: 690 })
     shown = ann.get(week)
     expect verdict(shown) == "200: none"
     expect shown.json_at("bands.0.average_sodium_mg") == "600.00000"
@@ -62,12 +64,11 @@ test "a corrected figure only counts once the band has been edited" {
   })
 }
 
-fn with_fruit(band: Str) -> Text { band.replace(`{}`, `{"fruit":0.5}`) }
-
 test "a newer band's missed minimum doesn't excuse a cancellation from its limit on sodium" {
   with_server(() => {
     (dee, ann) = with_two_days()
-    expect dee.put("/bands/k-5", with_fruit(plain_band(650))).status() == 200
+    stricter = BandBody { ..plain_band, daily_minimums: Groups { fruit: 0.5 }, max_sodium_mg: 650 }
+    edit_band(dee, "k-5", stricter)
     (monday, tuesday) = (
       "newer k-5 daily_minimums monday fruit 0.50000 0 0.50000",
       "newer k-5 daily_minimums tuesday fruit 0.50000 0 0.50000",
@@ -86,10 +87,10 @@ test "a newer band's missed minimum doesn't excuse a cancellation from its limit
 test "a rule that's missed already doesn't block a cancellation, or excuse another band's" {
   with_server(() => {
     (dee, ann) = with_two_days()
-    expect dee.put("/bands/6-8", middle_band(550)).status() == 201
-    expect dee.put("/bands/k-5", plain_band(650)).status() == 200
+    add_band(dee, "6-8", BandBody { ..middle_band, max_sodium_mg: 550 })
+    edit_band(dee, "k-5", BandBody { ..plain_band, max_sodium_mg: 650 })
     expect verdict(cancel(ann, "monday")) == "422: newer k-5 max_sodium_mg 650 700 50"
-    expect dee.put("/bands/k-5", plain_band(700)).status() == 200
+    edit_band(dee, "k-5", BandBody { ..plain_band, max_sodium_mg: 700 })
     expect cancel(ann, "monday").status() == 200
   })
 }
@@ -97,8 +98,8 @@ test "a rule that's missed already doesn't block a cancellation, or excuse anoth
 test "a week that's short of a newer band's calories can't be left with too many" {
   with_server(() => {
     (dee, ann) = with_two_days()
-    expect dee.put("/recipes/pizza", recipe(800, 700)).status() == 200
-    expect dee.put("/bands/k-5", plain_band(800, `,"min_calories":650`)).status() == 200
+    edit_recipe(dee, "pizza", RecipeBody { calories: 800, sodium_mg: 700 })
+    edit_band(dee, "k-5", BandBody { ..plain_band, min_calories: 650 })
     expect verdict(cancel(ann, "monday")) == "422: newer k-5 max_calories 700 800 100"
     expect cancel(ann, "tuesday").status() == 200
   })
@@ -108,7 +109,7 @@ test "a missed limit doesn't excuse a cancellation from the one that the week wa
   with_server(() => {
     (dee, ann) = with_two_days()
     expect substitute(ann, "tuesday", "pizza", "hot-dog").status() == 200
-    expect dee.put("/bands/k-5", plain_band(550)).status() == 200
+    edit_band(dee, "k-5", BandBody { ..plain_band, max_sodium_mg: 550 })
     expect verdict(cancel(ann, "monday")) == "422: k-5 max_sodium_mg 800 900 100"
   })
 }
@@ -117,7 +118,7 @@ test "a week shows that it misses a newer band, and is otherwise as it was" {
   with_server(() => {
     (dee, ann) = with_two_days()
     (as_approved, history) = (ann.get(week), ann.get("{week}/history"))
-    expect dee.put("/bands/6-8", middle_band(550)).status() == 201
+    add_band(dee, "6-8", BandBody { ..middle_band, max_sodium_mg: 550 })
     shown = ann.get(week)
     expect verdict(shown) == "200: newer 6-8 max_sodium_mg 550 600 50"
     for part in ["status", "revision", "days", "bands"] {
@@ -167,11 +168,11 @@ test "a week shows just the violations of a newer band that a draft of its dishe
 test "any edit to a band makes it count today's recipes, until it's edited back" {
   with_server(() => {
     (dee, ann) = with_two_days()
-    expect dee.put("/recipes/pizza", recipe(400, 1000)).status() == 200
-    expect dee.put("/bands/k-5", plain_band(740)).status() == 200
+    edit_recipe(dee, "pizza", plain_dish(1000))
+    edit_band(dee, "k-5", BandBody { ..plain_band, max_sodium_mg: 740 })
     expect verdict(ann.get(week)) == "200: newer k-5 max_sodium_mg 740 750 10"
 
-    expect dee.put("/bands/k-5", plain_band(800)).status() == 200
+    edit_band(dee, "k-5", plain_band)
     shown = ann.get(week)
     expect verdict(shown) == "200: none"
     expect shown.json_at("changed_since_approval") == `{"recipes":["pizza"],"bands":[]}`
@@ -184,8 +185,8 @@ test "any edit to a band makes it count today's recipes, until it's edited back"
 test "a swap has to meet even a newer rule that the week already misses" {
   with_server(() => {
     (dee, ann) = with_two_days()
-    expect dee.put("/bands/k-5", plain_band(550)).status() == 200
-    expect dee.put("/recipes/soup", recipe(400, 650)).status() == 201
+    edit_band(dee, "k-5", BandBody { ..plain_band, max_sodium_mg: 550 })
+    add_recipe(dee, "soup", plain_dish(650))
     expect verdict(substitute(ann, "tuesday", "pizza", "soup"))
       == "422: newer k-5 max_sodium_mg 550 575 25"
     expect ids(alternatives(ann, "remove=pizza"), "items") == ["tacos"]
@@ -196,12 +197,9 @@ test "a swap has to meet even a newer rule that the week already misses" {
 test "no swap passes if a band's new range of calories is outside its approved one" {
   with_server(() => {
     (dee, ann) = with_two_days()
-    expect dee.put("/recipes/feast", recipe(1100, 400)).status() == 201
-    moved = `
-      {"first_grade":0,"last_grade":5,"daily_minimums":{},
-       "min_calories":750,"max_calories":850,"max_sodium_mg":800}
-      `
-    expect dee.put("/bands/k-5", moved).status() == 200
+    add_recipe(dee, "feast", RecipeBody { calories: 1100, sodium_mg: 400 })
+    moved = BandBody { ..plain_band, min_calories: 750, max_calories: 850 }
+    edit_band(dee, "k-5", moved)
     expect verdict(ann.get(week)) == "200: newer k-5 min_calories 750 400 350"
     expect verdict(substitute(ann, "monday", "tacos", "feast"))
       == "422: k-5 max_calories 700 750 50"

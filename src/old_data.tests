@@ -6,6 +6,7 @@ import server/saved_state
 import server/scenarios
 import server/store
 import ./approved { Week }
+import ./bodies { RecipeBody }
 import ./compliance { Day, Days, Dish, NamedBand }
 import ./district { admin_token, cook, dietitian }
 import ./main
@@ -14,7 +15,9 @@ import ./names { Comment }
 import ./nutrition { Band, FoodGroups, Recipe }
 import ./replacement { DayChange, Replacement }
 import ./replies { served }
-import ./requests { cancel, change, replace, replacement_body, week }
+import ./requests {
+  add_band, cancel, change, edit_recipe, put_recipe, replace, replacement_body, week,
+}
 import ./samples
 import ./state { MenuKey }
 import ./three_days { entree, protein_band, side_apple, three_day_plan }
@@ -69,14 +72,14 @@ test "a portion that old data left behind is kept, and blocks no other change" w
   scenarios.run(main_on_old_data, settings: ["ADMIN_TOKEN={admin_token}"], () => {
     dee = dietitian("dee")
     expect dee.get("/recipes/pasta").json_at("portions") == `{"9-12":1.50}`
-    expect dee.put("/recipes/rice", main_dish(10)).status() == 200
+    edit_recipe(dee, "rice", main_dish(10))
     expect dee.delete("/bands/9-12").status() == 404
     expect dee.delete("/bands/high").status() == 204
-    expect dee.put("/recipes/pasta", main_dish(800)).json_at("fields") == `["portions"]`
+    expect put_recipe(dee, "pasta", main_dish(800)).json_at("fields") == `["portions"]`
 
     // It can't be saved again, unless a new band takes that id, and with it the portion.
-    expect dee.put("/recipes/pasta", apple).text_at("error") == "unknown_band"
-    expect dee.put("/bands/9-12", high_band).status() == 201
+    expect put_recipe(dee, "pasta", apple).text_at("error") == "unknown_band"
+    add_band(dee, "9-12", high_band)
     expect dee.delete("/bands/9-12").json_at("recipes") == `["pasta"]`
   })
 }
@@ -183,13 +186,17 @@ LaterState is saved_state.Stored {
 
 const later_state = saved_state.Database<LaterState>.new()
 
+fn dish_of(id: names.Slug, recipe: RecipeBody) -> Dish {
+  Dish { id, recipe: json.decode<Recipe>(json.encode(recipe)) }
+}
+
 // This is the week in three_days.tests, after Monday's pizza has been replaced with tacos.
 fn save_replaced_week() {
-  k5 = NamedBand { id: "k-5", rules: json.decode<Band>(protein_band) }
-  tacos = Dish { id: "tacos", recipe: json.decode<Recipe>(entree(500)) }
-  pizza = Dish { id: "pizza", recipe: json.decode<Recipe>(entree(700)) }
-  burger = Dish { id: "burger", recipe: json.decode<Recipe>(entree(800)) }
-  side = Dish { id: "apple", recipe: json.decode<Recipe>(side_apple(0)) }
+  k5 = NamedBand { id: "k-5", rules: json.decode<Band>(json.encode(protein_band)) }
+  tacos = dish_of("tacos", entree(500))
+  pizza = dish_of("pizza", entree(700))
+  burger = dish_of("burger", entree(800))
+  side = dish_of("apple", side_apple)
   days: Days = [
     Day { weekday: :monday, dishes: [pizza, side] },
     Day { weekday: :tuesday, dishes: [side, burger, side] },

@@ -1,6 +1,32 @@
-// The requests that tests send about Oak's week, whatever is on its menu.
+// The requests that tests send about the catalog and Oak's week, whatever is in them.
 import json
 import server/scenarios { Reply, TestClient }
+import ./bodies { BandBody, RecipeBody }
+
+pub fn put_band(client: TestClient, id: Str, band: BandBody) -> Reply {
+  client.put("/bands/{id}", json.encode(band))
+}
+
+pub fn put_recipe(client: TestClient, id: Str, recipe: RecipeBody) -> Reply {
+  client.put("/recipes/{id}", json.encode(recipe))
+}
+
+// These four expect the save to be accepted.
+pub fn add_band(dee: TestClient, id: Str, band: BandBody) {
+  expect put_band(dee, id, band).status() == 201
+}
+
+pub fn edit_band(dee: TestClient, id: Str, band: BandBody) {
+  expect put_band(dee, id, band).status() == 200
+}
+
+pub fn add_recipe(dee: TestClient, id: Str, recipe: RecipeBody) {
+  expect put_recipe(dee, id, recipe).status() == 201
+}
+
+pub fn edit_recipe(dee: TestClient, id: Str, recipe: RecipeBody) {
+  expect put_recipe(dee, id, recipe).status() == 200
+}
 
 pub const week: Text = "/schools/oak/menus/2027-03-08"
 pub const next_week: Text = "/schools/oak/menus/2027-03-15"

@@ -1,16 +1,15 @@
 // A cook takes a day off the week that three_days.tests sets up.
 import server/scenarios { Reply }
+import ./bodies { BandBody, RecipeBody }
 import ./district { admin, cook, with_server }
 import ./replies { ids, refusal, served, verdict }
 import ./requests {
-  alternatives, approve, cancel, change, next_week, preview, replace, send_back, stored, substitute,
-  week,
+  add_recipe, alternatives, approve, cancel, change, edit_band, edit_recipe, next_week, preview,
+  put_recipe, replace, send_back, stored, substitute, week,
 }
-import ./three_days {
-  entree, protein_band, recipe_with_groups, three_day_plan, three_days_served, with_three_days,
-}
+import ./three_days { entree, protein_band, three_day_plan, three_days_served, with_three_days }
 import ./two_bands { plan_of }
-import ./two_days { recipe, with_two_days }
+import ./two_days { plain_dish, with_two_days }
 
 with scenarios
 
@@ -70,9 +69,7 @@ test "a cancellation is refused if the days that are left are too salty" {
 test "the days that are left have to stay within both limits on calories" {
   with_server(() => {
     (dee, ann) = with_three_days()
-    expect dee.put("/recipes/broth", recipe_with_groups(300, 700, `"grains":2,"protein":2`))
-        .status()
-      == 201
+    expect put_recipe(dee, "broth", RecipeBody { ..entree(700), calories: 300 }).status() == 201
 
     // The days have 300, 900 and 400 calories.
     uneven = replace(ann, [
@@ -92,12 +89,12 @@ test "the days that are left have to stay within both limits on calories" {
 test "a cancellation can't break a newer band, and isn't held up by one that's already missed" {
   with_server(() => {
     (dee, ann) = with_three_days()
-    expect dee.put("/bands/k-5", protein_band.replace("800", "740")).status() == 200
+    edit_band(dee, "k-5", BandBody { ..protein_band, max_sodium_mg: 740 })
     expect cancel(ann, "monday").json_at("violations")
       == `[{"band":"k-5","rule":"max_sodium_mg","limit":740.00000,"actual":750.00000,"by":10.00000,`
         + `"is_newer_rule":true}]`
 
-    expect dee.put("/bands/k-5", protein_band.replace("800", "600")).status() == 200
+    edit_band(dee, "k-5", BandBody { ..protein_band, max_sodium_mg: 600 })
     left = cancel(ann, "monday")
     expect figures(left) == "4: 550 750"
       and left.json_at("changed_since_approval.bands") == `["k-5"]`
@@ -168,7 +165,7 @@ test "a cancelled day is like any other that isn't served" {
 test "the other days keep their figures, and a recipe that's no longer served isn't named" {
   with_server(() => {
     (dee, ann) = with_three_days()
-    for id in ["pizza", "burger"] { expect dee.put("/recipes/{id}", entree(750)).status() == 200 }
+    for id in ["pizza", "burger"] { edit_recipe(dee, id, entree(750)) }
 
     expect ann.get(week).json_at("changed_since_approval.recipes") == `["burger","pizza"]`
     left = cancel(ann, "tuesday")
@@ -211,8 +208,8 @@ test "a day that has passed may be cancelled" {
 test "a longer closure is judged one day at a time, even if its last day would meet the band" {
   with_server(() => {
     (dee, ann) = with_two_days()
-    expect dee.put("/recipes/nachos", recipe(400, 1200)).status() == 201
-    expect dee.put("/recipes/feast", recipe(1100, 400)).status() == 201
+    add_recipe(dee, "nachos", plain_dish(1200))
+    add_recipe(dee, "feast", RecipeBody { calories: 1100, sodium_mg: 400 })
     uneven = `
       {"days":[{"day":"monday","dishes":["nachos"]},{"day":"tuesday","dishes":["feast"]},
         {"day":"wednesday","dishes":["burger"]}]}

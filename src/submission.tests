@@ -1,6 +1,6 @@
 // A cook submits a week, and may name the revision that they read.
-import json
 import server/scenarios { TestClient }
+import ./bodies { with_field }
 import ./district { cook, with_server }
 import ./replies { refusal }
 import ./requests { change, next_week, replacement_body }
@@ -14,7 +14,8 @@ const submit: Text = "{next_week}/submit"
 fn with_redrafted() -> (TestClient, TestClient) {
   (dee, ann) = with_two_days()
   expect ann.put(next_week, two_day_plan).status() == 201
-  expect cook("cy", "oak").put(next_week, two_day_plan.replace("tacos", "burger")).status() == 200
+  redraft = `{"days":[{"day":"monday","dishes":["burger"]},{"day":"tuesday","dishes":["pizza"]}]}`
+  expect cook("cy", "oak").put(next_week, redraft).status() == 200
   (dee, ann)
 }
 
@@ -100,19 +101,13 @@ test "no change to a menu overlooks a stale revision, or a field that it doesn't
       latest = ann.get(next_week).int_at("revision")
       for revision in -1..=latest + 1 {
         if revision == latest { continue }
-        expect client.call(method, path, with_field(body, "revision", revision)).status()
+        expect client.call(method, path, with_field(body, "revision", "{revision}")).status()
           == stale_status
       }
 
-      expect client.call(method, path, with_field(body, "version", latest)).status() == 400
+      expect client.call(method, path, with_field(body, "version", "{latest}")).status() == 400
       expect scenarios.stored_rows() == before
       expect client.call(method, path, body).status() == 200
     }
   })
-}
-
-fn with_field(body: Str, name: Str, number: Int) -> Text {
-  var tree = json.parse(body).tree()
-  _ = tree.put(name, json.parse("{number}").tree())
-  tree.json()
 }

@@ -1,26 +1,28 @@
 // An approved week of three days, whose band asks for grains and protein.
 import server/scenarios { TestClient }
+import ./bodies { BandBody, Groups, RecipeBody }
 import ./district { cook, dietitian }
-import ./requests { approve, week }
+import ./requests { add_band, add_recipe, approve, week }
 
-pub const protein_band = `
-  {"first_grade":0,"last_grade":5,"daily_minimums":{"grains":1,"protein":2},
-   "min_calories":400,"max_calories":700,"max_sodium_mg":800}
-  `
-
-pub fn recipe_with_groups(calories: Int, sodium_mg: Int, food_groups: Str) -> Text {
-  `{"name":"Dish",`
-    + "\"calories\":{calories},\"sodium_mg\":{sodium_mg},"
-    + `"food_groups":{`
-    + food_groups
-    + "}}"
+pub const protein_band = BandBody {
+  first_grade: 0,
+  last_grade: 5,
+  daily_minimums: Groups { grains: 1, protein: 2 },
+  min_calories: 400,
+  max_calories: 700,
+  max_sodium_mg: 800,
 }
 
-pub fn entree(sodium_mg: Int) -> Text {
-  recipe_with_groups(400, sodium_mg, `"grains":2,"protein":2`)
+// By itself, an entree meets the band's daily minimums.
+pub fn entree(sodium_mg: Int) -> RecipeBody {
+  RecipeBody { calories: 400, sodium_mg, food_groups: Groups { grains: 2, protein: 2 } }
 }
 
-pub fn side_apple(sodium_mg: Int) -> Text { recipe_with_groups(100, sodium_mg, `"fruit":0.5`) }
+pub const side_apple = RecipeBody {
+  calories: 100,
+  sodium_mg: 0,
+  food_groups: Groups { fruit: 0.5 },
+}
 
 pub const three_day_plan = `
   {"days":[{"day":"monday","dishes":["pizza","apple"]},
@@ -35,18 +37,18 @@ pub const three_days_served =
 // sodium.
 pub fn with_three_days() -> (TestClient, TestClient) {
   (dee, ann) = (dietitian("dee"), cook("ann", "oak"))
-  expect dee.put("/bands/k-5", protein_band).status() == 201
+  add_band(dee, "k-5", protein_band)
   for (id, body) in [
     ("tacos", entree(500)),
     ("pizza", entree(700)),
     ("burger", entree(800)),
     ("hot-dog", entree(900)),
     ("nachos", entree(1000)),
-    ("chicken", recipe_with_groups(250, 400, `"protein":2`)),
-    ("roll", recipe_with_groups(150, 200, `"grains":2`)),
-    ("apple", side_apple(0)),
+    ("chicken", RecipeBody { calories: 250, sodium_mg: 400, food_groups: Groups { protein: 2 } }),
+    ("roll", RecipeBody { calories: 150, sodium_mg: 200, food_groups: Groups { grains: 2 } }),
+    ("apple", side_apple),
   ] {
-    expect dee.put("/recipes/{id}", body).status() == 201
+    add_recipe(dee, id, body)
   }
 
   expect ann.put(week, three_day_plan).status() == 201

@@ -1,23 +1,21 @@
 // A week of tacos and pizza, whose band and recipes start with none of the fields that may be left
-// out. In each helper, `more` is any other fields, each after a comma.
+// out.
 import server/scenarios { TestClient }
+import ./bodies { BandBody, RecipeBody }
 import ./district { cook, dietitian }
-import ./requests { approve, week }
+import ./requests { add_band, add_recipe, approve, week }
 
-pub fn plain_band(max_sodium_mg: Int, more: Str = "") -> Text {
-  `{"first_grade":0,"last_grade":5,"daily_minimums":{},"max_calories":700,"max_sodium_mg":`
-    + "{max_sodium_mg}{more}}"
+pub const plain_band = BandBody {
+  first_grade: 0,
+  last_grade: 5,
+  max_calories: 700,
+  max_sodium_mg: 800,
 }
 
-// A band like that, for grades 6 to 8.
-pub fn middle_band(max_sodium_mg: Int) -> Text {
-  plain_band(max_sodium_mg)
-    .replace(`"first_grade":0,"last_grade":5`, `"first_grade":6,"last_grade":8`)
-}
+// The same limits, for grades 6 to 8. The week starts without it.
+pub const middle_band = BandBody { ..plain_band, first_grade: 6, last_grade: 8 }
 
-pub fn recipe(calories: Int, sodium_mg: Int, more: Str = "") -> Text {
-  `{"name":"Dish",` + "\"calories\":{calories},\"sodium_mg\":{sodium_mg}{more}}"
-}
+pub fn plain_dish(sodium_mg: Int) -> RecipeBody { RecipeBody { calories: 400, sodium_mg } }
 
 pub const two_day_plan =
   `{"days":[{"day":"monday","dishes":["tacos"]},{"day":"tuesday","dishes":["pizza"]}]}`
@@ -26,9 +24,9 @@ pub const two_day_plan =
 // sodium.
 pub fn with_two_days() -> (TestClient, TestClient) {
   (dee, ann) = (dietitian("dee"), cook("ann", "oak"))
-  expect dee.put("/bands/k-5", plain_band(800)).status() == 201
+  add_band(dee, "k-5", plain_band)
   for (id, sodium_mg) in [("tacos", 500), ("pizza", 700), ("burger", 800), ("hot-dog", 900)] {
-    expect dee.put("/recipes/{id}", recipe(400, sodium_mg)).status() == 201
+    add_recipe(dee, id, plain_dish(sodium_mg))
   }
 
   expect ann.put(week, two_day_plan).status() == 201
