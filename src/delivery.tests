@@ -1,6 +1,6 @@
 // A cook covers a missed delivery in the week that three_days.tests sets up.
 import server/scenarios
-import ./bodies { BandBody, RecipeBody }
+import ./bodies { BandBody, RecipeBody, with_field }
 import ./district { admin, cook, with_server }
 import ./replies { ids, refusal, served }
 import ./requests {
@@ -23,7 +23,8 @@ test "one dish is replaced by two, in one revision, and a swap may follow" {
     both = replace(
       ann,
       [change("monday", ["pizza"], ["chicken", "roll"])],
-      `,"reason":"no pizza","revision":3`,
+      reason: "no pizza",
+      revision: 3,
     )
     expect both.status() == 200 and both.int_at("revision") == 4
     expect both.text_at("status") == "approved" and ann.get(week).body == both.body
@@ -118,8 +119,8 @@ test "a malformed replacement gets 400, whoever sends it" {
       replacement_body([`{"day":"monday","add":"apple"}`]),
       replacement_body([`{"day":"monday","remove":null,"add":["apple"]}`]),
       replacement_body([`{"day":"monday","add":["apple"],"drop":["pizza"]}`]),
-      replacement_body([tacos], `,"reason":" "`),
-      replacement_body([tacos], `,"revision":"3"`),
+      replacement_body([tacos], reason: " "),
+      with_field(replacement_body([tacos]), "revision", `"3"`),
     ] {
       for client in [ann, dee] {
         refused = client.post("{week}/replacements", body)
@@ -142,17 +143,17 @@ test "a replacement needs the school's cook, a menu, its latest revision and an 
       expect other.post(missing, replacement_body([good])).status() == 403
     }
 
-    expect ann.post(missing, replacement_body([good], `,"revision":2`)).status() == 404
-    for revision in [`,"revision":2`, `,"revision":4`] {
-      expect refusal(replace(ann, [good], revision)) == "409 stale_revision"
+    expect ann.post(missing, replacement_body([good], revision: 2)).status() == 404
+    for revision in [2, 4] {
+      expect refusal(replace(ann, [good], revision: revision)) == "409 stale_revision"
     }
 
     expect stored(ann) == before
 
     expect send_back(dee, 3, "Replan").status() == 200
     friday = change("friday", [], ["apple"])
-    expect refusal(replace(ann, [friday], `,"revision":3`)) == "409 stale_revision"
-    expect refusal(replace(ann, [friday], `,"revision":4`)) == "409 wrong_status"
+    expect refusal(replace(ann, [friday], revision: 3)) == "409 stale_revision"
+    expect refusal(replace(ann, [friday], revision: 4)) == "409 wrong_status"
   })
 }
 
@@ -215,9 +216,9 @@ test "a preview saves and reserves nothing, and is judged afresh under the same 
     again = preview(keyed, [hot_dog])
     expect again.status() == 422 and again.json_at("violations.0.actual") == "833.33334"
     expect_same(again, replace(keyed, [hot_dog]))
-    stale = replace(ann, [hot_dog], `,"revision":3`)
+    stale = replace(ann, [hot_dog], revision: 3)
     expect refusal(stale) == "409 stale_revision"
-    expect_same(preview(dee, [hot_dog], `,"revision":3`), stale)
+    expect_same(preview(dee, [hot_dog], revision: 3), stale)
   })
 }
 

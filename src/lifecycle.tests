@@ -300,7 +300,7 @@ fn body_of(changes: [Change], revision: Int) -> Text {
     )
   })
 
-  replacement_body(sent, `,"revision":` + "{revision}")
+  replacement_body(sent, revision: revision)
 }
 
 // A dietitian previews each replacement first, and has to be told what the cook then is.

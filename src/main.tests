@@ -411,8 +411,8 @@ fn set_up_school(name: Str) -> Customer {
   }
 
   for i, day in compliance.Weekday.all {
-    more = `,"reason":"No rice","revision":` + "{10 + i}"
-    body = replacement_body([change(day.name, ["rice"], ["pasta"])], more)
+    pasta = change(day.name, ["rice"], ["pasta"])
+    body = replacement_body([pasta], reason: "No rice", revision: 10 + i)
     expect ann.get("{full}/alternatives?remove=rice&day={day.name}").status() == 200
     for route in ["replacements/preview", "replacements"] {
       expect ann.post("{full}/{route}", body).status() == 200

@@ -77,7 +77,7 @@ test "no outsider can tell that a school has a menu" {
 fn trials(client: scenarios.TestClient) -> List<Text> {
   replies = [
     preview(client, [change("monday", ["pasta"], ["rice"])]),
-    preview(client, [change("monday", ["pasta"], ["rice"])], `,"revision":1`),
+    preview(client, [change("monday", ["pasta"], ["rice"])], revision: 1),
     preview(client, [change("monday", ["pasta"], ["pizza"])]),
     preview(client, [change("monday", ["pasta"], ["cake"])]),
     preview(client, [change("friday", ["pasta"], ["rice"])]),

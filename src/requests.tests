@@ -51,25 +51,42 @@ pub fn change(day: Str, remove: List<Text>, add: List<Text>) -> Text {
   json.object().put("day", day).put("remove", remove).put("add", add).finish()
 }
 
-// `more` is any other fields, each after a comma.
-pub fn replacement_body(changes: List<Text>, more: Str = "") -> Text {
-  `{"changes":[` + changes.join(",") + "]" + more + "}"
+// A reason or a revision that's none is left out.
+fn finish_body(take body: json.Writer, reason: Text?, revision: Int?) -> Text {
+  var whole = body
+  if reason is some(text) { whole = whole.put("reason", text) }
+  if revision is some(number) { whole = whole.put("revision", number) }
+  whole.finish()
 }
 
-pub fn replace(client: TestClient, changes: List<Text>, more: Str = "") -> Reply {
-  client.post("{week}/replacements", replacement_body(changes, more))
+pub fn replacement_body(changes: List<Text>, reason: Text? = none, revision: Int? = none) -> Text {
+  finish_body(json.object().raw_list("changes", changes), reason, revision)
 }
 
-pub fn preview(client: TestClient, changes: List<Text>, more: Str = "") -> Reply {
-  client.post("{week}/replacements/preview", replacement_body(changes, more))
+pub fn replace(
+  client: TestClient,
+  changes: List<Text>,
+  reason: Text? = none,
+  revision: Int? = none,
+) -> Reply {
+  client.post("{week}/replacements", replacement_body(changes, reason, revision))
+}
+
+pub fn preview(
+  client: TestClient,
+  changes: List<Text>,
+  reason: Text? = none,
+  revision: Int? = none,
+) -> Reply {
+  client.post("{week}/replacements/preview", replacement_body(changes, reason, revision))
 }
 
 pub fn alternatives(client: TestClient, query: Str) -> Reply {
   client.get("{week}/alternatives?{query}")
 }
 
-pub fn cancel(client: TestClient, day: Str, more: Str = "") -> Reply {
-  client.post("{week}/cancellations", `{"day":"` + day + `"` + more + "}")
+pub fn cancel(client: TestClient, day: Str, reason: Text? = none, revision: Int? = none) -> Reply {
+  client.post("{week}/cancellations", finish_body(json.object().put("day", day), reason, revision))
 }
 
 // Returns the week and its history, for a test to compare before and after a request.

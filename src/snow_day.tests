@@ -24,7 +24,7 @@ fn figures(menu: Reply) -> Text {
 test "a day is taken off in one revision, and the week stays approved" {
   with_server(() => {
     (_, ann) = with_three_days()
-    left = cancel(ann, "tuesday", `,"reason":"snow","revision":3`)
+    left = cancel(ann, "tuesday", reason: "snow", revision: 3)
     expect left.status() == 200 and left.text_at("status") == "approved"
     expect served(left) == without_tuesday and figures(left) == "4: 500 700"
     expect left.int_at("bands.0.days.size") == 2 and ann.get(week).body == left.body
@@ -139,8 +139,8 @@ test "a cancellation needs the school's cook, a menu, its latest revision and an
       expect refusal(ann.post(path, body)) == "409 wrong_status"
     }
 
-    for revision in [`,"revision":2`, `,"revision":4`] {
-      expect refusal(cancel(ann, "friday", revision)) == "409 stale_revision"
+    for revision in [2, 4] {
+      expect refusal(cancel(ann, "friday", revision: revision)) == "409 stale_revision"
     }
 
     expect refusal(cancel(ann, "friday")) == "409 not_on_menu"
