@@ -2,8 +2,8 @@
 // or change one. `State.rules` proves that each one that's saved meets its bands' rules.
 import server/store
 import ./compliance {
-  Day, Days, Dish, NamedBand, Violation, Weekday, is_accurate, is_new, meets, names_all,
-  names_all_new, still_meets,
+  Day, Days, Dish, NamedBand, Violation, Weekday, is_accurate, is_caused, meets, names_all,
+  names_all_caused, still_meets,
 }
 import ./nutrition { Recipe, Recipes }
 
@@ -28,16 +28,16 @@ pub spec fn explains(reasons: [Violation], days: [Day], bands: [NamedBand]) -> B
   }) and every band in bands { names_all(reasons, days, band) }
 }
 
-// The same, for just the rules that were met before.
-pub spec fn explains_new(
+// The same, for just the violations that a change causes.
+pub spec fn explains_caused(
   reasons: [Violation],
   before: [Day],
   after: [Day],
   bands: [NamedBand],
 ) -> Bool {
   (every reason in reasons {
-    any band in bands { is_new(reason, before, after, band) }
-  }) and every band in bands { names_all_new(reasons, before, after, band) }
+    any band in bands { is_caused(reason, before, after, band) }
+  }) and every band in bands { names_all_caused(reasons, before, after, band) }
 }
 
 // Fails with `BrokenRules` unless the days meet every band's rules.
@@ -143,7 +143,7 @@ pub fn Week.cancel(edit self, weekday: Weekday, current_bands: [NamedBand], reci
     } else {
       fails BrokenRules(broken)
         and explains(broken.violations, days, was.bands)
-        and explains_new(broken.newer, before, after, newer_bands)
+        and explains_caused(broken.newer, before, after, newer_bands)
     }
   } else {
     fails BadDay(:last_day)
@@ -172,7 +172,7 @@ pub fn Week.cancel(edit self, weekday: Weekday, current_bands: [NamedBand], reci
 
   if not @days.any(day => day.weekday == weekday) { fail BadDay.not_on_menu }
   left = Days.of(@days.filter(day => day.weekday != weekday)) else fail BadDay.last_day
-  newer = compliance.new_violations(
+  newer = compliance.caused_violations(
     with_current_recipes(@days, recipes),
     with_current_recipes(left, recipes),
     @newer_bands(current_bands),

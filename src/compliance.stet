@@ -43,22 +43,22 @@ pub fn violations(days: Days, bands: [NamedBand]) -> List<Violation> {
   bands.flat_map(band => band_violations(days, band))
 }
 
-// Returns every rule that's broken after a change and wasn't before it, band by band.
-pub fn new_violations(before: Days, after: Days, bands: [NamedBand]) -> List<Violation> {
+// Returns the violations that a change causes, band by band. Each is of a rule that was met before.
+pub fn caused_violations(before: Days, after: Days, bands: [NamedBand]) -> List<Violation> {
   claim result.is_empty() == every band in bands { still_meets(before, after, band) }
   claim every violation in result {
-    any band in bands { is_new(violation, before, after, band) }
+    any band in bands { is_caused(violation, before, after, band) }
   }
 
-  claim every band in bands { names_all_new(result, before, after, band) }
+  claim every band in bands { names_all_caused(result, before, after, band) }
 
-  bands.flat_map(band => new_band_violations(before, after, band))
+  bands.flat_map(band => caused_band_violations(before, after, band))
 }
 
-fn new_band_violations(before: Days, after: Days, band: NamedBand) -> List<Violation> {
+fn caused_band_violations(before: Days, after: Days, band: NamedBand) -> List<Violation> {
   claim result.is_empty() == still_meets(before, after, band)
-  claim every violation in result { is_new(violation, before, after, band) }
-  claim names_all_new(result, before, after, band)
+  claim every violation in result { is_caused(violation, before, after, band) }
+  claim names_all_caused(result, before, after, band)
   claim if meets(before, band) { result.is_empty() == meets(after, band) }
 
   missed = band_violations(before, band)

@@ -50,7 +50,7 @@ pub spec fn still_meets(before: [Day], after: [Day], band: NamedBand) -> Bool {
 }
 
 // Each rule that was met before and is broken after is among the reasons, with the right amounts.
-pub spec fn names_all_new(
+pub spec fn names_all_caused(
   reasons: [Violation],
   before: [Day],
   after: [Day],
@@ -63,8 +63,8 @@ pub spec fn names_all_new(
   }
 }
 
-// The violation is accurate after, and its rule was met before.
-pub spec fn is_new(violation: Violation, before: [Day], after: [Day], band: NamedBand) -> Bool {
+// The change caused the violation: it's accurate after, and its rule was met before.
+pub spec fn is_caused(violation: Violation, before: [Day], after: [Day], band: NamedBand) -> Bool {
   is_accurate(violation, after, band) and not breaks(before, band, violation.rule)
 }
 

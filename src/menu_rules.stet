@@ -104,7 +104,7 @@ pub fn still_meets_newer_bands(state: State, was: Week, now: Week) -> Bool {
   days_before = approved.with_current_recipes(was.days, state.recipes)
   days = approved.with_current_recipes(now.days, state.recipes)
   newer = stored.filter(band => not was.bands.has(band))
-  compliance.new_violations(days_before, days, newer).is_empty()
+  compliance.caused_violations(days_before, days, newer).is_empty()
 }
 
 // The days that a newer band judges are just those that a draft of the same dishes has today.

@@ -6,7 +6,7 @@ part workflow_spec
 import error
 import server/saved_state { Tx }
 import ./access
-import ./approved { BadDay, BrokenRules, Week, explains, explains_new }
+import ./approved { BadDay, BrokenRules, Week, explains, explains_caused }
 import ./compliance { Days, Dish, NamedBand, meets, still_meets }
 import ./menu { Action, Cancellation, Menu, Plan, Stage, Substitution }
 import ./names { Comment }
@@ -231,7 +231,7 @@ pub fn cancel(
       } else {
         fails BrokenRules(broken)
           and explains(broken.violations, days, was.bands)
-          and explains_new(broken.newer, before, after, newer_bands)
+          and explains_caused(broken.newer, before, after, newer_bands)
       }
     } else {
       fails BadDay(:last_day)
