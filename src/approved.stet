@@ -1,5 +1,7 @@
 // An approved week. It holds its own copy of every figure and rule, and only this module can make
 // or change one. `State.rules` proves that each one that's saved meets its bands' rules.
+part approved_spec
+
 import server/store
 import ./compliance {
   Day, Days, Dish, NamedBand, Violation, Weekday, is_accurate, is_caused, meets, names_all,
@@ -20,25 +22,6 @@ pub fn Week.days_as_approved(self) -> Days { @before_swaps else @days }
 
 // `newer` is from the bands that have been added or edited since the week was approved.
 pub data BrokenRules { violations: List<Violation>, newer: List<Violation> = [] }
-
-// Each reason is true, and no broken rule is left out.
-pub spec fn explains(reasons: [Violation], days: [Day], bands: [NamedBand]) -> Bool {
-  (every reason in reasons {
-    any band in bands { is_accurate(reason, days, band) }
-  }) and every band in bands { names_all(reasons, days, band) }
-}
-
-// The same, for just the violations that a change causes.
-pub spec fn explains_caused(
-  reasons: [Violation],
-  before: [Day],
-  after: [Day],
-  bands: [NamedBand],
-) -> Bool {
-  (every reason in reasons {
-    any band in bands { is_caused(reason, before, after, band) }
-  }) and every band in bands { names_all_caused(reasons, before, after, band) }
-}
 
 // Fails with `BrokenRules` unless the days meet every band's rules.
 pub fn Week.new(days: Days, bands: [NamedBand]) -> Week {
@@ -84,41 +67,18 @@ pub fn Week.has(self, slot: Slot) -> Bool {
   slot.day < @days.size and slot.dish < @days[slot.day].dishes.size
 }
 
-// Serves `dish` in place of the one in `slot`, or fails with `BrokenRules`.
-pub fn Week.swap(edit self, slot: Slot, dish: Dish, current_bands: [NamedBand], recipes: Recipes) {
-  require @has(slot)
-  spec proposed = with_dish(old @days, slot, dish)
-  spec as_drafted = with_current_recipes(proposed, recipes)
-  spec newer_bands = current_bands.filter(band => not (old @bands).has(band))
-  claim succeeds
-    == ((every band in old @bands { meets(proposed, band) })
-      and every band in newer_bands { meets(as_drafted, band) })
-  claim if succeeds { identical(@days, proposed) and identical(@bands, old @bands) }
-  claim identical(@days_as_approved(), (old self).days_as_approved())
-  claim if fails { identical(self, old self) }
-  claim if fails BrokenRules(broken) {
-    explains(broken.violations, proposed, old @bands)
-      and explains(broken.newer, as_drafted, newer_bands)
-  }
-
-  @serve(with_dish(@days, slot, dish), current_bands, recipes)
-}
-
 // Serves these days in place of the week's, or fails with `BrokenRules`. They have to meet the
 // bands that it was approved under, and the current ones too.
 pub fn Week.serve(edit self, take days: Days, current_bands: [NamedBand], recipes: Recipes) {
+  spec was = old self
   spec proposed = old days
   spec as_drafted = with_current_recipes(proposed, recipes)
-  spec newer_bands = current_bands.filter(band => not (old @bands).has(band))
-  claim succeeds
-    == ((every band in old @bands { meets(proposed, band) })
-      and every band in newer_bands { meets(as_drafted, band) })
-  claim if succeeds { identical(@days, proposed) and identical(@bands, old @bands) }
-  claim identical(@days_as_approved(), (old self).days_as_approved())
-  claim if fails { identical(self, old self) }
+  claim succeeds == may_serve(was, proposed, as_drafted, current_bands)
+  claim if succeeds { identical(@days, proposed) and identical(@bands, was.bands) }
+  claim identical(@days_as_approved(), was.days_as_approved())
+  claim if fails { identical(self, was) }
   claim if fails BrokenRules(broken) {
-    explains(broken.violations, proposed, old @bands)
-      and explains(broken.newer, as_drafted, newer_bands)
+    explains_not_served(broken, was, proposed, as_drafted, current_bands)
   }
 
   newer = @newer_violations(days, current_bands, recipes)
@@ -136,14 +96,11 @@ pub fn Week.cancel(edit self, weekday: Weekday, current_bands: [NamedBand], reci
     fails BadDay(:not_on_menu)
   } else if Days.of(was.days.filter(day => day.weekday != weekday)) is some(days) {
     (before, after) = (with_current_recipes(was.days, recipes), with_current_recipes(days, recipes))
-    newer_bands = current_bands.filter(band => not was.bands.has(band))
-    if (every band in was.bands { meets(days, band) })
-        and every band in newer_bands { still_meets(before, after, band) } {
+    if may_cancel(was, days, before, after, current_bands) {
       succeeds and identical(@days, days)
     } else {
       fails BrokenRules(broken)
-        and explains(broken.violations, days, was.bands)
-        and explains_caused(broken.newer, before, after, newer_bands)
+        and explains_not_cancelled(broken, was, days, before, after, current_bands)
     }
   } else {
     fails BadDay(:last_day)

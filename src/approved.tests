@@ -15,6 +15,11 @@ fn recipes(others: [Dish] = []) -> Recipes {
   stored
 }
 
+// Swaps one dish, as `workflow.substitute` does.
+fn Week.swap(edit self, slot: Slot, added: Dish, current_bands: [NamedBand], stored: Recipes) {
+  @serve(with_dish(@days, slot, added), current_bands, stored)
+}
+
 fn too_salty(limit: compliance.Amount, by: compliance.Amount) -> Violation {
   Violation { band: "k-5", rule: :max_sodium, limit, actual: limit + by, by }
 }

@@ -92,19 +92,22 @@ fn is_cancellation(was: Week, now: Week, asked: Cancellation) -> Bool {
 // Another rule checks the bands that the week holds, so this only has to check the rest.
 pub fn meets_newer_bands(state: State, week: Week) -> Bool {
   if not has_stored_recipes(state, week) { return false }
-  stored = state.bands.all().to_list().map(((id, rules)) => NamedBand { id, rules })
   days = approved.with_current_recipes(week.days, state.recipes)
-  compliance.violations(days, stored.filter(band => not week.bands.has(band))).is_empty()
+  compliance.violations(days, newer_stored_bands(state, week)).is_empty()
 }
 
 // Each rule of a newer band that the week met before, it still meets.
 pub fn still_meets_newer_bands(state: State, was: Week, now: Week) -> Bool {
   if not has_stored_recipes(state, was) or not has_stored_recipes(state, now) { return false }
-  stored = state.bands.all().to_list().map(((id, rules)) => NamedBand { id, rules })
   days_before = approved.with_current_recipes(was.days, state.recipes)
   days = approved.with_current_recipes(now.days, state.recipes)
-  newer = stored.filter(band => not was.bands.has(band))
-  compliance.caused_violations(days_before, days, newer).is_empty()
+  compliance.caused_violations(days_before, days, newer_stored_bands(state, was)).is_empty()
+}
+
+// This doesn't call `Week.newer_bands`, which is what the routes go by.
+fn newer_stored_bands(state: State, week: Week) -> List<NamedBand> {
+  stored = state.bands.all().to_list().map(((id, rules)) => NamedBand { id, rules })
+  stored.filter(band => not week.bands.has(band))
 }
 
 // The days that a newer band judges are just those that a draft of the same dishes has today.

@@ -127,7 +127,7 @@ fn save_swapped_week() {
       }
 
       var served = Week.new(samples.days_of([pizza]), [samples.k5()])
-      served.swap(approved.Slot { day: 0, dish: 0 }, tacos, [], old_data.recipes)
+      served.serve(samples.days_of([tacos]), [], old_data.recipes)
       old_data.menus.put(("oak", monday), Menu { revision: 4, stage: :approved(served) })
       for i, action in actions {
         old_data.history.put(("oak", monday, i + 1), OldEvent {

@@ -6,8 +6,11 @@ part workflow_spec
 import error
 import server/saved_state { Tx }
 import ./access
-import ./approved { BadDay, BrokenRules, Week, explains, explains_caused }
-import ./compliance { Days, Dish, NamedBand, meets, still_meets }
+import ./approved {
+  BadDay, BrokenRules, Week, explains, explains_not_cancelled, explains_not_served, may_cancel,
+  may_serve,
+}
+import ./compliance { Days, Dish, NamedBand, meets }
 import ./menu { Action, Cancellation, Menu, Plan, Stage, Substitution }
 import ./names { Comment }
 import ./replacement { BadChange, DayChanges, Replacement }
@@ -92,6 +95,7 @@ pub fn approve(edit state: State, tx: Tx, key: MenuKey, revision: Int) -> Menu {
 
 // Fails with `BrokenRules` if nutrition is all that's wrong.
 pub fn substitute(edit state: State, tx: Tx, key: MenuKey, asked: Substitution) -> Menu {
+  spec bands = stored_bands(old state)
   claim if is_own_cook(old state, tx, key)
       and asked.add != asked.remove
       and stage_of(old state, key) is some(:approved(week))
@@ -99,14 +103,10 @@ pub fn substitute(edit state: State, tx: Tx, key: MenuKey, asked: Substitution) 
       and (old state).recipes.row(asked.add) is some(added) {
     days = approved.with_dish(week.days, named, Dish { id: asked.add, recipe: added })
     as_drafted = approved.with_current_recipes(days, (old state).recipes)
-    newer_bands = stored_bands(old state).filter(band => not week.bands.has(band))
-    if (every band in week.bands { meets(days, band) })
-        and every band in newer_bands { meets(as_drafted, band) } {
+    if may_serve(week, days, as_drafted, bands) {
       succeeds
     } else {
-      fails BrokenRules(broken)
-        and explains(broken.violations, days, week.bands)
-        and explains(broken.newer, as_drafted, newer_bands)
+      fails BrokenRules(broken) and explains_not_served(broken, week, days, as_drafted, bands)
     }
   } else {
     fails
@@ -132,7 +132,8 @@ pub fn substitute(edit state: State, tx: Tx, key: MenuKey, asked: Substitution) 
   slot = served.find(asked.day, asked.remove)
     else fail error.conflict("that dish isn't served on that day", code: "not_on_menu")
   recipe = state.recipes.get(asked.add) else fail unknown_recipe("add")
-  served.swap(slot, Dish { id: asked.add, recipe }, state.current_bands(), state.recipes)
+  proposed = approved.with_dish(served.days, slot, Dish { id: asked.add, recipe })
+  served.serve(proposed, state.current_bands(), state.recipes)
   state.save_menu(tx, key, :approved(served), :substituted(asked))
 }
 
@@ -169,20 +170,17 @@ pub fn replace(
 // Returns the week that a replacement would leave. Fails with `BadChange` for a change that can't
 // be made, and with `BrokenRules` if nutrition is all that's wrong.
 pub fn week_after(state: State, stored: Menu, revision: Int?, changes: DayChanges) -> Week {
+  spec bands = stored_bands(state)
   claim if (revision is none or revision == stored.revision) and stored.stage is :approved(was) {
     if replacement.apply(was.days, changes, state.recipes) returns days {
       as_drafted = approved.with_current_recipes(days, state.recipes)
-      newer_bands = stored_bands(state).filter(band => not was.bands.has(band))
-      if (every band in was.bands { meets(days, band) })
-          and every band in newer_bands { meets(as_drafted, band) } {
+      if may_serve(was, days, as_drafted, bands) {
         succeeds
           and identical(result.days, days)
           and identical(result.bands, was.bands)
           and identical(result.days_as_approved(), was.days_as_approved())
       } else {
-        fails BrokenRules(broken)
-          and explains(broken.violations, days, was.bands)
-          and explains(broken.newer, as_drafted, newer_bands)
+        fails BrokenRules(broken) and explains_not_served(broken, was, days, as_drafted, bands)
       }
     } else {
       fails BadChange(bad)
@@ -199,10 +197,7 @@ pub fn week_after(state: State, stored: Menu, revision: Int?, changes: DayChange
   var week = stored.approved_week()
   replaced = replacement.apply(week.days, changes, state.recipes)
   current = state.current_bands()
-  prove identical(
-    current.filter(band => not week.bands.has(band)),
-    stored_bands(state).filter(band => not week.bands.has(band)),
-  )
+  prove identical(current[..], bands)
   week.serve(replaced, current, state.recipes)
   week
 }
@@ -216,6 +211,7 @@ pub fn cancel(
   revision: Int?,
   asked: Cancellation,
 ) -> Menu {
+  spec bands = stored_bands(old state)
   claim if is_own_cook(old state, tx, key)
       and (revision is none or revision == (old state).menus.row(key)?.revision)
       and stage_of(old state, key) is some(:approved(was)) {
@@ -224,14 +220,11 @@ pub fn cancel(
     } else if Days.of(was.days.filter(day => day.weekday != asked.day)) is some(days) {
       before = approved.with_current_recipes(was.days, (old state).recipes)
       after = approved.with_current_recipes(days, (old state).recipes)
-      newer_bands = stored_bands(old state).filter(band => not was.bands.has(band))
-      if (every band in was.bands { meets(days, band) })
-          and every band in newer_bands { still_meets(before, after, band) } {
+      if may_cancel(was, days, before, after, bands) {
         succeeds and result.stage is :approved(saved) and identical(saved.days, days)
       } else {
         fails BrokenRules(broken)
-          and explains(broken.violations, days, was.bands)
-          and explains_caused(broken.newer, before, after, newer_bands)
+          and explains_not_cancelled(broken, was, days, before, after, bands)
       }
     } else {
       fails BadDay(:last_day)
@@ -254,7 +247,7 @@ pub fn cancel(
   if revision is some(seen) { stored.check_revision(seen) }
   var week = stored.approved_week()
   current = state.current_bands()
-  prove identical(current[..], stored_bands(state))
+  prove identical(current[..], bands)
   week.cancel(asked.day, current, state.recipes)
   state.save_menu(tx, key, :approved(week), :cancelled(asked))
 }
