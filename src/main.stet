@@ -10,24 +10,26 @@ import ./access
 import ./catalog
 import ./menus
 import ./people
+import ./state { admin_id, database }
+import ./trials
+
+// Nothing calls these. They're imported so that their proofs are part of the program's.
 import ./previews
 import ./privacy
-import ./state { admin_id, database }
 
+fn main() { serve(has_trials: true) }
+
+// Put a new route here, or in one of these modules, where privacy.tests finds it by itself.
 fn add_routes(edit router: http.Router<Text>) {
-  add_routes_but_trials(edit router)
-  menus.add_trial_routes(edit router)
-}
-
-// Put a new route here, where privacy.tests finds it by itself.
-pub fn add_routes_but_trials(edit router: http.Router<Text>) {
   people.add_routes(edit router)
   catalog.add_routes(edit router)
   menus.add_routes(edit router)
   router.health("/healthz", () => true)
 }
 
-fn main() {
+// Only privacy.tests leaves the trials out. It calls each read with every mix of inputs, and theirs
+// are too many.
+pub fn serve(has_trials: Bool) {
   system.private_file_modes()  // so that this machine's other users can't read what it saves
   host = settings.host("HOST") else "127.0.0.1"
   port = settings.port("PORT") else 8080
@@ -48,7 +50,10 @@ fn main() {
         http_config,
         request => access.sign_in(request, admin),
         http.coded_errors,
-        add_routes,
+        router => {
+          add_routes(edit router)
+          if has_trials { trials.add_routes(edit router) }
+        },
         store: database.upkeep(),
       )
     })

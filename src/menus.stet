@@ -11,12 +11,12 @@ import ./menu_reads
 import ./menu_views { EventView, MenuView, Summary }
 import ./names { Comment, Slug }
 import ./paging { Page, Wanted }
-import ./replacement { BadChange, DayChanges, Replacement, Shortage }
+import ./replacement { BadChange, DayChanges, Replacement }
 import ./state { database, MenuKey }
 import ./workflow
 
 // The longest ids and reason are over the usual limit, if the reason's characters are escaped.
-const max_replacement_bytes = 131_072
+pub const max_replacement_bytes = 131_072
 
 pub fn add_routes(edit router: http.Router<Text>) {
   router.read("GET /schools/:school/menus", list)
@@ -36,19 +36,7 @@ pub fn add_routes(edit router: http.Router<Text>) {
   })
 }
 
-// The routes that try out a replacement without making it.
-pub fn add_trial_routes(edit router: http.Router<Text>) {
-  // This may try every recipe, so on a busy server it goes on at a lower priority.
-  router.with(http.Options { slow: :cut }, group => {
-    group.read("GET /schools/:school/menus/:week/alternatives", alternatives)
-  })
-
-  router.with(http.Options { max_body: max_replacement_bytes }, group => {
-    group.read("POST /schools/:school/menus/:week/replacements/preview", preview)
-  })
-}
-
-fn key_for(school: Str, week: Date) -> MenuKey {
+pub fn key_for(school: Str, week: Date) -> MenuKey {
   if week.weekday() != 1 {
     fail error.bad_request("a week is named by the date of its Monday", code: "not_a_monday")
   }
@@ -192,7 +180,8 @@ fn cancel(
   })
 }
 
-data NewReplacement is Json { changes: DayChanges, reason: Comment?, revision: Int? }
+pub data NewReplacement { changes: DayChanges, reason: Comment?, revision: Int? }
+pub NewReplacement is Json
 
 fn replace(
   caller: SignedIn<Text>,
@@ -209,36 +198,7 @@ fn replace(
   }))
 }
 
-fn preview(
-  caller: SignedIn<Text>,
-  request: Request,
-  school: Slug,
-  week: Date,
-  body: NewReplacement,
-) -> Response {
-  key = key_for(school, week)
-  answer_replacement(() => database.read(request, state => {
-    menu_reads.preview(state, caller.id, key, body.revision, body.changes)
-  }))
-}
-
-fn alternatives(
-  caller: SignedIn<Text>,
-  request: Request,
-  school: Slug,
-  week: Date,
-  short: Shortage,
-  wanted: Wanted,
-) -> Response {
-  key = key_for(school, week)
-
-  // Only work inside the read may run past the limit on CPU time, so the page is encoded there.
-  database.read(request, state => {
-    http.json_of(200, menu_reads.alternatives(state, caller.id, key, short, wanted))
-  })
-}
-
-fn answer_replacement(
+pub fn answer_replacement(
   attempt: fn() -> MenuView fails BadChange | BrokenRules | error.Error,
 ) -> Response {
   shown = attempt() catch failure {

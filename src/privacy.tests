@@ -1,38 +1,18 @@
 // The proof covers asking for another school's menus. These tests cover what it leaves out: the
 // handlers, the writes, and a cook's lists of their own school.
-import server/config
-import server/http
-import server/saved_state
 import server/scenarios { anonymous }
 import server/two_worlds
-import ./access
 import ./district { admin, admin_token, cook, dietitian, with_server }
 import ./main
 import ./requests {
   alternatives, approve, cancel, change, preview, replace, send_back, substitute, week,
 }
-import ./state { admin_id, database }
 import ./two_bands { plan_of, stock, submit_mains, with_approved_mains }
 
 with scenarios
 
-fn serve_without_trials() {
-  tokens = config.token_from_env("ADMIN_TOKEN", admin_id)
-  with saved_state.Store = database.open() {
-    http.serve(
-      "127.0.0.1",
-      8090,
-      http.Config { staff_role: access.admin_role },
-      request => access.sign_in(request, tokens),
-      http.coded_errors,
-      main.add_routes_but_trials,
-      store: database.upkeep(),
-    )
-  }
-}
-
 fn main_without_trials() -> u8 {
-  serve_without_trials() catch e { panic("the server failed: {e}") }
+  main.serve(has_trials: false) catch e { panic("the server failed: {e}") }
   0
 }
 
