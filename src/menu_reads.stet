@@ -4,7 +4,7 @@ import error
 import format { Flat }
 import system
 import ./access
-import ./catalog { RecipeView }
+import ./catalog_views { RecipeView }
 import ./menu { Menu, Status }
 import ./menu_views { EventView, MenuView, Summary }
 import ./names { Slug }

@@ -3,7 +3,7 @@
 import error
 import time { Date }
 import ./approved { BrokenRules }
-import ./catalog { RecipeView }
+import ./catalog_views { RecipeView }
 import ./menu_reads
 import ./menu_views { EventView, MenuView, Summary }
 import ./paging { Page, Wanted }
