@@ -2,7 +2,7 @@
 import server/scenarios { TestClient }
 import ./bodies { BandBody, Groups, RecipeBody }
 import ./district { cook, dietitian }
-import ./requests { add_band, add_recipe, approve, week }
+import ./requests { add_band, add_recipe, approve, change, week }
 
 pub const protein_band = BandBody {
   first_grade: 0,
@@ -54,4 +54,9 @@ pub fn with_three_days() -> (TestClient, TestClient) {
   expect ann.put(week, three_day_plan).status() == 201
   expect approve(dee, ann.post("{week}/submit", "").int_at("revision")).status() == 200
   (dee, ann)
+}
+
+// Monday's change would be too salty without Wednesday's.
+pub fn nachos_and_tacos() -> List<Text> {
+  [change("monday", ["pizza"], ["nachos"]), change("wednesday", ["pizza"], ["tacos"])]
 }
