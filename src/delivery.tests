@@ -1,13 +1,13 @@
 // A cook covers a missed delivery in the week that three_days.tests sets up.
 import server/scenarios
-import ./bodies { BandBody, RecipeBody, with_field }
+import ./bodies { RecipeBody, with_field }
 import ./district { admin, cook, with_server }
 import ./replies { ids, refusal, served }
 import ./requests {
-  add_recipe, alternatives, change, edit_band, edit_recipe, preview, replace, replacement_body,
-  send_back, stored, substitute, week,
+  add_recipe, alternatives, change, edit_recipe, preview, replace, replacement_body, send_back,
+  stored, substitute, week,
 }
-import ./three_days { entree, protein_band, side_apple, with_three_days }
+import ./three_days { entree, side_apple, with_three_days }
 
 with scenarios
 
@@ -79,7 +79,7 @@ test "a change may only add or only remove, and is recorded with both lists" {
   })
 }
 
-test "an added dish has today's figures, and a newer rule has to be met" {
+test "an added dish has today's figures" {
   with_server(() => {
     (dee, ann) = with_three_days()
     edit_recipe(dee, "apple", RecipeBody { ..side_apple, sodium_mg: 200 })
@@ -88,13 +88,6 @@ test "an added dish has today's figures, and a newer rule has to be met" {
     expect added.json_at("days.0.dishes.1.sodium_mg") == "0.000"
     expect added.json_at("days.0.dishes.2.sodium_mg") == "200.000"
     expect added.json_at("changed_since_approval.recipes") == `["apple"]`
-
-    // The edited band counts all five apples at 200 mg.
-    edit_band(dee, "k-5", BandBody { ..protein_band, max_sodium_mg: 1000 })
-    expect fitting(ann, "remove=pizza&day=monday") == ["tacos"]
-    expect replace(ann, [change("monday", ["pizza"], ["chicken", "roll"])]).json_at("violations")
-      == `[{"band":"k-5","rule":"max_sodium_mg","limit":1000.00000,"actual":1033.33334,"by":33.33334,`
-        + `"is_newer_rule":true}]`
   })
 }
 

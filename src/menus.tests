@@ -2,10 +2,10 @@ import server/scenarios
 import ./bodies { BandBody, Groups, RecipeBody, no_portions, portion_for }
 import ./district { admin, cook, dietitian, with_server }
 import ./replies { ids, verdict }
-import ./requests { add_band, add_recipe, edit_band, edit_recipe, put_recipe, week }
+import ./requests { add_band, add_recipe, edit_band, edit_recipe, week }
 import ./two_bands {
-  apple, drop_apple_portion, high_band, main_dish, plan_of, stock, submit_mains,
-  with_approved_mains, young_band,
+  drop_apple_portion, high_band, main_dish, plan_of, stock, submit_mains, with_approved_mains,
+  young_band,
 }
 import ./two_days { plain_dish, with_two_days }
 
@@ -268,102 +268,6 @@ test "a dish that's swapped in has today's figures, and the others keep their ap
     expect swapped.json_at("days.0.dishes.0.sodium_mg") == "800.000"
     expect swapped.json_at("days.1.dishes.0.sodium_mg") == "900.000"
   })
-}
-
-test "a substitution also has to meet the rules that came after the approval" {
-  with_server(() => {
-    (dee, ann) = with_approved_mains(["rice"])
-    edit_band(dee, "k-5", BandBody { ..young_band, max_sodium_mg: 750 })
-    refused = requests.substitute(ann, "monday", "rice", "pasta")
-    expect refused.int_at("violations.size") == 1
-      and refused.json_at("violations.0.by") == "50.00000"
-    expect refused.json_at("violations.0.is_newer_rule") == "true"
-
-    // Both versions of k-5 have the same minimum for fruit, and it's reported once.
-    no_fruit = requests.substitute(ann, "monday", "apple", "rice")
-    expect no_fruit.body.count(`"band":"k-5","rule":"daily_minimums"`) == 1
-  })
-}
-
-test "a substitution has to meet a band that was added after the approval" {
-  with_server(() => {
-    (dee, ann) = with_approved_mains(["pizza", "rice", "rice", "rice"])
-    middle = BandBody { first_grade: 6, last_grade: 8, max_calories: 700, max_sodium_mg: 875 }
-    add_band(dee, "6-8", middle)
-    expect requests.substitute(ann, "tuesday", "rice", "pasta").status() == 200
-
-    before = ann.get(week)
-    refused = requests.substitute(ann, "wednesday", "rice", "pasta")
-    expect refused.status() == 422
-    expect refused.json_at("violations")
-      == `[{"band":"6-8","rule":"max_sodium_mg","limit":875.00000,"actual":900.00000,"by":25.00000,`
-        + `"is_newer_rule":true}]`
-    expect ann.get(week).body == before.body
-
-    expect dee.delete("/bands/6-8").status() == 204
-    expect requests.substitute(ann, "wednesday", "rice", "pasta").status() == 200
-  })
-}
-
-test "a recipe's portion for a newer band counts for the dishes that were approved" {
-  with_server(() => {
-    (dee, ann) = with_approved_mains(["rice"])
-    middle = BandBody {
-      first_grade: 6,
-      last_grade: 8,
-      daily_minimums: Groups { fruit: 1 },
-      max_calories: 900,
-      max_sodium_mg: 900,
-    }
-
-    add_band(dee, "6-8", middle)
-    expect requests.substitute(ann, "monday", "rice", "pasta").json_at("violations.0.by")
-      == "0.50000"
-
-    // 9-12 hasn't been edited, so it keeps the two apples that were approved.
-    edit_recipe(dee, "apple", RecipeBody { ..apple, portions: portion_for("6-8", 2) })
-    swapped = requests.substitute(ann, "monday", "rice", "pasta")
-    expect swapped.json_at("days.0.dishes.1.portions") == `{"9-12":2.00}`
-
-    expect requests.send_back(dee, 4, "There's a new band").json_at("days.0.dishes.1.portions")
-      == `{"6-8":2.00}`
-  })
-}
-
-test "renaming a band doesn't let through a swap that's too salty for it" {
-  with_server(() => {
-    (dee, ann) = (dietitian("dee"), cook("ann", "oak"))
-    rules = BandBody { first_grade: 9, last_grade: 12, max_calories: 1500, max_sodium_mg: 1000 }
-    add_band(dee, "9-12", rules)
-    add_recipe(dee, "apple", apple)
-    serve_double(dee, "9-12")
-    expect requests.approve(dee, submit_mains(ann, ["pasta", "pasta"])).status() == 200
-    expect requests.substitute(ann, "monday", "pasta", "pizza").json_at("violations.0.actual")
-      == "1100.00000"
-
-    drop_apple_portion(dee)
-    for (id, sodium_mg) in [("pasta", 450), ("pizza", 650)] {
-      recipe = RecipeBody { ..main_dish(sodium_mg), portions: no_portions }
-      edit_recipe(dee, id, recipe)
-    }
-
-    expect dee.delete("/bands/9-12").status() == 204
-    add_band(dee, "high", rules)
-    serve_double(dee, "high")
-    refused = requests.substitute(ann, "monday", "pasta", "pizza")
-    expect refused.status() == 422
-    expect refused.json_at("violations")
-      == `[{"band":"high","rule":"max_sodium_mg","limit":1000.00000,"actual":1100.00000,"by":100.00000,`
-        + `"is_newer_rule":true}]`
-  })
-}
-
-// Gives the band two servings of pasta, at 450 mg each, and of pizza, at 650.
-fn serve_double(dee: scenarios.TestClient, band: Str) {
-  for (id, sodium_mg) in [("pasta", 450), ("pizza", 650)] {
-    recipe = RecipeBody { ..main_dish(sodium_mg), portions: portion_for(band, 2) }
-    expect put_recipe(dee, id, recipe).status() is 200 | 201
-  }
 }
 
 test "a substitution still has to meet a band that was removed after the approval" {

@@ -1,17 +1,173 @@
-// A band is added or edited after the week in two_days.tests has been approved.
+// A band is added or edited after a week has been approved.
 import json
 import server/scenarios
-import ./bodies { BandBody, Groups, RecipeBody, portion_for }
-import ./district { with_server }
+import ./bodies { BandBody, Groups, RecipeBody, no_portions, portion_for }
+import ./district { cook, dietitian, with_server }
 import ./nutrition { Band, Portion, Recipe }
-import ./replies { ids, verdict }
+import ./replies { figures, ids, verdict }
 import ./requests {
-  add_band, add_recipe, alternatives, cancel, change, edit_band, edit_recipe, next_week, preview,
-  replace, stored, substitute, week,
+  add_band, add_recipe, alternatives, approve, cancel, change, edit_band, edit_recipe, next_week,
+  preview, put_recipe, replace, send_back, stored, substitute, week,
+}
+import ./three_days { protein_band, side_apple, with_three_days }
+import ./two_bands {
+  apple, drop_apple_portion, main_dish, submit_mains, with_approved_mains, young_band,
 }
 import ./two_days { middle_band, plain_band, plain_dish, two_day_plan, with_two_days }
 
 with scenarios
+
+test "a substitution also has to meet the rules that came after the approval" {
+  with_server(() => {
+    (dee, ann) = with_approved_mains(["rice"])
+    edit_band(dee, "k-5", BandBody { ..young_band, max_sodium_mg: 750 })
+    refused = substitute(ann, "monday", "rice", "pasta")
+    expect refused.int_at("violations.size") == 1
+      and refused.json_at("violations.0.by") == "50.00000"
+    expect refused.json_at("violations.0.is_newer_rule") == "true"
+
+    // Both versions of k-5 have the same minimum for fruit, and it's reported once.
+    no_fruit = substitute(ann, "monday", "apple", "rice")
+    expect no_fruit.body.count(`"band":"k-5","rule":"daily_minimums"`) == 1
+  })
+}
+
+test "a substitution has to meet a band that was added after the approval" {
+  with_server(() => {
+    (dee, ann) = with_approved_mains(["pizza", "rice", "rice", "rice"])
+    middle = BandBody { first_grade: 6, last_grade: 8, max_calories: 700, max_sodium_mg: 875 }
+    add_band(dee, "6-8", middle)
+    expect substitute(ann, "tuesday", "rice", "pasta").status() == 200
+
+    before = ann.get(week)
+    refused = substitute(ann, "wednesday", "rice", "pasta")
+    expect refused.status() == 422
+    expect refused.json_at("violations")
+      == `[{"band":"6-8","rule":"max_sodium_mg","limit":875.00000,"actual":900.00000,"by":25.00000,`
+        + `"is_newer_rule":true}]`
+    expect ann.get(week).body == before.body
+
+    expect dee.delete("/bands/6-8").status() == 204
+    expect substitute(ann, "wednesday", "rice", "pasta").status() == 200
+  })
+}
+
+test "a recipe's portion for a newer band counts for the dishes that were approved" {
+  with_server(() => {
+    (dee, ann) = with_approved_mains(["rice"])
+    middle = BandBody {
+      first_grade: 6,
+      last_grade: 8,
+      daily_minimums: Groups { fruit: 1 },
+      max_calories: 900,
+      max_sodium_mg: 900,
+    }
+
+    add_band(dee, "6-8", middle)
+    expect substitute(ann, "monday", "rice", "pasta").json_at("violations.0.by") == "0.50000"
+
+    // 9-12 hasn't been edited, so it keeps the two apples that were approved.
+    edit_recipe(dee, "apple", RecipeBody { ..apple, portions: portion_for("6-8", 2) })
+    swapped = substitute(ann, "monday", "rice", "pasta")
+    expect swapped.json_at("days.0.dishes.1.portions") == `{"9-12":2.00}`
+
+    expect send_back(dee, 4, "There's a new band").json_at("days.0.dishes.1.portions")
+      == `{"6-8":2.00}`
+  })
+}
+
+test "renaming a band doesn't let through a swap that's too salty for it" {
+  with_server(() => {
+    (dee, ann) = (dietitian("dee"), cook("ann", "oak"))
+    rules = BandBody { first_grade: 9, last_grade: 12, max_calories: 1500, max_sodium_mg: 1000 }
+    add_band(dee, "9-12", rules)
+    add_recipe(dee, "apple", apple)
+    serve_double(dee, "9-12")
+    expect approve(dee, submit_mains(ann, ["pasta", "pasta"])).status() == 200
+    expect substitute(ann, "monday", "pasta", "pizza").json_at("violations.0.actual")
+      == "1100.00000"
+
+    drop_apple_portion(dee)
+    for (id, sodium_mg) in [("pasta", 450), ("pizza", 650)] {
+      recipe = RecipeBody { ..main_dish(sodium_mg), portions: no_portions }
+      edit_recipe(dee, id, recipe)
+    }
+
+    expect dee.delete("/bands/9-12").status() == 204
+    add_band(dee, "high", rules)
+    serve_double(dee, "high")
+    refused = substitute(ann, "monday", "pasta", "pizza")
+    expect refused.status() == 422
+    expect refused.json_at("violations")
+      == `[{"band":"high","rule":"max_sodium_mg","limit":1000.00000,"actual":1100.00000,"by":100.00000,`
+        + `"is_newer_rule":true}]`
+  })
+}
+
+// Gives the band two servings of pasta, at 450 mg each, and of pizza, at 650.
+fn serve_double(dee: scenarios.TestClient, band: Str) {
+  for (id, sodium_mg) in [("pasta", 450), ("pizza", 650)] {
+    recipe = RecipeBody { ..main_dish(sodium_mg), portions: portion_for(band, 2) }
+    expect put_recipe(dee, id, recipe).status() is 200 | 201
+  }
+}
+
+test "a replacement and the alternatives have to meet a newer rule" {
+  with_server(() => {
+    (dee, ann) = with_three_days()
+    edit_recipe(dee, "apple", RecipeBody { ..side_apple, sodium_mg: 200 })
+    expect replace(ann, [change("monday", [], ["apple"])]).status() == 200
+
+    // The edited band counts all five apples at 200 mg.
+    edit_band(dee, "k-5", BandBody { ..protein_band, max_sodium_mg: 1000 })
+    expect ids(alternatives(ann, "remove=pizza&day=monday"), "items") == ["tacos"]
+    expect replace(ann, [change("monday", ["pizza"], ["chicken", "roll"])]).json_at("violations")
+      == `[{"band":"k-5","rule":"max_sodium_mg","limit":1000.00000,"actual":1033.33334,"by":33.33334,`
+        + `"is_newer_rule":true}]`
+  })
+}
+
+test "any edit to a band makes it count today's recipes, until it's edited back" {
+  with_server(() => {
+    (dee, ann) = with_two_days()
+    edit_recipe(dee, "pizza", plain_dish(1000))
+    edit_band(dee, "k-5", BandBody { ..plain_band, max_sodium_mg: 740 })
+    expect verdict(ann.get(week)) == "200: newer k-5 max_sodium_mg 740 750 10"
+
+    edit_band(dee, "k-5", plain_band)
+    shown = ann.get(week)
+    expect verdict(shown) == "200: none"
+    expect shown.json_at("changed_since_approval") == `{"recipes":["pizza"],"bands":[]}`
+    swapped = substitute(ann, "monday", "tacos", "burger")
+    expect verdict(swapped) == "200: none" and swapped.int_at("revision") == 4
+    expect swapped.json_at("bands.0.average_sodium_mg") == "750.00000"
+  })
+}
+
+test "a swap has to meet even a newer rule that the week already misses" {
+  with_server(() => {
+    (dee, ann) = with_two_days()
+    edit_band(dee, "k-5", BandBody { ..plain_band, max_sodium_mg: 550 })
+    add_recipe(dee, "soup", plain_dish(650))
+    expect verdict(substitute(ann, "tuesday", "pizza", "soup"))
+      == "422: newer k-5 max_sodium_mg 550 575 25"
+    expect ids(alternatives(ann, "remove=pizza"), "items") == ["tacos"]
+    expect verdict(substitute(ann, "tuesday", "pizza", "tacos")) == "200: none"
+  })
+}
+
+test "no swap passes if a band's new range of calories is outside its approved one" {
+  with_server(() => {
+    (dee, ann) = with_two_days()
+    add_recipe(dee, "feast", RecipeBody { calories: 1100, sodium_mg: 400 })
+    moved = BandBody { ..plain_band, min_calories: 750, max_calories: 850 }
+    edit_band(dee, "k-5", moved)
+    expect verdict(ann.get(week)) == "200: newer k-5 min_calories 750 400 350"
+    expect verdict(substitute(ann, "monday", "tacos", "feast"))
+      == "422: k-5 max_calories 700 750 50"
+    expect alternatives(ann, "remove=tacos").body == `{"items":[],"next":null}`
+  })
+}
 
 test "saving a recipe as a double serving doesn't let through a change that's too salty" {
   with_server(() => {
@@ -61,6 +217,21 @@ test "a corrected figure only counts once the band has been edited" {
     expect verdict(shown) == "200: none"
     expect shown.json_at("bands.0.average_sodium_mg") == "600.00000"
     expect verdict(preview(ann, [burger])) == "422: newer k-5 max_sodium_mg 800 900 100"
+  })
+}
+
+test "a cancellation can't break a newer band, and isn't held up by one that's already missed" {
+  with_server(() => {
+    (dee, ann) = with_three_days()
+    edit_band(dee, "k-5", BandBody { ..protein_band, max_sodium_mg: 740 })
+    expect cancel(ann, "monday").json_at("violations")
+      == `[{"band":"k-5","rule":"max_sodium_mg","limit":740.00000,"actual":750.00000,"by":10.00000,`
+        + `"is_newer_rule":true}]`
+
+    edit_band(dee, "k-5", BandBody { ..protein_band, max_sodium_mg: 600 })
+    left = cancel(ann, "monday")
+    expect figures(left) == "4: 550 750"
+      and left.json_at("changed_since_approval.bands") == `["k-5"]`
   })
 }
 
@@ -162,47 +333,5 @@ test "a week shows just the violations of a newer band that a draft of its dishe
 
     draft = ann.put(next_week, two_day_plan)
     expect ann.get(week).json_at("violations") == as_newer(draft, id)
-  })
-}
-
-test "any edit to a band makes it count today's recipes, until it's edited back" {
-  with_server(() => {
-    (dee, ann) = with_two_days()
-    edit_recipe(dee, "pizza", plain_dish(1000))
-    edit_band(dee, "k-5", BandBody { ..plain_band, max_sodium_mg: 740 })
-    expect verdict(ann.get(week)) == "200: newer k-5 max_sodium_mg 740 750 10"
-
-    edit_band(dee, "k-5", plain_band)
-    shown = ann.get(week)
-    expect verdict(shown) == "200: none"
-    expect shown.json_at("changed_since_approval") == `{"recipes":["pizza"],"bands":[]}`
-    swapped = substitute(ann, "monday", "tacos", "burger")
-    expect verdict(swapped) == "200: none" and swapped.int_at("revision") == 4
-    expect swapped.json_at("bands.0.average_sodium_mg") == "750.00000"
-  })
-}
-
-test "a swap has to meet even a newer rule that the week already misses" {
-  with_server(() => {
-    (dee, ann) = with_two_days()
-    edit_band(dee, "k-5", BandBody { ..plain_band, max_sodium_mg: 550 })
-    add_recipe(dee, "soup", plain_dish(650))
-    expect verdict(substitute(ann, "tuesday", "pizza", "soup"))
-      == "422: newer k-5 max_sodium_mg 550 575 25"
-    expect ids(alternatives(ann, "remove=pizza"), "items") == ["tacos"]
-    expect verdict(substitute(ann, "tuesday", "pizza", "tacos")) == "200: none"
-  })
-}
-
-test "no swap passes if a band's new range of calories is outside its approved one" {
-  with_server(() => {
-    (dee, ann) = with_two_days()
-    add_recipe(dee, "feast", RecipeBody { calories: 1100, sodium_mg: 400 })
-    moved = BandBody { ..plain_band, min_calories: 750, max_calories: 850 }
-    edit_band(dee, "k-5", moved)
-    expect verdict(ann.get(week)) == "200: newer k-5 min_calories 750 400 350"
-    expect verdict(substitute(ann, "monday", "tacos", "feast"))
-      == "422: k-5 max_calories 700 750 50"
-    expect alternatives(ann, "remove=tacos").body == `{"items":[],"next":null}`
   })
 }

@@ -85,43 +85,52 @@ test "a portion that old data left behind is kept, and blocks no other change" w
 }
 
 // The history's types, as they were before replacements.
-type OldAction =
+type ActionBeforeReplacements =
   | drafted(Plan)
   | submitted
   | sent_back(Comment)
   | approved
   | substituted(Substitution)
 
-data OldEvent { at: Moment, by_id: Text, by_name: Text, action: OldAction }
+data EventBeforeReplacements {
+  at: Moment,
+  by_id: Text,
+  by_name: Text,
+  action: ActionBeforeReplacements,
+}
 
-type OldState {
+type StateBeforeReplacements {
   recipes: store.Table<Text, Recipe> = store.Table(),
   menus: store.Table<MenuKey, Menu> = store.Table(),
-  history: store.Table<(Text, Date, Int), OldEvent> = store.Table(),
+  history: store.Table<(Text, Date, Int), EventBeforeReplacements> = store.Table(),
 }
 
-OldState is store.Tables
+StateBeforeReplacements is store.Tables
 
-OldState is saved_state.Stored {
-  fn rules(_before: OldState, _after: OldState, edit _tx: saved_state.Tx) {}
+StateBeforeReplacements is saved_state.Stored {
+  fn rules(
+    _before: StateBeforeReplacements,
+    _after: StateBeforeReplacements,
+    edit _tx: saved_state.Tx,
+  ) {}
 }
 
-const old_state = saved_state.Database<OldState>.new()
+const before_replacements = saved_state.Database<StateBeforeReplacements>.new()
 
 // Oak's one-day week was approved with pizza, which has been swapped for tacos.
 fn save_swapped_week() {
   (pizza, tacos) = (samples.dish("pizza"), samples.dish("tacos"))
   halves = [samples.dish("chicken", 300, 400), samples.dish("roll", 300, 200)]
   monday = Date { year: 2027, month: 3, day: 8 }
-  actions: List<OldAction> = [
+  actions: List<ActionBeforeReplacements> = [
     :drafted([menu.PlannedDay { day: :monday, dishes: ["pizza"] }]),
     :submitted,
     :approved,
     :substituted(Substitution { day: :monday, remove: "pizza", add: "tacos" }),
   ]
 
-  with saved_state.Store = old_state.open() {
-    old_state.change(rules.no_caller(), (old_data, tx) => {
+  with saved_state.Store = before_replacements.open() {
+    before_replacements.change(rules.no_caller(), (old_data, tx) => {
       for dish in [pizza, tacos, halves[0], halves[1]] {
         old_data.recipes.put(dish.id, dish.recipe)
       }
@@ -130,7 +139,7 @@ fn save_swapped_week() {
       served.serve(samples.days_of([tacos]), [], old_data.recipes)
       old_data.menus.put(("oak", monday), Menu { revision: 4, stage: :approved(served) })
       for i, action in actions {
-        old_data.history.put(("oak", monday, i + 1), OldEvent {
+        old_data.history.put(("oak", monday, i + 1), EventBeforeReplacements {
           at: tx.now,
           by_id: "",
           by_name: "Ann",
@@ -161,7 +170,7 @@ test "a swap from before replacements reads as it did, and a replacement may fol
 }
 
 // The history's types, as they were after replacements and before cancellations.
-type LaterAction =
+type ActionBeforeCancellations =
   | drafted(Plan)
   | submitted
   | sent_back(Comment)
@@ -169,22 +178,31 @@ type LaterAction =
   | substituted(Substitution)
   | replaced(Replacement)
 
-data LaterEvent { at: Moment, by_id: Text, by_name: Text, action: LaterAction }
+data EventBeforeCancellations {
+  at: Moment,
+  by_id: Text,
+  by_name: Text,
+  action: ActionBeforeCancellations,
+}
 
-type LaterState {
+type StateBeforeCancellations {
   bands: store.Table<Text, Band> = store.Table(),
   recipes: store.Table<Text, Recipe> = store.Table(),
   menus: store.Table<MenuKey, Menu> = store.Table(),
-  history: store.Table<(Text, Date, Int), LaterEvent> = store.Table(),
+  history: store.Table<(Text, Date, Int), EventBeforeCancellations> = store.Table(),
 }
 
-LaterState is store.Tables
+StateBeforeCancellations is store.Tables
 
-LaterState is saved_state.Stored {
-  fn rules(_before: LaterState, _after: LaterState, edit _tx: saved_state.Tx) {}
+StateBeforeCancellations is saved_state.Stored {
+  fn rules(
+    _before: StateBeforeCancellations,
+    _after: StateBeforeCancellations,
+    edit _tx: saved_state.Tx,
+  ) {}
 }
 
-const later_state = saved_state.Database<LaterState>.new()
+const before_cancellations = saved_state.Database<StateBeforeCancellations>.new()
 
 fn dish_of(id: names.Slug, recipe: RecipeBody) -> Dish {
   Dish { id, recipe: json.decode<Recipe>(json.encode(recipe)) }
@@ -205,17 +223,22 @@ fn save_replaced_week() {
 
   asked = Replacement { changes: [DayChange { day: :monday, remove: ["pizza"], add: ["tacos"] }] }
   plan = json.parse(three_day_plan).at("days").decode<Plan>()
-  actions: List<LaterAction> = [:drafted(plan), :submitted, :approved, :replaced(asked)]
+  actions: List<ActionBeforeCancellations> = [
+    :drafted(plan),
+    :submitted,
+    :approved,
+    :replaced(asked),
+  ]
   monday = Date { year: 2027, month: 3, day: 8 }
-  with saved_state.Store = later_state.open() {
-    later_state.change(rules.no_caller(), (old_data, tx) => {
+  with saved_state.Store = before_cancellations.open() {
+    before_cancellations.change(rules.no_caller(), (old_data, tx) => {
       old_data.bands.put(k5.id, k5.rules)
       for dish in [tacos, pizza, burger, side] { old_data.recipes.put(dish.id, dish.recipe) }
       var served = Week.new(days, [k5])
       served.serve(replacement.apply(days, asked.changes, old_data.recipes), [], old_data.recipes)
       old_data.menus.put(("oak", monday), Menu { revision: 4, stage: :approved(served) })
       for i, action in actions {
-        event = LaterEvent { at: tx.now, by_id: "", by_name: "Ann", action }
+        event = EventBeforeCancellations { at: tx.now, by_id: "", by_name: "Ann", action }
         old_data.history.put(("oak", monday, i + 1), event)
       }
     })

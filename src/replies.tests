@@ -42,3 +42,9 @@ pub fn verdict(reply: Reply) -> Text {
 
   "{reply.status()}: {if lines.is_empty() { "none" } else { lines.join("; ") }}"
 }
+
+// Returns a menu's revision, and its first band's average calories and sodium.
+pub fn figures(menu: Reply) -> Text {
+  averages = ["calories", "sodium_mg"].map(name => menu.json_at("bands.0.average_{name}"))
+  "{menu.int_at("revision")}: {averages.map(amount => amount.trim_suffix(".00000")).join(" ")}"
+}

@@ -3,10 +3,44 @@ import server/scenarios
 import ./bodies { with_field }
 import ./district { with_server }
 import ./replies { refusal }
-import ./requests { cancel, change, preview, replace, replacement_body, stored, week }
-import ./two_days { with_two_days }
+import ./requests { cancel, change, next_week, preview, replace, replacement_body, stored, week }
+import ./two_days { two_day_plan, with_redrafted, with_two_days }
 
 with scenarios
+
+// A route that takes no revision has to refuse one, or its caller would think that it was checked.
+test "no change to a menu overlooks a stale revision, or a field that it doesn't know" {
+  with_server(() => {
+    (dee, ann) = with_redrafted()
+    for (client, method, route, body, stale_status) in [
+      (ann, "PUT", "", Text(two_day_plan), 400),
+      (ann, "POST", "/submit", `{}`, 409),
+      (dee, "POST", "/approve", `{"revision":4}`, 409),
+      (ann, "POST", "/substitutions", `{"day":"monday","remove":"tacos","add":"burger"}`, 400),
+      (
+        ann,
+        "POST",
+        "/replacements",
+        replacement_body([change("monday", ["burger"], ["tacos"])]),
+        409,
+      ),
+      (ann, "POST", "/cancellations", `{"day":"monday"}`, 409),
+      (dee, "POST", "/send-back", `{"revision":8,"comment":"Replan"}`, 409),
+    ] {
+      (path, before) = (next_week + route, scenarios.stored_rows())
+      latest = ann.get(next_week).int_at("revision")
+      for revision in -1..=latest + 1 {
+        if revision == latest { continue }
+        expect client.call(method, path, with_field(body, "revision", "{revision}")).status()
+          == stale_status
+      }
+
+      expect client.call(method, path, with_field(body, "version", "{latest}")).status() == 400
+      expect scenarios.stored_rows() == before
+      expect client.call(method, path, body).status() == 200
+    }
+  })
+}
 
 test "a stale revision is refused even if it comes with a reason" {
   with_server(() => {

@@ -1,25 +1,19 @@
-// A cook takes a day off the week that three_days.tests sets up.
-import server/scenarios { Reply }
-import ./bodies { BandBody, RecipeBody }
+// A cook takes a day off an approved week.
+import server/scenarios
+import ./bodies { RecipeBody }
 import ./district { admin, cook, with_server }
-import ./replies { ids, refusal, served, verdict }
+import ./replies { figures, ids, refusal, served, verdict }
 import ./requests {
-  add_recipe, alternatives, approve, cancel, change, edit_band, edit_recipe, next_week, preview,
-  put_recipe, replace, send_back, stored, substitute, week,
+  add_recipe, alternatives, approve, cancel, change, edit_recipe, next_week, preview, put_recipe,
+  replace, send_back, stored, substitute, week,
 }
-import ./three_days { entree, protein_band, three_day_plan, three_days_served, with_three_days }
+import ./three_days { entree, three_day_plan, three_days_served, with_three_days }
 import ./two_bands { plan_of }
 import ./two_days { plain_dish, with_two_days }
 
 with scenarios
 
 const without_tuesday = "monday: pizza apple; wednesday: pizza apple"
-
-// Returns a menu's revision, and its average calories and sodium.
-fn figures(menu: Reply) -> Text {
-  averages = ["calories", "sodium_mg"].map(name => menu.json_at("bands.0.average_{name}"))
-  "{menu.int_at("revision")}: {averages.map(amount => amount.trim_suffix(".00000")).join(" ")}"
-}
 
 test "a day is taken off in one revision, and the week stays approved" {
   with_server(() => {
@@ -83,21 +77,6 @@ test "the days that are left have to stay within both limits on calories" {
     expect figures(cancel(ann, "monday")) == "5: 650 750"
     expect cancel(ann, "wednesday").json_at("violations")
       == `[{"band":"k-5","rule":"max_calories","limit":700.00000,"actual":900.00000,"by":200.00000}]`
-  })
-}
-
-test "a cancellation can't break a newer band, and isn't held up by one that's already missed" {
-  with_server(() => {
-    (dee, ann) = with_three_days()
-    edit_band(dee, "k-5", BandBody { ..protein_band, max_sodium_mg: 740 })
-    expect cancel(ann, "monday").json_at("violations")
-      == `[{"band":"k-5","rule":"max_sodium_mg","limit":740.00000,"actual":750.00000,"by":10.00000,`
-        + `"is_newer_rule":true}]`
-
-    edit_band(dee, "k-5", BandBody { ..protein_band, max_sodium_mg: 600 })
-    left = cancel(ann, "monday")
-    expect figures(left) == "4: 550 750"
-      and left.json_at("changed_since_approval.bands") == `["k-5"]`
   })
 }
 

@@ -3,7 +3,7 @@
 import server/scenarios { TestClient }
 import ./bodies { BandBody, RecipeBody }
 import ./district { cook, dietitian }
-import ./requests { add_band, add_recipe, approve, week }
+import ./requests { add_band, add_recipe, approve, next_week, week }
 
 pub const plain_band = BandBody {
   first_grade: 0,
@@ -31,5 +31,15 @@ pub fn with_two_days() -> (TestClient, TestClient) {
 
   expect ann.put(week, two_day_plan).status() == 201
   expect approve(dee, ann.post("{week}/submit", "").int_at("revision")).status() == 200
+  (dee, ann)
+}
+
+// Returns a dietitian, and a cook whose draft of the next week another cook has replaced with
+// revision 2.
+pub fn with_redrafted() -> (TestClient, TestClient) {
+  (dee, ann) = with_two_days()
+  expect ann.put(next_week, two_day_plan).status() == 201
+  redraft = `{"days":[{"day":"monday","dishes":["burger"]},{"day":"tuesday","dishes":["pizza"]}]}`
+  expect cook("cy", "oak").put(next_week, redraft).status() == 200
   (dee, ann)
 }
