@@ -12,13 +12,13 @@ import ./nutrition { Recipe, Recipes }
 pub type Week {
   pub readonly days: Days,
   pub readonly bands: List<NamedBand>,
-  before_swaps: Days? = none,  // Until the week first changes, that's just `days`.
+  before_changes: Days? = none,  // Until the week first changes, that's just `days`.
 }
 
-pub Week is store.Row
+pub Week is store.Row { before_changes as "before_swaps" }  // Stored weeks keep its first name.
 pub Week is Equal
 
-pub fn Week.days_as_approved(self) -> Days { @before_swaps else @days }
+pub fn Week.days_as_approved(self) -> Days { @before_changes else @days }
 
 // `newer` is from the bands that have been added or edited since the week was approved.
 pub data BrokenRules { violations: List<Violation>, newer: List<Violation> = [] }
@@ -140,7 +140,7 @@ pub fn Week.cancel(edit self, weekday: Weekday, current_bands: [NamedBand], reci
 fn Week.serve_unless_broken(edit self, take days: Days, take newer: List<Violation>) {
   violations = compliance.violations(days, @bands)
   if not violations.is_empty() or not newer.is_empty() { fail BrokenRules { violations, newer } }
-  @before_swaps = @days_as_approved()
+  @before_changes = @days_as_approved()
   @days = days
 }
 

@@ -107,7 +107,7 @@ test "the days that are left have to meet the bands that the week was approved u
   expect week.days == uneven_days()
 }
 
-test "a newer band only stands in a cancellation's way if the week has met it so far" {
+test "a newer limit only stands in a cancellation's way if the week has met it so far" {
   // The average goes from 900 to 1000 mg.
   expect cancellation_refusal(newer_limit: 1000) is none
   expect cancellation_refusal(newer_limit: 900)

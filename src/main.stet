@@ -14,6 +14,7 @@ import ./state { admin_id, database }
 import ./trials
 
 // Nothing calls these. They're imported so that their proofs are part of the program's.
+import ./newer_bands
 import ./previews
 import ./privacy
 

@@ -9,7 +9,7 @@ fn may_move(job: Job?, school: Str, was: Stage?, now: Stage?) -> Bool {
   match (was, now) {
     (some(:submitted(_)), some(:approved(_))) => is_dietitian
     (some(:submitted(_) | :approved(_)), some(:sent_back(_, _))) => is_dietitian
-    (some(:approved(week)), some(:approved(swapped))) => is_own_cook and swapped.bands == week.bands
+    (some(:approved(week)), some(:approved(changed))) => is_own_cook and changed.bands == week.bands
     (some(:approved(_)), _) => false
     (_, some(:draft(_) | :submitted(_))) => is_own_cook
     (_, some(:sent_back(_, _) | :approved(_)) | none) => false
@@ -37,7 +37,7 @@ fn has_dishes_of(stage: Stage, plan: Plan) -> Bool {
 }
 
 // The week has the plan's days and dishes, in the same order, and no others.
-fn serves(week: Week, plan: Plan) -> Bool {
+pub fn serves(week: Week, plan: Plan) -> Bool {
   week.days.size == plan.size and every i, day in week.days {
     day.weekday == plan[i].day
       and day.dishes.size == plan[i].dishes.size
@@ -108,17 +108,6 @@ pub fn still_meets_newer_bands(state: State, was: Week, now: Week) -> Bool {
 fn newer_stored_bands(state: State, week: Week) -> List<NamedBand> {
   stored = state.bands.all().to_list().map(((id, rules)) => NamedBand { id, rules })
   stored.filter(band => not week.bands.has(band))
-}
-
-// The days that a newer band judges are just those that a draft of the same dishes has today.
-// Nothing calls this.
-pub fn newer_bands_count_a_draft(state: State, week: Week, plan: Plan) -> ProofOnly<Bool> {
-  require serves(week, plan)
-  claim result
-
-  counted = approved.with_current_recipes(week.days, state.recipes)
-  drafted = state.days_for(plan)
-  proof_only(identical(counted, drafted))
 }
 
 fn has_stored_recipes(state: State, week: Week) -> Bool {

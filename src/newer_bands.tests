@@ -220,7 +220,7 @@ test "a corrected figure only counts once the band has been edited" {
   })
 }
 
-test "a cancellation can't break a newer band, and isn't held up by one that's already missed" {
+test "a cancellation can't break a newer limit, and isn't held up by one that's already missed" {
   with_server(() => {
     (dee, ann) = with_three_days()
     edit_band(dee, "k-5", BandBody { ..protein_band, max_sodium_mg: 740 })
