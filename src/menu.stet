@@ -41,7 +41,8 @@ pub fn Menu.check_open_to_drafts(self) {
   if @stage is :approved(_) { fail @wrong_status() }
 }
 
-pub fn Menu.plan_to_submit(self) -> Plan {
+pub fn Menu.plan_to_submit(self, seen_revision: Int?) -> Plan {
+  @check_revision(seen_revision)
   match @stage {
     :draft(plan) | :sent_back(plan, _) => plan
     :submitted(_) | :approved(_) => fail @wrong_status()
@@ -69,15 +70,21 @@ pub fn Menu.plan_to_send_back(self, seen_revision: Int) -> Plan {
   }
 }
 
+pub fn Menu.week_to_change(self, seen_revision: Int?) -> Week {
+  @check_revision(seen_revision)
+  @approved_week()
+}
+
 // Until a menu is approved, its cooks change it by drafting it again.
 pub fn Menu.approved_week(self) -> Week {
   :approved(week) = @stage else fail @wrong_status()
   week
 }
 
-// A caller says which revision they read, since someone else may have changed the menu meanwhile.
-pub fn Menu.check_revision(self, seen_revision: Int) {
-  if seen_revision != @revision {
+// A caller may say which revision they read, since someone else may have changed the menu
+// meanwhile.
+fn Menu.check_revision(self, seen_revision: Int?) {
+  if seen_revision is some(seen) and seen != @revision {
     fail error.conflict("the menu is now at revision {@revision}", code: "stale_revision")
   }
 }

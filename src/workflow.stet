@@ -45,9 +45,7 @@ pub fn submit(edit state: State, tx: Tx, key: MenuKey, revision: Int?) -> Menu {
   claim if succeeds { is_saved(old state, state, key, result, :submitted) }
 
   access.permit_cook(state, tx.user_id, key)
-  stored = state.find_menu(key)
-  if revision is some(seen) { stored.check_revision(seen) }
-  plan = stored.plan_to_submit()
+  plan = state.find_menu(key).plan_to_submit(revision)
   state.save_menu(tx, key, :submitted(plan), :submitted)
 }
 
@@ -193,8 +191,7 @@ pub fn week_after(state: State, stored: Menu, revision: Int?, changes: DayChange
 
   claim if succeeds { meets_newer_bands(state, result) }
 
-  if revision is some(seen) { stored.check_revision(seen) }
-  var week = stored.approved_week()
+  var week = stored.week_to_change(revision)
   replaced = replacement.apply(week.days, changes, state.recipes)
   current = state.current_bands()
   prove identical(current[..], bands)
@@ -243,9 +240,7 @@ pub fn cancel(
   claim if fails { identical(state, old state) }
 
   access.permit_cook(state, tx.user_id, key)
-  stored = state.find_menu(key)
-  if revision is some(seen) { stored.check_revision(seen) }
-  var week = stored.approved_week()
+  var week = state.find_menu(key).week_to_change(revision)
   current = state.current_bands()
   prove identical(current[..], bands)
   week.cancel(asked.day, current, state.recipes)
