@@ -28,21 +28,13 @@ A *newer band* is one that's been added or edited since a week's approval.
     done twice.
 
 ## Other rules
-- Every band applies to every school.
-- A menu that breaks a rule may be submitted, but not approved.
-- An approval names only the menu's revision, and is judged by the figures and rules of that moment.
-- Approved figures don't outlast a send-back.
-- A swap may be recorded for a day that has passed.
-- A band that's been edited back to just what a week was approved under isn't newer for that week.
+- A menu that breaks a rule may be submitted.
 - A cook may redraft a submitted menu, which takes it out of the dietitians' list until it's
   submitted again. A menu that was sent back may be submitted again unchanged.
-- Editing a recipe or a band doesn't make a new revision of the menus that use it.
-- A recipe's portions are frozen with it, for the bands as they were approved.
-- Nothing can be approved while there are no bands.
+- A swap or a replacement may be recorded for a day that has passed.
 - A dish that's listed twice on a day is served twice, and a swap replaces the first of them. A dish
   can't be swapped for itself.
 - Each swap has to pass by itself, so two that only fit together have to be sent as one replacement.
-- What these rules say of a swap's days, bands, figures and portions goes for a replacement too.
 - One replacement may remove a dish from one day and add it to another, where it has current figures.
 - The event for a replacement or a cancellation leaves out any `revision` that was sent with it.
 - If a recipe was only approved on a day that's been cancelled, and is served on another with other
@@ -50,13 +42,9 @@ A *newer band* is one that's been added or edited since a week's approval.
 - Whoever may not read a school's menus gets `other_school` from a preview or the alternatives.
 - An empty `day=` in a request for alternatives is a bad day, and doesn't mean the whole week.
 - Each page of alternatives is judged when it's asked for, and reserves nothing.
-- A week that's sent back keeps its swapped and replaced dishes, and stays without its cancelled days.
-- Recipes, menus and history are never removed. When two people save the same draft, recipe or band,
-  the later one wins.
-- A band's removal gets 403 first, then 404, and only then `band_in_use`.
-- Old data may hold a portion for a removed band. It's still shown, and applies to any new band with
-  that id. Otherwise its recipe's next save has to send `portions` without it. It blocks no other change.
-- A dish that's swapped in brings its recipe's current portions. So if the week was approved under a
-  band that has since been removed, that band gets its usual portion of the dish.
+- Menus are never removed. When two people save the same draft, recipe or band, the later one wins.
+- A portion for a removed band that was left in old data is still shown, and applies to any new band
+  with that id. Otherwise its recipe's next save has to send `portions` without it. It blocks no other
+  change.
 - Schools aren't registered: a school is whatever id the administrator gives its cooks.
 - There are no quotas, since only staff have tokens.
